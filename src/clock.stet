@@ -1,0 +1,56 @@
+// Times within one day, counted in whole minutes from midnight.
+
+pub const minutes_per_day = 24 * 60
+
+pub type Time = Int where 0 <= it < minutes_per_day
+pub type Minutes = Int where 0 <= it <= minutes_per_day
+
+// The minutes from `start` up to, but not including, `end`.
+pub data Span { start: Int, end: Int }
+
+pub fn Span.overlaps(self, other: Span) -> Bool { max(@start, other.start) < min(@end, other.end) }
+
+pub fn Span.text(self) -> Text { "{format(@start)}-{format(@end)}" }
+
+// Reads a time such as 9:05, 13:30 or 1:30 pm.
+pub fn parse(text: Str) -> Time? {
+  lower = text.lower_ascii()
+  is_pm = lower.ends_with("pm")
+  is_twelve_hour = is_pm or lower.ends_with("am")
+  digits = if is_twelve_hour { lower[..lower.size - 2].trim_end() } else { lower[..] }
+  (hour_digits, some(minute_digits)) = digits.cut(':') else return none
+  if hour_digits.size > 2 or minute_digits.size != 2 { return none }
+
+  hour = Int(try hour_digits.parse_digits(10))
+  minute = Int(try minute_digits.parse_digits(10))
+  if minute >= 60 { return none }
+  if not is_twelve_hour { return Time.of(hour * 60 + minute) }
+  if not 1 <= hour <= 12 { return none }
+  Time.of((hour % 12 + if is_pm { 12 } else { 0 }) * 60 + minute)
+}
+
+// Sanitation can run past midnight, which is shown as in 00:10+1.
+pub fn format(minute: Int) -> Text {
+  require minute >= 0
+
+  days = minute / minutes_per_day
+  time = "{(minute / 60 % 24).zero_pad(2)}:{(minute % 60).zero_pad(2)}"
+  if days == 0 { time } else { "{time}+{days}" }
+}
+
+test "every time reads back as it's printed" {
+  for time in 0..minutes_per_day { expect parse(format(time)) == time }
+}
+
+test "twelve-hour times" {
+  expect parse("9:05") == 545 and parse("9:05 AM") == 545 and parse("1:30pm") == 810
+  expect parse("12:00 am") == 0 and parse("12:00 pm") == 720
+}
+
+test "what isn't a time is refused" {
+  text =
+    each("", "pm", "9", "9:5", ":30", "9:60", "24:00", "-1:00", "0:30 am", "13:00 pm", "9:00:00")
+  expect parse(text) is none
+}
+
+expect format(minutes_per_day + 10) == "00:10+1"
