@@ -1,0 +1,141 @@
+// The day's appointments, and the CSV file that lists them.
+import csv
+import unicode
+import ./clock { Minutes, Span, Time }
+import ./salon { Kind }
+
+pub data Stage { kind: Kind, minutes: Minutes }
+
+// `labels` are the words that describe this pet, and `avoids` those that describe the pets that it
+// can't be near. Both are in the form of unicode.name_key.
+pub data Appointment {
+  name: Text,
+  arrival: Time,
+  pickup: Time,
+  bath: Minutes,
+  dry: Minutes,
+  grooming: Minutes,
+  labels: List<Text> = [],
+  avoids: List<Text> = [],
+  contagion: Text? = none,
+} where arrival < pickup
+
+pub fn Appointment.visit(self) -> Span { Span { start: @arrival, end: @pickup } }
+pub fn Appointment.is_contagious(self) -> Bool { @contagion is not none }
+
+// The work to do, in order. A stage of no minutes is skipped.
+pub fn Appointment.stages(self) -> List<Stage> {
+  var stages = List<Stage>()
+  if @bath > 0 { stages.push(Stage { kind: :tub, minutes: @bath }) }
+  if @dry > 0 { stages.push(Stage { kind: :dryer, minutes: @dry }) }
+  if @grooming > 0 { stages.push(Stage { kind: :grooming, minutes: @grooming }) }
+  stages
+}
+
+// It's enough that one of the two can't be near the other.
+pub fn are_incompatible(a: Appointment, b: Appointment) -> Bool {
+  claim result
+    == ((any word in a.avoids { b.labels.has(word) })
+      or any word in b.avoids { a.labels.has(word) })
+
+  a.avoids.any(word => b.labels.has(word)) or b.avoids.any(word => a.labels.has(word))
+}
+
+pub data InvalidAppointments { message: Text }
+
+// Every column is required, since a misspelled heading mustn't make a contagious pet look healthy.
+const columns: List<Text> = [
+  "pet", "kind", "arrival", "pickup", "bath", "dry", "table", "avoids", "contagious",
+]
+
+const ways_to_say_no: List<Text> = ["", "-", "n", "no", "none", "false"]
+const list_separators = ascii_set(",;\n")
+
+fn says_no(cell: Str) -> Bool { ways_to_say_no.has(unicode.name_key(cell)) }
+
+fn listed_words(cell: Str) -> List<Text> {
+  cell.split_in(list_separators)
+    .filter(word => not says_no(word))
+    .map(word => unicode.name_key(word))
+}
+
+// A kind has its plural too, so that a pet that avoids "dogs" is kept from a "dog".
+fn labels_for(name: Str, kinds: Str) -> List<Text> {
+  var labels: List<Text> = ["all", unicode.name_key(name)]
+  for kind in listed_words(kinds) { labels.append([kind, "{kind}s"]) }
+  labels
+}
+
+fn cell(reader: csv.Reader, column: Str) -> Str {
+  unicode.trim(reader.get(column) else panic("the heading has every column"))
+}
+
+fn invalid_row(reader: csv.Reader, problem: Str) -> InvalidAppointments {
+  InvalidAppointments { message: "line {reader.line}: {problem}" }
+}
+
+fn read_time(reader: csv.Reader, column: Str) -> Time {
+  clock.parse(cell(reader, column))
+    else fail invalid_row(reader, "{column} must be a time, such as 9:30, 14:00 or 2:00 pm")
+}
+
+fn read_minutes(reader: csv.Reader, column: Str) -> Minutes {
+  text = cell(reader, column)
+  if text.is_empty() { return 0 }
+  if text.to_int() is some(number) and Minutes.of(number) is some(minutes) { return minutes }
+  fail invalid_row(reader, "{column} must be whole minutes, from 0 to {clock.minutes_per_day}")
+}
+
+fn read_row(reader: csv.Reader) -> Appointment {
+  name = cell(reader, "pet")
+  if name.is_empty() { fail invalid_row(reader, "the pet has no name") }
+  arrival = read_time(reader, "arrival")
+  pickup = read_time(reader, "pickup")
+  if pickup <= arrival {
+    fail invalid_row(
+      reader,
+      "pickup at {clock.format(pickup)} isn't after arrival at {clock.format(arrival)}",
+    )
+  }
+
+  contagion = cell(reader, "contagious")
+  Appointment {
+    name,
+    arrival,
+    pickup,
+    bath: read_minutes(reader, "bath"),
+    dry: read_minutes(reader, "dry"),
+    grooming: read_minutes(reader, "table"),
+    labels: labels_for(name, cell(reader, "kind")),
+    avoids: listed_words(cell(reader, "avoids")),
+    contagion: if says_no(contagion) { none } else { contagion },
+  }
+}
+
+fn read_rows(text: Str) -> List<Appointment> {
+  var reader = csv.named_reader(text, ',')
+  reader.rename_columns(name => unicode.name_key(name))
+  missing = columns.filter(column => not reader.names.has(column))
+  if not missing.is_empty() {
+    fail InvalidAppointments { message: "the first line lacks these columns: {missing.join(", ")}" }
+  }
+
+  var pets = List<Appointment>(), names = Set<Text>()
+  while reader.next() {
+    if reader.row.all(each_cell => each_cell.is_blank()) { continue }
+    pet = read_row(reader)
+    if not names.add(unicode.name_key(pet.name)) {
+      fail invalid_row(reader, "two pets are named \"{pet.name}\", so add the owners' names")
+    }
+
+    pets.push(pet)
+  }
+
+  pets
+}
+
+pub fn parse(text: Str) -> List<Appointment> {
+  read_rows(text) catch csv.ParseError(e) {
+    fail InvalidAppointments { message: "line {e.line}: {e.kind.message()}" }
+  }
+}

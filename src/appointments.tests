@@ -1,0 +1,66 @@
+const heading = "pet,kind,arrival,pickup,bath,dry,table,avoids,contagious\n"
+
+fn refusal(text: Str) -> Text {
+  _ = parse(text) catch e { return e.message }
+  "accepted"
+}
+
+test "a spreadsheet's export, with its own columns, order and blank rows" {
+  text = "\u{feff}Owner,Contagious, Pet ,Kind,Arrival,Pickup,Bath,Dry,Table,Avoids\r\n"
+    + "Ann,Ringworm, Rex ,Dog; Large Dog,9:00,1:30 pm,20,,35,\"Cats, Bo\"\r\n,,,,,,,,,\r\n"
+  expect parse(text) == [
+    Appointment {
+      name: "Rex",
+      arrival: 540,
+      pickup: 810,
+      bath: 20,
+      dry: 0,
+      grooming: 35,
+      labels: ["all", "rex", "dog", "dogs", "large dog", "large dogs"],
+      avoids: ["cats", "bo"],
+      contagion: "Ringworm",
+    },
+  ]
+  expect parse(text)[0].stages()
+    == [Stage { kind: :tub, minutes: 20 }, Stage { kind: :grooming, minutes: 35 }]
+}
+
+test "a pet is contagious unless the cell plainly says that it isn't" {
+  (word, is_contagious) = each(("", false), ("No", false), ("-", false), ("yes", true), ("?", true))
+  expect parse("{heading}Rex,dog,9:00,10:00,1,1,1,,{word}")[0].is_contagious() == is_contagious
+}
+
+test "a pet avoids others by name, by kind or altogether, and it works both ways" {
+  (avoids, expected) = each(
+    ("ZOË", true),
+    ("dog", true),
+    ("bird; Dogs", true),
+    ("all", true),
+    ("cat", false),
+    ("Zo", false),
+    ("none", false),
+  )
+  pets = parse("{heading}Zoë,dog,9:00,10:00,1,1,1,,\nMilo,cat,9:00,10:00,1,1,1,{avoids},")
+  expect are_incompatible(pets[0], pets[1]) == expected
+  expect are_incompatible(pets[1], pets[0]) == expected
+}
+
+test "a mistake is refused with its line" {
+  (row, message) = each(
+    (" ,dog,9:00,10:00,1,1,1,,", "the pet has no name"),
+    ("Bo,dog,nine,10:00,1,1,1,,", "arrival must be a time, such as 9:30, 14:00 or 2:00 pm"),
+    ("Bo,dog,9:00,1:00,1,1,1,,", "pickup at 01:00 isn't after arrival at 09:00"),
+    ("Bo,dog,9:00,9:00,0,0,0,,", "pickup at 09:00 isn't after arrival at 09:00"),
+    ("Bo,dog,9:00,10:00,-1,1,1,,", "bath must be whole minutes, from 0 to 1440"),
+    ("Bo,dog,9:00,10:00,1,1,1441,,", "table must be whole minutes, from 0 to 1440"),
+    ("REX,cat,9:00,10:00,1,1,1,,", `two pets are named "REX", so add the owners' names`),
+  )
+  expect refusal("{heading}Rex,dog,9:00,10:00,1,1,1,,\n{row}") == "line 3: {message}"
+}
+
+test "a missing column or cell isn't taken for a blank one" {
+  expect refusal(heading.replace("contagious", "contagous"))
+    == "the first line lacks these columns: contagious"
+  expect refusal("").starts_with("the first line lacks these columns: pet, kind")
+  expect refusal("{heading}Rex,dog,9:00,10:00,1,1,1,").starts_with("line 2: ")
+}
