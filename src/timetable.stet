@@ -1,0 +1,148 @@
+// The salon's rules. The search only proposes routes, and `Timetable.of` decides whether they may
+// be printed, so nothing here relies on the search's own code.
+import ./appointments { Appointment, are_incompatible }
+import ./clock { Span }
+import ./salon { Kind, Salon }
+
+pub data Day { salon: Salon, pets: List<Appointment> }
+
+// A pet is in `station`, a position in Salon.stations, from `start` up to `end`.
+pub data Stay { station: Size, start: Int, end: Int }
+
+pub fn Stay.span(self) -> Span { Span { start: @start, end: @end } }
+
+// A pet's stays, in order. It's empty if the pet is left off.
+pub type Route = List<Stay>
+
+// `routes` has an entry for each of the day's pets.
+pub type Timetable { pub readonly day: Day, pub readonly routes: List<Route> }
+  claim @routes.size == @day.pets.size
+  claim every pet in 0..@routes.size {
+    @routes[pet].is_empty()
+      or (is_unbroken(@day.salon, @day.pets[pet], @routes[pet])
+        and does_the_work(@day.salon, @day.pets[pet], @routes[pet]))
+  }
+  claim every a in 0..@routes.size {
+    every b in 0..@routes.size {
+      if a != b {
+        every x in @routes[a] {
+          every y in @routes[b] { does_no_harm(@day.salon, @day.pets[a], x, @day.pets[b], y) }
+        }
+      }
+    }
+  }
+
+spec fn is_during(stay: Stay, minute: Int) -> Bool { stay.start <= minute < stay.end }
+
+spec fn room_of(salon: Salon, stay: Stay) -> Int? { salon.stations.get(stay.station)?.room }
+
+// Rules 1 to 3 of NOTES.md, minute by minute, for `pet` in `stay` and another in `other_stay`.
+spec fn does_no_harm(
+  salon: Salon,
+  pet: Appointment,
+  stay: Stay,
+  other: Appointment,
+  other_stay: Stay,
+) -> Bool {
+  cannot_be_near = any word in pet.avoids { other.labels.has(word) }
+  is_same_station = stay.station == other_stay.station
+  is_same_room = room_of(salon, stay) == room_of(salon, other_stay)
+  every minute in other_stay.start..other_stay.end {
+    not (is_same_station and is_during(stay, minute))
+      and not (cannot_be_near and is_same_room and is_during(stay, minute))
+      and not (pet.contagion is not none
+        and is_same_station
+        and stay.end <= minute < stay.end + salon.sanitation)
+  }
+}
+
+// Rule 4: the stays run without a gap from arrival to pickup.
+spec fn is_unbroken(salon: Salon, pet: Appointment, route: [Stay]) -> Bool {
+  route.size > 0
+    and route[0].start == pet.arrival
+    and route[route.size - 1].end == pet.pickup
+    and (every i in 1..route.size { route[i - 1].end == route[i].start })
+    and (every stay in route { stay.station < salon.stations.size and stay.start < stay.end })
+}
+
+spec fn kind_of(salon: Salon, stay: Stay) -> Kind? { salon.stations.get(stay.station)?.kind }
+
+// Rule 4: the stays that aren't in a kennel are exactly the work that was booked, in order.
+spec fn does_the_work(salon: Salon, pet: Appointment, route: [Stay]) -> Bool {
+  booked = [(Kind.tub, pet.bath), (Kind.dryer, pet.dry), (Kind.grooming, pet.grooming)].filter(
+    ((_, minutes)) => minutes > 0
+  )
+  done = route.filter(stay => kind_of(salon, stay) != :kennel)
+  done.size == booked.size and every i in 0..done.size {
+    kind_of(salon, done[i]) == booked[i].0 and done[i].end - done[i].start == booked[i].1
+  }
+}
+
+fn is_whole_visit(salon: Salon, pet: Appointment, route: [Stay]) -> Bool {
+  claim result == (is_unbroken(salon, pet, route) and does_the_work(salon, pet, route))
+
+  if route.first()?.start != pet.arrival or route.last()?.end != pet.pickup { return false }
+  if route.any(stay => stay.station >= salon.stations.size or stay.start >= stay.end) {
+    return false
+  }
+
+  for i in 1..route.size {
+    if route[i - 1].end != route[i].start { return false }
+  }
+
+  stages = pet.stages()
+  work = route.filter(stay => salon.stations[stay.station].kind != :kennel)
+  if work.size != stages.size { return false }
+  for i, stay in work {
+    if salon.stations[stay.station].kind != stages[i].kind { return false }
+    if stay.end - stay.start != stages[i].minutes { return false }
+  }
+
+  true
+}
+
+// Whether `pet`, on its route, does no harm to another on `other_route`.
+fn is_harmless(
+  salon: Salon,
+  pet: Appointment,
+  route: [Stay],
+  other: Appointment,
+  other_route: [Stay],
+) -> Bool {
+  require every stay in route { stay.start < stay.end }
+  claim if result {
+    every x in route {
+      every y in other_route { does_no_harm(salon, pet, x, other, y) }
+    }
+  }
+
+  must_be_apart = are_incompatible(pet, other)
+  sanitation = if pet.is_contagious() { salon.sanitation } else { 0 }
+  route.all(stay => other_route.all(other_stay => {
+    blocked = Span { start: stay.start, end: stay.end + sanitation }
+    shares_station = stay.station == other_stay.station and blocked.overlaps(other_stay.span())
+    shares_room = salon.stations[stay.station].room == salon.stations[other_stay.station].room
+      and stay.span().overlaps(other_stay.span())
+    not shares_station and not (must_be_apart and shares_room)
+  }))
+}
+
+// Returns none if the routes break a rule.
+pub fn Timetable.of(take day: Day, take routes: List<Route>) -> Timetable? {
+  claim if result is some(timetable) { timetable.day == old day and timetable.routes == old routes }
+
+  if routes.size != day.pets.size { return none }
+  for pet, route in routes {
+    if not route.is_empty() and not is_whole_visit(day.salon, day.pets[pet], route) { return none }
+  }
+
+  for a in 0..routes.size {
+    for b in 0..routes.size {
+      if a != b and not is_harmless(day.salon, day.pets[a], routes[a], day.pets[b], routes[b]) {
+        return none
+      }
+    }
+  }
+
+  Timetable { day, routes }
+}

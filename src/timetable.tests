@@ -1,0 +1,48 @@
+import ./samples { day_of, route_of }
+
+fn accepts(rows: [Str], routes: [Str]) -> Bool {
+  day = day_of(rows)
+  Timetable.of(day, routes.map(text => route_of(day, text))) is not none
+}
+
+test "a visit has all of its work, in order, and no gaps" {
+  (route, expected) = each(
+    ("0 Tub 10 Dryer 30 Table 35 F1 60", true),
+    ("0 W1 5 Tub 15 W1 20 W2 25 Dryer 45 F1 55 Table 60", true),
+    ("", true),
+    ("0 Dryer 20 Tub 30 Table 35 F1 60", false),
+    ("0 Tub 9 Dryer 29 Table 34 F1 60", false),
+    ("0 Tub 10 Dryer 30 F1 60", false),
+    ("0 Tub 10 Dryer 30 Table 35", false),
+    ("1 Tub 11 Dryer 31 Table 36 F1 60", false),
+    ("0 W1 26 Tub 36 Dryer 56 Table 61", false),
+    ("0 Tub 10 W1 5 Dryer 25 Table 30 F1 60", false),
+  )
+  expect accepts(["Rex,dog,0:00,1:00,10,20,5,,"], [route]) == expected
+}
+
+test "a station holds one pet, but can be handed over at once" {
+  rows = ["Rex,dog,0:00,0:10,10,,,,", "Bo,dog,0:00,0:20,10,,,,"]
+  expect accepts(rows, ["0 Tub 10", "0 W1 10 Tub 20"])
+  expect not accepts(rows, ["0 Tub 10", "0 W1 9 Tub 19 W1 20"])
+  expect not accepts(rows, ["0 Tub 10"])
+}
+
+test "incompatible pets can't share a room, even while one waits" {
+  rex = "Rex,dog,0:00,0:10,10,,,,"
+  milo = "Milo,cat,0:00,0:20,10,,,dogs,"
+  expect accepts([rex, milo], ["0 Tub 10", "0 F1 10 Tub 20"])
+  expect not accepts([rex, milo], ["0 Tub 10", "0 F1 9 W1 10 Tub 20"])
+  expect not accepts([milo, rex], ["0 F1 9 W1 10 Tub 20", "0 Tub 10"])
+}
+
+test "a tub or a kennel is blocked for the whole sanitation time" {
+  rows = ["Rex,dog,0:00,0:20,10,,,,ringworm", "Bo,dog,0:20,0:40,10,,,,"]
+  expect accepts(rows, ["0 Tub 10 W1 20", "20 W2 25 Tub 35 W1 40"])
+  expect not accepts(rows, ["0 Tub 10 W1 20", "20 W2 24 Tub 34 W2 40"])
+  expect not accepts(rows, ["0 Tub 10 W1 20", "20 W1 25 Tub 35 W2 40"])
+}
+
+test "a contagious pet may go back to its own kennel" {
+  expect accepts(["Rex,dog,0:00,0:20,10,,,,ringworm"], ["0 W1 5 Tub 15 W1 20"])
+}
