@@ -1,0 +1,50 @@
+import random
+import ./model
+import ./samples { day_of, route_of }
+import ./timetable { Day, Timetable }
+
+fn route_among(
+  day: Day,
+  routes: [Route],
+  index: Size,
+  preference: Preference = Preference {},
+) -> Route? {
+  pet = day.pets[index]
+  in_the_way = obstacles.list(day, routes, pet, obstacles.neighbors(day, pet))
+  find_route(day.salon, pet, in_the_way, preference)
+}
+
+test "a pet is groomed at once, and then waits for its owner" {
+  day = day_of(["Rex,dog,0:00,1:00,10,20,5,,"])
+  expect route_among(day, [[]], 0) == route_of(day, "0 Tub 10 Dryer 30 Table 35 W1 60")
+}
+
+test "a pet waits before its bath and not while it's wet, and keeps its kennel" {
+  day = day_of(["Bo,dog,0:00,0:30,,30,,,", "Rex,dog,0:00,1:00,10,20,,,"])
+  expect route_among(day, [route_of(day, "0 Dryer 30"), []], 1)
+    == route_of(day, "0 W1 20 Tub 30 Dryer 50 W1 60")
+}
+
+test "a waiting cat is moved out of a dog's way" {
+  day = day_of(["Rex,dog,0:00,0:20,10,,10,,", "Milo,cat,0:00,0:20,,,,dogs,"])
+  expect route_among(day, [route_of(day, "0 Tub 10 Table 20"), []], 1)
+    == route_of(day, "0 F1 10 W1 20")
+}
+
+test "a route is found just when the model has one, and it keeps the rules" (seed: u64) {
+  var rng = random.new(seed)
+  day = model.small_day(edit rng, 8)
+  var routes = List.filled(day.pets.size, Route())
+  for index, pet in day.pets {
+    preference = Preference {
+      first_station: rng.below(10),
+      timings: [Timing.all[rng.below(2)], Timing.all[rng.below(2)], Timing.all[rng.below(2)]],
+    }
+
+    found = route_among(day, routes, index, preference)
+    expect (found is not none) == model.would_fit(day, routes, pet)
+    if found is some(route) { routes[index] = route }
+  }
+
+  expect Timetable.of(day, routes) is not none
+}
