@@ -48,9 +48,15 @@ fn repeated_name(names: [Text]) -> Text? {
   none
 }
 
+fn json_problem(text: Str, error: json.Error) -> InvalidSalon {
+  offset = error.offset else return InvalidSalon { message: "{error}" }
+  line = text.bytes.first_items(offset).count(byte => byte == '\n') + 1
+  InvalidSalon { message: "line {line}: {error}" }
+}
+
 pub fn parse(text: Str) -> Salon {
   // Strict, so that a misspelled "kennels" doesn't leave a room without any.
-  file = json.decode_strict<SalonFile>(text) catch e { fail InvalidSalon { message: "{e}" } }
+  file = json.decode_strict<SalonFile>(text) catch e { fail json_problem(text, e) }
   rooms: List<Text> = file.rooms.map(room => room.name)
   if repeated_name(rooms) is some(name) {
     fail InvalidSalon { message: "two rooms are named \"{name}\"" }

@@ -25,15 +25,19 @@ test "names that a timetable couldn't tell apart are refused" {
   expect refusal(with_rooms(`{"name": "Wet"}, {"name": "wet "}`)) == `two rooms are named "wet "`
   expect refusal(with_rooms(`{"name": "Wet", "tubs": ["A"], "kennels": ["a"]}`))
     == `two stations in Wet are named "a"`
-  expect refusal(with_rooms(`{"name": " "}`)) == `"rooms[0].name": can't be blank`
+  expect refusal(with_rooms(`{"name": " "}`)) == `line 1: "rooms[0].name": can't be blank`
 }
 
 test "the sanitation time has to be stated" {
-  expect refusal(`{"rooms": []}`) == `"sanitation_minutes": is needed`
+  expect refusal(`{"rooms": []}`) == `line 1: "sanitation_minutes": is needed`
   expect refusal(`{"sanitation_minutes": -1, "rooms": []}`)
-    == `"sanitation_minutes": must be 0 to 1440`
+    == `line 1: "sanitation_minutes": must be 0 to 1440`
 }
 
 test "a misspelled field is refused" {
   expect refusal(with_rooms(`{"name": "Wet", "kenels": ["A"]}`)).contains("kenels")
+}
+
+test "a syntax error is reported with its line" {
+  expect refusal(with_rooms("\n\n,")).starts_with("line 3: ")
 }

@@ -6,6 +6,12 @@ import ./salon { Kind, Salon }
 
 pub data Day { salon: Salon, pets: List<Appointment> }
 
+// Returns the pets' positions, earliest arrival first.
+pub fn Day.by_arrival(self) -> List<Size> {
+  positions: List<Size> = List.filled_by(@pets.size, pet => pet)
+  positions.sorted_by(pet => @pets[pet].arrival)
+}
+
 // A pet is in `station`, a position in Salon.stations, from `start` up to `end`.
 pub data Stay { station: Size, start: Int, end: Int }
 

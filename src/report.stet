@@ -1,0 +1,96 @@
+// Words a timetable for the manager.
+import printf
+import unicode
+import ./appointments { Appointment }
+import ./clock { Span }
+import ./salon { Salon }
+import ./timetable { Stay, Timetable }
+
+// Names come from the files, so they may hold control characters. `rows` escapes them too.
+fn line(text: Str) -> Text { printf.replace_control_chars(text) + "\n" }
+
+// The empty first column indents the others.
+fn rows(cells: [List<Text>]) -> Text { unicode.format_table(cells.map(row => [""] + row), []) }
+
+fn section(title: Str, entries: [Text]) -> Text {
+  if entries.is_empty() { "" } else { "\n== {title} ==\n\n{entries.join("\n")}" }
+}
+
+fn station_name(salon: Salon, index: Size) -> Text {
+  station = salon.stations[index]
+  "{station.name} ({salon.rooms[station.room]})"
+}
+
+fn pet_heading(pet: Appointment) -> Text {
+  warning = if pet.contagion is some(illness) { ", CONTAGIOUS ({illness})" } else { "" }
+  line("{pet.name}, {pet.visit().text()}{warning}")
+}
+
+fn pet_entry(timetable: Timetable, pet: Size) -> Text {
+  salon = timetable.day.salon
+  pet_heading(timetable.day.pets[pet]) + rows(timetable.routes[pet].map(stay => [
+    stay.span().text(),
+    salon.stations[stay.station].kind.activity,
+    station_name(salon, stay.station),
+  ]))
+}
+
+data Booking { pet: Size, stay: Stay }
+
+// Returns each station's bookings, in order of time.
+fn bookings_by_station(timetable: Timetable) -> List<List<Booking>> {
+  var stations = List.filled(timetable.day.salon.stations.size, List<Booking>())
+  for pet, route in timetable.routes {
+    for stay in route { stations[stay.station].push(Booking { pet, stay }) }
+  }
+
+  for edit bookings in stations { bookings.sort_by(booking => booking.stay.start) }
+  stations
+}
+
+// What happens to a station once a contagious pet has left it. Only that same pet can be next
+// before the sanitation time is up, and then the station is sanitized after its later stay.
+fn sanitation_row(salon: Salon, name: Str, left_at: Int, next: Booking?) -> List<Text> {
+  clean_at = left_at + salon.sanitation
+  if next is some(return_visit) and return_visit.stay.start < clean_at {
+    [Span { start: left_at, end: return_visit.stay.start }.text(), "KEEP EMPTY for {name}"]
+  } else {
+    [Span { start: left_at, end: clean_at }.text(), "SANITIZE after {name}"]
+  }
+}
+
+fn station_entry(timetable: Timetable, station: Size, bookings: [Booking]) -> Text {
+  salon = timetable.day.salon
+  var cells = List<List<Text>>()
+  for index, booking in bookings {
+    pet = timetable.day.pets[booking.pet]
+    cells.push([booking.stay.span().text(), pet.name])
+    if pet.is_contagious() {
+      cells.push(sanitation_row(salon, pet.name, booking.stay.end, bookings.get(index + 1)))
+    }
+  }
+
+  if cells.is_empty() { cells.push(["free all day"]) }
+  line(station_name(salon, station)) + rows(cells)
+}
+
+pub fn text(timetable: Timetable) -> Text {
+  day = timetable.day
+  var booked = List<Text>(), left_off = List<Text>(), stations = List<Text>()
+  for pet in day.by_arrival() {
+    if timetable.routes[pet].is_empty() {
+      left_off.push(pet_heading(day.pets[pet]))
+    } else {
+      booked.push(pet_entry(timetable, pet))
+    }
+  }
+
+  for station, bookings in bookings_by_station(timetable) {
+    stations.push(station_entry(timetable, station, bookings))
+  }
+
+  line("Scheduled {booked.size} of {day.pets.size.with_noun("appointment", "appointments")}.")
+    + section("Left off", left_off)
+    + section("By pet", booked)
+    + section("By station", stations)
+}
