@@ -76,6 +76,40 @@ test "exits with 1 if an appointment is left off" with scenarios {
   })
 }
 
+test "says what got in the way" with scenarios {
+  (first, second, reason) = each(
+    (
+      "Rex,dog,9:00,9:20,20,,,,",
+      "Bo,dog,9:10,9:25,10,,,,",
+      "It would fit, except that:\n  09:00-09:20  Tub (Wash) is taken by Rex\n"
+        + "  This timetable has room for it if pickup is at 09:30.",
+    ),
+    (
+      "Rex,dog,9:00,9:20,20,,,,ringworm",
+      "Bo,dog,9:30,9:40,10,,,,",
+      "09:20-09:35  Tub (Wash) is blocked for sanitation after Rex",
+    ),
+    (
+      "Rex,dog,9:00,9:40,10,20,10,,",
+      "Bo,dog,9:10,9:20,,,10,,ringworm",
+      "09:15-09:30  Table (Front) would have to be sanitized after Bo, in time for Rex",
+    ),
+    (
+      "Rex,dog,9:00,9:20,20,,,,",
+      "Milo,cat,9:10,9:20,,10,,dogs,",
+      "09:00-09:20  Rex is in Wash, and can't share a room with Milo",
+    ),
+    (
+      "Rex,dog,9:00,9:20,20,,,,",
+      "Bo,dog,10:00,10:30,20,20,,,",
+      "The work takes 40 minutes, but pickup is only 30 after arrival.",
+    ),
+  )
+  with_day([first, second], () => {
+    expect run_command("salon.json day.csv").stdout.contains("  {reason}\n")
+  })
+}
+
 test "a day with no appointments" with scenarios {
   with_day([], () => {
     outcome = run_command("salon.json day.csv")

@@ -3,8 +3,10 @@ import printf
 import unicode
 import ./appointments { Appointment }
 import ./clock { Span }
+import ./obstacles { Obstacle }
+import ./reasons { Reason }
 import ./salon { Salon }
-import ./timetable { Stay, Timetable }
+import ./timetable { Day, Stay, Timetable }
 
 // Names come from the files, so they may hold control characters. `rows` escapes them too.
 fn line(text: Str) -> Text { printf.replace_control_chars(text) + "\n" }
@@ -33,6 +35,42 @@ fn pet_entry(timetable: Timetable, pet: Size) -> Text {
     salon.stations[stay.station].kind.activity,
     station_name(salon, stay.station),
   ]))
+}
+
+fn obstacle_text(day: Day, pet: Appointment, obstacle: Obstacle) -> Text {
+  other = day.pets[obstacle.other].name
+  station = station_name(day.salon, obstacle.stay.station)
+  room = day.salon.rooms[day.salon.stations[obstacle.stay.station].room]
+  match obstacle.cause {
+    :occupied => "{station} is taken by {other}"
+    :being_sanitized => "{station} is blocked for sanitation after {other}"
+    :needed_clean => "{station} would have to be sanitized after {pet.name}, in time for {other}"
+    :incompatible => "{other} is in {room}, and can't share a room with {pet.name}"
+  }
+}
+
+fn reason_text(day: Day, pet: Appointment, reason: Reason) -> Text {
+  match reason {
+    :no_station(:kennel) => line("  It would have to wait, and the salon has no kennel.")
+    :no_station(kind) => line("  The salon has no {kind.noun}.")
+    :too_little_time(needed, allowed) =>
+      line("  The work takes {needed} minutes, but pickup is only {allowed} after arrival.")
+    :blocked(blocking) => line("  It would fit, except that:")
+      + rows(blocking.map(obstacle => [obstacle.closed.text(), obstacle_text(day, pet, obstacle)]))
+  }
+}
+
+fn left_off_entry(timetable: Timetable, pet: Appointment) -> Text {
+  var entry = pet_heading(pet)
+  for reason in reasons.why_left_off(timetable, pet) {
+    entry += reason_text(timetable.day, pet, reason)
+  }
+
+  if reasons.other_pickup(timetable, pet) is some(time) {
+    entry += line("  This timetable has room for it if pickup is at {clock.format(time)}.")
+  }
+
+  entry
 }
 
 data Booking { pet: Size, stay: Stay }
@@ -79,7 +117,7 @@ pub fn text(timetable: Timetable) -> Text {
   var booked = List<Text>(), left_off = List<Text>(), stations = List<Text>()
   for pet in day.by_arrival() {
     if timetable.routes[pet].is_empty() {
-      left_off.push(pet_heading(day.pets[pet]))
+      left_off.push(left_off_entry(timetable, day.pets[pet]))
     } else {
       booked.push(pet_entry(timetable, pet))
     }

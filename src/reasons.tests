@@ -1,0 +1,66 @@
+import random
+import ./model
+import ./samples { day_of }
+import ./search
+
+test "everything that's wrong with an impossible appointment is given" {
+  salon_text = `{"sanitation_minutes": 0, "rooms": [{"name": "Wash", "tubs": ["Tub"]}]}`
+  day = day_of(["Rex,dog,9:00,9:30,20,20,,,", "Bo,dog,9:00,9:30,20,,,,"], salon_text)
+  plan = search.schedule(day)
+  expect why_left_off(plan, day.pets[0]) == [:no_station(:dryer), :too_little_time(40, 30)]
+  expect why_left_off(plan, day.pets[1]) == [:no_station(:kennel)]
+  expect other_pickup(plan, day.pets[0]) is none and other_pickup(plan, day.pets[1]) == 9 * 60 + 20
+}
+
+fn closes(salon: Salon, obstacle: Obstacle, station: Size, minute: Int) -> Bool {
+  is_same_room = salon.stations[station].room == salon.stations[obstacle.stay.station].room
+  obstacle.closed.start <= minute < obstacle.closed.end
+    and (station == obstacle.stay.station or (obstacle.cause is :incompatible and is_same_room))
+}
+
+fn fits_around(salon: Salon, pet: Appointment, in_the_way: [Obstacle]) -> Bool {
+  model.can_visit(salon, pet, (station, minute) => {
+    not in_the_way.any(obstacle => closes(salon, obstacle, station, minute))
+  })
+}
+
+test "the named obstacles are real, each of them matters, and nothing else does" (seed: u64) {
+  var rng = random.new(seed)
+  day = model.small_day(edit rng, 6)
+  plan = search.schedule(day)
+  for index, pet in day.pets {
+    if not plan.routes[index].is_empty() { continue }
+    found = why_left_off(plan, pet)
+    [:blocked(named)] = found else {
+      expect not found.is_empty() and not fits_around(day.salon, pet, [])
+      continue
+    }
+
+    others = obstacles_for(plan, pet).filter(obstacle => not named.has(obstacle))
+    expect not named.is_empty() and fits_around(day.salon, pet, others)
+    for obstacle in named {
+      expect plan.routes[obstacle.other].has(obstacle.stay)
+      expect not fits_around(day.salon, pet, others + [obstacle])
+    }
+  }
+}
+
+test "a suggested pickup works, and no nearer one does" (seed: u64) {
+  var rng = random.new(seed)
+  day = model.small_day(edit rng, 4)
+  plan = search.schedule(day)
+  index = plan.routes.find_where(route => route.is_empty()) else return
+  pet = day.pets[index]
+  suggested = other_pickup(plan, pet)
+  for pickup in pet.arrival + 1..45 {
+    is_nearer = if suggested is some(time) {
+      (pickup - pet.pickup).abs() < (time - pet.pickup).abs()
+    } else {
+      true
+    }
+
+    if is_nearer or suggested == pickup {
+      expect model.would_fit(day, plan.routes, Appointment { ..pet, pickup }) == not is_nearer
+    }
+  }
+}
