@@ -10,7 +10,11 @@ import ./timetable { Day }
 
 // Prints a day's timetable for each pet and each station. SALON is a JSON file of rooms and
 // stations, and APPOINTMENTS is a CSV file. Exits with 1 if an appointment is left off.
-data Options { salon_file: cli.File, appointments_file: cli.File }
+data Options {
+  salon_file: cli.File,
+  appointments_file: cli.File,
+  tries: Size = search.default_tries,  // rearrangements to try, where 0 is first come, first served
+}
 
 Options is cli.Cli { salon_file as "SALON", appointments_file as "APPOINTMENTS" }
 
@@ -37,7 +41,7 @@ fn main() -> u8 {
     })
   }
 
-  plan = search.schedule(day)
+  plan = search.schedule(day, options.tries)
   io.with_stdout(add => add(report.text(plan))) catch e {
     return report_error(3, "the timetable is incomplete: {e}")
   }

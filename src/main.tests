@@ -106,7 +106,7 @@ test "says what got in the way" with scenarios {
     ),
   )
   with_day([first, second], () => {
-    expect run_command("salon.json day.csv").stdout.contains("  {reason}\n")
+    expect run_command("salon.json day.csv --tries 50").stdout.contains("  {reason}\n")
   })
 }
 
@@ -119,7 +119,7 @@ test "a day with no appointments" with scenarios {
 
 test "a name can't send commands to the terminal" with scenarios {
   with_day(["R\u{1b}[2Jex,dog,9:00,9:30,20,,,\u{1b},\u{1b}", "Bo,dog,9:00,9:30,20,,,,"], () => {
-    expect not run_command("salon.json day.csv").stdout.contains("\u{1b}")
+    expect not run_command("salon.json day.csv --tries 50").stdout.contains("\u{1b}")
   })
 }
 
@@ -151,7 +151,7 @@ test "damaged input is refused or scheduled" (is_salon: Bool, position: u16, new
 
   _ = tasks.isolated(
     limits: tasks.Limits { cpu: :total(5s), memory: 1 << 28 },
-    () => report.text(search.schedule(day)).size,
+    () => report.text(search.schedule(day, tries: 20)).size,
   )
 }
 

@@ -18,6 +18,12 @@ pub type Cause =
 // If the two are incompatible, so is the rest of that room.
 pub data Obstacle { cause: Cause, other: Size, stay: Stay, closed: Span }
 
+pub fn Obstacle.blocks(self, salon: Salon, stay: Stay) -> Bool {
+  is_same_room = salon.stations[stay.station].room == salon.stations[@stay.station].room
+  is_in_place = if @cause is :incompatible { is_same_room } else { stay.station == @stay.station }
+  is_in_place and @closed.overlaps(stay.span())
+}
+
 pub fn neighbors(day: Day, pet: Appointment) -> List<Neighbor> {
   sanitation = day.salon.sanitation
   around_visit = Span { start: pet.arrival - sanitation, end: pet.pickup + sanitation }

@@ -6,7 +6,7 @@ import ./search
 test "everything that's wrong with an impossible appointment is given" {
   salon_text = `{"sanitation_minutes": 0, "rooms": [{"name": "Wash", "tubs": ["Tub"]}]}`
   day = day_of(["Rex,dog,9:00,9:30,20,20,,,", "Bo,dog,9:00,9:30,20,,,,"], salon_text)
-  plan = search.schedule(day)
+  plan = search.schedule(day, tries: 20)
   expect why_left_off(plan, day.pets[0]) == [:no_station(:dryer), :too_little_time(40, 30)]
   expect why_left_off(plan, day.pets[1]) == [:no_station(:kennel)]
   expect other_pickup(plan, day.pets[0]) is none and other_pickup(plan, day.pets[1]) == 9 * 60 + 20
@@ -27,7 +27,7 @@ fn fits_around(salon: Salon, pet: Appointment, in_the_way: [Obstacle]) -> Bool {
 test "the named obstacles are real, each of them matters, and nothing else does" (seed: u64) {
   var rng = random.new(seed)
   day = model.small_day(edit rng, 6)
-  plan = search.schedule(day)
+  plan = search.schedule(day, tries: 20)
   for index, pet in day.pets {
     if not plan.routes[index].is_empty() { continue }
     found = why_left_off(plan, pet)
@@ -48,7 +48,7 @@ test "the named obstacles are real, each of them matters, and nothing else does"
 test "a suggested pickup works, and no nearer one does" (seed: u64) {
   var rng = random.new(seed)
   day = model.small_day(edit rng, 4)
-  plan = search.schedule(day)
+  plan = search.schedule(day, tries: 20)
   index = plan.routes.find_where(route => route.is_empty()) else return
   pet = day.pets[index]
   suggested = other_pickup(plan, pet)

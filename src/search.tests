@@ -1,0 +1,93 @@
+import ./appointments { Appointment }
+import ./model
+import ./salon { Kind }
+import ./samples { day_of }
+import ./timetable { Stay }
+
+fn booked(plan: Timetable) -> Size { plan.routes.count(route => not route.is_empty()) }
+
+test "a pet with time to spare gives way to one that has none" {
+  day = day_of(["Rex,dog,9:00,10:00,30,,,,", "Bo,dog,9:05,9:25,20,,,,"])
+  expect booked(schedule(day, tries: 0)) == 1 and booked(schedule(day)) == 2
+}
+
+test "a contagious pet goes last when there's no time to sanitize after it" {
+  day = day_of(["Rex,dog,9:00,9:40,20,,,,ringworm", "Bo,dog,9:00,9:40,20,,,,"])
+  expect booked(schedule(day, tries: 0)) == 1 and booked(schedule(day)) == 2
+}
+
+test "a waiting dog is moved to make room for a cat" {
+  day = day_of(["Rex,dog,9:00,10:00,,,,,", "Milo,cat,9:10,9:30,20,,,dogs,"])
+  expect booked(schedule(day, tries: 0)) == 1 and booked(schedule(day)) == 2
+}
+
+test "the earlier arrival keeps its place if only one can have it" {
+  day = day_of(["Bo,dog,9:05,9:25,20,,,,", "Rex,dog,9:00,9:20,20,,,,"])
+  expect schedule(day, tries: each(0..6)).routes.map(route => route.is_empty()) == [true, false]
+}
+
+test "by the model, every stay is allowed and nobody who's left off would fit" (seed_of_day: u64) {
+  var rng = random.new(seed_of_day)
+  day = model.small_day(edit rng, rng.below(9))
+  plan = schedule(day, tries: 30)
+  expect booked(plan) >= booked(schedule(day, tries: 0))
+  for index, pet in day.pets {
+    var others = copy plan.routes
+    route = replace(edit others[index], Route())
+    if route.is_empty() { expect not model.would_fit(day, others, pet) }
+    for stay in route {
+      for minute in stay.start..stay.end {
+        expect model.may_be_in(day, others, pet, stay.station, minute)
+      }
+    }
+  }
+}
+
+// Gives the pet random waits and stations, and returns none if the model doesn't allow them.
+fn random_route(day: Day, routes: [Route], pet: Appointment, edit rng: random.Rng) -> Route? {
+  var steps: List<(Kind, Int)> = [(:kennel, rng.between(1, 3))]
+  for stage in pet.stages() {
+    steps.append([(stage.kind, stage.minutes), (:kennel, rng.below(3))])
+  }
+
+  var route = Route(), now: Int = pet.arrival
+  for (kind, minutes) in steps {
+    if minutes == 0 { continue }
+    span = List.filled_by(minutes, offset => now + offset)
+    stations = List.filled_by(day.salon.stations.size, station => station).filter(station => {
+      day.salon.stations[station].kind == kind
+        and span.all(minute => model.may_be_in(day, routes, pet, station, minute))
+    })
+
+    route.push(Stay { station: try rng.choice(stations), start: now, end: now + minutes })
+    now += minutes
+  }
+
+  route
+}
+
+// A day that's built from a timetable, so that everyone is known to fit.
+fn solvable_day(edit rng: random.Rng) -> Day {
+  candidates = model.small_day(edit rng, 60)
+  var day = Day { salon: candidates.salon, pets: [] }, routes = List<Route>()
+  for pet in candidates.pets {
+    route = random_route(day, routes, pet, edit rng) else continue
+    day.pets.push(Appointment { ..pet, pickup: route[route.size - 1].end })
+    routes.push(route)
+  }
+
+  day
+}
+
+// The seeds are fixed, since the search doesn't promise this for every day.
+test "finds room for everyone on days that are known to have it" {
+  var hard_days = 0
+  for seed_of_day in 0..300 {
+    var rng = random.new(u64(seed_of_day))
+    day = solvable_day(edit rng)
+    if booked(schedule(day, tries: 0)) < day.pets.size { hard_days += 1 }
+    expect (seed_of_day, booked(schedule(day))) == (seed_of_day, day.pets.size)
+  }
+
+  expect hard_days >= 50
+}
