@@ -60,9 +60,9 @@ fn listed_words(cell: Str) -> List<Text> {
 }
 
 // A kind has its plural too, so that a pet that avoids "dogs" is kept from a "dog".
-fn labels_for(name: Str, kinds: Str) -> List<Text> {
+fn labels_for(name: Str, kinds: [Text]) -> List<Text> {
   var labels: List<Text> = ["all", unicode.name_key(name)]
-  for kind in listed_words(kinds) { labels.append([kind, "{kind}s"]) }
+  for kind in kinds { labels.append([kind, "{kind}s"]) }
   labels
 }
 
@@ -89,6 +89,13 @@ fn read_minutes(reader: csv.Reader, column: Str) -> Minutes {
 fn read_row(reader: csv.Reader) -> Appointment {
   name = cell(reader, "pet")
   if name.is_empty() { fail invalid_row(reader, "the pet has no name") }
+
+  // A dog with no kind would be put in with the pets that avoid dogs.
+  kinds = listed_words(cell(reader, "kind"))
+  if kinds.is_empty() {
+    fail invalid_row(reader, "{name} needs a kind, such as dog or cat")
+  }
+
   arrival = read_time(reader, "arrival")
   pickup = read_time(reader, "pickup")
   if pickup <= arrival {
@@ -106,7 +113,7 @@ fn read_row(reader: csv.Reader) -> Appointment {
     bath: read_minutes(reader, "bath"),
     dry: read_minutes(reader, "dry"),
     grooming: read_minutes(reader, "table"),
-    labels: labels_for(name, cell(reader, "kind")),
+    labels: labels_for(name, kinds),
     avoids: listed_words(cell(reader, "avoids")),
     contagion: if says_no(contagion) { none } else { contagion },
   }

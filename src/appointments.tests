@@ -48,6 +48,7 @@ test "a pet avoids others by name, by kind or altogether, and it works both ways
 test "a mistake is refused with its line" {
   (row, message) = each(
     (" ,dog,9:00,10:00,1,1,1,,", "the pet has no name"),
+    ("Bo,,9:00,10:00,1,1,1,,", "Bo needs a kind, such as dog or cat"),
     ("Bo,dog,nine,10:00,1,1,1,,", "arrival must be a time, such as 9:30, 14:00 or 2:00 pm"),
     ("Bo,dog,9:00,1:00,1,1,1,,", "pickup at 01:00 isn't after arrival at 09:00"),
     ("Bo,dog,9:00,9:00,0,0,0,,", "pickup at 09:00 isn't after arrival at 09:00"),

@@ -110,6 +110,24 @@ test "says what got in the way" with scenarios {
   })
 }
 
+test "likely slips are pointed out above the timetable" with scenarios {
+  with_day(["Rex,dog,1:00,2:00,20,,,cats,", "Milo,cat,6:00,7:00,20,,,Rexx; rex,"], () => {
+    outcome = run_command("salon.json day.csv")
+    expect outcome.exit_code == 0
+    expect outcome.stdout.starts_with("""
+      Scheduled 2 of 2 appointments.
+
+      == Check the appointments ==
+
+      Rex arrives at 01:00. If that's pm, say so.
+
+      Milo avoids "rexx", which is no pet's name or kind today.
+
+      == By pet ==
+      """)
+  })
+}
+
 test "a day with no appointments" with scenarios {
   with_day([], () => {
     outcome = run_command("salon.json day.csv")

@@ -7,6 +7,7 @@ import ./obstacles { Obstacle }
 import ./reasons { Reason }
 import ./salon { Salon }
 import ./timetable { Day, Stay, Timetable }
+import ./warnings
 
 // Names come from the files, so they may hold control characters. `rows` escapes them too.
 fn line(text: Str) -> Text { printf.replace_control_chars(text) + "\n" }
@@ -128,6 +129,7 @@ pub fn text(timetable: Timetable) -> Text {
   }
 
   line("Scheduled {booked.size} of {day.pets.size.with_noun("appointment", "appointments")}.")
+    + section("Check the appointments", warnings.list(day.pets).map(warning => line(warning)))
     + section("Left off", left_off)
     + section("By pet", booked)
     + section("By station", stations)
