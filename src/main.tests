@@ -97,7 +97,7 @@ test "says what got in the way" with scenarios {
     (
       "Rex,dog,9:00,9:20,20,,,,",
       "Milo,cat,9:10,9:20,,10,,dogs,",
-      "09:00-09:20  Rex is in Wash, and can't share a room with Milo",
+      "09:00-09:20  Milo can't share Wash with Rex",
     ),
     (
       "Rex,dog,9:00,9:20,20,,,,",
@@ -107,6 +107,17 @@ test "says what got in the way" with scenarios {
   )
   with_day([first, second], () => {
     expect run_command("salon.json day.csv --tries 50").stdout.contains("  {reason}\n")
+  })
+}
+
+test "pets that keep a room closed between them are given on one line" with scenarios {
+  rows = ["Rex,dog,9:00,9:10,10,,,,", "Bo,dog,9:10,9:20,10,,,,", "Milo,cat,9:05,9:20,,15,,all,"]
+  with_day(rows, () => {
+    expect run_command("salon.json day.csv --tries 0").stdout.contains("""
+      Milo, 09:05-09:20
+        It would fit, except that:
+        09:00-09:20  Milo can't share Wash with Rex, Bo
+      """)
   })
 }
 

@@ -3,6 +3,7 @@ import printf
 import unicode
 import ./appointments { Appointment }
 import ./clock { Span }
+import ./minute_set { MinuteSet }
 import ./obstacles { Obstacle }
 import ./reasons { Reason }
 import ./salon { Salon }
@@ -38,16 +39,45 @@ fn pet_entry(timetable: Timetable, pet: Size) -> Text {
   ]))
 }
 
-fn obstacle_text(day: Day, pet: Appointment, obstacle: Obstacle) -> Text {
+data Finding { span: Span, text: Text }
+
+// Returns none for an obstacle that closes a whole room, which `room_findings` words.
+fn station_finding(day: Day, pet: Appointment, obstacle: Obstacle) -> Finding? {
   other = day.pets[obstacle.other].name
   station = station_name(day.salon, obstacle.stay.station)
-  room = day.salon.rooms[day.salon.stations[obstacle.stay.station].room]
-  match obstacle.cause {
+  text = match obstacle.cause {
     :occupied => "{station} is taken by {other}"
     :being_sanitized => "{station} is blocked for sanitation after {other}"
     :needed_clean => "{station} would have to be sanitized after {pet.name}, in time for {other}"
-    :incompatible => "{other} is in {room}, and can't share a room with {pet.name}"
+    :incompatible => return none
   }
+
+  Finding { span: obstacle.closed, text }
+}
+
+// One finding for each unbroken time that the room is closed, however many pets pass through it.
+fn room_findings(day: Day, pet: Appointment, room: Size, blocking: [Obstacle]) -> List<Finding> {
+  in_room = blocking.filter(obstacle => {
+    obstacle.cause is :incompatible and day.salon.stations[obstacle.stay.station].room == room
+  })
+
+  var closed = MinuteSet.empty()
+  for obstacle in in_room { closed.add(obstacle.closed) }
+  closed.spans.map(span => {
+    var names = List<Text>()
+    for obstacle in in_room {
+      if obstacle.closed.overlaps(span) { names.push_unique(day.pets[obstacle.other].name) }
+    }
+
+    Finding { span, text: "{pet.name} can't share {day.salon.rooms[room]} with {names.join(", ")}" }
+  })
+}
+
+fn obstacle_rows(day: Day, pet: Appointment, blocking: [Obstacle]) -> Text {
+  var findings = blocking.filter_map(obstacle => station_finding(day, pet, obstacle))
+  for room in 0..day.salon.rooms.size { findings.append(room_findings(day, pet, room, blocking)) }
+  findings.sort_by(finding => finding.span.start)
+  rows(findings.map(finding => [finding.span.text(), finding.text]))
 }
 
 fn reason_text(day: Day, pet: Appointment, reason: Reason) -> Text {
@@ -56,8 +86,7 @@ fn reason_text(day: Day, pet: Appointment, reason: Reason) -> Text {
     :no_station(kind) => line("  The salon has no {kind.noun}.")
     :too_little_time(needed, allowed) =>
       line("  The work takes {needed} minutes, but pickup is only {allowed} after arrival.")
-    :blocked(blocking) => line("  It would fit, except that:")
-      + rows(blocking.map(obstacle => [obstacle.closed.text(), obstacle_text(day, pet, obstacle)]))
+    :blocked(blocking) => line("  It would fit, except that:") + obstacle_rows(day, pet, blocking)
   }
 }
 
