@@ -52,7 +52,8 @@ pub fn list(day: Day, routes: [Route], pet: Appointment, nearby: [Neighbor]) -> 
       }
 
       if pet.is_contagious() {
-        closed = Span { start: stay.start - sanitation, end: stay.start }
+        // The sanitation can't start before our pet arrives, which also keeps it within the day.
+        closed = Span { start: max(stay.start - sanitation, pet.arrival), end: stay.start }
         found.push(Obstacle { cause: :needed_clean, other, stay, closed })
       }
     }
