@@ -1,0 +1,132 @@
+#!/usr/bin/env python3
+"""Runs the built program on large days, and checks the rules on the text that it prints."""
+import collections
+import json
+import os
+import random
+import re
+import subprocess
+
+SANITATION = 15
+Pet = collections.namedtuple("Pet", "kind arrival pickup work avoids is_contagious")
+ACTIVITY_OF_PREFIX = {"T": "bath", "D": "dry", "G": "table", "K": "wait"}
+
+
+def clock(minute):
+    return f"{minute // 60:02}:{minute % 60:02}"
+
+
+def minute_of(text):
+    return int(text[:2]) * 60 + int(text[3:5])
+
+
+def write_day(pet_count, wings):
+    rooms = []
+    for wing in range(wings):
+        kennels = [f"K{n}" for n in range(6)]
+        rooms += [
+            {"name": f"Wash{wing}", "tubs": ["T1", "T2"], "dryers": ["D1", "D2"]},
+            {"name": f"Style{wing}", "tables": ["G1", "G2"], "kennels": kennels},
+            {"name": f"Quiet{wing}", "tubs": ["T1"], "dryers": ["D1"], "tables": ["G1"]},
+            {"name": f"Back{wing}", "kennels": kennels},
+        ]
+    with open("salon.json", "w") as file:
+        json.dump({"sanitation_minutes": SANITATION, "rooms": rooms}, file)
+
+    rng = random.Random(pet_count)
+    pets = {}
+    with open("day.csv", "w") as file:
+        print("pet,kind,arrival,pickup,bath,dry,table,avoids,contagious", file=file)
+        for number in range(pet_count):
+            kind = "cat" if rng.random() < 0.2 else "dog"
+            avoids = "dog" if kind == "cat" else f"P{rng.randrange(pet_count)}"
+            arrival = rng.randrange(8 * 60, 16 * 60, 5)
+            work = [rng.choice([10, 20, 30]), rng.choice([10, 25]), rng.choice([0, 15, 45])]
+            pickup = arrival + sum(work) + rng.randrange(0, 120, 5)
+            pet = Pet(kind, arrival, pickup, work, avoids, rng.random() < 0.1)
+            pets[f"P{number}"] = pet
+            illness = "ringworm" if pet.is_contagious else ""
+            print(f"P{number}", kind, clock(arrival), clock(pickup), *work, avoids, illness,
+                  sep=",", file=file)
+    return pets
+
+
+def parse_sections(output):
+    """Returns each section's entries, as pairs of a heading and its lines."""
+    parts = re.split(r"\n== (.*) ==\n\n", output)
+    return {
+        title: [(entry.splitlines()[0], entry.splitlines()[1:]) for entry in body.split("\n\n")]
+        for title, body in zip(parts[1::2], parts[2::2])
+    }
+
+
+def parse_row(row):
+    span, *cells = re.split(r"  +", row.strip())
+    return (minute_of(span[:5]), minute_of(span[6:]), *cells)
+
+
+def check_visits(pets, entries):
+    """Returns each station's stays, as (start, end, pet)."""
+    stays = collections.defaultdict(list)
+    for heading, rows in entries:
+        name = heading.split(",")[0]
+        now, done = pets[name].arrival, []
+        for start, end, activity, station in map(parse_row, rows):
+            assert start == now < end and ACTIVITY_OF_PREFIX[station[0]] == activity, name
+            now = end
+            stays[station].append((start, end, name))
+            if activity != "wait":
+                done.append((activity, end - start))
+        booked = [stage for stage in zip(["bath", "dry", "table"], pets[name].work) if stage[1]]
+        assert now == pets[name].pickup and done == booked, name
+    return stays
+
+
+def check_stations(pets, stays, entries):
+    assert set(stays) <= {station for station, _ in entries}
+    for station, lines in entries:
+        rows = [] if lines == ["  free all day"] else list(map(parse_row, lines))
+        assert [row for row in rows if row[2] in pets] == sorted(stays[station]), station
+        assert all(row[1] <= later[0] for row, later in zip(rows, rows[1:])), station
+        for index, (_, end, name) in enumerate(rows):
+            if name in pets and pets[name].is_contagious:
+                if rows[index + 1][2] == f"KEEP EMPTY for {name}":
+                    assert rows[index + 2][2] == name, station
+                else:
+                    assert rows[index + 1] == (end, end + SANITATION, f"SANITIZE after {name}")
+
+
+def check_rooms(pets, stays):
+    present = collections.defaultdict(set)
+    for station, its_stays in stays.items():
+        for start, end, name in its_stays:
+            for minute in range(start, end):
+                present[station.split()[1], minute].add(name)
+    for place, names in present.items():
+        for name in names:
+            for other in names - {name}:
+                assert pets[name].avoids not in (other, pets[other].kind), (place, name, other)
+
+
+def check_day(pet_count, wings, at_least, *options):
+    pets = write_day(pet_count, wings)
+    command = [os.environ["PROGRAM"], "salon.json", "day.csv", *options]
+    run = subprocess.run(command, capture_output=True, text=True)
+    assert run.returncode == 1 and not run.stderr, run.stderr
+    assert subprocess.run(command, capture_output=True, text=True).stdout == run.stdout
+
+    sections = parse_sections(run.stdout)
+    booked, left_off = sections["By pet"], sections["Left off"]
+    print(run.stdout.splitlines()[0])
+    assert len(booked) >= at_least
+    assert sorted(heading.split(",")[0] for heading, _ in booked + left_off) == sorted(pets)
+    for heading, lines in left_off:
+        assert lines[0] == "  It would fit, except that:" and lines[1][2].isdigit(), heading
+
+    stays = check_visits(pets, booked)
+    check_stations(pets, stays, sections["By station"])
+    check_rooms(pets, stays)
+
+
+check_day(80, 1, 60)
+check_day(1000, 10, 740, "--tries", "2000")
