@@ -59,10 +59,18 @@ fn listed_words(cell: Str) -> List<Text> {
     .map(word => unicode.name_key(word))
 }
 
-// A kind has its plural too, so that a pet that avoids "dogs" is kept from a "dog".
+// A kind matches with or without a final s, and by its last word, so that a pet that avoids "dogs"
+// is kept from a "large dog".
 fn labels_for(name: Str, kinds: [Text]) -> List<Text> {
   var labels: List<Text> = ["all", unicode.name_key(name)]
-  for kind in kinds { labels.append([kind, "{kind}s"]) }
+  for kind in kinds {
+    singular = kind.trim_suffix("s")
+    for form in [singular, (singular.words().last() else singular)] {
+      labels.push_unique(form)
+      labels.push_unique("{form}s")
+    }
+  }
+
   labels
 }
 

@@ -45,6 +45,14 @@ test "a pet avoids others by name, by kind or altogether, and it works both ways
   expect are_incompatible(pets[1], pets[0]) == expected
 }
 
+test "a dog is a dog, however its kind is worded" {
+  kind = each("dog", "Dogs", "large dog", "poodle; dog")
+  pets = parse(
+    "{heading}Rex,{kind},9:00,10:00,1,1,1,,\nMilo,cat,9:00,10:00,1,1,1,{each("dog", "dogs")},"
+  )
+  expect are_incompatible(pets[0], pets[1])
+}
+
 test "a mistake is refused with its line" {
   (row, message) = each(
     (" ,dog,9:00,10:00,1,1,1,,", "the pet has no name"),
