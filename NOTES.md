@@ -13,3 +13,16 @@
 4. A pet on the timetable gets its full bath, drying and table work, in that order, and has exactly one place to be from its arrival to its pickup.
 5. No appointment goes missing: each is on the timetable, or is listed as left off with a true reason.
 6. No appointment is left off if it would fit around the printed timetable.
+
+## Other rules
+- The search counts appointments, whatever their length. First come, first served stands unless another timetable gets more pets in, and then an earlier arrival may be the one that's left off.
+- Where there's a choice, a pet is finished early, waits before its bath and not between stages, and keeps its kennel. On a tight day it may wait while it's wet, or be moved between kennels.
+- A pet never waits in a tub, in a dryer or on a table, and a stage is never split.
+- A contagious pet may go back to its own kennel before that's sanitized. The kennel shows KEEP EMPTY meanwhile.
+- The salon has no opening hours. A visit is within one day, and sanitation that runs past midnight is shown as in `00:14+1`.
+- The obstacles that are listed for a pet are enough to clear, and each of them matters. Clearing some other set might work too.
+- A suggested pickup is the nearest to the promised one, earlier or later. Each is worked out alone, so two suggestions may need the same place.
+- Names and kinds match without regard to case. A kind also matches with or without a final s, and by its last word. A name has to match in full.
+- `-`, `n`, `no`, `none` and `false` count as blank under `kind`, `avoids` and `contagious`. Any other word under `contagious` means that the pet is.
+- A time with no am or pm is on the 24-hour clock. An arrival before 06:00 is pointed out, in case pm was meant.
+- One mistake in either file refuses the whole run. That includes a missing column or kind, a pickup that isn't after the arrival, a number of minutes above 1,440, an unknown field in the salon's file, and a name that's repeated among pets, rooms or one room's stations.

@@ -28,6 +28,10 @@ echo 'Bo,dog,9:30,9:40,10,,,,' >> day.csv
 expect_exit 1 "$PROGRAM" salon.json day.csv
 expect_text out 'Scheduled 1 of 2 appointments.'
 
+example=$(dirname "$0")/../example
+expect_exit 1 "$PROGRAM" "$example/salon.json" "$example/day.csv"
+expect_text out 'Scheduled 7 of 8 appointments.'
+
 expect_exit 2 "$PROGRAM" salon.json missing
 expect_text err 'no such file or folder'
 
