@@ -2,12 +2,11 @@
 import csv
 import unicode
 import ./clock { Minutes, Span, Time }
+import ./mentions { Identity, Mention }
 import ./salon { Kind }
 
 pub data Stage { kind: Kind, minutes: Minutes }
 
-// `labels` are the words that describe this pet, and `avoids` those that describe the pets that it
-// can't be near. Both are in the form of unicode.name_key.
 pub data Appointment {
   name: Text,
   arrival: Time,
@@ -15,8 +14,8 @@ pub data Appointment {
   bath: Minutes,
   dry: Minutes,
   grooming: Minutes,
-  labels: List<Text> = [],
-  avoids: List<Text> = [],
+  identity: Identity,
+  avoids: List<Mention> = [],  // the pets that it can't be near
   contagion: Text? = none,
 } where arrival < pickup
 
@@ -32,13 +31,16 @@ pub fn Appointment.stages(self) -> List<Stage> {
   stages
 }
 
+pub spec fn cannot_be_near(pet: Appointment, other: Appointment) -> Bool {
+  any mention in pet.avoids { mentions.refers_to(mention, other.identity) }
+}
+
 // It's enough that one of the two can't be near the other.
 pub fn are_incompatible(a: Appointment, b: Appointment) -> Bool {
-  claim result
-    == ((any word in a.avoids { b.labels.has(word) })
-      or any word in b.avoids { a.labels.has(word) })
+  claim result == (cannot_be_near(a, b) or cannot_be_near(b, a))
 
-  a.avoids.any(word => b.labels.has(word)) or b.avoids.any(word => a.labels.has(word))
+  a.avoids.any(mention => mention.matches(b.identity))
+    or b.avoids.any(mention => mention.matches(a.identity))
 }
 
 pub data InvalidAppointments { message: Text }
@@ -53,25 +55,10 @@ const list_separators = ascii_set(",;\n")
 
 fn says_no(cell: Str) -> Bool { ways_to_say_no.has(unicode.name_key(cell)) }
 
-fn listed_words(cell: Str) -> List<Text> {
+fn listed_entries(cell: Str) -> List<Text> {
   cell.split_in(list_separators)
-    .filter(word => not says_no(word))
-    .map(word => unicode.name_key(word))
-}
-
-// A kind matches with or without a final s, and by its last word, so that a pet that avoids "dogs"
-// is kept from a "large dog".
-fn labels_for(name: Str, kinds: [Text]) -> List<Text> {
-  var labels: List<Text> = ["all", unicode.name_key(name)]
-  for kind in kinds {
-    singular = kind.trim_suffix("s")
-    for form in [singular, (singular.words().last() else singular)] {
-      labels.push_unique(form)
-      labels.push_unique("{form}s")
-    }
-  }
-
-  labels
+    .filter(entry => not says_no(entry))
+    .map(entry => unicode.name_key(entry))
 }
 
 fn cell(reader: csv.Reader, column: Str) -> Str {
@@ -99,7 +86,7 @@ fn read_row(reader: csv.Reader) -> Appointment {
   if name.is_empty() { fail invalid_row(reader, "the pet has no name") }
 
   // A dog with no kind would be put in with the pets that avoid dogs.
-  kinds = listed_words(cell(reader, "kind"))
+  kinds = listed_entries(cell(reader, "kind"))
   if kinds.is_empty() {
     fail invalid_row(reader, "{name} needs a kind, such as dog or cat")
   }
@@ -121,8 +108,8 @@ fn read_row(reader: csv.Reader) -> Appointment {
     bath: read_minutes(reader, "bath"),
     dry: read_minutes(reader, "dry"),
     grooming: read_minutes(reader, "table"),
-    labels: labels_for(name, kinds),
-    avoids: listed_words(cell(reader, "avoids")),
+    identity: Identity(name, kinds),
+    avoids: listed_entries(cell(reader, "avoids")).map(entry => Mention(entry)),
     contagion: if says_no(contagion) { none } else { contagion },
   }
 }

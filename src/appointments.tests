@@ -16,8 +16,8 @@ test "a spreadsheet's export, with its own columns, order and blank rows" {
       bath: 20,
       dry: 0,
       grooming: 35,
-      labels: ["all", "rex", "dog", "dogs", "large dog", "large dogs"],
-      avoids: ["cats", "bo"],
+      identity: Identity { name: ["rex"], kinds: ["dog", "large", "dog"] },
+      avoids: [Mention { text: "cats", words: ["cats"] }, Mention { text: "bo", words: ["bo"] }],
       contagion: "Ringworm",
     },
   ]
@@ -46,7 +46,7 @@ test "a pet avoids others by name, by kind or altogether, and it works both ways
 }
 
 test "a dog is a dog, however its kind is worded" {
-  kind = each("dog", "Dogs", "large dog", "poodle; dog")
+  kind = each("dog", "Dogs", "large dog", "poodle; dog", "dog (large)", "\"dog (large, old)\"")
   pets = parse(
     "{heading}Rex,{kind},9:00,10:00,1,1,1,,\nMilo,cat,9:00,10:00,1,1,1,{each("dog", "dogs")},"
   )

@@ -121,6 +121,19 @@ test "pets that keep a room closed between them are given on one line" with scen
   })
 }
 
+test "a pet is kept from a kind that's worded differently, beside one that isn't" with scenarios {
+  (kind, avoids) = each(("dog (large)", "dogs"), ("large  dog", "large dogs"))
+  rows = [
+    "Rex,{kind},9:00,9:20,20,,,,",
+    "Milo,cat,9:10,9:20,,10,,{avoids},",
+    "Bo,large dog,12:00,12:20,20,,,,",
+  ]
+  with_day(rows.map(row => row[..]), () => {
+    expect run_command("salon.json day.csv --tries 0").stdout
+      .contains("09:00-09:20  Milo can't share Wash with Rex\n")
+  })
+}
+
 test "likely slips are pointed out above the timetable" with scenarios {
   with_day(["Rex,dog,1:00,2:00,20,,,cats,", "Milo,cat,6:00,7:00,20,,,Rexx; rex,"], () => {
     outcome = run_command("salon.json day.csv")

@@ -2,6 +2,7 @@
 // program's rules.
 import random
 import ./appointments { Appointment }
+import ./mentions { Identity, Mention }
 import ./salon { Kind, Salon, Station }
 import ./timetable { Day, Route, Stay }
 
@@ -27,8 +28,8 @@ pub fn small_day(edit rng: random.Rng, pet_count: Size) -> Day {
       bath,
       dry,
       grooming,
-      labels: [if rng.chance(0.5) { "cat" } else { "dog" }],
-      avoids: if rng.chance(0.3) { ["dog"] } else { [] },
+      identity: Identity("P{index}", [if rng.chance(0.5) { "cat" } else { "dog" }]),
+      avoids: if rng.chance(0.3) { [Mention("dog")] } else { [] },
       contagion: if rng.chance(0.3) { "ringworm" } else { none },
     })
   }
@@ -38,7 +39,7 @@ pub fn small_day(edit rng: random.Rng, pet_count: Size) -> Day {
 }
 
 fn minds(pet: Appointment, other: Appointment) -> Bool {
-  pet.avoids.any(word => other.labels.has(word))
+  pet.avoids.any(mention => other.identity.kinds.has(mention.text))
 }
 
 // Whether a pet that isn't in `routes` may spend this minute in this station.

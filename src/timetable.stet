@@ -1,6 +1,6 @@
 // The salon's rules. The search only proposes routes, and `Timetable.of` decides whether they may
 // be printed, so nothing here relies on the search's own code.
-import ./appointments { Appointment, are_incompatible }
+import ./appointments { Appointment, are_incompatible, cannot_be_near }
 import ./clock { Span }
 import ./salon { Kind, Salon }
 
@@ -50,12 +50,11 @@ spec fn does_no_harm(
   other: Appointment,
   other_stay: Stay,
 ) -> Bool {
-  cannot_be_near = any word in pet.avoids { other.labels.has(word) }
   is_same_station = stay.station == other_stay.station
   is_same_room = room_of(salon, stay) == room_of(salon, other_stay)
   every minute in other_stay.start..other_stay.end {
     not (is_same_station and is_during(stay, minute))
-      and not (cannot_be_near and is_same_room and is_during(stay, minute))
+      and not (cannot_be_near(pet, other) and is_same_room and is_during(stay, minute))
       and not (pet.contagion is not none
         and is_same_station
         and stay.end <= minute < stay.end + salon.sanitation)

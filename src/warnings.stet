@@ -6,12 +6,11 @@ import ./clock
 const earliest_likely_arrival = 6 * 60
 
 pub fn list(pets: [Appointment]) -> List<Text> {
-  known = Set.of(pets.flat_map(pet => pet.labels))
   var warnings = List<Text>()
   for pet in pets {
-    for word in pet.avoids {
-      if not known.has(word) {
-        warnings.push("{pet.name} avoids \"{word}\", which is no pet's name or kind today.")
+    for mention in pet.avoids {
+      if not pets.any(other => mention.matches(other.identity)) {
+        warnings.push("{pet.name} avoids \"{mention.text}\", which is no pet's name or kind today.")
       }
     }
 

@@ -1,0 +1,80 @@
+// Which pets an entry under `avoids` refers to. Text is compared word by word, so that spacing,
+// punctuation and the order of a kind's words can't put incompatible pets together.
+import unicode
+
+// The words of a pet's name, and those of all its kinds.
+pub data Identity { name: List<Text>, kinds: List<Text> }
+
+// One entry under `avoids`, such as "large dogs". `text` is only for messages.
+pub data Mention { text: Text, words: List<Text> }
+
+pub fn Identity.new(name: Str, kinds: [Text]) -> Identity {
+  Identity { name: words_of(name), kinds: kinds.flat_map(kind => words_of(kind)) }
+}
+
+pub fn Mention.new(text: Str) -> Mention { Mention { text, words: words_of(text) } }
+
+fn is_between_words(c: Char) -> Bool {
+  not unicode.is_printable(c)
+    or c == ' '
+    or (unicode.is_punctuation_or_symbol(c) and unicode.category(c) != :other_symbol)
+}
+
+// Returns the words in the form of unicode.name_key. A text such as "?" is its own word.
+fn words_of(text: Str) -> List<Text> {
+  var visible = ""
+  for c in text.chars {
+    if not unicode.is_default_ignorable(c) { visible.push_char(c) }
+  }
+
+  key = unicode.name_key(visible)
+  words: List<Text> = unicode
+    .split_where(key, c => is_between_words(c))
+    .filter(word => not word.is_empty())
+    .map(word => copy word)
+  if words.is_empty() { [key] } else { words }
+}
+
+spec fn is_plural_of(plural: [u8], word: [u8]) -> Bool {
+  plural == word + "s"
+    or plural == word + "es"
+    or (word.last() == 'y' and plural == word[..word.size - 1] + "ies")
+}
+
+spec fn is_kind_of(word: [u8], pet: Identity) -> Bool {
+  any kind in pet.kinds {
+    word == kind.bytes or is_plural_of(word, kind) or is_plural_of(kind, word)
+  }
+}
+
+// An entry refers to every pet if it's "all", to the pet whose whole name it is, and to each pet
+// that has all of its words among its kinds, in the singular or the plural.
+pub spec fn refers_to(mention: Mention, pet: Identity) -> Bool {
+  opaque
+
+  (mention.words.size == 1 and mention.words[0] == "all")
+    or mention.words == pet.name
+    or every word in mention.words { is_kind_of(word, pet) }
+}
+
+fn is_plural(plural: [u8], word: [u8]) -> Bool {
+  claim result == is_plural_of(plural, word)
+
+  plural.strip_suffix("s") == word
+    or plural.strip_suffix("es") == word
+    or (word.strip_suffix("y") is some(stem) and plural.strip_suffix("ies") == stem)
+}
+
+fn Identity.has_kind(self, word: Str) -> Bool {
+  claim result == is_kind_of(word, self)
+
+  @kinds.any(kind => word == kind or is_plural(word, kind) or is_plural(kind, word))
+}
+
+pub fn Mention.matches(self, pet: Identity) -> Bool {
+  claim result == refers_to(self, pet)
+
+  (@words.size == 1 and @words[0] == "all")
+    or @words == pet.name
+    or @words.all(word => pet.has_kind(word))
+}
