@@ -50,7 +50,7 @@ A CSV file, like [example/day.csv](example/day.csv), has these columns in any or
 | `avoids` | The names or kinds that it can't be near, as in `Rex; cats`, or `all`. Only one of two pets has to say so |
 | `contagious` | Blank or `no` if it's healthy, and otherwise what it has |
 
-A word under `avoids` that matches nobody is pointed out above the timetable, in case it's a typo.
+An entry under `avoids` that matches no other pet is pointed out above the timetable, in case it's a typo. So is a kind that it nearly matches, as `dogs` does `bulldog`.
 
 ## The search
 Pets are booked in order of arrival. If some don't fit, the program tries up to 50,000 rearrangements to get more in, or as many as `--tries N` says. The same files and options always give the same timetable. An overbooked day of 80 pets takes about 2 seconds, and one of 1,000 about 40.

@@ -78,3 +78,20 @@ pub fn Mention.matches(self, pet: Identity) -> Bool {
     or @words == pet.name
     or @words.all(word => pet.has_kind(word))
 }
+
+// Returns a word of the pet's kinds that ends in one of the entry's, as "bulldog" does for "dogs",
+// if the entry would match but for that. It isn't taken as a match, since "female" ends in "male".
+pub fn Mention.near_miss(self, pet: Identity) -> Text? {
+  missing = @words.filter(word => not pet.has_kind(word))
+  [word] = missing else return none
+  pet.kinds.first_where(kind => ends_in_word(kind, word))
+}
+
+fn ends_in_word(compound: [u8], word: [u8]) -> Bool {
+  for start in 1..compound.size {
+    ending = compound[start..]
+    if ending == word or is_plural(ending, word) or is_plural(word, ending) { return true }
+  }
+
+  false
+}

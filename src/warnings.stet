@@ -1,16 +1,37 @@
 // Entries that are valid, but may be slips that would put incompatible pets together.
 import ./appointments { Appointment }
 import ./clock
+import ./mentions { Mention }
 
 // An earlier arrival is probably an afternoon one that lacks its "pm".
 const earliest_likely_arrival = 6 * 60
 
+fn unmatched_warning(pets: [Appointment], index: Size, mention: Mention) -> Text? {
+  for other_index, other in pets {
+    if other_index != index and mention.matches(other.identity) { return none }
+  }
+
+  pet = pets[index]
+  is_own = mention.matches(pet.identity)
+  if is_own and pets.size == 1 { return none }
+  whose = if is_own { "no other pet's" } else { "no pet's" }
+  "{pet.name} avoids \"{mention.text}\", which is {whose} name or kind today."
+}
+
+// The warning names no pet, so that it's given once however many it applies to.
+fn near_miss_warning(mention: Mention, other: Appointment) -> Text? {
+  if mention.matches(other.identity) { return none }
+  kind = try mention.near_miss(other.identity)
+  "\"{mention.text}\" doesn't match the kind \"{kind}\". If it should, give that pet both kinds."
+}
+
 pub fn list(pets: [Appointment]) -> List<Text> {
   var warnings = List<Text>()
-  for pet in pets {
+  for index, pet in pets {
     for mention in pet.avoids {
-      if not pets.any(other => mention.matches(other.identity)) {
-        warnings.push("{pet.name} avoids \"{mention.text}\", which is no pet's name or kind today.")
+      if unmatched_warning(pets, index, mention) is some(warning) { warnings.push(warning) }
+      for other in pets {
+        if near_miss_warning(mention, other) is some(warning) { warnings.push_unique(warning) }
       }
     }
 
