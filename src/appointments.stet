@@ -114,6 +114,15 @@ fn read_row(reader: csv.Reader) -> Appointment {
   }
 }
 
+// Two stray quotes, such as ditto marks, make one cell of all the rows between them. That's valid
+// CSV, and in a column that we ignore, those appointments would go missing.
+fn holds_a_row(text: Str, column_count: Size) -> Bool {
+  pieces = text.split_in(ascii_set(",\n"))
+  text.has('\n')
+    and text.count(",") >= column_count - 1
+    and pieces.count(piece => clock.parse(unicode.trim(piece)) is not none) >= 2
+}
+
 fn read_rows(text: Str) -> List<Appointment> {
   var reader = csv.named_reader(text, ',')
   reader.rename_columns(name => unicode.name_key(name))
@@ -125,6 +134,10 @@ fn read_rows(text: Str) -> List<Appointment> {
   var pets = List<Appointment>(), names = Set<Text>()
   while reader.next() {
     if reader.row.all(each_cell => each_cell.is_blank()) { continue }
+    if reader.row.any(each_cell => holds_a_row(each_cell, reader.names.size)) {
+      fail invalid_row(reader, "a quoted cell runs on into the next row, so look for a stray quote")
+    }
+
     pet = read_row(reader)
     if not names.add(unicode.name_key(pet.name)) {
       fail invalid_row(reader, "two pets are named \"{pet.name}\", so add the owners' names")

@@ -1,3 +1,5 @@
+import random
+
 const heading = "pet,kind,arrival,pickup,bath,dry,table,avoids,contagious\n"
 
 fn refusal(text: Str) -> Text {
@@ -72,4 +74,59 @@ test "a missing column or cell isn't taken for a blank one" {
     == "the first line lacks these columns: contagious"
   expect refusal("").starts_with("the first line lacks these columns: pet, kind")
   expect refusal("{heading}Rex,dog,9:00,10:00,1,1,1,").starts_with("line 2: ")
+}
+
+test "stray quotes can't hide an appointment, wherever their column is" {
+  text = each(
+    "{heading.trim()},notes\nRex,dog,9:00,10:00,1,1,1,,,\"\nBo,dog,9:00,10:00,1,1,1,,,\"\n",
+    "notes,{heading}\",Rex,dog,9:00,10:00,1,1,1,,\n\",Bo,dog,9:00,10:00,1,1,1,,\n",
+    "{heading}Rex,dog,9:00,10:00,1,1,1,\",\nBo,dog,9:00,10:00,1,1,1,\",\n",
+  )
+  expect refusal(text)
+    == "line 2: a quoted cell runs on into the next row, so look for a stray quote"
+}
+
+test "a note may have several lines, and times or commas in them" {
+  note = each("Call at\n9:00, 9:30, 10:00", "a, b, c, d, e, f,\ng, h, i, j, k")
+  expect parse("notes,{heading}\"{note}\",Rex,dog,9:00,10:00,1,1,1,,").size == 1
+}
+
+data Row { arrival: Time, stay: Time, work: [Minutes; 3], is_cat: Bool, is_contagious: Bool }
+
+test "every row is read, and each cell from its own column" (rows: List<Row>, seed: u64) {
+  var order = copy columns, rng = random.new(seed)
+  rng.shuffle(edit order)
+  var text = order.join(","), expected = List<Appointment>()
+  for index, row in rows {
+    pickup = Time.of(row.arrival + row.stay + 1) else continue
+    (kind, avoids) = if row.is_cat { ("cat", "dogs") } else { ("dog", "p0") }
+    pet = Appointment {
+      name: "P{index}",
+      arrival: row.arrival,
+      pickup,
+      bath: row.work[0],
+      dry: row.work[1],
+      grooming: row.work[2],
+      identity: Identity { name: ["p{index}"], kinds: [kind] },
+      avoids: [Mention { text: avoids, words: [avoids] }],
+      contagion: if row.is_contagious { "fleas" } else { none },
+    }
+
+    cells: List<Text> = order.map(column => match column {
+      "pet" => "P{index}"
+      "kind" => "{kind}"
+      "arrival" => clock.format(row.arrival)
+      "pickup" => clock.format(pickup)
+      "bath" => "{row.work[0]}"
+      "dry" => "{row.work[1]}"
+      "table" => "{row.work[2]}"
+      "avoids" => "{avoids}"
+      else => pet.contagion else ""
+    })
+
+    text += "\n" + cells.join(",")
+    expected.push(pet)
+  }
+
+  expect parse(text) == expected
 }
