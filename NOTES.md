@@ -20,7 +20,7 @@
 - A pet never waits in a tub, in a dryer or on a table, and a stage is never split.
 - A contagious pet may go back to its own kennel before that's sanitized. The kennel shows KEEP EMPTY meanwhile.
 - The salon has no opening hours. A visit is within one day, and sanitation that runs past midnight is shown as in `00:14+1`.
-- The obstacles that are listed for a pet are enough to clear, and each of them matters. Clearing some other set might work too.
+- The lines that are listed for a pet are enough to clear, and each of them matters. Clearing some other set might work too. A line about a room names every incompatible pet that's there in that time, while ours is in the salon.
 - A suggested pickup is the nearest to the promised one, earlier or later. Each is worked out alone, so two suggestions may need the same place.
 - Names and kinds are compared word by word, whatever their case, spacing or punctuation. A name has to match in full. Otherwise an entry under `avoids` matches a pet that has each of its words among its kinds, in any order, and with or without a plural in -s, -es or -ies. So `large dogs` matches `dog (large)` and not `dog`, and `cats` also matches `cat-friendly dog`.
 - `-`, `n`, `no`, `none` and `false` count as blank under `kind`, `avoids` and `contagious`. Any other word under `contagious` means that the pet is.

@@ -38,7 +38,7 @@ pub fn small_day(edit rng: random.Rng, pet_count: Size) -> Day {
   Day { salon: Salon { sanitation: rng.below(4), rooms, stations }, pets }
 }
 
-fn minds(pet: Appointment, other: Appointment) -> Bool {
+pub fn minds(pet: Appointment, other: Appointment) -> Bool {
   pet.avoids.any(mention => other.identity.kinds.has(mention.text))
 }
 

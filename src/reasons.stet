@@ -1,6 +1,7 @@
 // Why an appointment was left off.
 import ./appointments { Appointment }
 import ./clock { Span, Time }
+import ./findings { Finding }
 import ./fitting
 import ./obstacles { Obstacle }
 import ./salon { Kind, Salon }
@@ -10,7 +11,7 @@ pub type Reason =
   | no_station(Kind)  // The salon has none at all.
   | too_little_time(needed: Int, allowed: Int)
   // The pet would fit without these, and wouldn't if any one of them were put back.
-  | blocked(List<Obstacle>)
+  | blocked(List<Finding>)
 
 // Moves each candidate to `passable` if the pet still fits around it, and else to `blocking`. Most
 // obstacles don't matter, so they're tried in halves and not one by one.
@@ -39,6 +40,19 @@ fn blocking_obstacles(salon: Salon, pet: Appointment, candidates: [Obstacle]) ->
   blocking.sorted_by(obstacle => obstacle.closed.start)
 }
 
+// A finding may clear more than the obstacles that it was made from, since it has all that happens
+// in a room for its whole time. That can leave another with nothing to add.
+fn findings_that_matter(salon: Salon, pet: Appointment, in_the_way: [Obstacle]) -> List<Finding> {
+  var kept = findings.describe(salon, blocking_obstacles(salon, pet, in_the_way), in_the_way)
+  for index in reverse 0..kept.size {
+    var rest = copy kept
+    _ = rest.remove(index)
+    if fitting.fits(salon, pet, findings.left_after(salon, in_the_way, rest)) { kept = rest }
+  }
+
+  kept
+}
+
 fn obstacles_for(timetable: Timetable, pet: Appointment) -> List<Obstacle> {
   obstacles.list(timetable.day, timetable.routes, pet, obstacles.neighbors(timetable.day, pet))
 }
@@ -59,7 +73,7 @@ pub fn why_left_off(timetable: Timetable, pet: Appointment) -> List<Reason> {
   if needed > allowed { reasons.push(:too_little_time(needed, allowed)) }
   if not reasons.is_empty() { return reasons }
 
-  [:blocked(blocking_obstacles(salon, pet, obstacles_for(timetable, pet)))]
+  [:blocked(findings_that_matter(salon, pet, obstacles_for(timetable, pet)))]
 }
 
 // The pickup nearest to the promised one with which the pet would fit around the timetable.

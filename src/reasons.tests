@@ -31,11 +31,12 @@ test "the named obstacles are real, each of them matters, and nothing else does"
   for index, pet in day.pets {
     if not plan.routes[index].is_empty() { continue }
     found = why_left_off(plan, pet)
-    [:blocked(named)] = found else {
+    [:blocked(_)] = found else {
       expect not found.is_empty() and not fits_around(day.salon, pet, [])
       continue
     }
 
+    named = blocking_obstacles(day.salon, pet, obstacles_for(plan, pet))
     others = obstacles_for(plan, pet).filter(obstacle => not named.has(obstacle))
     expect not named.is_empty() and fits_around(day.salon, pet, others)
     for obstacle in named {

@@ -3,8 +3,7 @@ import printf
 import unicode
 import ./appointments { Appointment }
 import ./clock { Span }
-import ./minute_set { MinuteSet }
-import ./obstacles { Obstacle }
+import ./findings { Finding }
 import ./reasons { Reason }
 import ./salon { Salon }
 import ./timetable { Day, Stay, Timetable }
@@ -39,45 +38,21 @@ fn pet_entry(timetable: Timetable, pet: Size) -> Text {
   ]))
 }
 
-data Finding { span: Span, text: Text }
-
-// Returns none for an obstacle that closes a whole room, which `room_findings` words.
-fn station_finding(day: Day, pet: Appointment, obstacle: Obstacle) -> Finding? {
-  other = day.pets[obstacle.other].name
-  station = station_name(day.salon, obstacle.stay.station)
-  text = match obstacle.cause {
-    :occupied => "{station} is taken by {other}"
-    :being_sanitized => "{station} is blocked for sanitation after {other}"
-    :needed_clean => "{station} would have to be sanitized after {pet.name}, in time for {other}"
-    :incompatible => return none
+fn finding_text(day: Day, pet: Appointment, finding: Finding) -> Text {
+  names: List<Text> = finding.others.map(other => day.pets[other].name)
+  others = names.join(", ")
+  place = if finding.cause is :incompatible {
+    day.salon.rooms[finding.place]
+  } else {
+    station_name(day.salon, finding.place)
   }
 
-  Finding { span: obstacle.closed, text }
-}
-
-// One finding for each unbroken time that the room is closed, however many pets pass through it.
-fn room_findings(day: Day, pet: Appointment, room: Size, blocking: [Obstacle]) -> List<Finding> {
-  in_room = blocking.filter(obstacle => {
-    obstacle.cause is :incompatible and day.salon.stations[obstacle.stay.station].room == room
-  })
-
-  var closed = MinuteSet.empty()
-  for obstacle in in_room { closed.add(obstacle.closed) }
-  closed.spans.map(span => {
-    var names = List<Text>()
-    for obstacle in in_room {
-      if obstacle.closed.overlaps(span) { names.push_unique(day.pets[obstacle.other].name) }
-    }
-
-    Finding { span, text: "{pet.name} can't share {day.salon.rooms[room]} with {names.join(", ")}" }
-  })
-}
-
-fn obstacle_rows(day: Day, pet: Appointment, blocking: [Obstacle]) -> Text {
-  var findings = blocking.filter_map(obstacle => station_finding(day, pet, obstacle))
-  for room in 0..day.salon.rooms.size { findings.append(room_findings(day, pet, room, blocking)) }
-  findings.sort_by(finding => finding.span.start)
-  rows(findings.map(finding => [finding.span.text(), finding.text]))
+  match finding.cause {
+    :occupied => "{place} is taken by {others}"
+    :being_sanitized => "{place} is blocked for sanitation after {others}"
+    :needed_clean => "{place} would have to be sanitized after {pet.name}, in time for {others}"
+    :incompatible => "{pet.name} can't share {place} with {others}"
+  }
 }
 
 fn reason_text(day: Day, pet: Appointment, reason: Reason) -> Text {
@@ -86,7 +61,8 @@ fn reason_text(day: Day, pet: Appointment, reason: Reason) -> Text {
     :no_station(kind) => line("  The salon has no {kind.noun}.")
     :too_little_time(needed, allowed) =>
       line("  The work takes {needed} minutes, but pickup is only {allowed} after arrival.")
-    :blocked(blocking) => line("  It would fit, except that:") + obstacle_rows(day, pet, blocking)
+    :blocked(found) => line("  It would fit, except that:")
+      + rows(found.map(finding => [finding.span.text(), finding_text(day, pet, finding)]))
   }
 }
 

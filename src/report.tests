@@ -21,3 +21,113 @@ test "each pet is listed once, with its stays or with a reason" (seed: u64) {
     expect above_pets.contains(heading) == plan.routes[index].is_empty()
   }
 }
+
+test "a line isn't given if clearing another would be enough" {
+  salon_text = """
+    \{"sanitation_minutes": 0, "rooms": [
+      \{"name": "Back", "kennels": ["K1", "K2", "K3"]}, \{"name": "Front", "tables": ["Table"]}
+    ]}
+    """
+  pets = [
+    "Rex,dog,9:20,10:10,,,10,,",
+    "Bo,dog,9:20,9:30,,,10,,",
+    "Pip,dog,9:00,9:40,,,10,,",
+    "Milo,cat,9:20,9:50,,,10,dogs,",
+  ]
+  expect text(search.schedule(day_of(pets, salon_text), tries: 50))
+    .contains("except that:\n  09:10-10:10  Milo can't share Back with Pip, Rex\n\n")
+}
+
+// A printed line, with the pets that it ends with taken apart from its wording.
+data Printed { span: Span, wording: Text, others: List<Text> }
+
+fn printed_obstacles(entry: Str) -> List<Printed> {
+  entry.lines().filter_map(printed => {
+    (times, some(sentence)) = printed.trim().cut_text("  ") else return none
+    (before_names, _) = sentence.cut_text(", P")
+    (wording, _) = before_names.cut_last(' ')
+    Printed {
+      span: Span { start: try clock.parse(times[..5]), end: try clock.parse(times[6..]) },
+      wording,
+      others: sentence[wording.size + 1..].split_text(", ").map(name => copy name),
+    }
+  })
+}
+
+// Everything that a line could truly say about why the pet can't be in this station in this minute,
+// as a wording and a name. It's worked out from the timetable alone.
+fn truths(plan: Timetable, pet: Appointment, station: Size, minute: Int) -> List<(Text, Text)> {
+  salon = plan.day.salon
+  room = salon.stations[station].room
+  place = "S{station} (R{room})"
+  var found = List<(Text, Text)>()
+  for index, other in plan.day.pets {
+    for stay in plan.routes[index] {
+      is_there = stay.start <= minute < stay.end
+      if is_there and (model.minds(pet, other) or model.minds(other, pet)) {
+        if salon.stations[stay.station].room == room {
+          found.push(("{pet.name} can't share R{room} with", other.name))
+        }
+      } else if stay.station != station {
+        continue
+      } else if is_there {
+        found.push(("{place} is taken by", other.name))
+      } else if other.contagion is not none and 0 <= minute - stay.end < salon.sanitation {
+        found.push(("{place} is blocked for sanitation after", other.name))
+      } else if pet.contagion is not none and 0 < stay.start - minute <= salon.sanitation {
+        found.push(("{place} would have to be sanitized after {pet.name}, in time for", other.name))
+      }
+    }
+  }
+
+  found
+}
+
+fn Printed.says(self, truth: (Text, Text), minute: Int) -> Bool {
+  @span.start <= minute < @span.end and @wording == truth.0 and @others.has(truth.1)
+}
+
+fn fits_once_cleared(plan: Timetable, pet: Appointment, cleared: [Printed]) -> Bool {
+  model.can_visit(plan.day.salon, pet, (station, minute) => {
+    truths(plan, pet, station, minute)
+      .all(truth => cleared.any(printed => printed.says(truth, minute)))
+  })
+}
+
+fn expect_true(plan: Timetable, pet: Appointment, printed: Printed) {
+  var seen = Set<Text>()
+  for minute in printed.span.start..printed.span.end {
+    here = List
+      .filled_by(plan.day.salon.stations.size, station => station)
+      .flat_map(station => truths(plan, pet, station, minute))
+      .filter(truth => truth.0 == printed.wording)
+    expect here.any(truth => printed.says(truth, minute))
+    if printed.wording.contains("can't share") and pet.arrival <= minute < pet.pickup {
+      expect here.all(truth => printed.says(truth, minute))
+    }
+
+    seen.extend(here.map(truth => truth.1))
+  }
+
+  expect printed.others.all(name => seen.has(name))
+}
+
+// A line that isn't needed is rare, so each seed makes several days.
+test "the printed lines are true, enough to clear, and each of them matters" (seed: u64) {
+  var rng = random.new(seed)
+  for _ in 0..5 {
+    plan = search.schedule(model.small_day(edit rng, 10), tries: 0)
+    for index, pet in plan.day.pets {
+      if not plan.routes[index].is_empty() { continue }
+      entry = left_off_entry(plan, pet)
+      if not entry.contains("It would fit, except that:") { continue }
+
+      lines = printed_obstacles(entry)
+      expect not lines.is_empty() and fits_once_cleared(plan, pet, lines)
+      for at, printed in lines {
+        expect_true(plan, pet, printed)
+        expect not fits_once_cleared(plan, pet, lines[..at] + lines[at + 1..])
+      }
+    }
+  }
+}
