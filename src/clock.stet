@@ -8,6 +8,8 @@ pub type Minutes = Int where 0 <= it <= minutes_per_day
 // The minutes from `start` up to, but not including, `end`.
 pub data Span { start: Int, end: Int }
 
+pub spec fn Span.contains(self, minute: Int) -> Bool { @start <= minute < @end }
+
 pub fn Span.overlaps(self, other: Span) -> Bool { max(@start, other.start) < min(@end, other.end) }
 
 pub fn Span.text(self) -> Text { "{format(@start)}-{format(@end)}" }

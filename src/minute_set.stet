@@ -3,10 +3,25 @@ import ./clock { Span }
 
 // The spans are in order, and none is empty or touches another.
 pub type MinuteSet { pub readonly spans: List<Span> = [] }
+  claim every span in @spans { span.start < span.end }
+  claim every j in 0..@spans.size {
+    every i in 0..j { @spans[i].end < @spans[j].start }
+  }
 
-pub fn MinuteSet.empty() -> MinuteSet { MinuteSet {} }
+// The minutes that the spans stand for.
+pub spec fn MinuteSet.contains(self, minute: Int) -> Bool {
+  any span in @spans { span.contains(minute) }
+}
+
+pub fn MinuteSet.empty() -> MinuteSet {
+  claim every minute: Int { not result.contains(minute) }
+
+  MinuteSet {}
+}
 
 pub fn MinuteSet.of(span: Span) -> MinuteSet {
+  claim every minute: Int { result.contains(minute) == span.contains(minute) }
+
   var set = MinuteSet {}
   set.add(span)
   set
@@ -14,28 +29,59 @@ pub fn MinuteSet.of(span: Span) -> MinuteSet {
 
 // Returns the longest run of the set's minutes that has `minute` in it.
 pub fn MinuteSet.run_at(self, minute: Int) -> Span? {
+  claim (result is not none) == @contains(minute)
+  claim if result is some(run) {
+    run.contains(minute)
+      and (every inside in run.start..run.end { @contains(inside) })
+      and not @contains(run.start - 1)
+      and not @contains(run.end)
+  }
+
   @spans.first_where(span => span.start <= minute < span.end)
 }
 
-pub fn MinuteSet.has(self, minute: Int) -> Bool { @run_at(minute) is not none }
+pub fn MinuteSet.has(self, minute: Int) -> Bool {
+  claim result == @contains(minute)
+
+  @run_at(minute) is not none
+}
 
 pub fn MinuteSet.covers(self, span: Span) -> Bool {
+  claim if span.start < span.end {
+    result == every minute in span.start..span.end { @contains(minute) }
+  }
+
+  prove if @run_at(span.start) is some(run) { not @contains(run.end) }
   @spans.any(run => run.start <= span.start and span.end <= run.end)
 }
 
 // Returns the first minute of `window` that's in the set.
 pub fn MinuteSet.first_in(self, window: Span) -> Int? {
+  claim if result is some(first) { window.contains(first) and @contains(first) }
+  claim every minute in window.start..(result else window.end) { not @contains(minute) }
+
   run = try @spans.first_where(span => span.overlaps(window))
   max(run.start, window.start)
 }
 
 pub fn MinuteSet.last_in(self, window: Span) -> Int? {
+  claim if result is some(last) { window.contains(last) and @contains(last) }
+  claim every minute in window.start..window.end {
+    if @contains(minute) { result is some(last) and minute <= last }
+  }
+
   run = try @spans.last_where(span => span.overlaps(window))
   min(run.end, window.end) - 1
 }
 
 // Does nothing if `span` ends at or before its start, and nor does `remove`.
 pub fn MinuteSet.add(edit self, span: Span) {
+  claim every minute: Int {
+    @contains(minute) == ((old self).contains(minute) or span.contains(minute))
+  }
+
+  claim never panics
+
   if span.start >= span.end { return }
   first = @spans.partition_point(run => run.end < span.start)
   end = @spans.partition_point(run => run.start <= span.end)
@@ -50,6 +96,12 @@ pub fn MinuteSet.add(edit self, span: Span) {
 }
 
 pub fn MinuteSet.remove(edit self, span: Span) {
+  claim every minute: Int {
+    @contains(minute) == ((old self).contains(minute) and not span.contains(minute))
+  }
+
+  claim never panics
+
   if span.start >= span.end { return }
   first = @spans.partition_point(run => run.end <= span.start)
   end = @spans.partition_point(run => run.start < span.end)
@@ -58,6 +110,19 @@ pub fn MinuteSet.remove(edit self, span: Span) {
   before = Span { start: @spans[first].start, end: span.start }
   after = Span { start: span.end, end: @spans[end - 1].end }
   @spans.remove_range(first, end)
+  prove every minute: Int {
+    @contains(minute) == ((old self).contains(minute) and not before.start <= minute < after.end)
+  }
+
+  spec emptied = self
   if after.start < after.end { @spans.insert(first, after) }
+  prove every minute: Int {
+    @contains(minute) == (emptied.contains(minute) or after.contains(minute))
+  }
+
+  spec with_after = self
   if before.start < before.end { @spans.insert(first, before) }
+  prove every minute: Int {
+    @contains(minute) == (with_after.contains(minute) or before.contains(minute))
+  }
 }

@@ -38,6 +38,37 @@ pub type Timetable { pub readonly day: Day, pub readonly routes: List<Route> }
     }
   }
 
+// Rules 1 to 4 of NOTES.md, which are all that a Timetable claims.
+pub spec fn keeps_rules(day: Day, routes: [Route]) -> Bool {
+  routes.size == day.pets.size
+    and (every pet in 0..routes.size {
+      routes[pet].is_empty() or is_visit(day.salon, day.pets[pet], routes[pet])
+    })
+    and every a in 0..routes.size {
+      every b in 0..routes.size {
+        if a != b {
+          spares(day.salon, day.pets[a], routes[a], day.pets[b], routes[b])
+        }
+      }
+    }
+}
+
+pub spec fn is_visit(salon: Salon, pet: Appointment, route: [Stay]) -> Bool {
+  is_unbroken(salon, pet, route) and does_the_work(salon, pet, route)
+}
+
+pub spec fn spares(
+  salon: Salon,
+  pet: Appointment,
+  route: [Stay],
+  other: Appointment,
+  other_route: [Stay],
+) -> Bool {
+  every x in route {
+    every y in other_route { does_no_harm(salon, pet, x, other, y) }
+  }
+}
+
 spec fn is_during(stay: Stay, minute: Int) -> Bool { stay.start <= minute < stay.end }
 
 spec fn room_of(salon: Salon, stay: Stay) -> Int? { salon.stations.get(stay.station)?.room }
@@ -70,6 +101,14 @@ spec fn is_unbroken(salon: Salon, pet: Appointment, route: [Stay]) -> Bool {
     and (every stay in route { stay.station < salon.stations.size and stay.start < stay.end })
 }
 
+pub proof fn stays_are_in_order(salon: Salon, pet: Appointment, route: [Stay]) {
+  require is_unbroken(salon, pet, route)
+  claim every stay in route { pet.arrival <= stay.start and stay.end <= pet.pickup }
+
+  prove every i in 0..route.size { pet.arrival <= route[i].start }
+  prove every i in 0..route.size { route[route.size - 1 - i].end <= pet.pickup }
+}
+
 spec fn kind_of(salon: Salon, stay: Stay) -> Kind? { salon.stations.get(stay.station)?.kind }
 
 // Rule 4: the stays that aren't in a kennel are exactly the work that was booked, in order.
@@ -85,6 +124,7 @@ spec fn does_the_work(salon: Salon, pet: Appointment, route: [Stay]) -> Bool {
 
 fn is_whole_visit(salon: Salon, pet: Appointment, route: [Stay]) -> Bool {
   claim result == (is_unbroken(salon, pet, route) and does_the_work(salon, pet, route))
+  claim never panics
 
   if route.first()?.start != pet.arrival or route.last()?.end != pet.pickup { return false }
   if route.any(stay => stay.station >= salon.stations.size or stay.start >= stay.end) {
@@ -95,6 +135,7 @@ fn is_whole_visit(salon: Salon, pet: Appointment, route: [Stay]) -> Bool {
     if route[i - 1].end != route[i].start { return false }
   }
 
+  proof stays_are_in_order(salon, pet, route)
   stages = pet.stages()
   work = route.filter(stay => salon.stations[stay.station].kind != :kennel)
   if work.size != stages.size { return false }
@@ -115,12 +156,17 @@ fn is_harmless(
   other_route: [Stay],
 ) -> Bool {
   require every stay in route { stay.start < stay.end }
-  claim if result {
-    every x in route {
-      every y in other_route { does_no_harm(salon, pet, x, other, y) }
-    }
+  proved require route.is_empty() or is_unbroken(salon, pet, route)
+  proved require other_route.is_empty() or is_unbroken(salon, other, other_route)
+  claim if result { spares(salon, pet, route, other, other_route) }
+  claim if spares(salon, pet, route, other, other_route)
+      and spares(salon, other, other_route, pet, route) {
+    result
   }
 
+  claim never panics
+
+  proof if not route.is_empty() { stays_are_in_order(salon, pet, route) }
   must_be_apart = are_incompatible(pet, other)
   sanitation = if pet.is_contagious() { salon.sanitation } else { 0 }
   route.all(stay => other_route.all(other_stay => {
@@ -128,6 +174,10 @@ fn is_harmless(
     shares_station = stay.station == other_stay.station and blocked.overlaps(other_stay.span())
     shares_room = salon.stations[stay.station].room == salon.stations[other_stay.station].room
       and stay.span().overlaps(other_stay.span())
+
+    // If the two clash, they do so in this minute.
+    spec minute = max(stay.start, other_stay.start)
+    prove if shares_station or (must_be_apart and shares_room) { is_during(other_stay, minute) }
     not shares_station and not (must_be_apart and shares_room)
   }))
 }
@@ -135,6 +185,8 @@ fn is_harmless(
 // Returns none if the routes break a rule.
 pub fn Timetable.of(take day: Day, take routes: List<Route>) -> Timetable? {
   claim if result is some(timetable) { timetable.day == old day and timetable.routes == old routes }
+  claim (result is not none) == keeps_rules(old day, old routes)
+  claim never panics
 
   if routes.size != day.pets.size { return none }
   for pet, route in routes {
