@@ -1,9 +1,13 @@
 // What the pets that are already booked put in the way of one that isn't.
-import ./appointments { Appointment, are_incompatible }
+part proofs/obstacles
+
+import ./appointments { Appointment, are_incompatible, cannot_be_near }
 import ./clock { Span }
 import ./minute_set { MinuteSet }
 import ./salon { Salon }
-import ./timetable { Day, Route, Stay }
+import ./timetable {
+  Day, Route, Stay, get_along, is_during, is_room_for, is_visit, keeps_rules, room_of,
+}
 
 // A pet that's in the salon close enough in time to matter. `pet` is a position in Day.pets.
 pub data Neighbor { pet: Size, is_incompatible: Bool }
@@ -18,13 +22,122 @@ pub type Cause =
 // If the two are incompatible, so is the rest of that room.
 pub data Obstacle { cause: Cause, other: Size, stay: Stay, closed: Span }
 
+pub spec fn Obstacle.closes(self, salon: Salon, station: Int, minute: Int) -> Bool {
+  is_same_room = salon.stations.get(station)?.room == room_of(salon, @stay)
+  @closed.contains(minute)
+    and (station == @stay.station or (@cause is :incompatible and is_same_room))
+}
+
+pub spec fn is_open(salon: Salon, in_the_way: [Obstacle], station: Int, minute: Int) -> Bool {
+  every obstacle in in_the_way { not obstacle.closes(salon, station, minute) }
+}
+
+pub spec fn is_clear(salon: Salon, in_the_way: [Obstacle], route: [Stay]) -> Bool {
+  every stay in route {
+    every minute in stay.start..stay.end { is_open(salon, in_the_way, stay.station, minute) }
+  }
+}
+
+pub spec fn are_in_salon(salon: Salon, in_the_way: [Obstacle]) -> Bool {
+  every obstacle in in_the_way { obstacle.stay.station < salon.stations.size }
+}
+
+// What each cause means: that `other`, in `stay`, keeps `pet` out in this minute.
+pub spec fn keeps_out(
+  salon: Salon,
+  pet: Appointment,
+  other: Appointment,
+  stay: Stay,
+  cause: Cause,
+  minute: Int,
+) -> Bool {
+  must_be_apart = cannot_be_near(pet, other) or cannot_be_near(other, pet)
+  match cause {
+    :occupied => not must_be_apart and is_during(stay, minute)
+    :incompatible => must_be_apart and is_during(stay, minute)
+    :being_sanitized => other.contagion is not none and 0 <= minute - stay.end < salon.sanitation
+    :needed_clean => pet.contagion is not none and 0 < stay.start - minute <= salon.sanitation
+  }
+}
+
+pub spec fn is_real(day: Day, routes: [Route], pet: Appointment, obstacle: Obstacle) -> Bool {
+  obstacle.other < min(routes.size, day.pets.size)
+    and routes[obstacle.other].has(obstacle.stay)
+    and obstacle.stay.station < day.salon.stations.size
+    and obstacle.closed.start >= 0
+    and every minute in obstacle.closed.start..obstacle.closed.end {
+      keeps_out(day.salon, pet, day.pets[obstacle.other], obstacle.stay, obstacle.cause, minute)
+    }
+}
+
+// Whether `found` has every way in which this stay of another pet's keeps ours out.
+spec fn accounts_for(
+  day: Day,
+  pet: Appointment,
+  found: [Obstacle],
+  other: Int,
+  stay: Stay,
+) -> Bool {
+  0 <= other < day.pets.size and every cause: Cause {
+    every minute in pet.arrival..pet.pickup {
+      if keeps_out(day.salon, pet, day.pets[other], stay, cause, minute) {
+        any obstacle in found {
+          obstacle.cause == cause
+            and obstacle.other == other
+            and obstacle.stay == stay
+            and obstacle.closed.contains(minute)
+        }
+      }
+    }
+  }
+}
+
+// Whether `found` is all that `routes` put in the pet's way, and nothing else.
+pub spec fn are_obstacles(day: Day, routes: [Route], pet: Appointment, found: [Obstacle]) -> Bool {
+  (every obstacle in found { is_real(day, routes, pet, obstacle) })
+    and every other in 0..routes.size {
+      every stay in routes[other] { accounts_for(day, pet, found, other, stay) }
+    }
+}
+
+spec fn is_nearby(salon: Salon, pet: Appointment, other: Appointment) -> Bool {
+  other.arrival < pet.pickup + salon.sanitation and pet.arrival < other.pickup + salon.sanitation
+}
+
+pub spec fn are_neighbors(day: Day, pet: Appointment, nearby: [Neighbor]) -> Bool {
+  (every neighbor in nearby {
+    neighbor.pet < day.pets.size
+      and neighbor.is_incompatible
+        == (cannot_be_near(pet, day.pets[neighbor.pet])
+          or cannot_be_near(day.pets[neighbor.pet], pet))
+  })
+    and (every j in 0..nearby.size {
+      every i in 0..j { nearby[i].pet < nearby[j].pet }
+    })
+    and every index in 0..day.pets.size {
+      if is_nearby(day.salon, pet, day.pets[index]) {
+        any neighbor in nearby { neighbor.pet == index }
+      }
+    }
+}
+
 pub fn Obstacle.blocks(self, salon: Salon, stay: Stay) -> Bool {
+  proved require max(stay.station, @stay.station) < salon.stations.size
+  claim if not result {
+    every minute in stay.start..stay.end { not @closes(salon, stay.station, minute) }
+  }
+
+  claim never panics
+
   is_same_room = salon.stations[stay.station].room == salon.stations[@stay.station].room
   is_in_place = if @cause is :incompatible { is_same_room } else { stay.station == @stay.station }
   is_in_place and @closed.overlaps(stay.span())
 }
 
 pub fn neighbors(day: Day, pet: Appointment) -> List<Neighbor> {
+  claim are_neighbors(day, pet, result)
+  claim never panics
+
   sanitation = day.salon.sanitation
   around_visit = Span { start: pet.arrival - sanitation, end: pet.pickup + sanitation }
   var found = List<Neighbor>()
@@ -39,11 +152,30 @@ pub fn neighbors(day: Day, pet: Appointment) -> List<Neighbor> {
 
 // Lists the obstacles during the visit of `pet`, whose own route in `routes` has to be empty.
 pub fn list(day: Day, routes: [Route], pet: Appointment, nearby: [Neighbor]) -> List<Obstacle> {
+  proved require keeps_rules(day, routes) and are_neighbors(day, pet, nearby)
+  claim are_obstacles(day, routes, pet, result)
+  claim never panics
+
+  proof stays_are_within_visits(day, routes)
   sanitation = day.salon.sanitation
   var found = List<Obstacle>()
-  for neighbor in nearby {
+  for done, neighbor in nearby {
+    invariant every obstacle in found { is_real(day, routes, pet, obstacle) }
+    invariant every i in 0..done {
+      every stay in routes[nearby[i].pet] { accounts_for(day, pet, found, nearby[i].pet, stay) }
+    }
+
     other = neighbor.pet
-    for stay in routes[other] {
+    for at, stay in routes[other] {
+      invariant every obstacle in found { is_real(day, routes, pet, obstacle) }
+      invariant every i in 0..done {
+        every earlier in routes[nearby[i].pet] {
+          accounts_for(day, pet, found, nearby[i].pet, earlier)
+        }
+      }
+
+      invariant every i in 0..at { accounts_for(day, pet, found, other, routes[other][i]) }
+
       cause: Cause = if neighbor.is_incompatible { :incompatible } else { :occupied }
       found.push(Obstacle { cause, other, stay, closed: stay.span() })
       if day.pets[other].is_contagious() {
@@ -65,14 +197,50 @@ pub fn list(day: Day, routes: [Route], pet: Appointment, nearby: [Neighbor]) -> 
 
 // Returns, for each station, the minutes of the pet's visit when it may be there.
 pub fn openings(salon: Salon, pet: Appointment, in_the_way: [Obstacle]) -> List<MinuteSet> {
+  proved require are_in_salon(salon, in_the_way)
+  claim result.size == salon.stations.size
+  claim every station in 0..result.size {
+    every minute: Int {
+      result[station].contains(minute)
+        == (pet.arrival <= minute < pet.pickup and is_open(salon, in_the_way, station, minute))
+    }
+  }
+
+  claim never panics
+
   var rooms = List.filled(salon.rooms.size, MinuteSet.of(pet.visit()))
-  for obstacle in in_the_way {
+  for done, obstacle in in_the_way {
+    invariant rooms.size == salon.rooms.size
+    invariant every room in 0..rooms.size {
+      every minute: Int {
+        rooms[room].contains(minute)
+          == (pet.arrival <= minute < pet.pickup and every i in 0..done {
+            not (in_the_way[i].cause is :incompatible
+              and room_of(salon, in_the_way[i].stay) == room
+              and in_the_way[i].closed.contains(minute))
+          })
+      }
+    }
+
     if obstacle.cause is :incompatible {
       rooms[salon.stations[obstacle.stay.station].room].remove(obstacle.closed)
     }
   }
 
   var stations: List<MinuteSet> = salon.stations.map(station => rooms[station.room])
-  for obstacle in in_the_way { stations[obstacle.stay.station].remove(obstacle.closed) }
+  for done, obstacle in in_the_way {
+    invariant stations.size == salon.stations.size
+    invariant every station in 0..stations.size {
+      every minute: Int {
+        stations[station].contains(minute)
+          == (rooms[salon.stations[station].room].contains(minute) and every i in 0..done {
+            not (in_the_way[i].stay.station == station and in_the_way[i].closed.contains(minute))
+          })
+      }
+    }
+
+    stations[obstacle.stay.station].remove(obstacle.closed)
+  }
+
   stations
 }

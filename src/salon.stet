@@ -14,7 +14,9 @@ pub table Kind | noun: Str | activity: Str {
 
 // `room` is a position in Salon.rooms.
 pub data Station { name: Text, kind: Kind, room: Size }
+
 pub data Salon { sanitation: Minutes, rooms: List<Text>, stations: List<Station> }
+  where every station in stations { station.room < rooms.size }
 
 pub data InvalidSalon { message: Text }
 

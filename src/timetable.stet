@@ -53,6 +53,23 @@ pub spec fn keeps_rules(day: Day, routes: [Route]) -> Bool {
     }
 }
 
+// Whether `pet`, which isn't in `routes`, could be added to them on `route`.
+pub spec fn is_room_for(day: Day, routes: [Route], pet: Appointment, route: [Stay]) -> Bool {
+  is_visit(day.salon, pet, route) and every index in 0..min(routes.size, day.pets.size) {
+    get_along(day.salon, pet, route, day.pets[index], routes[index])
+  }
+}
+
+pub spec fn get_along(
+  salon: Salon,
+  pet: Appointment,
+  route: [Stay],
+  other: Appointment,
+  other_route: [Stay],
+) -> Bool {
+  spares(salon, pet, route, other, other_route) and spares(salon, other, other_route, pet, route)
+}
+
 pub spec fn is_visit(salon: Salon, pet: Appointment, route: [Stay]) -> Bool {
   is_unbroken(salon, pet, route) and does_the_work(salon, pet, route)
 }
@@ -69,12 +86,12 @@ pub spec fn spares(
   }
 }
 
-spec fn is_during(stay: Stay, minute: Int) -> Bool { stay.start <= minute < stay.end }
+pub spec fn is_during(stay: Stay, minute: Int) -> Bool { stay.start <= minute < stay.end }
 
-spec fn room_of(salon: Salon, stay: Stay) -> Int? { salon.stations.get(stay.station)?.room }
+pub spec fn room_of(salon: Salon, stay: Stay) -> Int? { salon.stations.get(stay.station)?.room }
 
 // Rules 1 to 3 of NOTES.md, minute by minute, for `pet` in `stay` and another in `other_stay`.
-spec fn does_no_harm(
+pub spec fn does_no_harm(
   salon: Salon,
   pet: Appointment,
   stay: Stay,
@@ -93,7 +110,7 @@ spec fn does_no_harm(
 }
 
 // Rule 4: the stays run without a gap from arrival to pickup.
-spec fn is_unbroken(salon: Salon, pet: Appointment, route: [Stay]) -> Bool {
+pub spec fn is_unbroken(salon: Salon, pet: Appointment, route: [Stay]) -> Bool {
   route.size > 0
     and route[0].start == pet.arrival
     and route[route.size - 1].end == pet.pickup
@@ -109,10 +126,10 @@ pub proof fn stays_are_in_order(salon: Salon, pet: Appointment, route: [Stay]) {
   prove every i in 0..route.size { route[route.size - 1 - i].end <= pet.pickup }
 }
 
-spec fn kind_of(salon: Salon, stay: Stay) -> Kind? { salon.stations.get(stay.station)?.kind }
+pub spec fn kind_of(salon: Salon, stay: Stay) -> Kind? { salon.stations.get(stay.station)?.kind }
 
 // Rule 4: the stays that aren't in a kennel are exactly the work that was booked, in order.
-spec fn does_the_work(salon: Salon, pet: Appointment, route: [Stay]) -> Bool {
+pub spec fn does_the_work(salon: Salon, pet: Appointment, route: [Stay]) -> Bool {
   booked = [(Kind.tub, pet.bath), (Kind.dryer, pet.dry), (Kind.grooming, pet.grooming)].filter(
     ((_, minutes)) => minutes > 0
   )
@@ -159,11 +176,7 @@ fn is_harmless(
   proved require route.is_empty() or is_unbroken(salon, pet, route)
   proved require other_route.is_empty() or is_unbroken(salon, other, other_route)
   claim if result { spares(salon, pet, route, other, other_route) }
-  claim if spares(salon, pet, route, other, other_route)
-      and spares(salon, other, other_route, pet, route) {
-    result
-  }
-
+  claim if get_along(salon, pet, route, other, other_route) { result }
   claim never panics
 
   proof if not route.is_empty() { stays_are_in_order(salon, pet, route) }
