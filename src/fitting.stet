@@ -2,12 +2,14 @@
 //
 // A pass forward through the stages collects every minute at which each could end. A pass backward
 // from the pickup then picks one of those for each stage, and kennels fill the gaps.
+part proofs/fitting
+
 import ./appointments { Appointment, Stage }
-import ./clock { Span }
+import ./clock { Minutes, Span, Time }
 import ./minute_set { MinuteSet }
-import ./obstacles { Obstacle }
+import ./obstacles { Obstacle, are_in_salon, is_clear, is_open }
 import ./salon { Kind, Salon }
-import ./timetable { Route, Stay }
+import ./timetable { Route, Stay, is_visit, kind_of }
 
 pub type Timing = earliest | latest
 
@@ -26,54 +28,180 @@ type Options {
   // The first entry is the arrival, and each later one has the times when a stage could end.
   progress: List<MinuteSet>,
 }
+  claim @openings.size == @salon.stations.size and @progress.size > 0
+  claim every set in @openings {
+    is_within_day(set) and not set.contains(clock.minutes_per_day - 1)
+  }
+  claim every set in @progress { is_within_day(set) }
+  claim every minute: Int {
+    @waiting.contains(minute)
+      == any station in 0..@openings.size { is_open_kennel(@salon, @openings, station, minute) }
+  }
 
 fn Options.new(salon: Salon, pet: Appointment, in_the_way: [Obstacle]) -> Options {
+  proved require are_in_salon(salon, in_the_way)
+  claim result.salon == salon and result.has_openings(pet, in_the_way)
+  claim result.has_progress(pet.arrival, pet.stages())
+  claim never panics
+
   openings = obstacles.openings(salon, pet, in_the_way)
   var waiting = MinuteSet.empty()
   for index, station in salon.stations {
+    invariant every minute: Int {
+      waiting.contains(minute)
+        == any kennel in 0..index { is_open_kennel(salon, openings, kennel, minute) }
+    }
+
     if station.kind is :kennel {
-      for span in openings[index].spans { waiting.add(span) }
+      spec before = waiting
+      for at, span in openings[index].spans {
+        invariant every minute: Int {
+          waiting.contains(minute)
+            == (before.contains(minute)
+              or any i in 0..at { openings[index].spans[i].contains(minute) })
+        }
+
+        waiting.add(span)
+      }
     }
   }
 
   arrival = MinuteSet.of(Span { start: pet.arrival, end: pet.arrival + 1 })
   var options = Options { salon, openings, waiting, progress: [arrival] }
-  for stage in pet.stages() { options.progress.push(options.end_times(stage)) }
+  stages = pet.stages()
+  for done, stage in stages {
+    invariant options.salon == salon and options.has_openings(pet, in_the_way)
+    invariant options.has_progress(pet.arrival, stages[..done])
+
+    options.progress.push(options.end_times(stage))
+  }
+
   options
 }
 
 // The times when the pet could be ready to move on from the stages in `progress`, either straight
 // away or after a wait.
 fn Options.ready_times(self) -> MinuteSet {
+  claim every time: Int {
+    result.contains(time) == is_ready(@progress[@progress.size - 1], @waiting, time)
+  }
+
+  claim is_within_day(result)
+  claim never panics
+
   done = @progress[@progress.size - 1]
   var ready = copy done
-  for run in @waiting.spans {
+  for at, run in @waiting.spans {
+    invariant is_within_day(ready)
+    invariant every time: Int {
+      ready.contains(time)
+        == (done.contains(time) or any i in 0..at { is_ready_in(done, @waiting.spans[i], time) })
+    }
+
+    prove @waiting.contains(run.end - 1)
     if done.first_in(run) is some(start) { ready.add(Span { start, end: run.end + 1 }) }
+  }
+
+  prove every time: Int { ready.contains(time) == is_ready(done, @waiting, time) } by {
+    ready_by_runs(done, @waiting, time)
   }
 
   ready
 }
 
 fn Options.end_times(self, next: Stage) -> MinuteSet {
+  proved require next.minutes > 0
+  claim follows(@salon, @openings, @waiting, @progress[@progress.size - 1], next, result)
+  claim is_within_day(result)
+  claim never panics
+
   ready = @ready_times()
   var ends = MinuteSet.empty()
   for index, station in @salon.stations {
-    if station.kind != next.kind { continue }
-    for opening in @openings[index].spans {
-      for starts in ready.spans {
-        ends.add(Span {
-          start: max(starts.start, opening.start) + next.minutes,
-          end: min(starts.end + next.minutes, opening.end + 1),
-        })
-      }
+    invariant every end: Int {
+      ends.contains(end)
+        == (ready.contains(end - next.minutes)
+          and any used in 0..index { can_work(@salon, @openings, used, next, end) })
+    }
+
+    if station.kind == next.kind {
+      add_end_times(edit ends, ready, @openings[index], next.minutes)
+    }
+  }
+
+  prove every end: Int {
+    if is_ready(@progress[@progress.size - 1], @waiting, end - next.minutes) {
+      end - next.minutes >= 0
+    }
+  }
+
+  prove every end: Int {
+    ready.contains(end - next.minutes)
+      == is_ready(@progress[@progress.size - 1], @waiting, end - next.minutes)
+  }
+
+  prove every end: Int {
+    every station in 0..@openings.size {
+      if can_work(@salon, @openings, station, next, end) { @openings[station].contains(end - 1) }
     }
   }
 
   ends
 }
 
+// Adds the times when work in a station could end, if it starts at one of the times in `ready`.
+fn add_end_times(edit ends: MinuteSet, ready: MinuteSet, open: MinuteSet, minutes: Minutes) {
+  proved require minutes > 0 and is_within_day(ready) and is_within_day(open)
+  claim every end: Int {
+    ends.contains(end)
+      == ((old ends).contains(end)
+        or (ready.contains(end - minutes) and open.contains_all(end - minutes, end)))
+  }
+
+  claim never panics
+
+  for done, opening in open.spans {
+    invariant every end: Int {
+      ends.contains(end)
+        == ((old ends).contains(end)
+          or (ready.contains(end - minutes) and any i in 0..done {
+            open.spans[i].start <= end - minutes and end <= open.spans[i].end
+          }))
+    }
+
+    spec before = ends
+    prove open.contains(opening.start) and open.contains(opening.end - 1)
+    for at, starts in ready.spans {
+      invariant every end: Int {
+        ends.contains(end)
+          == (before.contains(end)
+            or (opening.start <= end - minutes
+              and end <= opening.end
+              and any i in 0..at { ready.spans[i].contains(end - minutes) }))
+      }
+
+      prove ready.contains(starts.start) and ready.contains(starts.end - 1)
+      ends.add(Span {
+        start: max(starts.start, opening.start) + minutes,
+        end: min(starts.end + minutes, opening.end + 1),
+      })
+    }
+  }
+
+  prove every end: Int {
+    open.contains_all(end - minutes, end)
+      == any run in open.spans { run.start <= end - minutes and end <= run.end }
+  } by {
+    minute_set.is_one_run(open, end - minutes, end)
+  }
+}
+
 // Picks the end of stage number `stage`, so that the pet can wait from then until `needed_at`.
 fn Options.pick_end(self, stage: Size, needed_at: Int, timing: Timing) -> Int {
+  proved require stage + 1 < @progress.size and is_ready(@progress[stage + 1], @waiting, needed_at)
+  claim @progress[stage + 1].contains(result) and can_wait(@waiting, result, needed_at)
+  claim never panics
+
   window = Span {
     start: (@waiting.run_at(needed_at - 1)?.start else needed_at),
     end: needed_at + 1,
@@ -89,9 +217,21 @@ fn Options.pick_end(self, stage: Size, needed_at: Int, timing: Timing) -> Int {
 }
 
 fn Options.stations_in_order(self, kind: Kind, preference: Preference) -> List<Size> {
+  claim lists_kind(@salon, kind, result)
+  claim never panics
+
   count = @salon.stations.size
   var stations = List<Size>()
   for offset in 0..count {
+    invariant every listed in stations { listed < count and @salon.stations[listed].kind == kind }
+    invariant every other in 0..count {
+      if turn_of(other, preference.first_station % count, count) < offset
+          and @salon.stations[other].kind == kind {
+        stations.has(other)
+      }
+    }
+
+    proof wraps_once(preference.first_station, offset, count)
     station = (preference.first_station + offset) % count
     if @salon.stations[station].kind == kind { stations.push(station) }
   }
@@ -101,9 +241,25 @@ fn Options.stations_in_order(self, kind: Kind, preference: Preference) -> List<S
 
 // Returns the stays for the pet's stages, in order.
 fn Options.pick_work(self, pet: Appointment, preference: Preference) -> List<Stay> {
+  proved require @has_progress(pet.arrival, pet.stages())
+  proved require is_ready(@progress[@progress.size - 1], @waiting, pet.pickup)
+  claim @is_plan(pet, pet.stages(), result)
+  claim never panics
+
+  stages = pet.stages()
   var work = List<Stay>(), needed_at: Int = pet.pickup
-  for index, stage in reverse pet.stages() {
+  for index, stage in reverse stages {
+    invariant work.size == stages.size - index and is_ready(@progress[index], @waiting, needed_at)
+    invariant needed_at == (work.last()?.start else pet.pickup)
+    invariant every i in 0..work.size { @does_stage(work[i], stages[stages.size - 1 - i]) }
+    invariant every i in 0..work.size {
+      can_wait(@waiting, work[i].end, if i == 0 { pet.pickup } else { work[i - 1].start })
+    }
+
     end = @pick_end(index, needed_at, preference.timings[work.size])
+    prove follows(@salon, @openings, @waiting, @progress[index], stage, @progress[index + 1])
+    prove 0 <= end < clock.minutes_per_day
+    prove any able in 0..@openings.size { can_work(@salon, @openings, able, stage, end) }
     start = end - stage.minutes
     station = @stations_in_order(stage.kind, preference)
         .first_where(candidate => @openings[candidate].covers(Span { start, end }))
@@ -119,8 +275,29 @@ fn Options.pick_work(self, pet: Appointment, preference: Preference) -> List<Sta
 // the pet is moved least. Next it prefers one that the pet has used, and then one that it can use
 // again.
 fn Options.add_wait(self, edit route: Route, wait: Span, kennels: [Size]) {
+  proved require can_wait(@waiting, wait.start, wait.end) and lists_kind(@salon, :kennel, kennels)
+  claim every pet: Appointment {
+    every done in 0..4 {
+      if @leads_to(pet.arrival, pet.stages(), old route, done, wait.start) {
+        @leads_to(pet.arrival, pet.stages(), route, done, wait.end)
+      }
+    }
+  }
+
+  claim never panics
+
   var start = wait.start
   while start < wait.end {
+    invariant wait.start <= start <= wait.end
+    invariant every pet: Appointment {
+      every done in 0..4 {
+        if @leads_to(pet.arrival, pet.stages(), old route, done, wait.start) {
+          @leads_to(pet.arrival, pet.stages(), route, done, start)
+        }
+      }
+    }
+
+    prove @waiting.contains(start)
     station = kennels.min_by(kennel => {
       open_until = @open_until(kennel, start)
       is_new = not route.any(stay => stay.station == kennel)
@@ -136,15 +313,46 @@ fn Options.add_wait(self, edit route: Route, wait: Span, kennels: [Size]) {
 
 // Returns `start` itself if the station is closed then.
 fn Options.open_until(self, station: Size, start: Int) -> Int {
+  proved require station < @openings.size
+  claim start <= result and @openings[station].contains_all(start, result)
+  claim not @openings[station].contains(result)
+  claim never panics
+
   @openings[station].run_at(start)?.end else start
+}
+
+// Whether any route at all gets the pet through its visit, clear of the obstacles.
+pub spec fn has_route(salon: Salon, pet: Appointment, in_the_way: [Obstacle]) -> Bool {
+  any route: Route {
+    is_visit(salon, pet, route) and is_clear(salon, in_the_way, route)
+  }
 }
 
 // Returns the times, up to the promised one, when the pet could be finished and collected.
 pub fn pickup_times(salon: Salon, pet: Appointment, in_the_way: [Obstacle]) -> MinuteSet {
-  Options(salon, pet, in_the_way).ready_times()
+  proved require are_in_salon(salon, in_the_way)
+  claim every pickup in pet.arrival + 1..pet.pickup + 1 {
+    result.contains(pickup) == has_route(salon, Appointment { ..pet, pickup }, in_the_way)
+  }
+
+  claim never panics
+
+  options = Options(salon, pet, in_the_way)
+  prove every pickup in pet.arrival + 1..pet.pickup + 1 {
+    is_ready(options.progress[options.progress.size - 1], options.waiting, pickup)
+      == has_route(salon, Appointment { ..pet, pickup }, in_the_way)
+  } by {
+    forward_pass_is_exact(options, pet, in_the_way, Appointment { ..pet, pickup })
+  }
+
+  options.ready_times()
 }
 
 pub fn fits(salon: Salon, pet: Appointment, in_the_way: [Obstacle]) -> Bool {
+  proved require are_in_salon(salon, in_the_way)
+  claim result == has_route(salon, pet, in_the_way)
+  claim never panics
+
   pickup_times(salon, pet, in_the_way).has(pet.pickup)
 }
 
@@ -154,17 +362,31 @@ pub fn find_route(
   in_the_way: [Obstacle],
   preference: Preference = Preference {},
 ) -> Route? {
+  proved require are_in_salon(salon, in_the_way)
+  claim (result is not none) == has_route(salon, pet, in_the_way)
+  claim if result is some(route) {
+    is_visit(salon, pet, route) and is_clear(salon, in_the_way, route)
+  }
+
+  claim never panics
+
   options = Options(salon, pet, in_the_way)
+  proof forward_pass_is_exact(options, pet, in_the_way, pet)
   if not options.ready_times().has(pet.pickup) { return none }
 
   kennels = options.stations_in_order(:kennel, preference)
   var route = Route(), free_from: Int = pet.arrival
-  for stay in options.pick_work(pet, preference) {
+  work = options.pick_work(pet, preference)
+  for done, stay in work {
+    invariant free_from == if done == 0 { pet.arrival } else { work[done - 1].end }
+    invariant options.leads_to(pet.arrival, pet.stages(), route, done, free_from)
+
     options.add_wait(edit route, Span { start: free_from, end: stay.start }, kennels)
     route.push(stay)
     free_from = stay.end
   }
 
   options.add_wait(edit route, Span { start: free_from, end: pet.pickup }, kennels)
+  proof whole_route(options, pet, in_the_way, pet, route)
   route
 }

@@ -13,6 +13,20 @@ pub spec fn MinuteSet.contains(self, minute: Int) -> Bool {
   any span in @spans { span.contains(minute) }
 }
 
+pub spec fn MinuteSet.contains_all(self, start: Int, end: Int) -> Bool {
+  every minute in start..end { @contains(minute) }
+}
+
+// Minutes in a row are all in the same span.
+pub proof fn is_one_run(set: MinuteSet, start: Int, end: Int) {
+  require start < end
+  claim set.contains_all(start, end)
+    == any run in set.spans { run.start <= start and end <= run.end }
+
+  prove every run in set.spans { not set.contains(run.end) }
+  prove if set.contains_all(start, end) { set.contains(start) }
+}
+
 pub fn MinuteSet.empty() -> MinuteSet {
   claim every minute: Int { not result.contains(minute) }
 
@@ -32,7 +46,7 @@ pub fn MinuteSet.run_at(self, minute: Int) -> Span? {
   claim (result is not none) == @contains(minute)
   claim if result is some(run) {
     run.contains(minute)
-      and (every inside in run.start..run.end { @contains(inside) })
+      and @contains_all(run.start, run.end)
       and not @contains(run.start - 1)
       and not @contains(run.end)
   }
@@ -47,11 +61,9 @@ pub fn MinuteSet.has(self, minute: Int) -> Bool {
 }
 
 pub fn MinuteSet.covers(self, span: Span) -> Bool {
-  claim if span.start < span.end {
-    result == every minute in span.start..span.end { @contains(minute) }
-  }
+  claim if span.start < span.end { result == @contains_all(span.start, span.end) }
 
-  prove if @run_at(span.start) is some(run) { not @contains(run.end) }
+  proof if span.start < span.end { is_one_run(self, span.start, span.end) }
   @spans.any(run => run.start <= span.start and span.end <= run.end)
 }
 

@@ -1,0 +1,378 @@
+// Why the forward pass reaches a time just when some route does.
+part of fitting
+
+spec fn is_within_day(set: MinuteSet) -> Bool {
+  every minute: Int {
+    if set.contains(minute) { 0 <= minute < clock.minutes_per_day }
+  }
+}
+
+spec fn is_open_kennel(salon: Salon, openings: [MinuteSet], station: Int, minute: Int) -> Bool {
+  0 <= station < min(salon.stations.size, openings.size)
+    and salon.stations[station].kind == :kennel
+    and openings[station].contains(minute)
+}
+
+// Whether this station could do the stage so that it ends at `end`.
+spec fn can_work(
+  salon: Salon,
+  openings: [MinuteSet],
+  station: Int,
+  stage: Stage,
+  end: Int,
+) -> Bool {
+  0 <= station < min(salon.stations.size, openings.size)
+    and salon.stations[station].kind == stage.kind
+    and openings[station].contains_all(end - stage.minutes, end)
+}
+
+spec fn can_wait(waiting: MinuteSet, from: Int, to: Int) -> Bool {
+  from <= to and waiting.contains_all(from, to)
+}
+
+// Whether a pet that can finish a stage at the times in `done` can be ready to move on at `time`.
+spec fn is_ready(done: MinuteSet, waiting: MinuteSet, time: Int) -> Bool {
+  any from: Int { done.contains(from) and can_wait(waiting, from, time) }
+}
+
+spec fn is_ready_in(done: MinuteSet, run: Span, time: Int) -> Bool {
+  any from: Int {
+    done.contains(from) and run.contains(from) and from <= time <= run.end
+  }
+}
+
+proof fn ready_by_runs(done: MinuteSet, waiting: MinuteSet, time: Int) {
+  claim is_ready(done, waiting, time)
+    == (done.contains(time) or any run in waiting.spans { is_ready_in(done, run, time) })
+
+  prove every from: Int {
+    if from < time {
+      waiting.contains_all(from, time)
+        == any run in waiting.spans { run.start <= from and time <= run.end }
+    }
+  } by {
+    minute_set.is_one_run(waiting, from, time)
+  }
+
+  prove can_wait(waiting, time, time)
+}
+
+// Whether `ends` are just the times when `stage` could end, after one that ends at those in `done`.
+spec fn follows(
+  salon: Salon,
+  openings: [MinuteSet],
+  waiting: MinuteSet,
+  done: MinuteSet,
+  stage: Stage,
+  ends: MinuteSet,
+) -> Bool {
+  every end: Int {
+    ends.contains(end)
+      == (is_ready(done, waiting, end - stage.minutes)
+        and any station in 0..openings.size { can_work(salon, openings, station, stage, end) })
+  }
+}
+
+spec fn Options.has_openings(self, pet: Appointment, in_the_way: [Obstacle]) -> Bool {
+  every station in 0..@openings.size {
+    every minute: Int {
+      @openings[station].contains(minute)
+        == (pet.arrival <= minute < pet.pickup and is_open(@salon, in_the_way, station, minute))
+    }
+  }
+}
+
+spec fn Options.has_progress(self, arrival: Int, stages: [Stage]) -> Bool {
+  @progress.size == stages.size + 1
+    and (every stage in stages { stage.minutes > 0 and stage.kind != :kennel })
+    and (every time: Int { @progress[0].contains(time) == (time == arrival) })
+    and every i in 0..stages.size {
+      follows(@salon, @openings, @waiting, @progress[i], stages[i], @progress[i + 1])
+    }
+}
+
+spec fn lists_kind(salon: Salon, kind: Kind, stations: [Size]) -> Bool {
+  (every listed in stations {
+    listed < salon.stations.size and salon.stations[listed].kind == kind
+  })
+    and every station in 0..salon.stations.size {
+      if salon.stations[station].kind == kind { stations.has(station) }
+    }
+}
+
+// How many stations are tried before this one.
+spec fn turn_of(station: Int, first: Int, count: Int) -> Int {
+  if station >= first { station - first } else { station + count - first }
+}
+
+proof fn wraps_once(first: Int, offset: Int, count: Int) {
+  require first >= 0, 0 <= offset < count
+  claim turn_of((first + offset) % count, first % count, count) == offset
+}
+
+spec fn Options.does_stage(self, stay: Stay, stage: Stage) -> Bool {
+  stay.end - stay.start == stage.minutes
+    and can_work(@salon, @openings, stay.station, stage, stay.end)
+}
+
+// Whether `work` does the stages in order, with a kennel open for all the rest of the visit.
+spec fn Options.is_plan(self, pet: Appointment, stages: [Stage], work: [Stay]) -> Bool {
+  work.size == stages.size
+    and (every i in 0..work.size { @does_stage(work[i], stages[i]) })
+    and (every i in 0..work.size {
+      can_wait(@waiting, if i == 0 { pet.arrival } else { work[i - 1].end }, work[i].start)
+    })
+    and can_wait(@waiting, work.last()?.end else pet.arrival, pet.pickup)
+}
+
+// Whether `route` is the start of a visit, which by `now` has `done` of the stages behind it.
+spec fn Options.leads_to(
+  self,
+  arrival: Int,
+  stages: [Stage],
+  route: [Stay],
+  done: Int,
+  now: Int,
+) -> Bool {
+  claim if result { 0 <= done <= stages.size and route.size <= now - arrival }
+
+  last = route.last() else return done == 0 and now == arrival
+  before = route[..route.size - 1]
+  last.start < last.end
+    and last.end == now
+    and last.station < @openings.size
+    and @openings[last.station].contains_all(last.start, last.end)
+    and if kind_of(@salon, last) == :kennel {
+      @leads_to(arrival, stages, before, done, last.start)
+    } else {
+      0 < done <= stages.size
+        and is_stage(@salon, last, stages[done - 1])
+        and @leads_to(arrival, stages, before, done - 1, last.start)
+    }
+}
+
+spec fn is_stage(salon: Salon, stay: Stay, stage: Stage) -> Bool {
+  kind_of(salon, stay) == stage.kind and stay.end - stay.start == stage.minutes
+}
+
+// The forward pass misses no route.
+proof fn routes_are_reached(
+  options: Options,
+  arrival: Time,
+  stages: [Stage],
+  route: [Stay],
+  done: Int,
+  now: Int,
+) {
+  require options.has_progress(arrival, stages), options.leads_to(arrival, stages, route, done, now)
+  claim is_ready(options.progress[done], options.waiting, now)
+  decreases route.size
+
+  prove can_wait(options.waiting, now, now)
+
+  if route.last() is some(last) {
+    if kind_of(options.salon, last) == :kennel {
+      routes_are_reached(options, arrival, stages, route[..route.size - 1], done, last.start)
+      prove every minute in last.start..now {
+        is_open_kennel(options.salon, options.openings, last.station, minute)
+      }
+
+      prove every from: Int {
+        if can_wait(options.waiting, from, last.start) { can_wait(options.waiting, from, now) }
+      }
+    } else {
+      routes_are_reached(options, arrival, stages, route[..route.size - 1], done - 1, last.start)
+      prove can_work(options.salon, options.openings, last.station, stages[done - 1], now)
+      prove options.progress[done].contains(now)
+    }
+  } else {
+    prove options.progress[0].contains(arrival)
+  }
+}
+
+spec fn Options.is_reachable(self, arrival: Int, stages: [Stage], done: Int, now: Int) -> Bool {
+  any route: Route { @leads_to(arrival, stages, route, done, now) }
+}
+
+proof fn reachable_by(
+  options: Options,
+  arrival: Time,
+  stages: [Stage],
+  route: [Stay],
+  done: Int,
+  now: Time,
+) {
+  require options.leads_to(arrival, stages, route, done, now)
+  claim options.is_reachable(arrival, stages, done, now)
+}
+
+// Some route gets to each time that the forward pass reaches.
+proof fn reached_by_route(options: Options, arrival: Time, stages: [Stage], done: Int, now: Time) {
+  require options.has_progress(arrival, stages), 0 <= done <= stages.size
+  require is_ready(options.progress[done], options.waiting, now)
+  claim options.is_reachable(arrival, stages, done, now)
+  decreases now
+
+  if not options.progress[done].contains(now) {
+    prove every from: Int {
+      if from < now and can_wait(options.waiting, from, now) {
+        can_wait(options.waiting, from, now - 1) and options.waiting.contains(now - 1)
+      }
+    }
+
+    prove options.waiting.contains(now - 1)
+    reached_by_route(options, arrival, stages, done, now - 1)
+    prove every station in 0..options.openings.size {
+      every route: Route {
+        if is_open_kennel(options.salon, options.openings, station, now - 1)
+            and options.leads_to(arrival, stages, route, done, now - 1) {
+          options.is_reachable(arrival, stages, done, now)
+        }
+      }
+    } by {
+      reachable_by(
+        options,
+        arrival,
+        stages,
+        route + [Stay { station, start: now - 1, end: now }],
+        done,
+        now,
+      )
+    }
+  } else if done == 0 {
+    reachable_by(options, arrival, stages, [], 0, now)
+  } else {
+    spec start = now - stages[done - 1].minutes
+    prove is_ready(options.progress[done - 1], options.waiting, start)
+    reached_by_route(options, arrival, stages, done - 1, start)
+    prove every station in 0..options.openings.size {
+      every route: Route {
+        if can_work(options.salon, options.openings, station, stages[done - 1], now)
+            and options.leads_to(arrival, stages, route, done - 1, start) {
+          options.is_reachable(arrival, stages, done, now)
+        }
+      }
+    } by {
+      reachable_by(options, arrival, stages, route + [Stay { station, start, end: now }], done, now)
+    }
+  }
+}
+
+spec fn Options.is_chain(self, arrival: Int, route: [Stay], now: Int) -> Bool {
+  (route.first()?.start else now) == arrival
+    and (route.last()?.end else arrival) == now
+    and (every i in 1..route.size { route[i - 1].end == route[i].start })
+    and every stay in route {
+      stay.start < stay.end
+        and stay.station < @openings.size
+        and @openings[stay.station].contains_all(stay.start, stay.end)
+    }
+}
+
+spec fn has_done(salon: Salon, stages: [Stage], route: [Stay], done: Int) -> Bool {
+  work = route.filter(stay => kind_of(salon, stay) != :kennel)
+  work.size == done <= stages.size and every i in 0..done { is_stage(salon, work[i], stages[i]) }
+}
+
+// Says what `leads_to` means of the route as a whole.
+proof fn unrolled(
+  options: Options,
+  arrival: Int,
+  stages: [Stage],
+  route: [Stay],
+  done: Int,
+  now: Int,
+) {
+  claim options.leads_to(arrival, stages, route, done, now)
+    == (options.is_chain(arrival, route, now) and has_done(options.salon, stages, route, done))
+  decreases route.size
+
+  if route.last() is some(last) {
+    spec before = route[..route.size - 1]
+    spec is_wait = kind_of(options.salon, last) == :kennel
+    unrolled(options, arrival, stages, before, if is_wait { done } else { done - 1 }, last.start)
+    prove options.is_chain(arrival, route, now)
+      == (options.is_chain(arrival, before, last.start)
+        and last.start < last.end
+        and last.end == now
+        and last.station < options.openings.size
+        and options.openings[last.station].contains_all(last.start, last.end))
+    one_more_stay(options.salon, stages, before, last, done)
+    prove route == before + [last]
+  }
+}
+
+proof fn one_more_stay(salon: Salon, stages: [Stage], before: [Stay], last: Stay, done: Int) {
+  claim has_done(salon, stages, before + [last], done)
+    == if kind_of(salon, last) == :kennel {
+      has_done(salon, stages, before, done)
+    } else {
+      0 < done <= stages.size
+        and is_stage(salon, last, stages[done - 1])
+        and has_done(salon, stages, before, done - 1)
+    }
+
+  filter_join(before, [last], stay => kind_of(salon, stay) != :kennel)
+}
+
+// Whether `sooner` is the same appointment, but for a pickup that may be earlier.
+spec fn is_cut_short(pet: Appointment, sooner: Appointment) -> Bool {
+  sooner.pickup <= pet.pickup
+    and (sooner.arrival, sooner.bath, sooner.dry, sooner.grooming)
+      == (pet.arrival, pet.bath, pet.dry, pet.grooming)
+}
+
+proof fn whole_route(
+  options: Options,
+  pet: Appointment,
+  in_the_way: [Obstacle],
+  sooner: Appointment,
+  route: [Stay],
+) {
+  require options.has_openings(pet, in_the_way), is_cut_short(pet, sooner)
+  claim options.leads_to(pet.arrival, pet.stages(), route, pet.stages().size, sooner.pickup)
+    == (is_visit(options.salon, sooner, route) and is_clear(options.salon, in_the_way, route))
+
+  unrolled(options, pet.arrival, pet.stages(), route, pet.stages().size, sooner.pickup)
+  prove has_done(options.salon, pet.stages(), route, pet.stages().size)
+    == timetable.does_the_work(options.salon, sooner, route)
+  if timetable.is_unbroken(options.salon, sooner, route) {
+    timetable.stays_are_in_order(options.salon, sooner, route)
+  }
+
+  prove options.is_chain(pet.arrival, route, sooner.pickup)
+    == (timetable.is_unbroken(options.salon, sooner, route)
+      and is_clear(options.salon, in_the_way, route))
+}
+
+proof fn forward_pass_is_exact(
+  options: Options,
+  pet: Appointment,
+  in_the_way: [Obstacle],
+  sooner: Appointment,
+) {
+  require options.has_openings(pet, in_the_way), options.has_progress(pet.arrival, pet.stages())
+  require is_cut_short(pet, sooner)
+  claim is_ready(options.progress[options.progress.size - 1], options.waiting, sooner.pickup)
+    == has_route(options.salon, sooner, in_the_way)
+
+  spec stages = pet.stages()
+  prove every route: Route {
+    options.leads_to(pet.arrival, stages, route, stages.size, sooner.pickup)
+      == (is_visit(options.salon, sooner, route) and is_clear(options.salon, in_the_way, route))
+  } by {
+    whole_route(options, pet, in_the_way, sooner, route)
+  }
+
+  prove every route: Route {
+    if options.leads_to(pet.arrival, stages, route, stages.size, sooner.pickup) {
+      is_ready(options.progress[stages.size], options.waiting, sooner.pickup)
+    }
+  } by {
+    routes_are_reached(options, pet.arrival, stages, route, stages.size, sooner.pickup)
+  }
+
+  if is_ready(options.progress[stages.size], options.waiting, sooner.pickup) {
+    reached_by_route(options, pet.arrival, stages, stages.size, sooner.pickup)
+  }
+}
