@@ -9,7 +9,7 @@ import ./clock { Minutes, Span, Time }
 import ./minute_set { MinuteSet }
 import ./obstacles { Obstacle, are_in_salon, is_clear, is_open }
 import ./salon { Kind, Salon }
-import ./timetable { Route, Stay, is_visit, kind_of }
+import ./timetable { Day, Route, Stay, is_visit, kind_of }
 
 pub type Timing = earliest | latest
 

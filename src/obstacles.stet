@@ -38,6 +38,12 @@ pub spec fn is_clear(salon: Salon, in_the_way: [Obstacle], route: [Stay]) -> Boo
   }
 }
 
+pub spec fn avoids(salon: Salon, route: [Stay], obstacle: Obstacle) -> Bool {
+  every stay in route {
+    every minute in stay.start..stay.end { not obstacle.closes(salon, stay.station, minute) }
+  }
+}
+
 pub spec fn are_in_salon(salon: Salon, in_the_way: [Obstacle]) -> Bool {
   every obstacle in in_the_way { obstacle.stay.station < salon.stations.size }
 }

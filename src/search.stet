@@ -3,10 +3,14 @@
 // It books the pets in order of arrival. While some are left off, it forces one of them in, rebooks
 // those that it displaced, and keeps the change unless fewer pets are booked. Keeping the ties lets
 // it wander to timetables that no single improvement would reach.
+part proofs/search
+
 import random
 import ./fitting { Preference, Timing }
-import ./obstacles { Neighbor, Obstacle }
-import ./timetable { Day, Route, Timetable }
+import ./obstacles { Neighbor, Obstacle, are_neighbors, are_obstacles }
+import ./timetable {
+  Day, Route, Timetable, get_along, is_full, is_room_for, keeps_rules, would_fit,
+}
 
 pub const default_tries = 50_000
 
@@ -19,6 +23,10 @@ const max_bystanders = 4
 const max_hopefuls = 2
 
 type Draft { day: read Day, neighbors: List<List<Neighbor>>, routes: List<Route> }
+  // No step of the search breaks a rule, so the check at the end can't fail.
+  claim keeps_rules(@day, @routes)
+  claim @neighbors.size == @day.pets.size
+  claim every pet in 0..@neighbors.size { are_neighbors(@day, @day.pets[pet], @neighbors[pet]) }
 
 // A pet's route from before a try, which is empty if it was left off.
 data Earlier { pet: Size, route: Route }
@@ -34,27 +42,60 @@ fn Draft.new(day: Day) -> Draft {
 fn Draft.is_booked(self, pet: Size) -> Bool { not @routes[pet].is_empty() }
 
 fn Draft.unbook(edit self, pet: Size) -> Earlier {
+  proved require pet < @routes.size
+  claim result.pet == pet and result.route == (old @routes)[pet]
+  claim @routes == (old @routes).with_item_at(pet, [])
+  claim never panics
+
   Earlier { pet, route: replace(edit @routes[pet], Route()) }
 }
 
 fn Draft.in_the_way_of(self, pet: Size) -> List<Obstacle> {
+  proved require pet < @routes.size
+  claim are_obstacles(@day, @routes, @day.pets[pet], result)
+  claim never panics
+
   obstacles.list(@day, @routes, @day.pets[pet], @neighbors[pet])
 }
 
 // Books a pet that isn't booked, if it fits.
 fn Draft.book(edit self, pet: Size, preference: Preference) {
-  found = fitting.find_route(@day.salon, @day.pets[pet], @in_the_way_of(pet), preference)
-  if found is some(route) { @routes[pet] = route }
+  proved require pet < @routes.size
+  claim @is_booked(pet)
+    == (not (old @routes)[pet].is_empty() or would_fit(@day, old @routes, @day.pets[pet]))
+  claim every other in 0..@routes.size { other == pet or @routes[other] == (old @routes)[other] }
+  claim never panics
+
+  in_the_way = @in_the_way_of(pet)
+  proof fitting.route_is_room(@day, @routes, @day.pets[pet], in_the_way)
+  if fitting.find_route(@day.salon, @day.pets[pet], in_the_way, preference) is some(route) {
+    proof obstacles.clear_is_safe(@day, @routes, @day.pets[pet], in_the_way, route)
+    proof booking_is_safe(@day, @routes, pet, route)
+    @routes[pet] = route
+  }
 }
 
 // Afterward no pet that's left off would fit, since a booking never makes room for another.
 fn Draft.fill(edit self) {
-  for pet in @day.by_arrival() {
+  claim is_full(@day, @routes)
+  claim never panics
+
+  order = @day.by_arrival()
+  for done, pet in order {
+    invariant every i in 0..done {
+      @is_booked(order[i]) or not would_fit(@day, @routes, @day.pets[order[i]])
+    }
+
+    spec before = @routes
     if not @is_booked(pet) { @book(pet, Preference {}) }
+    proof booking_makes_no_room(@day, before, @routes)
   }
 }
 
 fn Draft.any_preference(self, edit rng: random.Rng) -> Preference {
+  proved require @day.salon.stations.size > 0
+  claim never panics
+
   var preference = Preference { first_station: rng.below(@day.salon.stations.size) }
   for edit timing in preference.timings { timing = Timing.all[rng.below(Timing.all.size)] }
   preference
@@ -63,6 +104,11 @@ fn Draft.any_preference(self, edit rng: random.Rng) -> Preference {
 // Books `pet` as if a random share of the others weren't there, and unbooks those that it then
 // clashes with. Returns them, or none if it still didn't fit.
 fn Draft.force_in(edit self, pet: Size, edit rng: random.Rng) -> List<Earlier>? {
+  proved require pet < @routes.size and not @is_booked(pet) and @day.salon.stations.size > 0
+  claim if result is none { @routes == old @routes }
+  claim if result is some(displaced) { can_undo(old @routes, @routes, pet, displaced) }
+  claim never panics
+
   share = rng.float()
   var is_ignored = List.filled(@routes.size, false)
   for neighbor in @neighbors[pet] { is_ignored[neighbor.pet] = rng.chance(share) }
@@ -71,12 +117,31 @@ fn Draft.force_in(edit self, pet: Size, edit rng: random.Rng) -> List<Earlier>? 
   route = try fitting.find_route(@day.salon, @day.pets[pet], respected, @any_preference(edit rng))
 
   var displaced = List<Earlier>()
-  for obstacle in in_the_way {
+  for done, obstacle in in_the_way {
+    invariant can_undo(old @routes, @routes, pet, displaced)
+    invariant every earlier in displaced { @routes[earlier.pet].is_empty() }
+    invariant every other in 0..@routes.size {
+      @routes[other].is_empty() or @routes[other] == (old @routes)[other]
+    }
+
+    invariant every i in 0..done {
+      @routes[in_the_way[i].other].is_empty() or obstacles.avoids(@day.salon, route, in_the_way[i])
+    }
+
     if @is_booked(obstacle.other) and route.any(stay => obstacle.blocks(@day.salon, stay)) {
       displaced.push(@unbook(obstacle.other))
     }
   }
 
+  prove every other in 0..@routes.size {
+    get_along(@day.salon, @day.pets[pet], route, @day.pets[other], @routes[other])
+  } by {
+    if @is_booked(other) {
+      obstacles.clear_of_one(@day, old @routes, @day.pets[pet], in_the_way, route, other)
+    }
+  }
+
+  proof booking_is_safe(@day, @routes, pet, route)
   @routes[pet] = route
   displaced
 }
@@ -89,6 +154,17 @@ fn Draft.some_near(
   count: Size,
   edit rng: random.Rng,
 ) -> List<Size> {
+  proved require pet < @routes.size
+  claim every other in result {
+    other < @routes.size and other != pet and @is_booked(other) == is_booked
+  }
+
+  claim every j in 0..result.size {
+    every i in 0..j { result[i] != result[j] }
+  }
+
+  claim never panics
+
   nearby = @neighbors[pet]
     .map(neighbor => neighbor.pet)
     .filter(other => other != pet and @is_booked(other) == is_booked)
@@ -97,26 +173,56 @@ fn Draft.some_near(
 
 // Tries once to make room for `pet`, which is left off. It never leaves fewer pets booked.
 fn Draft.try_to_add(edit self, pet: Size, edit rng: random.Rng) {
+  proved require pet < @routes.size and not @is_booked(pet) and @day.salon.stations.size > 0
+  claim never panics
+
   hopefuls = @some_near(pet, is_booked: false, count: max_hopefuls, rng: edit rng)
   var changed = @force_in(pet, edit rng) else return
   bystander_count = rng.between(0, max_bystanders)
-  for other in @some_near(pet, is_booked: true, count: bystander_count, rng: edit rng) {
+  bystanders = @some_near(pet, is_booked: true, count: bystander_count, rng: edit rng)
+  for done, other in bystanders {
+    invariant can_undo(old @routes, @routes, pet, changed)
+    invariant every i in done..bystanders.size {
+      @routes[bystanders[i]] == (old @routes)[bystanders[i]]
+    }
+
     changed.push(@unbook(other))
   }
 
   booked_before = changed.size
   rng.shuffle(edit changed)
-  for other in hopefuls { changed.push(Earlier { pet: other, route: [] }) }
-  for earlier in changed { @book(earlier.pet, @any_preference(edit rng)) }
+  for other in hopefuls {
+    invariant can_undo(old @routes, @routes, pet, changed)
+
+    changed.push(Earlier { pet: other, route: [] })
+  }
+
+  for earlier in changed {
+    invariant can_undo(old @routes, @routes, pet, changed)
+
+    @book(earlier.pet, @any_preference(edit rng))
+  }
 
   changed.push(Earlier { pet, route: [] })
   if changed.count(earlier => @is_booked(earlier.pet)) < booked_before {
-    for earlier in take changed { @routes[earlier.pet] = earlier.route }
+    spec log = changed
+    for done, earlier in take changed {
+      invariant @routes.size == (old @routes).size
+      invariant every other in 0..@routes.size {
+        @routes[other] == (old @routes)[other] or any i in done..log.size { log[i].pet == other }
+      }
+
+      @routes[earlier.pet] = earlier.route
+    }
+
+    prove @routes == old @routes
   }
 }
 
 // Undoes the search's arbitrary choices, by giving each pet the best route that's open to it.
 fn Draft.tidy(edit self) {
+  claim never panics
+
   for pet in @day.by_arrival() {
     if @is_booked(pet) {
       _ = @unbook(pet)
@@ -126,6 +232,8 @@ fn Draft.tidy(edit self) {
 }
 
 fn Draft.improve(edit self, tries: Size) {
+  claim never panics
+
   var rng = random.new(seed)
   possible = @day.by_arrival().filter(pet => fitting.fits(@day.salon, @day.pets[pet], []))
   for _ in 0..tries {
@@ -138,6 +246,11 @@ fn Draft.booked_count(self) -> Size { @routes.count(route => not route.is_empty(
 
 pub fn schedule(day: Day, tries: Size = default_tries) -> Timetable {
   claim result.day == day
+  claim is_full(day, result.routes)
+
+  // So the search always passes the check, and there's always a timetable.
+  claim never panics
+  claim terminates
 
   var first_come = Draft(day)
   first_come.fill()

@@ -8,6 +8,12 @@ pub data Day { salon: Salon, pets: List<Appointment> }
 
 // Returns the pets' positions, earliest arrival first.
 pub fn Day.by_arrival(self) -> List<Size> {
+  claim result.size == @pets.size and every pet in result { pet < @pets.size }
+  claim every pet in 0..@pets.size { result.has(pet) }
+  claim every j in 0..result.size {
+    every i in 0..j { result[i] != result[j] }
+  }
+
   positions: List<Size> = List.filled_by(@pets.size, pet => pet)
   positions.sorted_by(pet => @pets[pet].arrival)
 }
@@ -51,6 +57,18 @@ pub spec fn keeps_rules(day: Day, routes: [Route]) -> Bool {
         }
       }
     }
+}
+
+// Whether there's any route at all on which `pet`, which isn't in `routes`, could be added to them.
+pub spec fn would_fit(day: Day, routes: [Route], pet: Appointment) -> Bool {
+  any route: Route { is_room_for(day, routes, pet, route) }
+}
+
+// Rule 6: no pet that's left off would fit around the others.
+pub spec fn is_full(day: Day, routes: [Route]) -> Bool {
+  every index in 0..min(routes.size, day.pets.size) {
+    if routes[index].is_empty() { not would_fit(day, routes, day.pets[index]) }
+  }
 }
 
 // Whether `pet`, which isn't in `routes`, could be added to them on `route`.

@@ -376,3 +376,16 @@ proof fn forward_pass_is_exact(
     reached_by_route(options, pet.arrival, stages, stages.size, sooner.pickup)
   }
 }
+
+// Fitting around the obstacles is the same as fitting around the timetable that they came from.
+pub proof fn route_is_room(day: Day, routes: [Route], pet: Appointment, in_the_way: [Obstacle]) {
+  require timetable.keeps_rules(day, routes), obstacles.are_obstacles(day, routes, pet, in_the_way)
+  claim has_route(day.salon, pet, in_the_way) == timetable.would_fit(day, routes, pet)
+
+  prove every route: Route {
+    timetable.is_room_for(day, routes, pet, route)
+      == (is_visit(day.salon, pet, route) and is_clear(day.salon, in_the_way, route))
+  } by {
+    obstacles.clear_is_safe(day, routes, pet, in_the_way, route)
+  }
+}

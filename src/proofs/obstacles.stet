@@ -27,13 +27,7 @@ pub proof fn clear_of_one(
   require keeps_rules(day, routes), are_obstacles(day, routes, pet, found)
   require is_visit(day.salon, pet, route), 0 <= other < routes.size
   require every obstacle in found {
-    if obstacle.other == other {
-      every stay in route {
-        every minute in stay.start..stay.end {
-          not obstacle.closes(day.salon, stay.station, minute)
-        }
-      }
-    }
+    if obstacle.other == other { avoids(day.salon, route, obstacle) }
   }
 
   claim get_along(day.salon, pet, route, day.pets[other], routes[other])
