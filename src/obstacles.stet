@@ -22,10 +22,14 @@ pub type Cause =
 // If the two are incompatible, so is the rest of that room.
 pub data Obstacle { cause: Cause, other: Size, stay: Stay, closed: Span }
 
+// Whether this cause, on account of `stay`, applies to `station`.
+pub spec fn reaches(salon: Salon, stay: Stay, cause: Cause, station: Int) -> Bool {
+  station == stay.station
+    or (cause is :incompatible and salon.stations.get(station)?.room == room_of(salon, stay))
+}
+
 pub spec fn Obstacle.closes(self, salon: Salon, station: Int, minute: Int) -> Bool {
-  is_same_room = salon.stations.get(station)?.room == room_of(salon, @stay)
-  @closed.contains(minute)
-    and (station == @stay.station or (@cause is :incompatible and is_same_room))
+  @closed.contains(minute) and reaches(salon, @stay, @cause, station)
 }
 
 pub spec fn is_open(salon: Salon, in_the_way: [Obstacle], station: Int, minute: Int) -> Bool {
@@ -77,7 +81,7 @@ pub spec fn is_real(day: Day, routes: [Route], pet: Appointment, obstacle: Obsta
 }
 
 // Whether `found` has every way in which this stay of another pet's keeps ours out.
-spec fn accounts_for(
+pub spec fn accounts_for(
   day: Day,
   pet: Appointment,
   found: [Obstacle],
@@ -100,7 +104,9 @@ spec fn accounts_for(
 
 // Whether `found` is all that `routes` put in the pet's way, and nothing else.
 pub spec fn are_obstacles(day: Day, routes: [Route], pet: Appointment, found: [Obstacle]) -> Bool {
-  (every obstacle in found { is_real(day, routes, pet, obstacle) })
+  (every obstacle in found {
+    is_real(day, routes, pet, obstacle) and obstacle.closed.start < obstacle.closed.end
+  })
     and every other in 0..routes.size {
       every stay in routes[other] { accounts_for(day, pet, found, other, stay) }
     }
