@@ -1,17 +1,48 @@
 // Why an appointment was left off.
+part proofs/reasons
+
 import ./appointments { Appointment }
 import ./clock { Span, Time }
-import ./findings { Finding }
-import ./fitting
-import ./obstacles { Obstacle }
+import ./findings { Finding, fits_once_cleared }
+import ./fitting { has_route }
+import ./obstacles { Obstacle, are_in_salon, are_obstacles }
 import ./salon { Kind, Salon }
-import ./timetable { Timetable }
+import ./timetable { Day, Route, Stay, Timetable, would_fit }
 
 pub type Reason =
   | no_station(Kind)  // The salon has none at all.
   | too_little_time(needed: Int, allowed: Int)
   // The pet would fit without these, and wouldn't if any one of them were put back.
   | blocked(List<Finding>)
+
+spec fn work_minutes(pet: Appointment) -> Int { pet.bath + pet.dry + pet.grooming }
+
+spec fn needs(pet: Appointment, kind: Kind) -> Bool {
+  match kind {
+    :tub => pet.bath > 0
+    :dryer => pet.dry > 0
+    :grooming => pet.grooming > 0
+    :kennel => work_minutes(pet) < pet.pickup - pet.arrival
+  }
+}
+
+// Rule 5: what it takes for a reason to be true.
+pub spec fn Reason.is_true(self, day: Day, routes: [Route], pet: Appointment) -> Bool {
+  match self {
+    :no_station(kind) => needs(pet, kind)
+      and every station in day.salon.stations { station.kind != kind }
+    :too_little_time(needed, allowed) =>
+      needed == work_minutes(pet) and allowed == pet.pickup - pet.arrival and needed > allowed
+    :blocked(found) => found.size > 0 and explain(day, routes, pet, found)
+  }
+}
+
+// Each finding is true, clearing them all would let the pet in, and clearing all but one wouldn't.
+spec fn explain(day: Day, routes: [Route], pet: Appointment, found: [Finding]) -> Bool {
+  (every finding in found { finding.is_true(day, routes, pet) })
+    and fits_once_cleared(day, routes, pet, found)
+    and every i in 0..found.size { not fits_once_cleared(day, routes, pet, found.without(i)) }
+}
 
 // Moves each candidate to `passable` if the pet still fits around it, and else to `blocking`. Most
 // obstacles don't matter, so they're tried in halves and not one by one.
@@ -22,19 +53,33 @@ fn sort_out(
   edit passable: List<Obstacle>,
   edit blocking: List<Obstacle>,
 ) {
+  proved require are_in_salon(salon, candidates) and are_in_salon(salon, passable)
+  claim are_in_salon(salon, passable)
+  claim if has_route(salon, pet, old passable) { has_route(salon, pet, passable) }
+  claim every obstacle in old passable { passable.has(obstacle) }
+  claim every obstacle in old blocking { blocking.has(obstacle) }
+  claim every obstacle in candidates { passable.has(obstacle) or blocking.has(obstacle) }
+  claim every obstacle in blocking { (old blocking).has(obstacle) or candidates.has(obstacle) }
+  claim never panics except ["deep recursion"]
+
   size_before = passable.size
   passable.extend(candidates)
   if fitting.fits(salon, pet, passable) { return }
 
   passable.truncate(size_before)
+  prove passable == old passable
   if candidates.size <= 1 { return blocking.extend(candidates) }
   middle = candidates.size / 2
   sort_out(salon, pet, candidates[..middle], edit passable, edit blocking)
   sort_out(salon, pet, candidates[middle..], edit passable, edit blocking)
 }
 
-// The pet has to fit in the empty salon.
 fn blocking_obstacles(salon: Salon, pet: Appointment, candidates: [Obstacle]) -> List<Obstacle> {
+  proved require are_in_salon(salon, candidates) and has_route(salon, pet, [])
+  claim every obstacle in result { candidates.has(obstacle) }
+  claim findings.fits_without(salon, pet, candidates, result)
+  claim never panics except ["deep recursion"]
+
   var passable = List<Obstacle>(), blocking = List<Obstacle>()
   sort_out(salon, pet, candidates, edit passable, edit blocking)
   blocking.sorted_by(obstacle => obstacle.closed.start)
@@ -42,45 +87,134 @@ fn blocking_obstacles(salon: Salon, pet: Appointment, candidates: [Obstacle]) ->
 
 // A finding may clear more than the obstacles that it was made from, since it has all that happens
 // in a room for its whole time. That can leave another with nothing to add.
-fn findings_that_matter(salon: Salon, pet: Appointment, in_the_way: [Obstacle]) -> List<Finding> {
-  var kept = findings.describe(salon, blocking_obstacles(salon, pet, in_the_way), in_the_way)
-  for index in reverse 0..kept.size {
-    var rest = copy kept
-    _ = rest.remove(index)
-    if fitting.fits(salon, pet, findings.left_after(salon, in_the_way, rest)) { kept = rest }
+fn findings_that_matter(timetable: Timetable, pet: Appointment) -> List<Finding> {
+  proved require has_route(timetable.day.salon, pet, [])
+  proved require not would_fit(timetable.day, timetable.routes, pet)
+  claim result.size > 0 and explain(timetable.day, timetable.routes, pet, result)
+  claim never panics except ["deep recursion"]
+
+  spec day = timetable.day
+  spec routes = timetable.routes
+  salon = timetable.day.salon
+  in_the_way = obstacles_for(timetable, pet)
+  blocking = blocking_obstacles(salon, pet, in_the_way)
+  var kept = findings.describe(salon, blocking, in_the_way)
+  proof findings.clearing_is_enough(day, routes, pet, in_the_way, blocking, kept)
+  prove every finding in kept { finding.is_true(day, routes, pet) } by {
+    findings.backed_is_true(day, routes, pet, in_the_way, finding)
   }
 
+  for index in reverse 0..kept.size {
+    invariant index <= kept.size and fits_once_cleared(day, routes, pet, kept)
+    invariant every finding in kept { finding.is_true(day, routes, pet) }
+    invariant every i in index..kept.size {
+      not fits_once_cleared(day, routes, pet, kept.without(i))
+    }
+
+    var rest = copy kept
+    _ = rest.remove(index)
+    prove rest == kept.without(index)
+    left = findings.left_after(salon, in_the_way, rest)
+    proof findings.fits_around_the_rest(day, routes, pet, in_the_way, rest, left)
+    prove every i in index..rest.size {
+      not fits_once_cleared(day, routes, pet, rest.without(i))
+    } by {
+      still_matters(day, routes, pet, kept, index, i)
+    }
+
+    if fitting.fits(salon, pet, left) { kept = rest }
+  }
+
+  proof findings.nothing_cleared(day, routes, pet, in_the_way)
   kept
 }
 
 fn obstacles_for(timetable: Timetable, pet: Appointment) -> List<Obstacle> {
+  claim are_obstacles(timetable.day, timetable.routes, pet, result)
+  claim never panics
+
   obstacles.list(timetable.day, timetable.routes, pet, obstacles.neighbors(timetable.day, pet))
 }
 
-// `pet` has to be one that's left off, and that doesn't fit around the timetable.
-pub fn why_left_off(timetable: Timetable, pet: Appointment) -> List<Reason> {
-  salon = timetable.day.salon
+// Returns what would keep the pet off even if it had the salon to itself.
+fn own_reasons(day: Day, pet: Appointment) -> List<Reason> {
+  claim every reason in result { reason is not :blocked(_) and reason.is_true(day, [], pet) }
+  claim if result.is_empty() { is_possible(day.salon, pet) }
+  claim never panics
+
   needed = pet.stages().sum(stage => Int(stage.minutes))
   allowed = pet.pickup - pet.arrival
   var kinds = pet.stages().map(stage => stage.kind)
   if needed < allowed { kinds.push(:kennel) }
+  prove needed == work_minutes(pet)
+  prove every kind: Kind { kinds.has(kind) == needs(pet, kind) }
 
   var reasons = List<Reason>()
-  for kind in kinds {
-    if not salon.stations.any(station => station.kind == kind) { reasons.push(:no_station(kind)) }
+  for done, kind in kinds {
+    invariant every reason in reasons { reason is not :blocked(_) and reason.is_true(day, [], pet) }
+    invariant if reasons.is_empty() {
+      every i in 0..done {
+        any station in day.salon.stations { station.kind == kinds[i] }
+      }
+    }
+
+    if not day.salon.stations.any(station => station.kind == kind) {
+      reasons.push(:no_station(kind))
+    }
   }
 
   if needed > allowed { reasons.push(:too_little_time(needed, allowed)) }
+  reasons
+}
+
+pub fn why_left_off(timetable: Timetable, pet: Appointment) -> List<Reason> {
+  proved require not would_fit(timetable.day, timetable.routes, pet)
+  claim result.size > 0
+    and every reason in result { reason.is_true(timetable.day, timetable.routes, pet) }
+
+  // Each call of `sort_out` halves its list, so the recursion is shallow.
+  claim never panics except ["deep recursion"]
+  claim terminates
+
+  reasons = own_reasons(timetable.day, pet)
   if not reasons.is_empty() { return reasons }
 
-  [:blocked(findings_that_matter(salon, pet, obstacles_for(timetable, pet)))]
+  proof fits_alone(timetable.day.salon, pet)
+  [:blocked(findings_that_matter(timetable, pet))]
 }
 
 // The pickup nearest to the promised one with which the pet would fit around the timetable.
 pub fn other_pickup(timetable: Timetable, pet: Appointment) -> Int? {
+  claim if result is some(pickup) {
+    pet.arrival < pickup < clock.minutes_per_day
+      and would_fit(timetable.day, timetable.routes, Appointment { ..pet, pickup })
+  }
+
+  claim every pickup in pet.arrival + 1..clock.minutes_per_day {
+    if would_fit(timetable.day, timetable.routes, Appointment { ..pet, pickup }) {
+      result is some(nearest) and (nearest - pet.pickup).abs() <= (pickup - pet.pickup).abs()
+    }
+  }
+
+  claim never panics
+
   last_minute: Time = clock.minutes_per_day - 1
   all_day = Appointment { ..pet, pickup: last_minute }
-  times = fitting.pickup_times(timetable.day.salon, all_day, obstacles_for(timetable, all_day))
+  in_the_way = obstacles_for(timetable, all_day)
+  times = fitting.pickup_times(timetable.day.salon, all_day, in_the_way)
+  prove every pickup in pet.arrival + 1..clock.minutes_per_day {
+    times.contains(pickup)
+      == would_fit(timetable.day, timetable.routes, Appointment { ..pet, pickup })
+  } by {
+    same_obstacles(timetable.day, timetable.routes, all_day, pickup, in_the_way)
+    fitting.route_is_room(
+      timetable.day,
+      timetable.routes,
+      Appointment { ..pet, pickup },
+      in_the_way,
+    )
+  }
+
   later = times.first_in(Span { start: pet.pickup, end: last_minute + 1 })
   earlier = times.last_in(Span { start: pet.arrival + 1, end: pet.pickup })
   [later, earlier].filter_map(time => time).min_by(time => (time - pet.pickup).abs())

@@ -6,7 +6,7 @@ import ./clock { Span }
 import ./findings { Finding }
 import ./reasons { Reason }
 import ./salon { Salon }
-import ./timetable { Day, Stay, Timetable }
+import ./timetable { Day, Stay, Timetable, is_full, would_fit }
 import ./warnings
 
 // Names come from the files, so they may hold control characters. `rows` escapes them too.
@@ -67,6 +67,8 @@ fn reason_text(day: Day, pet: Appointment, reason: Reason) -> Text {
 }
 
 fn left_off_entry(timetable: Timetable, pet: Appointment) -> Text {
+  proved require not would_fit(timetable.day, timetable.routes, pet)
+
   var entry = pet_heading(pet)
   for reason in reasons.why_left_off(timetable, pet) {
     entry += reason_text(timetable.day, pet, reason)
@@ -119,6 +121,8 @@ fn station_entry(timetable: Timetable, station: Size, bookings: [Booking]) -> Te
 }
 
 pub fn text(timetable: Timetable) -> Text {
+  proved require is_full(timetable.day, timetable.routes)
+
   day = timetable.day
   var booked = List<Text>(), left_off = List<Text>(), stations = List<Text>()
   for pet in day.by_arrival() {

@@ -232,3 +232,11 @@ pub proof fn clearing_more(
     }
   }
 }
+
+pub proof fn nothing_cleared(day: Day, routes: [Route], pet: Appointment, in_the_way: [Obstacle]) {
+  require timetable.keeps_rules(day, routes), are_obstacles(day, routes, pet, in_the_way)
+  claim fits_once_cleared(day, routes, pet, []) == timetable.would_fit(day, routes, pet)
+
+  fits_around_the_rest(day, routes, pet, in_the_way, [], in_the_way)
+  fitting.route_is_room(day, routes, pet, in_the_way)
+}
