@@ -1,4 +1,6 @@
 // Words a timetable for the manager.
+part proofs/report
+
 import printf
 import unicode
 import ./appointments { Appointment }
@@ -16,7 +18,14 @@ fn line(text: Str) -> Text { printf.replace_control_chars(text) + "\n" }
 fn rows(cells: [List<Text>]) -> Text { unicode.format_table(cells.map(row => [""] + row), []) }
 
 fn section(title: Str, entries: [Text]) -> Text {
-  if entries.is_empty() { "" } else { "\n== {title} ==\n\n{entries.join("\n")}" }
+  claim every entry in entries { result.contains(entry) }
+
+  if entries.is_empty() { return "" }
+  body = entries.join("\n")
+  proof join_includes_each(entries, "\n")
+  heading = "\n== {title} ==\n\n"
+  proof still_included(heading, body)
+  heading + body
 }
 
 fn station_name(salon: Salon, index: Size) -> Text {
@@ -69,13 +78,23 @@ fn reason_text(day: Day, pet: Appointment, reason: Reason) -> Text {
 fn left_off_entry(timetable: Timetable, pet: Appointment) -> Text {
   proved require not would_fit(timetable.day, timetable.routes, pet)
 
+  claim every reason in reasons.why_left_off(timetable, pet) {
+    result.contains(reason_text(timetable.day, pet, reason))
+  }
+
   var entry = pet_heading(pet)
-  for reason in reasons.why_left_off(timetable, pet) {
+  found = reasons.why_left_off(timetable, pet)
+  for done, reason in found {
+    invariant every i in 0..done { entry.contains(reason_text(timetable.day, pet, found[i])) }
+
+    proof still_included(entry, reason_text(timetable.day, pet, reason))
     entry += reason_text(timetable.day, pet, reason)
   }
 
   if reasons.other_pickup(timetable, pet) is some(time) {
-    entry += line("  This timetable has room for it if pickup is at {clock.format(time)}.")
+    suggestion = line("  This timetable has room for it if pickup is at {clock.format(time)}.")
+    proof still_included(entry, suggestion)
+    entry += suggestion
   }
 
   entry
@@ -123,9 +142,27 @@ fn station_entry(timetable: Timetable, station: Size, bookings: [Booking]) -> Te
 pub fn text(timetable: Timetable) -> Text {
   proved require is_full(timetable.day, timetable.routes)
 
+  // Rule 5: nobody goes missing.
+  claim every pet in 0..timetable.routes.size {
+    if timetable.routes[pet].is_empty() {
+      result.contains(left_off_entry(timetable, timetable.day.pets[pet]))
+    } else {
+      result.contains(pet_entry(timetable, pet))
+    }
+  }
+
   day = timetable.day
+  order = day.by_arrival()
   var booked = List<Text>(), left_off = List<Text>(), stations = List<Text>()
-  for pet in day.by_arrival() {
+  for done, pet in order {
+    invariant every i in 0..done {
+      if timetable.routes[order[i]].is_empty() {
+        left_off.has(left_off_entry(timetable, day.pets[order[i]]))
+      } else {
+        booked.has(pet_entry(timetable, order[i]))
+      }
+    }
+
     if timetable.routes[pet].is_empty() {
       left_off.push(left_off_entry(timetable, day.pets[pet]))
     } else {
@@ -137,9 +174,22 @@ pub fn text(timetable: Timetable) -> Text {
     stations.push(station_entry(timetable, station, bookings))
   }
 
-  line("Scheduled {booked.size} of {day.pets.size.with_noun("appointment", "appointments")}.")
-    + section("Check the appointments", warnings.list(day.pets).map(warning => line(warning)))
-    + section("Left off", left_off)
-    + section("By pet", booked)
-    + section("By station", stations)
+  parts: List<Text> = [
+    line("Scheduled {booked.size} of {day.pets.size.with_noun("appointment", "appointments")}."),
+    section("Check the appointments", warnings.list(day.pets).map(warning => line(warning))),
+    section("Left off", left_off),
+    section("By pet", booked),
+    section("By station", stations),
+  ]
+  whole = parts.join("")
+  proof join_includes_each(parts, "")
+  prove every entry in left_off { whole.contains(entry) } by {
+    included_twice(whole, parts[2], entry)
+  }
+
+  prove every entry in booked { whole.contains(entry) } by {
+    included_twice(whole, parts[3], entry)
+  }
+
+  whole
 }
