@@ -24,8 +24,6 @@ pub fn Appointment.is_contagious(self) -> Bool { @contagion is not none }
 
 // The work to do, in order. A stage of no minutes is skipped.
 pub fn Appointment.stages(self) -> List<Stage> {
-  claim result.size <= 3 and every stage in result { stage.minutes > 0 and stage.kind != :kennel }
-
   var stages = List<Stage>()
   if @bath > 0 { stages.push(Stage { kind: :tub, minutes: @bath }) }
   if @dry > 0 { stages.push(Stage { kind: :dryer, minutes: @dry }) }

@@ -35,6 +35,8 @@ spec fn Finding.holds(
 // The place is closed for all of the time, and each pet that's named has a part in that.
 pub spec fn Finding.is_true(self, day: Day, routes: [Route], pet: Appointment) -> Bool {
   0 <= @span.start < @span.end
+    and @place
+      < (if @cause is :incompatible { day.salon.rooms.size } else { day.salon.stations.size })
     and (every minute in @span.start..@span.end {
       any other in @others { @holds(day, routes, pet, other, minute) }
     })

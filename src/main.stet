@@ -6,7 +6,7 @@ import ./appointments
 import ./report
 import ./salon
 import ./search
-import ./timetable { Day }
+import ./timetable { Day, Timetable, is_full }
 
 // Prints a day's timetable for each pet and each station. SALON is a JSON file of rooms and
 // stations, and APPOINTMENTS is a CSV file. Exits with 1 if an appointment is left off.
@@ -41,7 +41,17 @@ fn main() -> u8 {
     })
   }
 
-  plan = search.schedule(day, options.tries)
+  print_timetable(search.schedule(day, options.tries))
+}
+
+// Returns the exit code.
+fn print_timetable(plan: Timetable) -> u8 {
+  proved require is_full(plan.day, plan.routes)
+  claim result == 3 or io.printed() == report.text(plan).bytes
+  claim if result != 3 {
+    (result == 0) == every route in plan.routes { route.size > 0 }
+  }
+
   io.with_stdout(add => add(report.text(plan))) catch e {
     return report_error(3, "the timetable is incomplete: {e}")
   }

@@ -6,6 +6,7 @@ import unicode
 import ./appointments { Appointment }
 import ./clock { Span }
 import ./findings { Finding }
+import ./obstacles
 import ./reasons { Reason }
 import ./salon { Salon }
 import ./timetable { Day, Stay, Timetable, is_full, would_fit }
@@ -102,15 +103,63 @@ fn left_off_entry(timetable: Timetable, pet: Appointment) -> Text {
 
 data Booking { pet: Size, stay: Stay }
 
+spec fn Booking.is_in(self, timetable: Timetable, station: Int) -> Bool {
+  @pet < timetable.routes.size and timetable.routes[@pet].has(@stay) and @stay.station == station
+}
+
 // Returns each station's bookings, in order of time.
 fn bookings_by_station(timetable: Timetable) -> List<List<Booking>> {
-  var stations = List.filled(timetable.day.salon.stations.size, List<Booking>())
-  for pet, route in timetable.routes {
-    for stay in route { stations[stay.station].push(Booking { pet, stay }) }
+  // The stations' timetables have just the stays that the pets' have.
+  claim result.size == timetable.day.salon.stations.size
+  claim every station in 0..result.size {
+    every booking in result[station] { booking.is_in(timetable, station) }
   }
 
-  for edit bookings in stations { bookings.sort_by(booking => booking.stay.start) }
-  stations
+  claim every pet in 0..timetable.routes.size {
+    every stay in timetable.routes[pet] { result[stay.station].has(Booking { pet, stay }) }
+  }
+
+  claim every bookings in result {
+    every i in 1..bookings.size { bookings[i - 1].stay.start <= bookings[i].stay.start }
+  }
+
+  claim never panics
+
+  proof obstacles.stays_are_within_visits(timetable.day, timetable.routes)
+  var stations = List.filled(timetable.day.salon.stations.size, List<Booking>())
+  for pet, route in timetable.routes {
+    invariant stations.size == timetable.day.salon.stations.size
+    invariant every station in 0..stations.size {
+      every booking in stations[station] { booking.is_in(timetable, station) }
+    }
+
+    invariant every done in 0..pet {
+      every stay in timetable.routes[done] {
+        stations[stay.station].has(Booking { pet: done, stay })
+      }
+    }
+
+    for at, stay in route {
+      invariant stations.size == timetable.day.salon.stations.size
+      invariant every station in 0..stations.size {
+        every booking in stations[station] { booking.is_in(timetable, station) }
+      }
+
+      invariant every done in 0..pet {
+        every earlier in timetable.routes[done] {
+          stations[earlier.station].has(Booking { pet: done, stay: earlier })
+        }
+      }
+
+      invariant every earlier in route[..at] {
+        stations[earlier.station].has(Booking { pet, stay: earlier })
+      }
+
+      stations[stay.station].push(Booking { pet, stay })
+    }
+  }
+
+  stations.map(bookings => bookings.sorted_by(booking => booking.stay.start))
 }
 
 // What happens to a station once a contagious pet has left it. Only that same pet can be next
@@ -125,6 +174,11 @@ fn sanitation_row(salon: Salon, name: Str, left_at: Int, next: Booking?) -> List
 }
 
 fn station_entry(timetable: Timetable, station: Size, bookings: [Booking]) -> Text {
+  proved require station < timetable.day.salon.stations.size
+  proved require every booking in bookings { booking.is_in(timetable, station) }
+  claim never panics
+
+  proof obstacles.stays_are_within_visits(timetable.day, timetable.routes)
   salon = timetable.day.salon
   var cells = List<List<Text>>()
   for index, booking in bookings {
@@ -150,6 +204,8 @@ pub fn text(timetable: Timetable) -> Text {
       result.contains(pet_entry(timetable, pet))
     }
   }
+
+  claim never panics except ["deep recursion"]
 
   day = timetable.day
   order = day.by_arrival()

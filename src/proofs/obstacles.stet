@@ -1,7 +1,7 @@
 // Why a route that's clear of the obstacles is one that keeps the rules, and the reverse.
 part of obstacles
 
-proof fn stays_are_within_visits(day: Day, routes: [Route]) {
+pub proof fn stays_are_within_visits(day: Day, routes: [Route]) {
   require keeps_rules(day, routes)
   claim every index in 0..routes.size {
     every stay in routes[index] {
