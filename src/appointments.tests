@@ -32,6 +32,24 @@ test "a pet is contagious unless the cell plainly says that it isn't" {
   expect parse("{heading}Rex,dog,9:00,10:00,1,1,1,,{word}")[0].is_contagious() == is_contagious
 }
 
+test "only the listed ways of saying no make a pet healthy" {
+  is_contagious =
+    parse("{heading}Rex,dog,9:00,10:00,1,1,1,,{each("N", "None", " FALSE ")}")[0].is_contagious()
+  expect not is_contagious
+  for word in ["y", "x", "1", "0", "true", "maybe", "not sure", "no idea", "n/a", "--"] {
+    expect parse("{heading}Rex,dog,9:00,10:00,1,1,1,,{word}")[0].contagion == word
+  }
+}
+
+test "each entry of a list counts, whatever is between them" {
+  gap = each(",", "; ", "\n", "\r\n", " ;; ")
+  pets = parse(
+    "{heading}Rex,\"poodle{gap}dog\",9:00,10:00,1,1,1,,\n"
+      + "Milo,cat,9:00,10:00,1,1,1,\"birds{gap}dogs{gap}none\","
+  )
+  expect pets[1].avoids.size == 2 and are_incompatible(pets[0], pets[1])
+}
+
 test "a pet avoids others by name, by kind or altogether, and it works both ways" {
   (avoids, expected) = each(
     ("ZOË", true),

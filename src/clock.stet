@@ -49,6 +49,18 @@ test "twelve-hour times" {
   expect parse("12:00 am") == 0 and parse("12:00 pm") == 720
 }
 
+test "every twelve-hour time, in the order of the day" {
+  var minutes = 0
+  for half in ["am", "pm"] {
+    for hour in [12, 1, 2, 3, 4, 5, 6, 7, 8, 9, 10, 11] {
+      for minute in 0..60 {
+        expect parse("{hour}:{minute.zero_pad(2)} {half}") == minutes
+        minutes += 1
+      }
+    }
+  }
+}
+
 test "what isn't a time is refused" {
   text =
     each("", "pm", "9", "9:5", ":30", "9:60", "24:00", "-1:00", "0:30 am", "13:00 pm", "9:00:00")

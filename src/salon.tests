@@ -41,3 +41,28 @@ test "a misspelled field is refused" {
 test "a syntax error is reported with its line" {
   expect refusal(with_rooms("\n\n,")).starts_with("line 3: ")
 }
+
+test "a field that's given twice is refused" {
+  expect refusal(with_rooms(`{"name": "Wet", "tubs": ["A"], "tubs": []}`)).contains("appears twice")
+}
+
+type Count = Int where 0 <= it <= 3
+
+test "every station is read, in its own room" (sanitation: Minutes, counts: List<[Count; 4]>) {
+  fields = [("tubs", Kind.tub), ("dryers", :dryer), ("tables", :grooming), ("kennels", :kennel)]
+  var entries = List<Text>(), stations = List<Station>()
+  for room, in_room in counts {
+    var entry = `"name": ` + "\"R{room}\""
+    for index, (field, kind) in fields {
+      names: List<Text> = List.filled_by(in_room[index], number => "{field} {number}")
+      entry += ", \"{field}\": [{names.map(name => "\"{name}\"").join(", ")}]"
+      stations.append(names.map(name => Station { name, kind, room }))
+    }
+
+    entries.push("\{{entry}}")
+  }
+
+  rooms: List<Text> = List.filled_by(counts.size, room => "R{room}")
+  expect parse("\{\"sanitation_minutes\": {sanitation}, \"rooms\": [{entries.join(", ")}]}")
+    == Salon { sanitation, rooms, stations }
+}

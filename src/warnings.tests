@@ -20,3 +20,8 @@ test "an entry that only matches the pet itself is pointed out" {
   expect warnings_for([("dog", "dogs"), ("dog", "all")]).is_empty()
   expect warnings_for([("dog", "all")]).is_empty()
 }
+
+test "an arrival is pointed out just if it's before 06:00" {
+  expect list(day_of(["Rex,dog,5:59,7:00,,,,,", "Bo,dog,6:00,7:00,,,,,"]).pets)
+    == ["Rex arrives at 05:59. If that's pm, say so."]
+}
