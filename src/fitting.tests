@@ -25,6 +25,12 @@ test "a pet waits before its bath and not while it's wet, and keeps its kennel" 
     == route_of(day, "0 W1 20 Tub 30 Dryer 50 W1 60")
 }
 
+test "a pet waits in a kennel that it can come back to" {
+  day = day_of(["Bo,dog,0:00,0:40,20,,,,", "Rex,dog,0:00,0:40,10,,,,"])
+  expect route_among(day, [route_of(day, "0 Tub 20 W1 40"), []], 1)
+    == route_of(day, "0 W2 20 Tub 30 W2 40")
+}
+
 test "a waiting cat is moved out of a dog's way" {
   day = day_of(["Rex,dog,0:00,0:20,10,,10,,", "Milo,cat,0:00,0:20,,,,dogs,"])
   expect route_among(day, [route_of(day, "0 Tub 10 Table 20"), []], 1)

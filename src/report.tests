@@ -1,6 +1,6 @@
 import random
 import ./model
-import ./samples { day_of }
+import ./samples { day_of, route_of }
 import ./search
 
 test "sanitation for a booking just after midnight isn't put in the day before" {
@@ -130,4 +130,61 @@ test "the printed lines are true, enough to clear, and each of them matters" (se
       }
     }
   }
+}
+
+test "each thing that the salon lacks is named" {
+  day = day_of(["Rex,dog,9:00,10:00,5,5,5,,"], `{"sanitation_minutes": 0, "rooms": []}`)
+  expect text(search.schedule(day)).ends_with("""
+    Rex, 09:00-10:00
+      The salon has no tub.
+      The salon has no dryer.
+      The salon has no table.
+      It would have to wait, and the salon has no kennel.
+
+    """)
+}
+
+// What the printed timetable of a station says about this minute.
+fn printed_for(entry: Str, minute: Int) -> List<Text> {
+  entry.lines().filter_map(printed => {
+    (times, some(what)) = printed.trim().cut_text("  ") else return none
+    is_now = (try clock.parse(times[..5])) <= minute < (try clock.parse(times[6..]))
+    if is_now { copy what } else { none }
+  })
+}
+
+// What it should say, going by the pets' routes.
+fn due_in(plan: Timetable, station: Size, minute: Int) -> List<Text> {
+  for index, pet in plan.day.pets {
+    stays = plan.routes[index].filter(stay => stay.station == station)
+    last = stays.last_where(stay => stay.start <= minute) else continue
+    if minute < last.end { return [pet.name] }
+
+    clean_at = last.end + plan.day.salon.sanitation
+    is_back_soon = stays.any(stay => last.end <= stay.start < clean_at)
+    if pet.contagion is not none and minute < clean_at {
+      return [if is_back_soon { "KEEP EMPTY for {pet.name}" } else { "SANITIZE after {pet.name}" }]
+    }
+  }
+
+  []
+}
+
+test "each station's printed timetable is right in every minute" (seed: u64) {
+  var rng = random.new(seed)
+  plan = search.schedule(model.small_day(edit rng, 10), tries: 10)
+  (_, after_title) = text(plan).cut_text("== By station ==\n\n")
+  entries = (after_title else "").split_text("\n\n")
+  for index, station in plan.day.salon.stations {
+    expect entries[index].starts_with("{station.name} (R{station.room})\n")
+    for minute in 0..40 {
+      expect printed_for(entries[index], minute) == due_in(plan, index, minute)
+    }
+  }
+}
+
+test "a kennel is sanitized if there's just time before its pet comes back" {
+  day = day_of(["Rex,dog,0:00,0:30,15,,,,fleas"])
+  plan = Timetable.of(day, [route_of(day, "0 W1 5 Tub 20 W1 30")]) else panic("it keeps the rules")
+  expect text(plan).contains("00:05-00:20  SANITIZE after Rex\n  00:20-00:30  Rex\n")
 }

@@ -43,6 +43,30 @@ test "by the model, every stay is allowed and nobody who's left off would fit" (
   }
 }
 
+test "first come, first served stands unless more pets get in" (seed_of_day: u64) {
+  var rng = random.new(seed_of_day)
+  day = model.small_day(edit rng, 8)
+  (plan, first_come) = (schedule(day, tries: 30), schedule(day, tries: 0))
+  expect booked(plan) > booked(first_come) or plan.routes == first_come.routes
+}
+
+test "no try leaves fewer pets booked, and tidying drops nobody" (seed_of_day: u64) {
+  var rng = random.new(seed_of_day)
+  day = model.small_day(edit rng, 10)
+  if day.salon.stations.is_empty() { return }
+  var draft = Draft(day)
+  for _ in 0..40 {
+    pet = rng.below(day.pets.size)
+    before = draft.booked_count()
+    if not draft.is_booked(pet) { draft.try_to_add(pet, edit rng) }
+    expect draft.booked_count() >= before
+  }
+
+  were_booked = draft.routes.map(route => not route.is_empty())
+  draft.tidy()
+  expect draft.routes.map(route => not route.is_empty()) == were_booked
+}
+
 // Gives the pet random waits and stations, and returns none if the model doesn't allow them.
 fn random_route(day: Day, routes: [Route], pet: Appointment, edit rng: random.Rng) -> Route? {
   var steps: List<(Kind, Int)> = [(:kennel, rng.between(1, 3))]

@@ -10,6 +10,7 @@ import subprocess
 SANITATION = 15
 Pet = collections.namedtuple("Pet", "kind arrival pickup work avoids is_contagious")
 ACTIVITY_OF_PREFIX = {"T": "bath", "D": "dry", "G": "table", "K": "wait"}
+SPELLINGS = ["{}", "{} (large)", "Old  {}", "{}s", "mixed; {}", "{}/rescue"]
 
 
 def clock(minute):
@@ -46,7 +47,8 @@ def write_day(pet_count, wings):
             pet = Pet(kind, arrival, pickup, work, avoids, rng.random() < 0.1)
             pets[f"P{number}"] = pet
             illness = "ringworm" if pet.is_contagious else ""
-            print(f"P{number}", kind, clock(arrival), clock(pickup), *work, avoids, illness,
+            spelled = SPELLINGS[number % len(SPELLINGS)].format(kind)
+            print(f"P{number}", spelled, clock(arrival), clock(pickup), *work, avoids, illness,
                   sep=",", file=file)
     return pets
 

@@ -32,6 +32,11 @@ example=$(dirname "$0")/../example
 expect_exit 1 "$PROGRAM" "$example/salon.json" "$example/day.csv"
 expect_text out 'Scheduled 7 of 8 appointments.'
 
+if [ -w /dev/full ]; then
+  expect_exit 3 sh -c '"$PROGRAM" salon.json day.csv > /dev/full'
+  expect_text err 'the timetable is incomplete'
+fi
+
 expect_exit 2 "$PROGRAM" salon.json missing
 expect_text err 'no such file or folder'
 
