@@ -140,9 +140,6 @@ fn room_finding(salon: Salon, room: Size, span: Span, in_the_way: [Obstacle]) ->
   var others = List<Size>()
   for done, obstacle in present {
     invariant every i in 0..done { others.has(present[i].other) }
-    invariant every other in others {
-      any i in 0..done { present[i].other == other }
-    }
 
     others.push_unique(obstacle.other)
   }
@@ -210,7 +207,6 @@ pub fn describe(salon: Salon, blocking: [Obstacle], in_the_way: [Obstacle]) -> L
 
   var found = List<Finding>()
   for done, obstacle in blocking {
-    invariant every finding in found { finding.is_backed(salon, in_the_way) }
     invariant every i in 0..done {
       blocking[i].cause is :incompatible or clear_all_of(salon, found, blocking[i])
     }
@@ -251,7 +247,6 @@ pub fn left_after(salon: Salon, in_the_way: [Obstacle], cleared: [Finding]) -> L
     closed = uncleared_minutes(salon, obstacle, cleared)
     spec before = left
     for at, span in closed.spans {
-      invariant are_in_salon(salon, left)
       invariant every station: Size {
         every minute: Int {
           is_open(salon, left, station, minute)
@@ -278,13 +273,7 @@ fn uncleared_minutes(salon: Salon, obstacle: Obstacle, cleared: [Finding]) -> Mi
   claim never panics
 
   var closed = MinuteSet.of(obstacle.closed)
-  for done, finding in cleared {
-    invariant every minute: Int {
-      closed.contains(minute)
-        == (obstacle.closed.contains(minute)
-          and not clear(salon, cleared[..done], obstacle, minute))
-    }
-
+  for finding in cleared {
     if finding.is_about(salon, obstacle) { closed.remove(finding.span) }
   }
 

@@ -47,11 +47,6 @@ fn Options.new(salon: Salon, pet: Appointment, in_the_way: [Obstacle]) -> Option
   openings = obstacles.openings(salon, pet, in_the_way)
   var waiting = MinuteSet.empty()
   for index, station in salon.stations {
-    invariant every minute: Int {
-      waiting.contains(minute)
-        == any kennel in 0..index { is_open_kennel(salon, openings, kennel, minute) }
-    }
-
     if station.kind is :kennel {
       spec before = waiting
       for at, span in openings[index].spans {
@@ -70,7 +65,6 @@ fn Options.new(salon: Salon, pet: Appointment, in_the_way: [Obstacle]) -> Option
   var options = Options { salon, openings, waiting, progress: [arrival] }
   stages = pet.stages()
   for done, stage in stages {
-    invariant options.salon == salon and options.has_openings(pet, in_the_way)
     invariant options.has_progress(pet.arrival, stages[..done])
 
     options.progress.push(options.end_times(stage))
@@ -92,13 +86,11 @@ fn Options.ready_times(self) -> MinuteSet {
   done = @progress[@progress.size - 1]
   var ready = copy done
   for at, run in @waiting.spans {
-    invariant is_within_day(ready)
     invariant every time: Int {
       ready.contains(time)
         == (done.contains(time) or any i in 0..at { is_ready_in(done, @waiting.spans[i], time) })
     }
 
-    prove @waiting.contains(run.end - 1)
     if done.first_in(run) is some(start) { ready.add(Span { start, end: run.end + 1 }) }
   }
 
@@ -118,31 +110,8 @@ fn Options.end_times(self, next: Stage) -> MinuteSet {
   ready = @ready_times()
   var ends = MinuteSet.empty()
   for index, station in @salon.stations {
-    invariant every end: Int {
-      ends.contains(end)
-        == (ready.contains(end - next.minutes)
-          and any used in 0..index { can_work(@salon, @openings, used, next, end) })
-    }
-
     if station.kind == next.kind {
       add_end_times(edit ends, ready, @openings[index], next.minutes)
-    }
-  }
-
-  prove every end: Int {
-    if is_ready(@progress[@progress.size - 1], @waiting, end - next.minutes) {
-      end - next.minutes >= 0
-    }
-  }
-
-  prove every end: Int {
-    ready.contains(end - next.minutes)
-      == is_ready(@progress[@progress.size - 1], @waiting, end - next.minutes)
-  }
-
-  prove every end: Int {
-    every station in 0..@openings.size {
-      if can_work(@salon, @openings, station, next, end) { @openings[station].contains(end - 1) }
     }
   }
 
@@ -223,7 +192,6 @@ fn Options.stations_in_order(self, kind: Kind, preference: Preference) -> List<S
   count = @salon.stations.size
   var stations = List<Size>()
   for offset in 0..count {
-    invariant every listed in stations { listed < count and @salon.stations[listed].kind == kind }
     invariant every other in 0..count {
       if turn_of(other, preference.first_station % count, count) < offset
           and @salon.stations[other].kind == kind {
@@ -231,7 +199,6 @@ fn Options.stations_in_order(self, kind: Kind, preference: Preference) -> List<S
       }
     }
 
-    proof wraps_once(preference.first_station, offset, count)
     station = (preference.first_station + offset) % count
     if @salon.stations[station].kind == kind { stations.push(station) }
   }
@@ -257,7 +224,6 @@ fn Options.pick_work(self, pet: Appointment, preference: Preference) -> List<Sta
     }
 
     end = @pick_end(index, needed_at, preference.timings[work.size])
-    prove follows(@salon, @openings, @waiting, @progress[index], stage, @progress[index + 1])
     prove 0 <= end < clock.minutes_per_day
     prove any able in 0..@openings.size { can_work(@salon, @openings, able, stage, end) }
     start = end - stage.minutes
@@ -288,15 +254,7 @@ fn Options.add_wait(self, edit route: Route, wait: Span, kennels: [Size]) {
 
   var start = wait.start
   while start < wait.end {
-    invariant wait.start <= start <= wait.end
-    invariant every pet: Appointment {
-      every done in 0..4 {
-        if @leads_to(pet.arrival, pet.stages(), old route, done, wait.start) {
-          @leads_to(pet.arrival, pet.stages(), route, done, start)
-        }
-      }
-    }
-
+    // Some kennel is open now, so the one that lasts longest is.
     prove @waiting.contains(start)
     station = kennels.min_by(kennel => {
       open_until = @open_until(kennel, start)

@@ -24,7 +24,6 @@ pub proof fn is_one_run(set: MinuteSet, start: Int, end: Int) {
     == any run in set.spans { run.start <= start and end <= run.end }
 
   prove every run in set.spans { not set.contains(run.end) }
-  prove if set.contains_all(start, end) { set.contains(start) }
 }
 
 pub fn MinuteSet.empty() -> MinuteSet {
@@ -122,19 +121,11 @@ pub fn MinuteSet.remove(edit self, span: Span) {
   before = Span { start: @spans[first].start, end: span.start }
   after = Span { start: span.end, end: @spans[end - 1].end }
   @spans.remove_range(first, end)
-  prove every minute: Int {
-    @contains(minute) == ((old self).contains(minute) and not before.start <= minute < after.end)
-  }
-
   spec emptied = self
   if after.start < after.end { @spans.insert(first, after) }
   prove every minute: Int {
     @contains(minute) == (emptied.contains(minute) or after.contains(minute))
   }
 
-  spec with_after = self
   if before.start < before.end { @spans.insert(first, before) }
-  prove every minute: Int {
-    @contains(minute) == (with_after.contains(minute) or before.contains(minute))
-  }
 }

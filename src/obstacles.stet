@@ -179,7 +179,6 @@ pub fn list(day: Day, routes: [Route], pet: Appointment, nearby: [Neighbor]) -> 
 
     other = neighbor.pet
     for at, stay in routes[other] {
-      invariant every obstacle in found { is_real(day, routes, pet, obstacle) }
       invariant every i in 0..done {
         every earlier in routes[nearby[i].pet] {
           accounts_for(day, pet, found, nearby[i].pet, earlier)

@@ -67,7 +67,6 @@ fn sort_out(
   if fitting.fits(salon, pet, passable) { return }
 
   passable.truncate(size_before)
-  prove passable == old passable
   if candidates.size <= 1 { return blocking.extend(candidates) }
   middle = candidates.size / 2
   sort_out(salon, pet, candidates[..middle], edit passable, edit blocking)
@@ -106,14 +105,12 @@ fn findings_that_matter(timetable: Timetable, pet: Appointment) -> List<Finding>
 
   for index in reverse 0..kept.size {
     invariant index <= kept.size and fits_once_cleared(day, routes, pet, kept)
-    invariant every finding in kept { finding.is_true(day, routes, pet) }
     invariant every i in index..kept.size {
       not fits_once_cleared(day, routes, pet, kept.without(i))
     }
 
     var rest = copy kept
     _ = rest.remove(index)
-    prove rest == kept.without(index)
     left = findings.left_after(salon, in_the_way, rest)
     proof findings.fits_around_the_rest(day, routes, pet, in_the_way, rest, left)
     prove every i in index..rest.size {
@@ -151,7 +148,6 @@ fn own_reasons(day: Day, pet: Appointment) -> List<Reason> {
 
   var reasons = List<Reason>()
   for done, kind in kinds {
-    invariant every reason in reasons { reason is not :blocked(_) and reason.is_true(day, [], pet) }
     invariant if reasons.is_empty() {
       every i in 0..done {
         any station in day.salon.stations { station.kind == kinds[i] }

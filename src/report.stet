@@ -21,12 +21,7 @@ fn rows(cells: [List<Text>]) -> Text { unicode.format_table(cells.map(row => [""
 fn section(title: Str, entries: [Text]) -> Text {
   claim every entry in entries { result.contains(entry) }
 
-  if entries.is_empty() { return "" }
-  body = entries.join("\n")
-  proof join_includes_each(entries, "\n")
-  heading = "\n== {title} ==\n\n"
-  proof still_included(heading, body)
-  heading + body
+  if entries.is_empty() { "" } else { "\n== {title} ==\n\n{entries.join("\n")}" }
 }
 
 fn station_name(salon: Salon, index: Size) -> Text {
@@ -125,14 +120,8 @@ fn bookings_by_station(timetable: Timetable) -> List<List<Booking>> {
 
   claim never panics
 
-  proof obstacles.stays_are_within_visits(timetable.day, timetable.routes)
   var stations = List.filled(timetable.day.salon.stations.size, List<Booking>())
   for pet, route in timetable.routes {
-    invariant stations.size == timetable.day.salon.stations.size
-    invariant every station in 0..stations.size {
-      every booking in stations[station] { booking.is_in(timetable, station) }
-    }
-
     invariant every done in 0..pet {
       every stay in timetable.routes[done] {
         stations[stay.station].has(Booking { pet: done, stay })
@@ -140,15 +129,8 @@ fn bookings_by_station(timetable: Timetable) -> List<List<Booking>> {
     }
 
     for at, stay in route {
-      invariant stations.size == timetable.day.salon.stations.size
       invariant every station in 0..stations.size {
         every booking in stations[station] { booking.is_in(timetable, station) }
-      }
-
-      invariant every done in 0..pet {
-        every earlier in timetable.routes[done] {
-          stations[earlier.station].has(Booking { pet: done, stay: earlier })
-        }
       }
 
       invariant every earlier in route[..at] {
@@ -223,6 +205,15 @@ pub fn text(timetable: Timetable) -> Text {
       left_off.push(left_off_entry(timetable, day.pets[pet]))
     } else {
       booked.push(pet_entry(timetable, pet))
+    }
+  }
+
+  // The order has every pet in it.
+  prove every pet in 0..timetable.routes.size {
+    if timetable.routes[pet].is_empty() {
+      left_off.has(left_off_entry(timetable, day.pets[pet]))
+    } else {
+      booked.has(pet_entry(timetable, pet))
     }
   }
 

@@ -67,10 +67,11 @@ fn Draft.book(edit self, pet: Size, preference: Preference) {
   claim never panics
 
   in_the_way = @in_the_way_of(pet)
+
+  // There's a route around the obstacles just when there's room in the timetable.
   proof fitting.route_is_room(@day, @routes, @day.pets[pet], in_the_way)
   if fitting.find_route(@day.salon, @day.pets[pet], in_the_way, preference) is some(route) {
     proof obstacles.clear_is_safe(@day, @routes, @day.pets[pet], in_the_way, route)
-    proof booking_is_safe(@day, @routes, pet, route)
     @routes[pet] = route
   }
 }

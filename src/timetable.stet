@@ -139,9 +139,6 @@ pub spec fn is_unbroken(salon: Salon, pet: Appointment, route: [Stay]) -> Bool {
 pub proof fn stays_are_in_order(salon: Salon, pet: Appointment, route: [Stay]) {
   require is_unbroken(salon, pet, route)
   claim every stay in route { pet.arrival <= stay.start and stay.end <= pet.pickup }
-
-  prove every i in 0..route.size { pet.arrival <= route[i].start }
-  prove every i in 0..route.size { route[route.size - 1 - i].end <= pet.pickup }
 }
 
 pub spec fn kind_of(salon: Salon, stay: Stay) -> Kind? { salon.stations.get(stay.station)?.kind }
@@ -197,7 +194,6 @@ fn is_harmless(
   claim if get_along(salon, pet, route, other, other_route) { result }
   claim never panics
 
-  proof if not route.is_empty() { stays_are_in_order(salon, pet, route) }
   must_be_apart = are_incompatible(pet, other)
   sanitation = if pet.is_contagious() { salon.sanitation } else { 0 }
   route.all(stay => other_route.all(other_stay => {

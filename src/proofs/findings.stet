@@ -79,14 +79,6 @@ pub proof fn backed_is_true(
   claim finding.is_true(day, routes, pet)
 
   prove every obstacle in in_the_way {
-    every minute in obstacle.closed.start..obstacle.closed.end {
-      if finding.matches(day.salon, obstacle) {
-        finding.holds(day, routes, pet, obstacle.other, minute)
-      }
-    }
-  }
-
-  prove every obstacle in in_the_way {
     if finding.matches(day.salon, obstacle) and obstacle.closed.overlaps(finding.span) {
       finding.holds(
         day,
@@ -97,22 +89,6 @@ pub proof fn backed_is_true(
       )
     }
   }
-
-  prove any obstacle in in_the_way { obstacle.closed.contains(finding.span.start) }
-}
-
-proof fn opened_is_open(
-  day: Day,
-  routes: [Route],
-  pet: Appointment,
-  in_the_way: [Obstacle],
-  cleared: [Finding],
-  station: Int,
-  minute: Int,
-) {
-  require are_obstacles(day, routes, pet, in_the_way), pet.arrival <= minute < pet.pickup
-  claim is_opened(day.salon, in_the_way, cleared, station, minute)
-    == is_open_once_cleared(day, routes, pet, cleared, station, minute)
 }
 
 proof fn route_is_opened(
@@ -131,7 +107,6 @@ proof fn route_is_opened(
     }
   } by {
     timetable.stays_are_in_order(day.salon, pet, route)
-    opened_is_open(day, routes, pet, in_the_way, cleared, stay.station, minute)
   }
 }
 
@@ -177,11 +152,6 @@ pub proof fn clearing_is_enough(
     }
   } by {
     route_is_opened(day, routes, pet, in_the_way, cleared, route)
-    prove every stay in route {
-      every minute in stay.start..stay.end {
-        is_opened(day.salon, in_the_way, cleared, stay.station, minute)
-      }
-    }
   }
 }
 
@@ -223,12 +193,6 @@ pub proof fn clearing_more(
       if is_open_once_cleared(day, routes, pet, fewer, station, minute) {
         is_open_once_cleared(day, routes, pet, more, station, minute)
       }
-    }
-  }
-
-  prove every route: Route {
-    if is_clear_once_cleared(day, routes, pet, fewer, route) {
-      is_clear_once_cleared(day, routes, pet, more, route)
     }
   }
 }

@@ -53,8 +53,6 @@ proof fn ready_by_runs(done: MinuteSet, waiting: MinuteSet, time: Int) {
   } by {
     minute_set.is_one_run(waiting, from, time)
   }
-
-  prove can_wait(waiting, time, time)
 }
 
 // Whether `ends` are just the times when `stage` could end, after one that ends at those in `done`.
@@ -103,11 +101,6 @@ spec fn lists_kind(salon: Salon, kind: Kind, stations: [Size]) -> Bool {
 // How many stations are tried before this one.
 spec fn turn_of(station: Int, first: Int, count: Int) -> Int {
   if station >= first { station - first } else { station + count - first }
-}
-
-proof fn wraps_once(first: Int, offset: Int, count: Int) {
-  require first >= 0, 0 <= offset < count
-  claim turn_of((first + offset) % count, first % count, count) == offset
 }
 
 spec fn Options.does_stage(self, stay: Stay, stage: Stage) -> Bool {
@@ -173,20 +166,9 @@ proof fn routes_are_reached(
   if route.last() is some(last) {
     if kind_of(options.salon, last) == :kennel {
       routes_are_reached(options, arrival, stages, route[..route.size - 1], done, last.start)
-      prove every minute in last.start..now {
-        is_open_kennel(options.salon, options.openings, last.station, minute)
-      }
-
-      prove every from: Int {
-        if can_wait(options.waiting, from, last.start) { can_wait(options.waiting, from, now) }
-      }
     } else {
       routes_are_reached(options, arrival, stages, route[..route.size - 1], done - 1, last.start)
-      prove can_work(options.salon, options.openings, last.station, stages[done - 1], now)
-      prove options.progress[done].contains(now)
     }
-  } else {
-    prove options.progress[0].contains(arrival)
   }
 }
 
@@ -214,13 +196,6 @@ proof fn reached_by_route(options: Options, arrival: Time, stages: [Stage], done
   decreases now
 
   if not options.progress[done].contains(now) {
-    prove every from: Int {
-      if from < now and can_wait(options.waiting, from, now) {
-        can_wait(options.waiting, from, now - 1) and options.waiting.contains(now - 1)
-      }
-    }
-
-    prove options.waiting.contains(now - 1)
     reached_by_route(options, arrival, stages, done, now - 1)
     prove every station in 0..options.openings.size {
       every route: Route {
@@ -243,7 +218,6 @@ proof fn reached_by_route(options: Options, arrival: Time, stages: [Stage], done
     reachable_by(options, arrival, stages, [], 0, now)
   } else {
     spec start = now - stages[done - 1].minutes
-    prove is_ready(options.progress[done - 1], options.waiting, start)
     reached_by_route(options, arrival, stages, done - 1, start)
     prove every station in 0..options.openings.size {
       every route: Route {
@@ -291,28 +265,7 @@ proof fn unrolled(
     spec before = route[..route.size - 1]
     spec is_wait = kind_of(options.salon, last) == :kennel
     unrolled(options, arrival, stages, before, if is_wait { done } else { done - 1 }, last.start)
-    prove options.is_chain(arrival, route, now)
-      == (options.is_chain(arrival, before, last.start)
-        and last.start < last.end
-        and last.end == now
-        and last.station < options.openings.size
-        and options.openings[last.station].contains_all(last.start, last.end))
-    one_more_stay(options.salon, stages, before, last, done)
-    prove route == before + [last]
   }
-}
-
-proof fn one_more_stay(salon: Salon, stages: [Stage], before: [Stay], last: Stay, done: Int) {
-  claim has_done(salon, stages, before + [last], done)
-    == if kind_of(salon, last) == :kennel {
-      has_done(salon, stages, before, done)
-    } else {
-      0 < done <= stages.size
-        and is_stage(salon, last, stages[done - 1])
-        and has_done(salon, stages, before, done - 1)
-    }
-
-  filter_join(before, [last], stay => kind_of(salon, stay) != :kennel)
 }
 
 // Whether `sooner` is the same appointment, but for a pickup that may be earlier.
@@ -334,15 +287,9 @@ proof fn whole_route(
     == (is_visit(options.salon, sooner, route) and is_clear(options.salon, in_the_way, route))
 
   unrolled(options, pet.arrival, pet.stages(), route, pet.stages().size, sooner.pickup)
-  prove has_done(options.salon, pet.stages(), route, pet.stages().size)
-    == timetable.does_the_work(options.salon, sooner, route)
   if timetable.is_unbroken(options.salon, sooner, route) {
     timetable.stays_are_in_order(options.salon, sooner, route)
   }
-
-  prove options.is_chain(pet.arrival, route, sooner.pickup)
-    == (timetable.is_unbroken(options.salon, sooner, route)
-      and is_clear(options.salon, in_the_way, route))
 }
 
 proof fn forward_pass_is_exact(

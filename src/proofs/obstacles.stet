@@ -8,10 +8,6 @@ pub proof fn stays_are_within_visits(day: Day, routes: [Route]) {
       day.pets[index].arrival <= stay.start < stay.end <= day.pets[index].pickup
         and stay.station < day.salon.stations.size
     }
-  } by {
-    if not routes[index].is_empty() {
-      timetable.stays_are_in_order(day.salon, day.pets[index], routes[index])
-    }
   }
 }
 
@@ -32,24 +28,12 @@ pub proof fn clear_of_one(
 
   claim get_along(day.salon, pet, route, day.pets[other], routes[other])
 
-  stays_are_within_visits(day, routes)
-  timetable.stays_are_in_order(day.salon, pet, route)
   prove every x in route {
     every y in routes[other] {
       timetable.does_no_harm(day.salon, pet, x, day.pets[other], y)
         and timetable.does_no_harm(day.salon, day.pets[other], y, pet, x)
     }
   } by {
-    prove accounts_for(day, pet, found, other, y)
-    prove every cause: Cause {
-      every minute in x.start..x.end {
-        if x.station == y.station
-            or (cause is :incompatible and room_of(day.salon, x) == room_of(day.salon, y)) {
-          not keeps_out(day.salon, pet, day.pets[other], y, cause, minute)
-        }
-      }
-    }
-
     never_kept_out(day.salon, pet, x, day.pets[other], y)
   }
 }
@@ -77,12 +61,6 @@ proof fn never_kept_out(salon: Salon, pet: Appointment, x: Stay, other: Appointm
 
   claim timetable.does_no_harm(salon, pet, x, other, y)
   claim timetable.does_no_harm(salon, other, y, pet, x)
-
-  spec first = max(x.start, y.start)
-  prove not is_kept_out(salon, pet, x, other, y, :occupied, first)
-  prove not is_kept_out(salon, pet, x, other, y, :incompatible, first)
-  prove not is_kept_out(salon, pet, x, other, y, :being_sanitized, x.start)
-  prove not is_kept_out(salon, pet, x, other, y, :needed_clean, x.end - 1)
 }
 
 proof fn kept_out_is_harm(
@@ -97,8 +75,6 @@ proof fn kept_out_is_harm(
   require y.start < y.end, is_kept_out(salon, pet, x, other, y, cause, minute)
   claim not (timetable.does_no_harm(salon, pet, x, other, y)
     and timetable.does_no_harm(salon, other, y, pet, x))
-
-  prove is_during(y, y.start)
 }
 
 // The obstacles close exactly the routes that would break a rule.
@@ -113,7 +89,6 @@ pub proof fn clear_is_safe(
   claim is_room_for(day, routes, pet, route)
     == (is_visit(day.salon, pet, route) and is_clear(day.salon, found, route))
 
-  stays_are_within_visits(day, routes)
   if is_visit(day.salon, pet, route) and is_clear(day.salon, found, route) {
     prove every other in 0..routes.size {
       get_along(day.salon, pet, route, day.pets[other], routes[other])
@@ -128,8 +103,6 @@ pub proof fn clear_is_safe(
         every obstacle in found { not obstacle.closes(day.salon, stay.station, minute) }
       }
     } by {
-      prove is_real(day, routes, pet, obstacle)
-      prove get_along(day.salon, pet, route, day.pets[obstacle.other], routes[obstacle.other])
       if obstacle.closes(day.salon, stay.station, minute) {
         kept_out_is_harm(
           day.salon,

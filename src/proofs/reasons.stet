@@ -55,8 +55,6 @@ proof fn still_matters(
   require not fits_once_cleared(day, routes, pet, kept.without(i + 1))
   claim not fits_once_cleared(day, routes, pet, kept.without(dropped).without(i))
 
-  prove kept.without(dropped).without(i) == kept.without(i + 1).without(dropped)
-
   findings.clearing_more(day, routes, pet, kept.without(dropped).without(i), kept.without(i + 1))
 }
 

@@ -23,10 +23,4 @@ proof fn booking_makes_no_room(day: Day, before: [Route], after: [Route]) {
   claim every pet in day.pets {
     if would_fit(day, after, pet) { would_fit(day, before, pet) }
   }
-
-  prove every pet in day.pets {
-    every route: Route {
-      if is_room_for(day, after, pet, route) { is_room_for(day, before, pet, route) }
-    }
-  }
 }
