@@ -47,7 +47,7 @@ A CSV file, like [example/day.csv](example/day.csv), has these columns in any or
 | `kind` | Such as `cat` or `large dog`. Give several as in `poodle; dog`, since the program knows no breeds |
 | `arrival`, `pickup` | Such as `9:30`, `14:00` or `2:00 pm` |
 | `bath`, `dry`, `table` | Minutes. Blank or 0 skips the stage |
-| `avoids` | The names or kinds that it can't be near, as in `Rex; cats`, or `all`. Only one of two pets has to say so |
+| `avoids` | The names or kinds that it can't be near, as in `Rex; large dogs`, or `all`. Case, spacing and punctuation don't matter, so that covers a `Dog (large)`. Only one of two pets has to say so |
 | `contagious` | Blank or `no` if it's healthy, and otherwise what it has |
 
 An entry under `avoids` that matches no other pet is pointed out above the timetable, in case it's a typo. So is a kind that it nearly matches, as `dogs` does `bulldog`.
@@ -58,17 +58,31 @@ Pets are booked in order of arrival. If some don't fit, the program tries up to 
 It may miss the best timetable. A reason tells why a pet doesn't fit around the one that's printed, and not that no other would have had room.
 
 ## How sure it is
-**Checked on every run, by a check that's proved.** The program stops without printing a timetable unless:
+The proofs start from the salon and the appointments as they were read, with each name and kind already split into words. They hold for every such day and any `--tries`.
+
+**Proved of the timetable:**
 - No station ever holds two pets.
-- No pet is ever in a room with one that it avoids, even while waiting.
+- No pet is ever in a room with one that it avoids, even while waiting. That covers the rule for which words match: `all`, a whole name, or each word among the pet's kinds, singular or plural.
 - No other pet enters a station in the sanitation time after a contagious pet leaves it.
 - Each scheduled pet gets exactly its booked work, in order, and has a place from arrival to pickup.
+- No pet is left off if there's any way to fit it around the others' stays.
+- The search always ends, with a timetable that keeps those rules. The first four are still checked on every run, by a check that's proved to refuse just the timetables that break them.
 
-The proof is that whatever passes the check keeps those rules, for the day as it was read.
+**Proved of the reasons, before they're put into words:**
+- A pet that's left off has at least one reason, and each is true.
+- Each listed place really is closed to the pet for all of the time given, by the pets that are named. Clearing all the lines would let it in, and clearing all but one wouldn't.
+- A suggested pickup would work, and no nearer one would. There's a suggestion whenever some pickup that day would work.
+
+**Proved of the report:**
+- It has an entry for every pet, and a pet that's left off has all its reasons there.
+- The stays that are listed for the stations are just those of the pets, in order of time.
+- Unless writing fails, the whole report is printed, and the exit code is 0 just when everyone is scheduled.
+- Neither the search nor the making of the report can crash, unless memory or the stack runs out.
+
+The proofs trust Stet's own libraries. They don't say that the timetable has the most pets possible.
 
 **Only tested:**
-- Reading the files, including which names and kinds a pet answers to.
-- That the search passes the check, and leaves off no pet that would fit around the timetable. Generated days are compared with a slow, minute-by-minute model.
-- That the reasons and the suggested pickups are true, by the same model.
-- That the search finds room for everyone on 300 small days that are known to have it.
-- The printed text. A script checks the rules again on what's printed for days of 80 and 1,000 pets.
+- Reading the files: that every row and station is read, and how names and kinds are split into words. Generated files and spellings are compared with what they should give.
+- The wording and layout of the report, including the SANITIZE and KEEP EMPTY lines, which section a pet is in, and that a room's line names everyone who closes it. The printed reasons and stations are read back and compared with a minute-by-minute model. A script checks the rules again on what's printed for days of 80 and 1,000 pets.
+- The slips that are pointed out above the timetable.
+- The search's preferences, such as first come, first served, and that it finds room for everyone on 300 small days that are known to have it.

@@ -44,7 +44,7 @@ pub type Timetable { pub readonly day: Day, pub readonly routes: List<Route> }
     }
   }
 
-// Rules 1 to 4 of NOTES.md, which are all that a Timetable claims.
+// Rules 1 to 4 of NOTES.md, as a Timetable claims them, for routes that aren't in one yet.
 pub spec fn keeps_rules(day: Day, routes: [Route]) -> Bool {
   routes.size == day.pets.size
     and (every pet in 0..routes.size {
