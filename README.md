@@ -74,8 +74,8 @@ The proofs start from the salon and the appointments as they were read, with eac
 - A suggested pickup would work, and no nearer one would. There's a suggestion whenever some pickup that day would work.
 
 **Proved of the report:**
-- It has an entry for every pet, and a pet that's left off has all its reasons there.
-- The stays that are listed for the stations are just those of the pets, in order of time.
+- No pet's entry is dropped from it, and nor is any reason of a pet that's left off. What an entry says is only tested.
+- The stays that are gathered for the stations are just those of the pets, in order of time. Printing them is only tested.
 - Unless writing fails, the whole report is printed, and the exit code is 0 just when everyone is scheduled.
 - Neither the search nor the making of the report can crash, unless memory or the stack runs out.
 
