@@ -104,6 +104,20 @@ test "stray quotes can't hide an appointment, wherever their column is" {
     == "line 2: a quoted cell runs on into the next row, so look for a stray quote"
 }
 
+test "a stray quote in the heading can't hide the first appointment" {
+  text = "{heading.trim()},\"notes\nRex,dog,9:00,10:00,1,1,1,,ringworm,clip to 2\"\n"
+    + "Bo,dog,9:00,10:00,1,1,1,,,\n"
+  expect refusal(text)
+    == "line 1: a quoted cell runs on into the next row, so look for a stray quote"
+}
+
+test "stray quotes can't hide an appointment whose times are mistyped" {
+  times = each("9:00,9.20", "9am,10am", "9:00,")
+  text = "{heading.trim()},notes\nRex,dog,9:00,10:00,1,1,1,,,\"\nBo,dog,{times},20,,,,,\"\n"
+  expect refusal(text)
+    == "line 2: a quoted cell runs on into the next row, so look for a stray quote"
+}
+
 test "a note may have several lines, and times or commas in them" {
   note = each("Call at\n9:00, 9:30, 10:00", "a, b, c, d, e, f,\ng, h, i, j, k")
   expect parse("notes,{heading}\"{note}\",Rex,dog,9:00,10:00,1,1,1,,").size == 1
