@@ -118,6 +118,37 @@ test "stray quotes can't hide an appointment whose times are mistyped" {
     == "line 2: a quoted cell runs on into the next row, so look for a stray quote"
 }
 
+table TypedTime | text: Str {
+  plain         | "9:00"
+  twelve_hour   | "9:00 am"
+  hour_alone    | "9 am"
+  run_together  | "9am"
+  dotted        | "9.00"
+  with_seconds  | "9:00:00"
+}
+
+data TypedRow { arrival: TypedTime, pickup: TypedTime }
+type TypedRows = List<TypedRow> where 1 <= it.size <= 4
+
+// Rule 5 begins here, since a row that isn't read can't be scheduled or left off.
+test "a file that's accepted has a pet for each line, wherever it's quoted" (rows: TypedRows) {
+  var lines: List<List<Text>> = [copy columns]
+  for index, row in rows {
+    pickup = row.pickup.text.replace("9", "11")
+    lines.push(["P{index}", "dog", copy row.arrival.text, pickup, "20", "", "", "", ""])
+  }
+
+  notes_at = each(0, 4, columns.size)
+  opens = each(0..rows.size)
+  closes = each(opens + 1..lines.size)
+  for index, edit cells in lines {
+    cells.insert(notes_at, if index == opens or index == closes { "\"" } else { "notes" })
+  }
+
+  pets = parse(lines.map(cells => cells.join(",")).join("\n")) catch _ { return }
+  expect pets.size == rows.size
+}
+
 test "a note may have several lines, and times or commas in them" {
   note = each("Call at\n9:00, 9:30, 10:00", "a, b, c, d, e, f,\ng, h, i, j, k")
   expect parse("notes,{heading}\"{note}\",Rex,dog,9:00,10:00,1,1,1,,").size == 1
