@@ -114,17 +114,29 @@ fn read_row(reader: csv.Reader) -> Appointment {
   }
 }
 
+// A time or a number of minutes, even one that would be refused, such as 9.30 or 9am.
+fn is_figure(text: Str) -> Bool {
+  text.get(0) is some('0'..='9') and text.trim_chars(ascii_set("0123456789:. apmAPM")).is_empty()
+}
+
 // Two stray quotes, such as ditto marks, make one cell of all the rows between them. That's valid
 // CSV, and in a column that we ignore, those appointments would go missing.
 fn holds_a_row(text: Str, column_count: Size) -> Bool {
   pieces = text.split_in(ascii_set(",\n"))
   text.has('\n')
     and text.count(",") >= column_count - 1
-    and pieces.count(piece => clock.parse(unicode.trim(piece)) is not none) >= 2
+    and pieces.count(piece => is_figure(unicode.trim(piece))) >= 2
+}
+
+fn refuse_swallowed_rows(reader: csv.Reader, cells: [Text]) {
+  if cells.any(each_cell => holds_a_row(each_cell, cells.size)) {
+    fail invalid_row(reader, "a quoted cell runs on into the next row, so look for a stray quote")
+  }
 }
 
 fn read_rows(text: Str) -> List<Appointment> {
   var reader = csv.named_reader(text, ',')
+  refuse_swallowed_rows(reader, reader.names)
   reader.rename_columns(name => unicode.name_key(name))
   missing = columns.filter(column => not reader.names.has(column))
   if not missing.is_empty() {
@@ -134,9 +146,7 @@ fn read_rows(text: Str) -> List<Appointment> {
   var pets = List<Appointment>(), names = Set<Text>()
   while reader.next() {
     if reader.row.all(each_cell => each_cell.is_blank()) { continue }
-    if reader.row.any(each_cell => holds_a_row(each_cell, reader.names.size)) {
-      fail invalid_row(reader, "a quoted cell runs on into the next row, so look for a stray quote")
-    }
+    refuse_swallowed_rows(reader, reader.row)
 
     pet = read_row(reader)
     if not names.add(unicode.name_key(pet.name)) {

@@ -131,7 +131,7 @@ data TypedRow { arrival: TypedTime, pickup: TypedTime }
 type TypedRows = List<TypedRow> where 1 <= it.size <= 4
 
 // Rule 5 begins here, since a row that isn't read can't be scheduled or left off.
-test "a file that's accepted has a pet for each line, wherever it's quoted" (rows: TypedRows) {
+test "a file is refused if stray quotes join any two of its lines" (rows: TypedRows) {
   var lines: List<List<Text>> = [copy columns]
   for index, row in rows {
     pickup = row.pickup.text.replace("9", "11")
@@ -145,12 +145,15 @@ test "a file that's accepted has a pet for each line, wherever it's quoted" (row
     cells.insert(notes_at, if index == opens or index == closes { "\"" } else { "notes" })
   }
 
-  pets = parse(lines.map(cells => cells.join(",")).join("\n")) catch _ { return }
-  expect pets.size == rows.size
+  expect refusal(lines.map(cells => cells.join(",")).join("\n")) != "accepted"
 }
 
 test "a note may have several lines, and times or commas in them" {
-  note = each("Call at\n9:00, 9:30, 10:00", "a, b, c, d, e, f,\ng, h, i, j, k")
+  note = each(
+    "Call at\n9:00, 9:30, 10:00",
+    "a, b, c, d, e, f,\ng, h, i, j, k",
+    "Nails, ears, teeth, paws, tail, face,\n2 bows, 1 bandana, 3 treats, no perfume",
+  )
   expect parse("notes,{heading}\"{note}\",Rex,dog,9:00,10:00,1,1,1,,").size == 1
 }
 
