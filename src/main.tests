@@ -134,6 +134,15 @@ test "a pet is kept from a kind that's worded differently, beside one that isn't
   })
 }
 
+test "a pet is kept from one whose name has a comma in it" with scenarios {
+  rows = [`"Smith, Rex",dog,9:00,9:20,20,,,,`, `Milo,cat,9:10,9:20,,10,,"Smith, Rex",`]
+  with_day(rows.map(row => row[..]), () => {
+    output = run_command("salon.json day.csv --tries 0").stdout
+    expect output.contains("09:00-09:20  Milo can't share Wash with Smith, Rex\n")
+    expect not output.contains("Check the appointments")
+  })
+}
+
 test "likely slips are pointed out above the timetable" with scenarios {
   with_day(["Rex,dog,1:00,2:00,20,,,cats,", "Milo,cat,6:00,7:00,20,,,Rexx; rex,"], () => {
     outcome = run_command("salon.json day.csv")
