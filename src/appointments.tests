@@ -65,6 +65,32 @@ test "a pet avoids others by name, by kind or altogether, and it works both ways
   expect are_incompatible(pets[1], pets[0]) == expected
 }
 
+type NameWord = rex | smith | no | all | other
+
+table NameGap | text: Str {
+  space       | " "
+  comma       | ", "
+  semicolon   | ";"
+  line_break  | "\n"
+  opening     | " ("
+  slash       | "/"
+  ampersand   | " & "
+  conjunction | " and "
+}
+
+type LongName = List<(NameGap, NameWord)> where it.size <= 3
+
+test "a pet's name, copied under avoids, keeps it away" (first: NameWord, rest: LongName) {
+  name = first.name + rest.map(((gap, word)) => "{gap.text}{word.name}").join("")
+  (before, after) = each(("", ""), ("Bo, ", ""), ("cats; ", "; Bo"))
+  pets = parse(
+    "{heading}Milo,cat,9:00,10:00,1,1,1,\"{before}{name}{after}\",\n"
+      + "\"{name}\",dog,9:00,10:00,1,1,1,,\nBo,bird,9:00,10:00,1,1,1,,"
+  )
+  expect are_incompatible(pets[0], pets[1])
+  expect before.is_empty() or are_incompatible(pets[0], pets[2])
+}
+
 test "a dog is a dog, however its kind is worded" {
   kind = each("dog", "Dogs", "large dog", "poodle; dog", "dog (large)", "\"dog (large, old)\"")
   pets = parse(
