@@ -61,6 +61,26 @@ fn listed_entries(cell: Str) -> List<Text> {
     .map(entry => unicode.name_key(entry))
 }
 
+// Reads a cell of `avoids`. It takes all of the day's pets to tell where a name in it ends.
+fn read_avoids(cell: Str, pets: [Identity]) -> List<Mention> {
+  pieces = cell.split_in(list_separators)
+    .filter(piece => not piece.is_blank())
+    .map(piece => Mention(unicode.name_key(piece)))
+  var entries = pieces.filter(piece => not says_no(piece.text))
+  for name in mentions.names_among(pieces, pets) {
+    if entries.any(entry => entry.words == name.words) { continue }
+
+    // A piece of the name stays only if it could mean some pet by itself.
+    entries.retain(entry => {
+      not entry.words.all(word => name.words.has(word)) or pets.any(pet => entry.matches(pet))
+    })
+
+    entries.push(name)
+  }
+
+  entries
+}
+
 fn cell(reader: csv.Reader, column: Str) -> Str {
   unicode.trim(reader.get(column) else panic("the heading has every column"))
 }
@@ -81,6 +101,7 @@ fn read_minutes(reader: csv.Reader, column: Str) -> Minutes {
   fail invalid_row(reader, "{column} must be whole minutes, from 0 to {clock.minutes_per_day}")
 }
 
+// Reads all but `avoids`.
 fn read_row(reader: csv.Reader) -> Appointment {
   name = cell(reader, "pet")
   if name.is_empty() { fail invalid_row(reader, "the pet has no name") }
@@ -109,7 +130,6 @@ fn read_row(reader: csv.Reader) -> Appointment {
     dry: read_minutes(reader, "dry"),
     grooming: read_minutes(reader, "table"),
     identity: Identity(name, kinds),
-    avoids: listed_entries(cell(reader, "avoids")).map(entry => Mention(entry)),
     contagion: if says_no(contagion) { none } else { contagion },
   }
 }
@@ -143,7 +163,7 @@ fn read_rows(text: Str) -> List<Appointment> {
     fail InvalidAppointments { message: "the first line lacks these columns: {missing.join(", ")}" }
   }
 
-  var pets = List<Appointment>(), names = Set<Text>()
+  var pets = List<Appointment>(), names = Set<Text>(), avoids = List<Text>()
   while reader.next() {
     if reader.row.all(each_cell => each_cell.is_blank()) { continue }
     refuse_swallowed_rows(reader, reader.row)
@@ -154,7 +174,11 @@ fn read_rows(text: Str) -> List<Appointment> {
     }
 
     pets.push(pet)
+    avoids.push(cell(reader, "avoids"))
   }
+
+  identities: List<Identity> = pets.map(pet => pet.identity)
+  for index, edit pet in pets { pet.avoids = read_avoids(avoids[index], identities) }
 
   pets
 }
