@@ -134,6 +134,14 @@ test "a pet is kept from a kind that's worded differently, beside one that isn't
   })
 }
 
+test "a pet is kept from those it avoids, when they're listed in plain words" with scenarios {
+  avoids = each("all dogs", "other dogs", "no dogs", "dogs and birds", "birds/dogs", "Bo & Rex")
+  with_day(["Rex,dog,9:00,9:20,20,,,,", "Milo,cat,9:10,9:20,,10,,{avoids},"], () => {
+    expect run_command("salon.json day.csv --tries 0").stdout
+      .contains("09:00-09:20  Milo can't share Wash with Rex\n")
+  })
+}
+
 test "a pet is kept from one whose name has a comma in it" with scenarios {
   rows = [`"Smith, Rex",dog,9:00,9:20,20,,,,`, `Milo,cat,9:10,9:20,,10,,"Smith, Rex",`]
   with_day(rows.map(row => row[..]), () => {
