@@ -91,6 +91,51 @@ test "a pet's name, copied under avoids, keeps it away" (first: NameWord, rest: 
   expect before.is_empty() or are_incompatible(pets[0], pets[2])
 }
 
+table Guest | pet: Str  | kind: Str    | wanted: Str {
+  rex       | "Rex"     | "dog"        | "dogs"
+  tom       | "Tom"     | "old cat"    | "old cats"
+  kit       | "Kit"     | "cat"        | "Kit"
+  pair      | "Al & Bo" | "bird"       | "Al & Bo"
+  polly     | "Polly"   | "red parrot" | "parrots (red)"
+}
+
+table Lead  | text: Str {
+  nothing   | ""
+  every_one | "all "
+  any_one   | "Any "
+  no        | "NO "
+  all_other | "all other "
+}
+
+table Joint | text: Str {
+  comma     | ", "
+  semicolon | ";"
+  slash     | "/"
+  ampersand | " & "
+  plus      | "+"
+  word_and  | " and "
+  comma_and | ", and "
+  word_or   | " OR "
+  and_or    | " and/or "
+}
+
+data Listed { lead: Lead, guest: Guest, joint: Joint }
+type Listing = List<Listed> where 1 <= it.size <= 4
+
+test "a pet avoids just those that are listed, however the list is worded" (listing: Listing) {
+  var avoids = ""
+  for index, item in listing {
+    avoids += "{if index == 0 { "" } else { item.joint.text }}{item.lead.text}{item.guest.wanted}"
+  }
+
+  rows = Guest.all.map(guest => "{guest.pet},{guest.kind},9:00,10:00,1,1,1,,\n").join("")
+  pets = parse("{heading}{rows}Milo,ferret,9:00,10:00,1,1,1,\"{avoids}\",")
+  for index, guest in Guest.all {
+    expect are_incompatible(pets[index], pets[Guest.all.size])
+      == listing.any(item => item.guest == guest)
+  }
+}
+
 test "a dog is a dog, however its kind is worded" {
   kind = each("dog", "Dogs", "large dog", "poodle; dog", "dog (large)", "\"dog (large, old)\"")
   pets = parse(
