@@ -47,7 +47,7 @@ A CSV file, like [example/day.csv](example/day.csv), has these columns in any or
 | `kind` | Such as `cat` or `large dog`. Give several as in `poodle; dog`, since the program knows no breeds |
 | `arrival`, `pickup` | Such as `9:30`, `14:00` or `2:00 pm` |
 | `bath`, `dry`, `table` | Minutes. Blank or 0 skips the stage |
-| `avoids` | The names or kinds that it can't be near, as in `Rex; large dogs`, or `all`. Case, spacing and punctuation don't matter, so that covers a `Dog (large)`. Only one of two pets has to say so |
+| `avoids` | The names or kinds that it can't be near, as in `Rex; large dogs` or `all cats and birds`, or just `all`. Within an entry, case, spacing and punctuation don't matter, so `large dogs` covers a `Dog (large)`. Only one of two pets has to say so |
 | `contagious` | Blank or `no` if it's healthy, and otherwise what it has |
 
 An entry under `avoids` that matches no other pet is pointed out above the timetable, in case it's a typo. So is a kind that it nearly matches, as `dogs` does `bulldog`.
@@ -58,7 +58,7 @@ Pets are booked in order of arrival. If some don't fit, the program tries up to 
 It may miss the best timetable. A reason tells why a pet doesn't fit around the one that's printed, and not that no other would have had room.
 
 ## How sure it is
-The proofs start from the salon and the appointments as they were read, with each name and kind already split into words. They hold for every such day and any `--tries`.
+The proofs start from the salon and the appointments as they were read, with each `avoids` cell already cut into entries, and each name and kind into words. They hold for every such day and any `--tries`.
 
 **Proved of the timetable:**
 - No station ever holds two pets.
@@ -82,7 +82,7 @@ The proofs start from the salon and the appointments as they were read, with eac
 The proofs trust Stet's own libraries. They don't say that the timetable has the most pets possible.
 
 **Only tested:**
-- Reading the files: that every row and station is read, and how names and kinds are split into words. Generated files and spellings are compared with what they should give.
+- Reading the files: that every row and station is read, how an `avoids` cell is cut into entries, and how names and kinds are split into words. Generated files and spellings are compared with what they should give.
 - The wording and layout of the report, including the SANITIZE and KEEP EMPTY lines, which section a pet is in, and that a room's line names everyone who closes it. The printed reasons and stations are read back and compared with a minute-by-minute model. A script checks the rules again on what's printed for days of 80 and 1,000 pets.
 - The slips that are pointed out above the timetable.
 - The search's preferences, such as first come, first served, and that it finds room for everyone on 300 small days that are known to have it.

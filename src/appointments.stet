@@ -1,6 +1,7 @@
 // The day's appointments, and the CSV file that lists them.
 import csv
 import unicode
+import ./avoids
 import ./clock { Minutes, Span, Time }
 import ./mentions { Identity, Mention }
 import ./salon { Kind }
@@ -53,32 +54,12 @@ const columns: List<Text> = [
 const ways_to_say_no: List<Text> = ["", "-", "n", "no", "none", "false"]
 const list_separators = ascii_set(",;\n")
 
-fn says_no(cell: Str) -> Bool { ways_to_say_no.has(unicode.name_key(cell)) }
+pub fn says_no(cell: Str) -> Bool { ways_to_say_no.has(unicode.name_key(cell)) }
 
 fn listed_entries(cell: Str) -> List<Text> {
   cell.split_in(list_separators)
     .filter(entry => not says_no(entry))
     .map(entry => unicode.name_key(entry))
-}
-
-// Reads a cell of `avoids`. It takes all of the day's pets to tell where a name in it ends.
-fn read_avoids(cell: Str, pets: [Identity]) -> List<Mention> {
-  pieces = cell.split_in(list_separators)
-    .filter(piece => not piece.is_blank())
-    .map(piece => Mention(unicode.name_key(piece)))
-  var entries = pieces.filter(piece => not says_no(piece.text))
-  for name in mentions.names_among(pieces, pets) {
-    if entries.any(entry => entry.words == name.words) { continue }
-
-    // A piece of the name stays only if it could mean some pet by itself.
-    entries.retain(entry => {
-      not entry.words.all(word => name.words.has(word)) or pets.any(pet => entry.matches(pet))
-    })
-
-    entries.push(name)
-  }
-
-  entries
 }
 
 fn cell(reader: csv.Reader, column: Str) -> Str {
@@ -163,7 +144,7 @@ fn read_rows(text: Str) -> List<Appointment> {
     fail InvalidAppointments { message: "the first line lacks these columns: {missing.join(", ")}" }
   }
 
-  var pets = List<Appointment>(), names = Set<Text>(), avoids = List<Text>()
+  var pets = List<Appointment>(), names = Set<Text>(), avoids_cells = List<Text>()
   while reader.next() {
     if reader.row.all(each_cell => each_cell.is_blank()) { continue }
     refuse_swallowed_rows(reader, reader.row)
@@ -174,11 +155,11 @@ fn read_rows(text: Str) -> List<Appointment> {
     }
 
     pets.push(pet)
-    avoids.push(cell(reader, "avoids"))
+    avoids_cells.push(cell(reader, "avoids"))
   }
 
   identities: List<Identity> = pets.map(pet => pet.identity)
-  for index, edit pet in pets { pet.avoids = read_avoids(avoids[index], identities) }
+  for index, edit pet in pets { pet.avoids = avoids.parse(avoids_cells[index], identities) }
 
   pets
 }

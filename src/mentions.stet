@@ -79,33 +79,6 @@ pub fn Mention.matches(self, pet: Identity) -> Bool {
     or @words.all(word => pet.has_kind(word))
 }
 
-// Whether the first of `pieces`, or the first few together, have just the words of `name`.
-fn begins_with_name(pieces: [Mention], name: [Text]) -> Bool {
-  var done = 0
-  for piece in pieces {
-    if name[done..].first_items(piece.words.size) != piece.words { return false }
-    done += piece.words.size
-    if done == name.size { return true }
-  }
-
-  false
-}
-
-// Returns the names of `pets` that a list has, even if it was cut up inside one, as in "Smith,
-// Rex".
-pub fn names_among(pieces: [Mention], pets: [Identity]) -> List<Mention> {
-  var names = List<Mention>()
-  for start in 0..pieces.size {
-    for pet in pets {
-      if begins_with_name(pieces[start..], pet.name) {
-        names.push(Mention { text: pet.name.join(" "), words: pet.name })
-      }
-    }
-  }
-
-  names
-}
-
 // Returns a word of the pet's kinds that ends in one of the entry's, as "bulldog" does for "dogs",
 // if the entry would match but for that. It isn't taken as a match, since "female" ends in "male".
 pub fn Mention.near_miss(self, pet: Identity) -> Text? {

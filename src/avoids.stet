@@ -1,0 +1,87 @@
+// Reads a cell of `avoids`, such as "all dogs and Smith, Rex", into its entries.
+import unicode
+import ./appointments { says_no }
+import ./mentions { Identity, Mention }
+
+const separators = ascii_set(",;\n/&+")
+
+// These words aren't kinds. A quantifier is only one if another word follows, unlike a lone "all".
+const linking_words: List<Text> = ["and", "or", "a"]
+const quantifiers: List<Text> = ["all", "any", "every", "other", "no"]
+const words_for_all: List<Text> = ["animals", "pets"]
+
+// A piece that isn't an entry, such as "and", may still be part of a name.
+data Piece { mention: Mention, is_entry: Bool }
+
+fn Piece.of(words: [Text], is_entry: Bool) -> Piece {
+  Piece { mention: Mention { text: words.join(" "), words }, is_entry }
+}
+
+// Cuts what's between two separators at each linking word and quantifier.
+fn pieces_of(part: Str) -> List<Piece> {
+  whole = Mention(unicode.name_key(part))
+  var pieces = List<Piece>(), words = List<Text>()
+  for index, word in whole.words {
+    if linking_words.has(word) or (quantifiers.has(word) and index + 1 < whole.words.size) {
+      if not words.is_empty() { pieces.push(Piece.of(words, is_entry: true)) }
+      pieces.push(Piece.of([word], is_entry: false))
+      words.clear()
+    } else {
+      words.push(word)
+    }
+  }
+
+  if pieces.is_empty() { return [Piece { mention: whole, is_entry: true }] }
+  if not words.is_empty() { pieces.push(Piece.of(words, is_entry: true)) }
+  pieces
+}
+
+// Whether the first of `pieces`, or the first few together, have just the words of `name`.
+fn begins_with_name(pieces: [Piece], name: [Text]) -> Bool {
+  var done = 0
+  for piece in pieces {
+    if name[done..].first_items(piece.mention.words.size) != piece.mention.words { return false }
+    done += piece.mention.words.size
+    if done == name.size { return true }
+  }
+
+  false
+}
+
+fn names_among(pieces: [Piece], pets: [Identity]) -> List<Mention> {
+  var names = List<Mention>()
+  for start in 0..pieces.size {
+    for pet in pets {
+      if begins_with_name(pieces[start..], pet.name) {
+        names.push(Mention { text: pet.name.join(" "), words: pet.name })
+      }
+    }
+  }
+
+  names
+}
+
+// It takes all of the day's pets to tell a list of two from a name such as "Salt and Pepper".
+pub fn parse(cell: Str, pets: [Identity]) -> List<Mention> {
+  pieces =
+    cell.split_in(separators).filter(part => not part.is_blank()).flat_map(part => pieces_of(part))
+  var entries = List<Mention>()
+  for piece in pieces {
+    if not piece.is_entry or says_no(piece.mention.text) { continue }
+    is_everyone = piece.mention.words is [word] and words_for_all.has(word)
+    entries.push(if is_everyone { Mention("all") } else { piece.mention })
+  }
+
+  for name in names_among(pieces, pets) {
+    if entries.any(entry => entry.words == name.words) { continue }
+
+    // A piece of the name stays only if it could mean some pet by itself.
+    entries.retain(entry => {
+      not entry.words.all(word => name.words.has(word)) or pets.any(pet => entry.matches(pet))
+    })
+
+    entries.push(name)
+  }
+
+  entries
+}

@@ -1,0 +1,15 @@
+fn entries(cell: Str) -> Text {
+  pets = [Identity("Salt and Pepper", ["dog"]), Identity("Rex Smith", ["dog"])]
+  parse(cell, pets).map(entry => entry.text).join("|")
+}
+
+test entries {
+  "all"                    => "all"
+  "cats and other animals" => "cats|all"
+  "Small animals"          => "small animals"
+  "not at all"             => "not at all"
+  "N/A"                    => ""
+  "black and white cats"   => "black|white cats"
+  "Salt and Pepper, or Bo" => "bo|salt and pepper"
+  "Rex/Smith"              => "rex smith"
+}
