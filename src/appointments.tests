@@ -158,6 +158,16 @@ test "a mistake is refused with its line" {
   expect refusal("{heading}Rex,dog,9:00,10:00,1,1,1,,\n{row}") == "line 3: {message}"
 }
 
+test "what can't be seen doesn't make a name or a kind" {
+  (row, message) = each(
+    ("Rex\u{a0}Smith,dog", "two pets are named \"Rex\u{a0}Smith\", so add the owners' names"),
+    ("\u{200b},dog", "the pet has no name"),
+    ("Bo,\u{200b}", "Bo needs a kind, such as dog or cat"),
+  )
+  expect refusal("{heading}Rex Smith,dog,9:00,10:00,1,1,1,,\n{row},9:00,10:00,1,1,1,,")
+    == "line 3: {message}"
+}
+
 test "a missing column or cell isn't taken for a blank one" {
   expect refusal(heading.replace("contagious", "contagous"))
     == "the first line lacks these columns: contagious"

@@ -28,6 +28,11 @@ test "names that a timetable couldn't tell apart are refused" {
   expect refusal(with_rooms(`{"name": " "}`)) == `line 1: "rooms[0].name": can't be blank`
 }
 
+test "a room isn't taken for two because of a slip in its spacing" {
+  expect refusal(with_rooms(`{"name": "Wash room"}, {"name": "Wash  room"}`))
+    == `two rooms are named "Wash  room"`
+}
+
 test "the sanitation time has to be stated" {
   expect refusal(`{"rooms": []}`) == `line 1: "sanitation_minutes": is needed`
   expect refusal(`{"sanitation_minutes": -1, "rooms": []}`)
