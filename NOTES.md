@@ -23,7 +23,7 @@
 - The lines that are listed for a pet are enough to clear, and each of them matters. Clearing some other set might work too. A line about a room names every incompatible pet that's there in that time, while ours is in the salon.
 - A suggested pickup is the nearest to the promised one, earlier or later. Each is worked out alone, so two suggestions may need the same place.
 - A cell under `avoids` is cut into entries at `,`, `;`, `/`, `&`, `+`, a line break, `and`, `or` and `a`, and at an `all`, `any`, `every`, `other` or `no` that comes before a word. So `no dogs` avoids dogs, and `black and white cats` avoids every black pet too. `animals` or `pets` alone means `all`. Pieces that together spell a pet's name also mean that pet, so `Smith, Rex` means both it and any that's just `Rex`.
-- Names and kinds are compared word by word, whatever their case, spacing or punctuation. A name has to match in full. Otherwise an entry under `avoids` matches a pet that has each of its words among its kinds, in any order, and with or without a plural in -s, -es or -ies. So `large dogs` matches `dog (large)` and not `dog`, and `cats` also matches `cat-friendly dog`.
+- An entry is compared with names and kinds word by word, whatever their case, spacing or punctuation. A name has to match in full. Otherwise an entry under `avoids` matches a pet that has each of its words among its kinds, in any order, and with or without a plural in -s, -es or -ies. So `large dogs` matches `dog (large)` and not `dog`, and `cats` also matches `cat-friendly dog`.
 - `-`, `n`, `no`, `none` and `false` count as blank under `kind` and `contagious`, and under `avoids` unless a pet has that name. Any other word under `contagious` means that the pet is.
 - A time with no am or pm is on the 24-hour clock. An arrival before 06:00 is pointed out, in case pm was meant.
-- One mistake in either file refuses the whole run. That includes a missing column or kind, a pickup that isn't after the arrival, a number of minutes above 1,440, a quoted cell that has swallowed another row, an unknown field in the salon's file, and a name that's repeated among pets, rooms or one room's stations.
+- One mistake in either file refuses the whole run. That includes a missing column or kind, a pickup that isn't after the arrival, a number of minutes above 1,440, a quoted cell that has swallowed another row, two columns with one heading, an unknown field in the salon's file, and a name that's repeated among pets, rooms or one room's stations. Case, spacing and invisible characters don't make a name different, but punctuation does.

@@ -5,6 +5,7 @@ import ./avoids
 import ./clock { Minutes, Span, Time }
 import ./mentions { Identity, Mention }
 import ./salon { Kind }
+import ./typed
 
 pub data Stage { kind: Kind, minutes: Minutes }
 
@@ -54,12 +55,10 @@ const columns: List<Text> = [
 const ways_to_say_no: List<Text> = ["", "-", "n", "no", "none", "false"]
 const list_separators = ascii_set(",;\n")
 
-pub fn says_no(cell: Str) -> Bool { ways_to_say_no.has(unicode.name_key(cell)) }
+pub fn says_no(cell: Str) -> Bool { ways_to_say_no.has(typed.key(cell)) }
 
 fn listed_entries(cell: Str) -> List<Text> {
-  cell.split_in(list_separators)
-    .filter(entry => not says_no(entry))
-    .map(entry => unicode.name_key(entry))
+  cell.split_in(list_separators).filter(entry => not says_no(entry)).map(entry => typed.key(entry))
 }
 
 fn cell(reader: csv.Reader, column: Str) -> Str {
@@ -85,7 +84,7 @@ fn read_minutes(reader: csv.Reader, column: Str) -> Minutes {
 // Reads all but `avoids`.
 fn read_row(reader: csv.Reader) -> Appointment {
   name = cell(reader, "pet")
-  if name.is_empty() { fail invalid_row(reader, "the pet has no name") }
+  if typed.looks_blank(name) { fail invalid_row(reader, "the pet has no name") }
 
   // A dog with no kind would be put in with the pets that avoid dogs.
   kinds = listed_entries(cell(reader, "kind"))
@@ -138,7 +137,7 @@ fn refuse_swallowed_rows(reader: csv.Reader, cells: [Text]) {
 fn read_rows(text: Str) -> List<Appointment> {
   var reader = csv.named_reader(text, ',')
   refuse_swallowed_rows(reader, reader.names)
-  reader.rename_columns(name => unicode.name_key(name))
+  reader.rename_columns(name => typed.key(name))
   missing = columns.filter(column => not reader.names.has(column))
   if not missing.is_empty() {
     fail InvalidAppointments { message: "the first line lacks these columns: {missing.join(", ")}" }
@@ -146,11 +145,11 @@ fn read_rows(text: Str) -> List<Appointment> {
 
   var pets = List<Appointment>(), names = Set<Text>(), avoids_cells = List<Text>()
   while reader.next() {
-    if reader.row.all(each_cell => each_cell.is_blank()) { continue }
+    if reader.row.all(each_cell => typed.looks_blank(each_cell)) { continue }
     refuse_swallowed_rows(reader, reader.row)
 
     pet = read_row(reader)
-    if not names.add(unicode.name_key(pet.name)) {
+    if not names.add(typed.key(pet.name)) {
       fail invalid_row(reader, "two pets are named \"{pet.name}\", so add the owners' names")
     }
 

@@ -1,7 +1,7 @@
 // Reads a cell of `avoids`, such as "all dogs and Smith, Rex", into its entries.
-import unicode
 import ./appointments { says_no }
 import ./mentions { Identity, Mention }
+import ./typed
 
 const separators = ascii_set(",;\n/&+")
 
@@ -19,7 +19,7 @@ fn Piece.of(words: [Text], is_entry: Bool) -> Piece {
 
 // Cuts what's between two separators at each linking word and quantifier.
 fn pieces_of(part: Str) -> List<Piece> {
-  whole = Mention(unicode.name_key(part))
+  whole = Mention(typed.key(part))
   var pieces = List<Piece>(), words = List<Text>()
   for index, word in whole.words {
     if linking_words.has(word) or (quantifiers.has(word) and index + 1 < whole.words.size) {
@@ -63,8 +63,9 @@ fn names_among(pieces: [Piece], pets: [Identity]) -> List<Mention> {
 
 // It takes all of the day's pets to tell a list of two from a name such as "Salt and Pepper".
 pub fn parse(cell: Str, pets: [Identity]) -> List<Mention> {
-  pieces =
-    cell.split_in(separators).filter(part => not part.is_blank()).flat_map(part => pieces_of(part))
+  pieces = cell.split_in(separators)
+    .filter(part => not typed.looks_blank(part))
+    .flat_map(part => pieces_of(part))
   var entries = List<Mention>()
   for piece in pieces {
     if not piece.is_entry or says_no(piece.mention.text) { continue }

@@ -1,6 +1,7 @@
 // Which pets an entry under `avoids` refers to. Text is compared word by word, so that spacing,
 // punctuation and the order of a kind's words can't put incompatible pets together.
 import unicode
+import ./typed
 
 // The words of a pet's name, and those of all its kinds.
 pub data Identity { name: List<Text>, kinds: List<Text> }
@@ -20,14 +21,9 @@ fn is_between_words(c: Char) -> Bool {
     or (unicode.is_punctuation_or_symbol(c) and unicode.category(c) != :other_symbol)
 }
 
-// Returns the words in the form of unicode.name_key. A text such as "?" is its own word.
+// Returns the words in the form of typed.key. A text such as "?" is its own word.
 fn words_of(text: Str) -> List<Text> {
-  var visible = ""
-  for c in text.chars {
-    if not unicode.is_default_ignorable(c) { visible.push_char(c) }
-  }
-
-  key = unicode.name_key(visible)
+  key = typed.key(text)
   words: List<Text> = unicode
     .split_where(key, c => is_between_words(c))
     .filter(word => not word.is_empty())

@@ -1,7 +1,7 @@
 // The salon's rooms and stations, and the JSON file that describes them.
 import json { Json }
-import unicode
 import ./clock { Minutes }
+import ./typed
 
 // A kennel is where a pet waits. It's a station like the others, so it holds one animal and is
 // sanitized after a contagious one.
@@ -20,7 +20,7 @@ pub data Salon { sanitation: Minutes, rooms: List<Text>, stations: List<Station>
 
 pub data InvalidSalon { message: Text }
 
-type Name = Text where not it.is_blank(), "can't be blank"
+type Name = Text where not typed.looks_blank(it), "can't be blank"
 
 data SalonFile { sanitation_minutes: Minutes, rooms: List<RoomEntry> }
 
@@ -44,7 +44,7 @@ fn RoomEntry.stations(self, room: Size) -> List<Station> {
 fn repeated_name(names: [Text]) -> Text? {
   var seen = Set<Text>()
   for name in names {
-    if not seen.add(unicode.name_key(name)) { return name }
+    if not seen.add(typed.key(name)) { return name }
   }
 
   none
