@@ -49,6 +49,10 @@ test "twelve-hour times" {
   expect parse("12:00 am") == 0 and parse("12:00 pm") == 720
 }
 
+test "a spreadsheet may put a no-break space before am or pm" {
+  expect parse("1:30{each("\u{202f}", "\u{a0}")}PM") == 810
+}
+
 test "every twelve-hour time, in the order of the day" {
   var minutes = 0
   for half in ["am", "pm"] {
