@@ -116,7 +116,7 @@ fn read_row(reader: csv.Reader) -> Appointment {
 
 // A time or a number of minutes, even one that would be refused, such as 9.30 or 9am.
 fn is_figure(text: Str) -> Bool {
-  text.get(0) is some('0'..='9') and text.trim_chars(ascii_set("0123456789:. apmAPM")).is_empty()
+  text.get(0) is some('0'..='9') and text.trim_chars(ascii_set("0123456789:. apm")).is_empty()
 }
 
 // Two stray quotes, such as ditto marks, make one cell of all the rows between them. That's valid
@@ -125,7 +125,7 @@ fn holds_a_row(text: Str, column_count: Size) -> Bool {
   pieces = text.split_in(ascii_set(",\n"))
   text.has('\n')
     and text.count(",") >= column_count - 1
-    and pieces.count(piece => is_figure(unicode.trim(piece))) >= 2
+    and pieces.count(piece => is_figure(typed.key(piece))) >= 2
 }
 
 fn refuse_swallowed_rows(reader: csv.Reader, cells: [Text]) {

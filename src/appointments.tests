@@ -202,6 +202,7 @@ test "stray quotes can't hide an appointment whose times are mistyped" {
 table TypedTime | text: Str {
   plain         | "9:00"
   twelve_hour   | "9:00 am"
+  no_break      | "9:00\u{202f}AM"
   hour_alone    | "9 am"
   run_together  | "9am"
   dotted        | "9.00"

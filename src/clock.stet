@@ -1,4 +1,5 @@
 // Times within one day, counted in whole minutes from midnight.
+import unicode
 
 pub const minutes_per_day = 24 * 60
 
@@ -19,7 +20,7 @@ pub fn parse(text: Str) -> Time? {
   lower = text.lower_ascii()
   is_pm = lower.ends_with("pm")
   is_twelve_hour = is_pm or lower.ends_with("am")
-  digits = if is_twelve_hour { lower[..lower.size - 2].trim_end() } else { lower[..] }
+  digits = if is_twelve_hour { unicode.trim(lower[..lower.size - 2]) } else { lower[..] }
   (hour_digits, some(minute_digits)) = digits.cut(':') else return none
   if hour_digits.size > 2 or minute_digits.size != 2 { return none }
 
