@@ -1,6 +1,9 @@
 # Notes
 
 ## Open questions about the spec
+- **Should the program know that a poodle or a puppy is a dog?** It only compares words. So a pet that avoids `dogs` may share a room with a `poodle`, a `puppy` or a `?`, and one that avoids `large dogs` with a `big dog`. Nothing is pointed out if some other pet does match. The alternative is a required column for the species, from a fixed list.
+- **Does `Rex` under `avoids` also mean `Rex Smith`?** We assume not. If another pet is just `Rex`, that isn't pointed out either. The alternative is to keep it from both, which may leave more pets off.
+- **Must the timetable have the most pets possible?** We assume not, since the spec leaves the search to the builder. An exact search could take far longer.
 - **May a contagious pet share a room?** The spec only blocks the stations that it used, so it may. Writing `all` under `avoids` gives it a room to itself.
 - **Where is a pet before its first stage and after its last?** The spec only speaks of waiting between stages. We take the safer reading: it's in the salon from its arrival to its promised pickup, and needs a safe place for all of that time.
 - **Does moving a pet take time?** We assume not. One pet may enter a station or a room in the minute that another leaves it, even if the two are incompatible.
@@ -26,4 +29,5 @@
 - An entry is compared with names and kinds word by word, whatever their case, spacing or punctuation. A name has to match in full. Otherwise an entry under `avoids` matches a pet that has each of its words among its kinds, in any order, and with or without a plural in -s, -es or -ies. So `large dogs` matches `dog (large)` and not `dog`, and `cats` also matches `cat-friendly dog`.
 - `-`, `n`, `no`, `none` and `false` count as blank under `kind` and `contagious`, and under `avoids` unless a pet has that name. Any other word under `contagious` means that the pet is.
 - A time with no am or pm is on the 24-hour clock. An arrival before 06:00 is pointed out, in case pm was meant.
+- A quoted cell of several lines is taken to have swallowed a row if it has a row's worth of commas, and two bare times or numbers. So a swallowed row that's also short of cells can go unnoticed.
 - One mistake in either file refuses the whole run. That includes a missing column or kind, a pickup that isn't after the arrival, a number of minutes above 1,440, a quoted cell that has swallowed another row, two columns with one heading, an unknown field in the salon's file, and a name that's repeated among pets, rooms or one room's stations. Case, spacing and invisible characters don't make a name different, but punctuation does.

@@ -50,12 +50,12 @@ A CSV file, like [example/day.csv](example/day.csv), has these columns in any or
 | `avoids` | The names or kinds that it can't be near, as in `Rex; large dogs` or `all cats and birds`, or just `all`. Within an entry, case, spacing and punctuation don't matter, so `large dogs` covers a `Dog (large)`. Only one of two pets has to say so |
 | `contagious` | Blank or `no` if it's healthy, and otherwise what it has |
 
-An entry under `avoids` that matches no other pet is pointed out above the timetable, in case it's a typo. So is a kind that it nearly matches, as `dogs` does `bulldog`.
+An entry under `avoids` that matches no other pet is pointed out above the timetable, in case it's a typo. So is a kind that it nearly matches, as `dogs` does `bulldog`. But a pet whose kind is just `poodle` or `puppy` isn't kept from one that avoids `dogs`, and that may not be pointed out.
 
 ## The search
-Pets are booked in order of arrival. If some don't fit, the program tries up to 50,000 rearrangements to get more in, or as many as `--tries N` says. The same files and options always give the same timetable. An overbooked day of 80 pets takes about 2 seconds, and one of 1,000 about 40.
+Pets are booked in order of arrival. If some don't fit, the program tries up to 50,000 rearrangements to get more in, or as many as `--tries N` says. The same files and options always give the same timetable. An overbooked day of 80 pets takes about 2 seconds, and one of 1,000 about 40. It's slower when pets stay long and there are many kennels: 80 that all stay until closing, with 90 kennels, take about 30 seconds.
 
-It may miss the best timetable. A reason tells why a pet doesn't fit around the one that's printed, and not that no other would have had room.
+It may miss the best timetable, often by a pet or two on a tight day of 30. A reason tells why a pet doesn't fit around the one that's printed, and not that no other would have had room.
 
 ## How sure it is
 The proofs start from the salon and the appointments as they were read, with each `avoids` cell already cut into entries, and each name and kind into words. They hold for every such day and any `--tries`.
