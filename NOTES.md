@@ -3,11 +3,6 @@
 ## Open questions about the spec
 - **Should the program know that a poodle or a puppy is a dog?** It only compares words. So a pet that avoids `dogs` may share a room with a `poodle`, a `puppy` or a `?`, and one that avoids `large dogs` with a `big dog`. Nothing is pointed out if some other pet does match. The alternative is a required column for the species, from a fixed list.
 - **Does `Rex` under `avoids` also mean `Rex Smith`?** We assume not. If another pet is just `Rex`, that isn't pointed out either. The alternative is to keep it from both, which may leave more pets off.
-- **Must the timetable have the most pets possible?** We assume not, since the spec leaves the search to the builder. An exact search could take far longer.
-- **May a contagious pet share a room?** The spec only blocks the stations that it used, so it may. Writing `all` under `avoids` gives it a room to itself.
-- **Where is a pet before its first stage and after its last?** The spec only speaks of waiting between stages. We take the safer reading: it's in the salon from its arrival to its promised pickup, and needs a safe place for all of that time.
-- **Does moving a pet take time?** We assume not. One pet may enter a station or a room in the minute that another leaves it, even if the two are incompatible.
-- **Are there enough groomers?** The spec doesn't mention staff, so every station can be worked at once.
 
 ## Rules that must always hold
 1. No two animals are ever in the same tub, dryer, table or kennel.
@@ -18,6 +13,11 @@
 6. No appointment is left off if it would fit around the printed timetable.
 
 ## Other rules
+- The search needn't find the most pets possible.
+- A contagious pet may share a room, unless one of the two avoids the other. Writing `all` under `avoids` gives it a room to itself.
+- A pet needs a place from its arrival to its promised pickup, even before its first stage and after its last.
+- Moving a pet takes no time. One pet may enter a station or a room in the minute that another leaves it, even if the two are incompatible.
+- Groomers aren't counted, for now, so every station can be worked at once.
 - The search counts appointments, whatever their length. First come, first served stands unless another timetable gets more pets in, and then an earlier arrival may be the one that's left off.
 - Where there's a choice, a pet is finished early, waits before its bath and not between stages, and keeps its kennel. On a tight day it may wait while it's wet, or be moved between kennels.
 - A pet never waits in a tub, in a dryer or on a table, and a stage is never split.
