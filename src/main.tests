@@ -151,6 +151,24 @@ test "a pet is kept from one whose name has a comma in it" with scenarios {
   })
 }
 
+test "a kind that doesn't give the species refuses the day" with scenarios {
+  (rows, mistake) = each(
+    (
+      "Milo,cat,9:00,9:30,,,30,dogs,\nFifi,poodle,9:00,9:30,,,30,,\nRex,dog,10:00,10:30,,,30,,",
+      "line 3: Fifi",
+    ),
+    ("Pip,dog,9:00,9:30,,,30,,\nBruno,bulldog,10:00,10:30,,,30,,", "line 3: Bruno"),
+    ("Bo,{each("puppy", "kitten", "?")},9:00,9:30,,,30,,", "line 2: Bo"),
+  )
+  with_day([rows], () => {
+    expect run_command("salon.json day.csv") == CommandResult {
+      exit_code: 2,
+      stderr: "groom: day.csv: {mistake} needs a kind that has one of these words: "
+        + "dog, cat, rabbit, bird, exotic\n",
+    }
+  })
+}
+
 test "likely slips are pointed out above the timetable" with scenarios {
   with_day(["Rex,dog,1:00,2:00,20,,,cats,", "Milo,cat,6:00,7:00,20,,,Rexx; rex,"], () => {
     outcome = run_command("salon.json day.csv")
