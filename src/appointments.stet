@@ -135,6 +135,10 @@ fn refuse_swallowed_rows(reader: csv.Reader, cells: [Text]) {
 }
 
 fn read_rows(text: Str) -> List<Appointment> {
+  claim if succeeds {
+    every pet in result { mentions.has_species(pet.identity) }
+  }
+
   var reader = csv.named_reader(text, ',')
   refuse_swallowed_rows(reader, reader.names)
   reader.rename_columns(name => typed.key(name))

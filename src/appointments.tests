@@ -144,6 +144,47 @@ test "a dog is a dog, however its kind is worded" {
   expect are_incompatible(pets[0], pets[1])
 }
 
+table KindWord | text: Str | species: Str {
+  dog          | "dog"     | "dog"
+  cat          | "cat"     | "cat"
+  rabbit       | "rabbit"  | "rabbit"
+  bird         | "bird"    | "bird"
+  exotic       | "exotic"  | "exotic"
+  poodle       | "poodle"  | ""
+  puppy        | "puppy"   | ""
+  bulldog      | "bulldog" | ""
+  cattle       | "cattle"  | ""
+  unknown      | "?"       | ""
+  no           | "no"      | ""
+}
+
+table Ending | text: Str {
+  singular   | ""
+  s          | "s"
+  es         | "es"
+}
+
+data TypedKind { word: KindWord, ending: Ending, is_upper: Bool, gap: NameGap }
+type TypedKinds = List<TypedKind> where it.size <= 3
+
+test "a pet is refused, or else kept from those that avoid its species" (kinds: TypedKinds) {
+  var cell = ""
+  for kind in kinds {
+    word = "{kind.word.text}{kind.ending.text}"
+    cell += "{if kind.is_upper { word.upper_ascii() } else { word }}{kind.gap.text}"
+  }
+
+  avoided = each("dog", "cat", "rabbit", "bird", "exotic")
+  text = "{heading}Bo,\"{cell}\",9:00,10:00,1,1,1,,\n"
+    + "Milo,cat,9:00,10:00,1,1,1,{avoided}{each("", "s")},"
+  if kinds.all(kind => kind.word.species.is_empty()) {
+    expect refusal(text).starts_with("line 2: Bo needs a kind")
+  } else {
+    pets = parse(text)
+    expect are_incompatible(pets[0], pets[1]) == kinds.any(kind => kind.word.species == avoided)
+  }
+}
+
 test "a mistake is refused with its line" {
   (row, message) = each(
     (" ,dog,9:00,10:00,1,1,1,,", "the pet has no name"),

@@ -3,6 +3,7 @@ import cli
 import io
 import system
 import ./appointments
+import ./mentions { has_species }
 import ./report
 import ./salon
 import ./search
@@ -47,6 +48,7 @@ fn main() -> u8 {
 // Returns the exit code.
 fn print_timetable(plan: Timetable) -> u8 {
   proved require is_full(plan.day, plan.routes)
+  proved require every pet in plan.day.pets { has_species(pet.identity) }
   claim result == 3 or io.printed() == report.text(plan).bytes
   claim if result != 3 {
     (result == 0) == every route in plan.routes { route.size > 0 }

@@ -43,6 +43,12 @@ spec fn is_kind_of(word: [u8], pet: Identity) -> Bool {
   }
 }
 
+pub spec fn is_species(word: Text) -> Bool {
+  word == "dog" or word == "cat" or word == "rabbit" or word == "bird" or word == "exotic"
+}
+
+pub spec fn has_species(pet: Identity) -> Bool { any kind in pet.kinds { is_species(kind) } }
+
 // An entry refers to every pet if it's "all", to the pet whose whole name it is, and to each pet
 // that has all of its words among its kinds, in the singular or the plural.
 pub spec fn refers_to(mention: Mention, pet: Identity) -> Bool {
