@@ -1,7 +1,6 @@
 # Notes
 
 ## Open questions about the spec
-- **Should the program know that a poodle or a puppy is a dog?** It only compares words. So a pet that avoids `dogs` may share a room with a `poodle`, a `puppy` or a `?`, and one that avoids `large dogs` with a `big dog`. Nothing is pointed out if some other pet does match. The alternative is a required column for the species, from a fixed list.
 - **Does `Rex` under `avoids` also mean `Rex Smith`?** We assume not. If another pet is just `Rex`, that isn't pointed out either. The alternative is to keep it from both, which may leave more pets off.
 
 ## Rules that must always hold
@@ -11,6 +10,7 @@
 4. A pet on the timetable gets its full bath, drying and table work, in that order, and has exactly one place to be from its arrival to its pickup.
 5. No appointment goes missing: each is on the timetable, or is listed as left off with a true reason.
 6. No appointment is left off if it would fit around the printed timetable.
+7. No timetable is printed for a day on which some pet's kind gives none of the five species.
 
 ## Other rules
 - The search needn't find the most pets possible.
@@ -27,7 +27,8 @@
 - A suggested pickup is the nearest to the promised one, earlier or later. Each is worked out alone, so two suggestions may need the same place.
 - A cell under `avoids` is cut into entries at `,`, `;`, `/`, `&`, `+`, a line break, `and`, `or` and `a`, and at an `all`, `any`, `every`, `other` or `no` that comes before a word. So `no dogs` avoids dogs, and `black and white cats` avoids every black pet too. `animals` or `pets` alone means `all`. Pieces that together spell a pet's name also mean that pet, so `Smith, Rex` means both it and any that's just `Rex`.
 - An entry is compared with names and kinds word by word, whatever their case, spacing or punctuation. A name has to match in full. Otherwise an entry under `avoids` matches a pet that has each of its words among its kinds, in any order, and with or without a plural in -s, -es or -ies. So `large dogs` matches `dog (large)` and not `dog`, and `cats` also matches `cat-friendly dog`.
+- A kind's species is found by that same comparison, so `Dogs (toy)` gives one and `bulldog` doesn't. A kind that gives two counts as both.
 - `-`, `n`, `no`, `none` and `false` count as blank under `kind` and `contagious`, and under `avoids` unless a pet has that name. Any other word under `contagious` means that the pet is.
 - A time with no am or pm is on the 24-hour clock. An arrival before 06:00 is pointed out, in case pm was meant.
 - A quoted cell of several lines is taken to have swallowed a row if it has a row's worth of commas, and two bare times or numbers. So a swallowed row that's also short of cells can go unnoticed.
-- One mistake in either file refuses the whole run. That includes a missing column or kind, a pickup that isn't after the arrival, a number of minutes above 1,440, a quoted cell that has swallowed another row, two columns with one heading, an unknown field in the salon's file, and a name that's repeated among pets, rooms or one room's stations. Case, spacing and invisible characters don't make a name different, but punctuation does.
+- One mistake in either file refuses the whole run. That includes a missing column, a kind with no species (even if nobody avoids anything that day), a pickup that isn't after the arrival, a number of minutes above 1,440, a quoted cell that has swallowed another row, two columns with one heading, an unknown field in the salon's file, and a name that's repeated among pets, rooms or one room's stations. Case, spacing and invisible characters don't make a name different, but punctuation does.

@@ -44,13 +44,15 @@ A CSV file, like [example/day.csv](example/day.csv), has these columns in any or
 | Column | What it holds |
 |-|-|
 | `pet` | A name that no other pet has that day |
-| `kind` | Such as `cat` or `large dog`. Give several as in `poodle; dog`, since the program knows no breeds |
+| `kind` | Such as `cat`, `large dog` or `poodle; dog`. One of its words must be the species: `dog`, `cat`, `rabbit`, `bird` or `exotic`, singular or plural. The last stands for any other animal, as in `guinea pig; exotic` |
 | `arrival`, `pickup` | Such as `9:30`, `14:00` or `2:00 pm` |
 | `bath`, `dry`, `table` | Minutes. Blank or 0 skips the stage |
 | `avoids` | The names or kinds that it can't be near, as in `Rex; large dogs` or `all cats and birds`, or just `all`. Within an entry, case, spacing and punctuation don't matter, so `large dogs` covers a `Dog (large)`. Only one of two pets has to say so |
 | `contagious` | Blank or `no` if it's healthy, and otherwise what it has |
 
-An entry under `avoids` that matches no other pet is pointed out above the timetable, in case it's a typo. So is a kind that it nearly matches, as `dogs` does `bulldog`. But a pet whose kind is just `poodle` or `puppy` isn't kept from one that avoids `dogs`, and that may not be pointed out.
+The program knows no breeds, so a kind that's just `poodle`, `bulldog` or `puppy` refuses the run. All other words are still taken as written. So `large dogs` covers neither a `big dog` nor a plain `dog`, and a `cat-friendly poodle` passes as a cat.
+
+An entry under `avoids` that matches no other pet is pointed out above the timetable, in case it's a typo. So is a kind that it nearly matches, as `hounds` does `greyhound; dog`.
 
 ## The search
 Pets are booked in order of arrival. If some don't fit, the program tries up to 50,000 rearrangements to get more in, or as many as `--tries N` says. The same files and options always give the same timetable. An overbooked day of 80 pets takes about 2 seconds, and one of 1,000 about 40. It's slower when pets stay long and there are many kennels: 80 that all stay until closing, with 90 kennels, take about 30 seconds.

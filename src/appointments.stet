@@ -83,13 +83,16 @@ fn read_minutes(reader: csv.Reader, column: Str) -> Minutes {
 
 // Reads all but `avoids`.
 fn read_row(reader: csv.Reader) -> Appointment {
+  claim if succeeds { mentions.has_species(result.identity) }
+
   name = cell(reader, "pet")
   if typed.looks_blank(name) { fail invalid_row(reader, "the pet has no name") }
 
-  // A dog with no kind would be put in with the pets that avoid dogs.
-  kinds = listed_entries(cell(reader, "kind"))
-  if kinds.is_empty() {
-    fail invalid_row(reader, "{name} needs a kind, such as dog or cat")
+  // We know no breeds, so a mere "poodle" would be put in with the pets that avoid dogs.
+  identity = Identity(name, listed_entries(cell(reader, "kind")))
+  if not identity.gives_species() {
+    words = mentions.species.join(", ")
+    fail invalid_row(reader, "{name} needs a kind that has one of these words: {words}")
   }
 
   arrival = read_time(reader, "arrival")
@@ -109,7 +112,7 @@ fn read_row(reader: csv.Reader) -> Appointment {
     bath: read_minutes(reader, "bath"),
     dry: read_minutes(reader, "dry"),
     grooming: read_minutes(reader, "table"),
-    identity: Identity(name, kinds),
+    identity,
     contagion: if says_no(contagion) { none } else { contagion },
   }
 }

@@ -1,6 +1,7 @@
 import random
 
 const heading = "pet,kind,arrival,pickup,bath,dry,table,avoids,contagious\n"
+const needs_species = "needs a kind that has one of these words: dog, cat, rabbit, bird, exotic"
 
 fn refusal(text: Str) -> Text {
   _ = parse(text) catch e { return e.message }
@@ -91,12 +92,12 @@ test "a pet's name, copied under avoids, keeps it away" (first: NameWord, rest: 
   expect before.is_empty() or are_incompatible(pets[0], pets[2])
 }
 
-table Guest | pet: Str  | kind: Str    | wanted: Str {
-  rex       | "Rex"     | "dog"        | "dogs"
-  tom       | "Tom"     | "old cat"    | "old cats"
-  kit       | "Kit"     | "cat"        | "Kit"
-  pair      | "Al & Bo" | "bird"       | "Al & Bo"
-  polly     | "Polly"   | "red parrot" | "parrots (red)"
+table Guest | pet: Str  | kind: Str          | wanted: Str {
+  rex       | "Rex"     | "dog"              | "dogs"
+  tom       | "Tom"     | "old cat"          | "old cats"
+  kit       | "Kit"     | "cat"              | "Kit"
+  pair      | "Al & Bo" | "bird"             | "Al & Bo"
+  polly     | "Polly"   | "red parrot; bird" | "parrots (red)"
 }
 
 table Lead  | text: Str {
@@ -129,7 +130,7 @@ test "a pet avoids just those that are listed, however the list is worded" (list
   }
 
   rows = Guest.all.map(guest => "{guest.pet},{guest.kind},9:00,10:00,1,1,1,,\n").join("")
-  pets = parse("{heading}{rows}Milo,ferret,9:00,10:00,1,1,1,\"{avoids}\",")
+  pets = parse("{heading}{rows}Milo,ferret; exotic,9:00,10:00,1,1,1,\"{avoids}\",")
   for index, guest in Guest.all {
     expect are_incompatible(pets[index], pets[Guest.all.size])
       == listing.any(item => item.guest == guest)
@@ -137,7 +138,8 @@ test "a pet avoids just those that are listed, however the list is worded" (list
 }
 
 test "a dog is a dog, however its kind is worded" {
-  kind = each("dog", "Dogs", "large dog", "poodle; dog", "dog (large)", "\"dog (large, old)\"")
+  kind =
+    each("dog", "Dogs", "doges", "large dog", "poodle; dog", "dog (large)", "\"dog (large, old)\"")
   pets = parse(
     "{heading}Rex,{kind},9:00,10:00,1,1,1,,\nMilo,cat,9:00,10:00,1,1,1,{each("dog", "dogs")},"
   )
@@ -178,7 +180,7 @@ test "a pet is refused, or else kept from those that avoid its species" (kinds: 
   text = "{heading}Bo,\"{cell}\",9:00,10:00,1,1,1,,\n"
     + "Milo,cat,9:00,10:00,1,1,1,{avoided}{each("", "s")},"
   if kinds.all(kind => kind.word.species.is_empty()) {
-    expect refusal(text).starts_with("line 2: Bo needs a kind")
+    expect refusal(text) == "line 2: Bo {needs_species}"
   } else {
     pets = parse(text)
     expect are_incompatible(pets[0], pets[1]) == kinds.any(kind => kind.word.species == avoided)
@@ -188,7 +190,7 @@ test "a pet is refused, or else kept from those that avoid its species" (kinds: 
 test "a mistake is refused with its line" {
   (row, message) = each(
     (" ,dog,9:00,10:00,1,1,1,,", "the pet has no name"),
-    ("Bo,,9:00,10:00,1,1,1,,", "Bo needs a kind, such as dog or cat"),
+    ("Bo,,9:00,10:00,1,1,1,,", "Bo {needs_species}"),
     ("Bo,dog,nine,10:00,1,1,1,,", "arrival must be a time, such as 9:30, 14:00 or 2:00 pm"),
     ("Bo,dog,9:00,1:00,1,1,1,,", "pickup at 01:00 isn't after arrival at 09:00"),
     ("Bo,dog,9:00,9:00,0,0,0,,", "pickup at 09:00 isn't after arrival at 09:00"),
@@ -203,7 +205,7 @@ test "what can't be seen doesn't make a name or a kind" {
   (row, message) = each(
     ("Rex\u{a0}Smith,dog", "two pets are named \"Rex\u{a0}Smith\", so add the owners' names"),
     ("\u{200b},dog", "the pet has no name"),
-    ("Bo,\u{200b}", "Bo needs a kind, such as dog or cat"),
+    ("Bo,\u{200b}", "Bo {needs_species}"),
   )
   expect refusal("{heading}Rex Smith,dog,9:00,10:00,1,1,1,,\n{row},9:00,10:00,1,1,1,,")
     == "line 3: {message}"

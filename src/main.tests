@@ -4,10 +4,23 @@ import server/scenarios { CommandResult, run_command, start_command }
 import ./samples { heading, two_rooms }
 
 // Runs a test's commands on a machine that has salon.json, and day.csv with these rows.
-fn with_day(rows: [Str], scene: fn()) {
+fn with_day(rows: [Str], scene: fn()) { with_salon(two_rooms, rows, scene) }
+
+fn with_salon(rooms: Str, rows: [Str], scene: fn()) {
   day = heading + rows.join("\n")
-  scenarios.run(main, autostart: false, files: [("salon.json", two_rooms), ("day.csv", day)], scene)
+  scenarios.run(main, autostart: false, files: [("salon.json", rooms), ("day.csv", day)], scene)
 }
+
+const front_only = """
+  \{"sanitation_minutes": 20, "rooms": [\{"name": "Front", "tables": ["Table 1", "Table 2"]}]}
+  """
+
+const front_and_quiet = """
+  \{"sanitation_minutes": 20, "rooms": [
+    \{"name": "Front", "tables": ["Table 1", "Table 2"]},
+    \{"name": "Quiet", "tables": ["Table 3"]}
+  ]}
+  """
 
 test "prints a timetable for each pet and each station" with scenarios {
   expected = """
@@ -166,6 +179,87 @@ test "a kind that doesn't give the species refuses the day" with scenarios {
       stderr: "groom: day.csv: {mistake} needs a kind that has one of these words: "
         + "dog, cat, rabbit, bird, exotic\n",
     }
+  })
+}
+
+test "a poodle that's given as a dog is kept from a cat" with scenarios {
+  rows: List<Str> = [
+    "Milo,cat,9:00,9:30,,,30,dogs,",
+    "Fifi,poodle; dog,9:00,9:30,,,30,,",
+    "Rex,dog,10:00,10:30,,,30,,",
+  ]
+  expected = """
+    Scheduled 3 of 3 appointments.
+
+    == By pet ==
+
+    Milo, 09:00-09:30
+      09:00-09:30  table  Table 1 (Front)
+
+    Fifi, 09:00-09:30
+      09:00-09:30  table  Table 3 (Quiet)
+
+    Rex, 10:00-10:30
+      10:00-10:30  table  Table 1 (Front)
+
+    == By station ==
+
+    Table 1 (Front)
+      09:00-09:30  Milo
+      10:00-10:30  Rex
+
+    Table 2 (Front)
+      free all day
+
+    Table 3 (Quiet)
+      09:00-09:30  Fifi
+
+    """
+  with_salon(front_and_quiet, rows, () => {
+    expect run_command("salon.json day.csv") == CommandResult { stdout: expected }
+  })
+}
+
+test "a species may be plural, in capitals or among other words" with scenarios {
+  rows: List<Str> = [
+    "Pip,Dogs (toy),9:00,9:30,,,30,,",
+    "Hazel,RABBIT,9:30,10:00,,,30,exotics,",
+    "Nib,guinea pig; exotic,9:30,10:00,,,30,,",
+    "Kiwi,bird,10:00,10:30,,,30,,",
+  ]
+  expected = """
+    Scheduled 3 of 4 appointments.
+
+    == Left off ==
+
+    Nib, 09:30-10:00
+      It would fit, except that:
+      09:30-10:00  Nib can't share Front with Hazel
+
+    == By pet ==
+
+    Pip, 09:00-09:30
+      09:00-09:30  table  Table 1 (Front)
+
+    Hazel, 09:30-10:00
+      09:30-10:00  table  Table 1 (Front)
+
+    Kiwi, 10:00-10:30
+      10:00-10:30  table  Table 1 (Front)
+
+    == By station ==
+
+    Table 1 (Front)
+      09:00-09:30  Pip
+      09:30-10:00  Hazel
+      10:00-10:30  Kiwi
+
+    Table 2 (Front)
+      free all day
+
+    """
+  with_salon(front_only, rows, () => {
+    expect run_command("salon.json day.csv") == CommandResult { exit_code: 1, stdout: expected }
   })
 }
 

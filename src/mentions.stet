@@ -3,14 +3,30 @@
 import unicode
 import ./typed
 
-// The words of a pet's name, and those of all its kinds.
+// "exotic" stands for any other animal.
+pub const species: List<Text> = ["dog", "cat", "rabbit", "bird", "exotic"]
+
+// The words of a pet's name, and those of all its kinds, with its species also in the singular.
 pub data Identity { name: List<Text>, kinds: List<Text> }
 
 // One entry under `avoids`, such as "large dogs". `text` is only for messages.
 pub data Mention { text: Text, words: List<Text> }
 
 pub fn Identity.new(name: Str, kinds: [Text]) -> Identity {
-  Identity { name: words_of(name), kinds: kinds.flat_map(kind => words_of(kind)) }
+  var pet = Identity { name: words_of(name), kinds: kinds.flat_map(kind => words_of(kind)) }
+
+  // "doges" passes for a plural of "dog", but "dogs" would only match the singular.
+  for word in species {
+    if pet.has_kind(word) { pet.kinds.push_unique(word) }
+  }
+
+  pet
+}
+
+pub fn Identity.gives_species(self) -> Bool {
+  claim result == has_species(self)
+
+  @kinds.any(kind => species.has(kind))
 }
 
 pub fn Mention.new(text: Str) -> Mention { Mention { text, words: words_of(text) } }
@@ -47,7 +63,9 @@ pub spec fn is_species(word: Text) -> Bool {
   word == "dog" or word == "cat" or word == "rabbit" or word == "bird" or word == "exotic"
 }
 
-pub spec fn has_species(pet: Identity) -> Bool { any kind in pet.kinds { is_species(kind) } }
+pub spec fn has_species(pet: Identity) -> Bool {
+  any kind in pet.kinds { is_species(kind) }
+}
 
 // An entry refers to every pet if it's "all", to the pet whose whole name it is, and to each pet
 // that has all of its words among its kinds, in the singular or the plural.

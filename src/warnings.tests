@@ -8,14 +8,15 @@ fn warnings_for(pets: [(Str, Str)]) -> List<Text> {
 }
 
 test "a kind that nearly matches is pointed out once, even if another pet does match" {
-  expect warnings_for([("cat", "dogs"), ("cat", "dogs"), ("dog", ""), ("French Bulldog", "")])
+  expect warnings_for([("cat", "dogs"), ("cat", "dogs"), ("dog", ""), ("Bulldog; exotic", "")])
     == [`"dogs" doesn't match the kind "bulldog". If it should, give that pet both kinds.`]
   expect warnings_for([("cat", "dogs"), ("bulldog; dog", "")]).is_empty()
-  expect warnings_for([("cat", "large dogs"), ("large dog", ""), ("small bulldog", "")]).is_empty()
+  expect warnings_for([("cat", "large dogs"), ("large dog", ""), ("small bulldog; exotic", "")])
+    .is_empty()
 }
 
 test "an entry that only matches the pet itself is pointed out" {
-  expect warnings_for([("dog", "dogs"), ("poodle", "")])
+  expect warnings_for([("dog", "dogs"), ("cat", "")])
     == [`P0 avoids "dogs", which is no other pet's name or kind today.`]
   expect warnings_for([("dog", "dogs"), ("dog", "all")]).is_empty()
   expect warnings_for([("dog", "all")]).is_empty()
