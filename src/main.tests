@@ -263,6 +263,95 @@ test "a species may be plural, in capitals or among other words" with scenarios 
   })
 }
 
+test "a pet that avoids Rex is kept from every Rex, but not from Rexy" with scenarios {
+  rows: List<Str> = [
+    "Milo,cat,9:00,11:00,,,120,Rex,",
+    "Rex Smith,dog,9:00,9:30,,,30,,",
+    `"Jones, Rex",dog,9:30,10:00,,,30,,`,
+    "Rexy,dog,10:00,10:30,,,30,,",
+    "Rex,dog,10:30,11:00,,,30,,",
+  ]
+  expected = """
+    Scheduled 5 of 5 appointments.
+
+    == By pet ==
+
+    Milo, 09:00-11:00
+      09:00-11:00  table  Table 1 (Front)
+
+    Rex Smith, 09:00-09:30
+      09:00-09:30  table  Table 3 (Quiet)
+
+    Jones, Rex, 09:30-10:00
+      09:30-10:00  table  Table 3 (Quiet)
+
+    Rexy, 10:00-10:30
+      10:00-10:30  table  Table 2 (Front)
+
+    Rex, 10:30-11:00
+      10:30-11:00  table  Table 3 (Quiet)
+
+    == By station ==
+
+    Table 1 (Front)
+      09:00-11:00  Milo
+
+    Table 2 (Front)
+      10:00-10:30  Rexy
+
+    Table 3 (Quiet)
+      09:00-09:30  Rex Smith
+      09:30-10:00  Jones, Rex
+      10:30-11:00  Rex
+
+    """
+  with_salon(front_and_quiet, rows, () => {
+    expect run_command("salon.json day.csv") == CommandResult { stdout: expected }
+  })
+}
+
+test "a name's words pick it out in any order" with scenarios {
+  rows: List<Str> = [
+    "Milo,cat,9:00,10:30,,,90,Rex Jones,",
+    `"Jones, Rex",dog,9:00,9:30,,,30,,`,
+    `"Jones, Bo",dog,9:30,10:00,,,30,,`,
+    "Rex,dog,10:00,10:30,,,30,,",
+  ]
+  expected = """
+    Scheduled 4 of 4 appointments.
+
+    == By pet ==
+
+    Milo, 09:00-10:30
+      09:00-10:30  table  Table 1 (Front)
+
+    Jones, Rex, 09:00-09:30
+      09:00-09:30  table  Table 3 (Quiet)
+
+    Jones, Bo, 09:30-10:00
+      09:30-10:00  table  Table 2 (Front)
+
+    Rex, 10:00-10:30
+      10:00-10:30  table  Table 2 (Front)
+
+    == By station ==
+
+    Table 1 (Front)
+      09:00-10:30  Milo
+
+    Table 2 (Front)
+      09:30-10:00  Jones, Bo
+      10:00-10:30  Rex
+
+    Table 3 (Quiet)
+      09:00-09:30  Jones, Rex
+
+    """
+  with_salon(front_and_quiet, rows, () => {
+    expect run_command("salon.json day.csv") == CommandResult { stdout: expected }
+  })
+}
+
 test "likely slips are pointed out above the timetable" with scenarios {
   with_day(["Rex,dog,1:00,2:00,20,,,cats,", "Milo,cat,6:00,7:00,20,,,Rexx; rex,"], () => {
     outcome = run_command("salon.json day.csv")
