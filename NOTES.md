@@ -11,6 +11,7 @@
 5. No appointment goes missing: each is on the timetable, or is listed as left off with a true reason.
 6. No appointment is left off if it would fit around the printed timetable.
 7. No timetable is printed for a day on which some pet's kind gives none of the five species.
+8. Two pets never share a room if one's entry under `avoids` is the other's species, or has only words from its name.
 
 ## Other rules
 - The search needn't find the most pets possible.

@@ -92,6 +92,16 @@ test "a pet's name, copied under avoids, keeps it away" (first: NameWord, rest: 
   expect before.is_empty() or are_incompatible(pets[0], pets[2])
 }
 
+type PetWord = rex | rexy | rexes | jones | bo
+type PetWords = List<PetWord> where 1 <= it.size <= 3
+
+test "an entry covers just the names that have all its words" (entry: PetWords, name: PetWords) {
+  avoids = entry.map(word => word.name.upper_ascii()).join(" ")
+  spelled = name.map(word => copy word.name).join(each(NameGap.all).text)
+  pets = parse("{heading}Milo,cat,9:00,10:00,1,1,1,{avoids},\n\"{spelled}\",dog,9:00,10:00,1,1,1,,")
+  expect are_incompatible(pets[0], pets[1]) == entry.all(word => name.has(word))
+}
+
 table Guest | pet: Str  | kind: Str          | wanted: Str {
   rex       | "Rex"     | "dog"              | "dogs"
   tom       | "Tom"     | "old cat"          | "old cats"

@@ -2,6 +2,7 @@
 // be printed, so nothing here relies on the search's own code.
 import ./appointments { Appointment, are_incompatible, cannot_be_near }
 import ./clock { Span }
+import ./mentions { Identity, Mention }
 import ./salon { Kind, Salon }
 
 pub data Day { salon: Salon, pets: List<Appointment> }
@@ -43,6 +44,30 @@ pub type Timetable { pub readonly day: Day, pub readonly routes: List<Route> }
       }
     }
   }
+
+// Whether the entry is the pet's species, or has only words from its name.
+pub spec fn plainly_means(entry: Mention, pet: Identity) -> Bool {
+  (every word in entry.words { pet.name.has(word) })
+    or (entry.words.size == 1 and any kind in pet.kinds {
+      mentions.is_species(kind)
+        and (entry.words[0] == kind or entry.words[0].bytes == kind.bytes + "s")
+    })
+}
+
+// Rule 8 of NOTES.md. It's worded apart from the rule for matching, so as not to share its slips.
+pub proof fn avoided_pets_are_apart(plan: Timetable, a: Size, b: Size, entry: Mention) {
+  require a < plan.routes.size, b < plan.routes.size, a != b
+  require plan.day.pets[a].avoids.has(entry), plainly_means(entry, plan.day.pets[b].identity)
+  claim every x in plan.routes[a] {
+    every y in plan.routes[b] {
+      room_of(plan.day.salon, x) != room_of(plan.day.salon, y) or not x.span().overlaps(y.span())
+    }
+  }
+
+  prove mentions.refers_to(entry, plan.day.pets[b].identity) by {
+    unfold mentions.refers_to(entry, plan.day.pets[b].identity)
+  }
+}
 
 // Rules 1 to 4 of NOTES.md, as a Timetable claims them, for routes that aren't in one yet.
 pub spec fn keeps_rules(day: Day, routes: [Route]) -> Bool {
