@@ -1,7 +1,7 @@
 # Notes
 
 ## Open questions about the spec
-- **Does `Rex` under `avoids` also mean `Rex Smith`?** We assume not. If another pet is just `Rex`, that isn't pointed out either. The alternative is to keep it from both, which may leave more pets off.
+- **Should `no`, `none` or `n` under `avoids` cover a pet with that word in a longer name?** We assume not: it counts as blank, so it's no entry, unless it's some pet's whole name that day. Otherwise `Rex N` would be kept from every pet with `N/A`. The cost is that `None` doesn't cover `None Smith`, with no warning. The same goes for a lone `a`, `and` or `or`. The full name works.
 
 ## Rules that must always hold
 1. No two animals are ever in the same tub, dryer, table or kennel.
@@ -26,10 +26,10 @@
 - The salon has no opening hours. A visit is within one day, and sanitation that runs past midnight is shown as in `00:14+1`.
 - The lines that are listed for a pet are enough to clear, and each of them matters. Clearing some other set might work too. A line about a room names every incompatible pet that's there in that time, while ours is in the salon.
 - A suggested pickup is the nearest to the promised one, earlier or later. Each is worked out alone, so two suggestions may need the same place.
-- A cell under `avoids` is cut into entries at `,`, `;`, `/`, `&`, `+`, a line break, `and`, `or` and `a`, and at an `all`, `any`, `every`, `other` or `no` that comes before a word. So `no dogs` avoids dogs, and `black and white cats` avoids every black pet too. `animals` or `pets` alone means `all`. Pieces that together spell a pet's name also mean that pet, so `Smith, Rex` means both it and any that's just `Rex`.
-- An entry is compared with names and kinds word by word, whatever their case, spacing or punctuation. A name has to match in full. Otherwise an entry under `avoids` matches a pet that has each of its words among its kinds, in any order, and with or without a plural in -s, -es or -ies. So `large dogs` matches `dog (large)` and not `dog`, and `cats` also matches `cat-friendly dog`.
+- A cell under `avoids` is cut into entries at `,`, `;`, `/`, `&`, `+`, a line break, `and`, `or` and `a`, and at an `all`, `any`, `every`, `other` or `no` that comes before a word. So `no dogs` avoids dogs, and `black and white cats` avoids every black pet too. `animals` or `pets` alone means `all`. Pieces that together spell a pet's whole name are an entry too.
+- An entry is compared with names and kinds word by word, whatever their case, spacing or punctuation. It matches a pet that has each of its words in its name, or else each among its kinds, but not some in one and some in the other. So `cat` also covers a dog named `Cat Stevens`. A kind's words match in any order, and with or without a plural in -s, -es or -ies. So `large dogs` matches `dog (large)` and not `dog`, and `cats` also matches `cat-friendly dog`.
 - A kind's species is found by that same comparison, so `Dogs (toy)` gives one and `bulldog` doesn't. A kind that gives two counts as both.
-- `-`, `n`, `no`, `none` and `false` count as blank under `kind` and `contagious`, and under `avoids` unless a pet has that name. Any other word under `contagious` means that the pet is.
+- `-`, `n`, `no`, `none` and `false` count as blank under `kind` and `contagious`, and under `avoids` unless that's a pet's whole name. Any other word under `contagious` means that the pet is.
 - A time with no am or pm is on the 24-hour clock. An arrival before 06:00 is pointed out, in case pm was meant.
 - A quoted cell of several lines is taken to have swallowed a row if it has a row's worth of commas, and two bare times or numbers. So a swallowed row that's also short of cells can go unnoticed.
 - One mistake in either file refuses the whole run. That includes a missing column, a kind with no species (even if nobody avoids anything that day), a pickup that isn't after the arrival, a number of minutes above 1,440, a quoted cell that has swallowed another row, two columns with one heading, an unknown field in the salon's file, and a name that's repeated among pets, rooms or one room's stations. Case, spacing and invisible characters don't make a name different, but punctuation does.

@@ -52,6 +52,8 @@ A CSV file, like [example/day.csv](example/day.csv), has these columns in any or
 
 The program knows no breeds, so a kind that's just `poodle`, `bulldog` or `puppy` refuses the run. All other words are still taken as written. So `large dogs` covers neither a `big dog` nor a plain `dog`, and a `cat-friendly poodle` passes as a cat.
 
+An entry under `avoids` covers every pet whose name has each of the entry's words, in any order. The words must be whole, and plurals don't count for names. So `Rex` covers `Rex`, `Rex Smith` and `Jones, Rex`, but not `Rexy`. A comma starts a new entry, so `Jones, Rex` under `avoids` covers every Jones and every Rex. Leave out the comma, as in `Rex Jones`, to pick just the one.
+
 An entry under `avoids` that matches no other pet is pointed out above the timetable, in case it's a typo. So is a kind that it nearly matches, as `hounds` does `greyhound; dog`.
 
 ## The search

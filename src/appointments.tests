@@ -102,6 +102,21 @@ test "an entry covers just the names that have all its words" (entry: PetWords, 
   expect are_incompatible(pets[0], pets[1]) == entry.all(word => name.has(word))
 }
 
+test "a name with a comma covers all who share a part of it, and without it just the one" {
+  (avoids, expected) = each(("Jones, Rex", true), ("Jones Rex", false))
+  pets = parse(
+    "{heading}Milo,cat,9:00,10:00,1,1,1,\"{avoids}\",\n\"Jones, Rex\",dog,9:00,10:00,1,1,1,,\n"
+      + "{each("Bo Jones", "Rex Smith")},dog,9:00,10:00,1,1,1,,"
+  )
+  expect are_incompatible(pets[0], pets[1]) and are_incompatible(pets[0], pets[2]) == expected
+}
+
+test "a way of saying no stays blank when it's only a part of a name" {
+  (name, avoids) = each(("Dr No", "no"), ("Rex N", "N/A"))
+  pets = parse("{heading}Milo,cat,9:00,10:00,1,1,1,{avoids},\n{name},dog,9:00,10:00,1,1,1,,")
+  expect pets[0].avoids.is_empty()
+}
+
 table Guest | pet: Str  | kind: Str          | wanted: Str {
   rex       | "Rex"     | "dog"              | "dogs"
   tom       | "Tom"     | "old cat"          | "old cats"

@@ -61,7 +61,7 @@ fn names_among(pieces: [Piece], pets: [Identity]) -> List<Mention> {
   names
 }
 
-// It takes all of the day's pets to tell a list of two from a name such as "Salt and Pepper".
+// It takes all of the day's pets to find a name such as "No", none of whose pieces is an entry.
 pub fn parse(cell: Str, pets: [Identity]) -> List<Mention> {
   pieces = cell.split_in(separators)
     .filter(part => not typed.looks_blank(part))
@@ -74,14 +74,7 @@ pub fn parse(cell: Str, pets: [Identity]) -> List<Mention> {
   }
 
   for name in names_among(pieces, pets) {
-    if entries.any(entry => entry.words == name.words) { continue }
-
-    // A piece of the name stays only if it could mean some pet by itself.
-    entries.retain(entry => {
-      not entry.words.all(word => name.words.has(word)) or pets.any(pet => entry.matches(pet))
-    })
-
-    entries.push(name)
+    if not entries.any(entry => entry.words == name.words) { entries.push(name) }
   }
 
   entries

@@ -10,6 +10,6 @@ test entries {
   "not at all"             => "not at all"
   "N/A"                    => ""
   "black and white cats"   => "black|white cats"
-  "Salt and Pepper, or Bo" => "bo|salt and pepper"
-  "Rex/Smith"              => "rex smith"
+  "Salt and Pepper, or Bo" => "salt|pepper|bo|salt and pepper"
+  "Rex/Smith"              => "rex|smith|rex smith"
 }

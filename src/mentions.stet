@@ -1,5 +1,5 @@
 // Which pets an entry under `avoids` refers to. Text is compared word by word, so that spacing,
-// punctuation and the order of a kind's words can't put incompatible pets together.
+// punctuation and the order of words can't put incompatible pets together.
 import unicode
 import ./typed
 
@@ -67,13 +67,13 @@ pub spec fn has_species(pet: Identity) -> Bool {
   any kind in pet.kinds { is_species(kind) }
 }
 
-// An entry refers to every pet if it's "all", to the pet whose whole name it is, and to each pet
-// that has all of its words among its kinds, in the singular or the plural.
+// An entry refers to every pet if it's "all", to each pet that has all of its words in its name,
+// and to each that has all of them among its kinds, in the singular or the plural.
 pub spec fn refers_to(mention: Mention, pet: Identity) -> Bool {
   opaque
 
   (mention.words.size == 1 and mention.words[0] == "all")
-    or mention.words == pet.name
+    or (every word in mention.words { pet.name.has(word) })
     or every word in mention.words { is_kind_of(word, pet) }
 }
 
@@ -95,7 +95,7 @@ pub fn Mention.matches(self, pet: Identity) -> Bool {
   claim result == refers_to(self, pet)
 
   (@words.size == 1 and @words[0] == "all")
-    or @words == pet.name
+    or @words.all(word => pet.name.has(word))
     or @words.all(word => pet.has_kind(word))
 }
 

@@ -16,7 +16,13 @@ test matches {
   "All.", "Rex", ["dog"]                       => true
   "all cats", "Rex", ["dog"]                   => false
   "rex  smith", "Rex (Smith)", ["dog"]         => true
-  "Rex", "Rex Smith", ["dog"]                  => false
+  "Rex", "Rex Smith", ["dog"]                  => true
+  "Rex", "Rexy", ["dog"]                       => false
+  "Rexes", "Rex", ["dog"]                      => false
+  "Rex Jones", "Jones, Rex", ["dog"]           => true
+  "Rex Jones", "Rex", ["dog"]                  => false
+  "Rex Jones", "Jones, Bo", ["dog"]            => false
+  "large Rex", "Rex", ["large dog"]            => false
   "Zoe\u{308}", "ZOË", ["dog"]                 => true
   "poodles", "Rex", ["poo\u{ad}dle"]           => true
   "🐶", "Rex", ["large 🐶"]                    => true
