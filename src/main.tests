@@ -352,6 +352,51 @@ test "a name's words pick it out in any order" with scenarios {
   })
 }
 
+test "times may have seconds of :00, or be an hour with am or pm" with scenarios {
+  rows: List<Str> = [
+    "Pip,dog,9am,9:30:00 AM,,,30,,",
+    "Rex,dog,11:30:00,12 PM,,,30,,",
+    "Bo,dog,1:30:00 PM,14:00:00,,,30,,",
+  ]
+  expected = """
+    Scheduled 3 of 3 appointments.
+
+    == By pet ==
+
+    Pip, 09:00-09:30
+      09:00-09:30  table  Table 1 (Front)
+
+    Rex, 11:30-12:00
+      11:30-12:00  table  Table 1 (Front)
+
+    Bo, 13:30-14:00
+      13:30-14:00  table  Table 1 (Front)
+
+    == By station ==
+
+    Table 1 (Front)
+      09:00-09:30  Pip
+      11:30-12:00  Rex
+      13:30-14:00  Bo
+
+    Table 2 (Front)
+      free all day
+
+    """
+  with_salon(front_only, rows, () => {
+    expect run_command("salon.json day.csv") == CommandResult { stdout: expected }
+  })
+}
+
+test "a time with other seconds refuses the day" with scenarios {
+  with_salon(front_only, ["Pip,dog,9:00:00,9:30:30,,,30,,"], () => {
+    expect run_command("salon.json day.csv") == CommandResult {
+      exit_code: 2,
+      stderr: "groom: day.csv: line 2: pickup must be a time, such as 9:30, 14:00 or 2:00 pm\n",
+    }
+  })
+}
+
 test "likely slips are pointed out above the timetable" with scenarios {
   with_day(["Rex,dog,1:00,2:00,20,,,cats,", "Milo,cat,6:00,7:00,20,,,Rexx; rex,"], () => {
     outcome = run_command("salon.json day.csv")
