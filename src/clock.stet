@@ -66,6 +66,44 @@ test "every twelve-hour time, in the order of the day" {
   }
 }
 
+// Every way to write this time, apart from case and spaces.
+fn spellings(hour: Int, minute: Int) -> List<Text> {
+  (hour_of_half, half) = ((hour + 11) % 12 + 1, if hour < 12 { "am" } else { "pm" })
+  var texts = List<Text>()
+  for width in [1, 2] {
+    if minute == 0 { texts.push("{hour_of_half.zero_pad(width)}{half}") }
+    for seconds in ["", ":00"] {
+      texts.push("{hour.zero_pad(width)}:{minute.zero_pad(2)}{seconds}")
+      texts.push("{hour_of_half.zero_pad(width)}:{minute.zero_pad(2)}{seconds}{half}")
+    }
+  }
+
+  texts
+}
+
+test "every spelling of every time is read, and nothing that's merely like one" {
+  var times = Map<Text, Time>()
+  for time in 0..minutes_per_day {
+    for text in spellings(time / 60, time % 60) { times[text] = time }
+  }
+
+  for text, time in times {
+    expect parse(text) == time and parse(text.upper_ascii().replace("PM", " PM")) == time
+  }
+
+  endings = ["", ":", ":0", ":00", ":000", ":30", ":60", ".00", ".30"]
+  for hour in ["", "0", "00", "1", "09", "009", "12", "13", "23", "24"] {
+    for minutes in endings {
+      for seconds in endings {
+        for rest in ["", "am", "pm", ":00", "am:00"] {
+          text = "{hour}{minutes}{seconds}{rest}"
+          expect parse(text) == times.get(text)
+        }
+      }
+    }
+  }
+}
+
 test "what isn't a time is refused" {
   text =
     each("", "pm", "9", "9:5", ":30", "9:60", "24:00", "-1:00", "0:30 am", "13:00 pm", "9:00:00")
