@@ -30,6 +30,6 @@
 - An entry is compared with names and kinds word by word, whatever their case, spacing or punctuation. It matches a pet that has each of its words in its name, or else each among its kinds, but not some in one and some in the other. So `cat` also covers a dog named `Cat Stevens`. A kind's words match in any order, and with or without a plural in -s, -es or -ies. So `large dogs` matches `dog (large)` and not `dog`, and `cats` also matches `cat-friendly dog`.
 - A kind's species is found by that same comparison, so `Dogs (toy)` gives one and `bulldog` doesn't. A kind that gives two counts as both.
 - `-`, `n`, `no`, `none` and `false` count as blank under `kind` and `contagious`, and under `avoids` unless that's a pet's whole name. Any other word under `contagious` means that the pet is.
-- A time with no am or pm is on the 24-hour clock. An arrival before 06:00 is pointed out, in case pm was meant.
+- A time with no am or pm is on the 24-hour clock. `12 pm` is noon, and `12am` is 00:00, so it can't be a pickup. An arrival before 06:00 is pointed out, in case pm was meant.
 - A quoted cell of several lines is taken to have swallowed a row if it has a row's worth of commas, and two bare times or numbers. So a swallowed row that's also short of cells can go unnoticed.
 - One mistake in either file refuses the whole run. That includes a missing column, a kind with no species (even if nobody avoids anything that day), a pickup that isn't after the arrival, a number of minutes above 1,440, a quoted cell that has swallowed another row, two columns with one heading, an unknown field in the salon's file, and a name that's repeated among pets, rooms or one room's stations. Case, spacing and invisible characters don't make a name different, but punctuation does.

@@ -45,7 +45,7 @@ A CSV file, like [example/day.csv](example/day.csv), has these columns in any or
 |-|-|
 | `pet` | A name that no other pet has that day |
 | `kind` | Such as `cat`, `large dog` or `poodle; dog`. One of its words must be the species: `dog`, `cat`, `rabbit`, `bird` or `exotic`, singular or plural. The last stands for any other animal, as in `guinea pig; exotic` |
-| `arrival`, `pickup` | Such as `9:30`, `14:00` or `2:00 pm` |
+| `arrival`, `pickup` | Such as `9:30`, `14:00`, `2:00 pm` or `9am`. Seconds of `:00` may follow the minutes, as in `9:30:00 AM`. Other seconds, a bare `9` and `9.30` are refused |
 | `bath`, `dry`, `table` | Minutes. Blank or 0 skips the stage |
 | `avoids` | The names or kinds that it can't be near, as in `Rex; large dogs` or `all cats and birds`, or just `all`. Within an entry, case, spacing and punctuation don't matter, so `large dogs` covers a `Dog (large)`. Only one of two pets has to say so |
 | `contagious` | Blank or `no` if it's healthy, and otherwise what it has |

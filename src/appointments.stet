@@ -117,7 +117,7 @@ fn read_row(reader: csv.Reader) -> Appointment {
   }
 }
 
-// A time or a number of minutes, even one that would be refused, such as 9.30 or 9am.
+// A time or a number of minutes, even one that would be refused, such as 9.30.
 fn is_figure(text: Str) -> Bool {
   text.get(0) is some('0'..='9') and text.trim_chars(ascii_set("0123456789:. apm")).is_empty()
 }

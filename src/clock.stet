@@ -15,13 +15,17 @@ pub fn Span.overlaps(self, other: Span) -> Bool { max(@start, other.start) < min
 
 pub fn Span.text(self) -> Text { "{format(@start)}-{format(@end)}" }
 
-// Reads a time such as 9:05, 13:30 or 1:30 pm.
+// Reads a time such as 9:05, 13:30:00, 1:30 pm or 9am.
 pub fn parse(text: Str) -> Time? {
   lower = text.lower_ascii()
   is_pm = lower.ends_with("pm")
   is_twelve_hour = is_pm or lower.ends_with("am")
   digits = if is_twelve_hour { unicode.trim(lower[..lower.size - 2]) } else { lower[..] }
-  (hour_digits, some(minute_digits)) = digits.cut(':') else return none
+  (hour_digits, after_hour) = digits.cut(':')
+  if after_hour is none and not is_twelve_hour { return none }
+
+  (minute_digits, after_minute) = (after_hour else "00").cut(':')
+  if after_minute is some(seconds) and seconds != "00" { return none }
   if hour_digits.size > 2 or minute_digits.size != 2 { return none }
 
   hour = Int(try hour_digits.parse_digits(10))
@@ -48,6 +52,7 @@ test "every time reads back as it's printed" {
 test "twelve-hour times" {
   expect parse("9:05") == 545 and parse("9:05 AM") == 545 and parse("1:30pm") == 810
   expect parse("12:00 am") == 0 and parse("12:00 pm") == 720
+  expect parse("12am") == 0 and parse("12 PM") == 720
 }
 
 test "a spreadsheet may put a no-break space before am or pm" {
@@ -106,8 +111,9 @@ test "every spelling of every time is read, and nothing that's merely like one" 
 
 test "what isn't a time is refused" {
   text =
-    each("", "pm", "9", "9:5", ":30", "9:60", "24:00", "-1:00", "0:30 am", "13:00 pm", "9:00:00")
+    each("", "pm", "9", "9:5", ":30", "9:60", "24:00", "-1:00", "0:30 am", "13:00 pm", "9:00:30")
   expect parse(text) is none
+  expect parse(each("9.30", "9.30 am", "0am", "13 pm")) is none
 }
 
 expect format(minutes_per_day + 10) == "00:10+1"
