@@ -67,6 +67,14 @@ pub proof fn avoided_pets_are_apart(plan: Timetable, a: Size, b: Size, entry: Me
   prove mentions.refers_to(entry, plan.day.pets[b].identity) by {
     unfold mentions.refers_to(entry, plan.day.pets[b].identity)
   }
+
+  // If two stays overlap, they do so in the minute that the later one starts.
+  prove every x in plan.routes[a] {
+    every y in plan.routes[b] {
+      x.span().overlaps(y.span())
+        == (is_during(x, max(x.start, y.start)) and is_during(y, max(x.start, y.start)))
+    }
+  }
 }
 
 // Rules 1 to 4 of NOTES.md, as a Timetable claims them, for routes that aren't in one yet.
