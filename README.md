@@ -62,11 +62,12 @@ Pets are booked in order of arrival. If some don't fit, the program tries up to 
 It may miss the best timetable, often by a pet or two on a tight day of 30. A reason tells why a pet doesn't fit around the one that's printed, and not that no other would have had room.
 
 ## How sure it is
-The proofs start from the salon and the appointments as they were read, with each `avoids` cell already cut into entries, and each name and kind into words. They hold for every such day and any `--tries`.
+The proofs start from the salon and the appointments as they were read, with each `avoids` cell already cut into entries, each name and kind into words, and each species put in the singular. They hold for every such day and any `--tries`.
 
 **Proved of the timetable:**
 - No station ever holds two pets.
-- No pet is ever in a room with one that it avoids, even while waiting. That covers the rule for which words match: `all`, a whole name, or each word among the pet's kinds, singular or plural.
+- No pet is ever in a room with one that it avoids, even while waiting. That covers the rule for which words match: `all`, each word in the pet's name, or each word among its kinds, singular or plural. A separate proof says that two pets never share a room if one's entry is the other's species, or has only words from its name.
+- No timetable is printed unless every pet was read as one of the five species. Finding the species in a kind is only tested.
 - No other pet enters a station in the sanitation time after a contagious pet leaves it.
 - Each scheduled pet gets exactly its booked work, in order, and has a place from arrival to pickup.
 - No pet is left off if there's any way to fit it around the others' stays.
@@ -86,7 +87,7 @@ The proofs start from the salon and the appointments as they were read, with eac
 The proofs trust Stet's own libraries. They don't say that the timetable has the most pets possible.
 
 **Only tested:**
-- Reading the files: that every row and station is read, how an `avoids` cell is cut into entries, and how names and kinds are split into words. Generated files and spellings are compared with what they should give.
+- Reading the files: that every row and station is read, how an `avoids` cell is cut into entries, how names and kinds are split into words, which kinds are accepted, and the ways of writing a time. Generated files and spellings are compared with what they should give.
 - The wording and layout of the report, including the SANITIZE and KEEP EMPTY lines, which section a pet is in, and that a room's line names everyone who closes it. The printed reasons and stations are read back and compared with a minute-by-minute model. A script checks the rules again on what's printed for days of 80 and 1,000 pets.
 - The slips that are pointed out above the timetable.
 - The search's preferences, such as first come, first served, and that it finds room for everyone on 300 small days that are known to have it.
