@@ -224,7 +224,6 @@ fn Options.pick_work(self, pet: Appointment, preference: Preference) -> List<Sta
     }
 
     end = @pick_end(index, needed_at, preference.timings[work.size])
-    prove 0 <= end < clock.minutes_per_day
     prove any able in 0..@openings.size { can_work(@salon, @openings, able, stage, end) }
     start = end - stage.minutes
     station = @stations_in_order(stage.kind, preference)

@@ -104,6 +104,7 @@ fn findings_that_matter(timetable: Timetable, pet: Appointment) -> List<Finding>
   }
 
   for index in reverse 0..kept.size {
+    // What's kept is always enough to let the pet in, and each one that's been tried is needed.
     invariant index <= kept.size and fits_once_cleared(day, routes, pet, kept)
     invariant every i in index..kept.size {
       not fits_once_cleared(day, routes, pet, kept.without(i))
