@@ -1,24 +1,31 @@
 # Notes
 
 ## Open questions about the spec
-- **Should `no`, `none` or `n` under `avoids` cover a pet with that word in a longer name?** We assume not: it counts as blank, so it's no entry, unless it's some pet's whole name that day. Otherwise `Rex N` would be kept from every pet with `N/A`. The cost is that `None` doesn't cover `None Smith`, with no warning. The same goes for a lone `a`, `and` or `or`. The full name works.
+- **Should a reason say `Ann is washing up after Ziggy` for time in which she goes back to Ziggy?** We assume so, since the ticket asks for times like those about stations. The line gives the whole sanitation time after one of Ziggy's stages, in which she can't take another pet, though `By groomer` may show some of it as KEEP FREE or as Ziggy's next stage.
 
 ## Rules that must always hold
 1. No two animals are ever in the same tub, dryer, table or kennel.
 2. Two animals are never in the same room if either can't be near the other, whether they're being groomed or waiting.
 3. After a contagious animal leaves a station, no other goes in until the whole sanitation time has passed.
 4. A pet on the timetable gets its full bath, drying and table work, in that order, and has exactly one place to be from its arrival to its pickup.
-5. No appointment goes missing: each is on the timetable, or is listed as left off with a true reason.
-6. No appointment is left off if it would fit around the printed timetable.
+5. No appointment goes missing: each is on the timetable, or is listed as left off. Every reason and suggested pickup is true.
+6. No appointment is left off if it would fit around the printed stays and groomers.
 7. No timetable is printed for a day on which some pet's kind gives none of the five species.
 8. Two pets never share a room if one's entry under `avoids` is the other's species, or has only words from its name.
+9. With `--staff`, every bath and table stage has one groomer who may do it, is on shift throughout, and has no other pet then.
+10. No groomer touches another pet within the sanitation time after a contagious one.
 
 ## Other rules
 - The search needn't find the most pets possible.
 - A contagious pet may share a room, unless one of the two avoids the other. Writing `all` under `avoids` gives it a room to itself.
 - A pet needs a place from its arrival to its promised pickup, even before its first stage and after its last.
 - Moving a pet takes no time. One pet may enter a station or a room in the minute that another leaves it, even if the two are incompatible.
-- Groomers aren't counted, for now, so every station can be worked at once.
+- Groomers are only counted with `--staff`. Without it, every station can be worked at once.
+- A stage may span shifts that touch, if each allows that work. Washing up needs no shift, and a groomer may go back to the same pet before it's done.
+- A stage's time and station are chosen first. It then goes to the first groomer in the file who may do it and is free, around the rest of the printed timetable. So a pet's bath and table work may have different groomers.
+- A pet's `groomer` only limits its table work. `any`, `-`, `n`, `no`, `none` and `false` there mean anyone, even if a groomer has that name. A name that isn't in the staff file isn't a mistake, but the pet is left off if it needs a table.
+- A staff file with no shifts means that nobody is working, and there's no `By groomer` section.
+- With a sanitation time of 0, WASH UP is still shown, for no minutes, as SANITIZE is.
 - The search counts appointments, whatever their length. First come, first served stands unless another timetable gets more pets in, and then an earlier arrival may be the one that's left off.
 - Where there's a choice, a pet is finished early, waits before its bath and not between stages, and keeps its kennel. On a tight day it may wait while it's wet, or be moved between kennels.
 - A pet never waits in a tub, in a dryer or on a table, and a stage is never split.
@@ -29,7 +36,7 @@
 - A cell under `avoids` is cut into entries at `,`, `;`, `/`, `&`, `+`, a line break, `and`, `or` and `a`, and at an `all`, `any`, `every`, `other` or `no` that comes before a word. So `no dogs` avoids dogs, and `black and white cats` avoids every black pet too. `animals` or `pets` alone means `all`. Pieces that together spell a pet's whole name are an entry too.
 - An entry is compared with names and kinds word by word, whatever their case, spacing or punctuation. It matches a pet that has each of its words in its name, or else each among its kinds, but not some in one and some in the other. So `cat` also covers a dog named `Cat Stevens`. A kind's words match in any order, and with or without a plural in -s, -es or -ies. So `large dogs` matches `dog (large)` and not `dog`, and `cats` also matches `cat-friendly dog`.
 - A kind's species is found by that same comparison, so `Dogs (toy)` gives one and `bulldog` doesn't. A kind that gives two counts as both.
-- `-`, `n`, `no`, `none` and `false` count as blank under `kind` and `contagious`, and under `avoids` unless that's a pet's whole name. Any other word under `contagious` means that the pet is.
+- `-`, `n`, `no`, `none` and `false` count as blank under `kind` and `contagious`, and under `avoids` unless that's a pet's whole name. So `None` there doesn't cover `None Smith`, and nor does a lone `a`, `and` or `or` cover a longer name. Any other word under `contagious` means that the pet is.
 - A time with no am or pm is on the 24-hour clock. `12 pm` is noon, and `12am` is 00:00, so it can't be a pickup. An arrival before 06:00 is pointed out, in case pm was meant.
 - A quoted cell of several lines is taken to have swallowed a row if it has a row's worth of commas, and two bare times or numbers. So a swallowed row that's also short of cells can go unnoticed.
-- One mistake in either file refuses the whole run. That includes a missing column, a kind with no species (even if nobody avoids anything that day), a pickup that isn't after the arrival, a number of minutes above 1,440, a quoted cell that has swallowed another row, two columns with one heading, an unknown field in the salon's file, and a name that's repeated among pets, rooms or one room's stations. Case, spacing and invisible characters don't make a name different, but punctuation does.
+- One mistake in any file refuses the whole run. That includes a missing column, a kind with no species (even if nobody avoids anything that day), a pickup that isn't after the arrival, a number of minutes above 1,440, a quoted cell that has swallowed another row, two columns with one heading, an unknown field in the salon's file, and a name that's repeated among pets, rooms or one room's stations. In the staff file it includes a blank name, a `does` that isn't `bath`, `table` or blank (even `both` or `-`), an end that isn't after its start, and overlapping shifts of one groomer, whatever each is for. Case, spacing and invisible characters don't make a name different, but punctuation does.
