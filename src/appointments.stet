@@ -1,10 +1,9 @@
 // The day's appointments, and the CSV file that lists them.
-import csv
-import unicode
 import ./avoids
 import ./clock { Minutes, Span, Time }
 import ./mentions { Identity, Mention }
 import ./salon { Kind }
+import ./sheet { Sheet }
 import ./typed
 
 pub data Stage { kind: Kind, minutes: Minutes }
@@ -61,79 +60,50 @@ fn listed_entries(cell: Str) -> List<Text> {
   cell.split_in(list_separators).filter(entry => not says_no(entry)).map(entry => typed.key(entry))
 }
 
-fn cell(reader: csv.Reader, column: Str) -> Str {
-  unicode.trim(reader.get(column) else panic("the heading has every column"))
+fn read_time(row: Sheet, column: Str) -> Time {
+  clock.parse(row.cell(column))
+    else fail row.mistake("{column} must be a time, such as 9:30, 14:00 or 2:00 pm")
 }
 
-fn invalid_row(reader: csv.Reader, problem: Str) -> InvalidAppointments {
-  InvalidAppointments { message: "line {reader.line}: {problem}" }
-}
-
-fn read_time(reader: csv.Reader, column: Str) -> Time {
-  clock.parse(cell(reader, column))
-    else fail invalid_row(reader, "{column} must be a time, such as 9:30, 14:00 or 2:00 pm")
-}
-
-fn read_minutes(reader: csv.Reader, column: Str) -> Minutes {
-  text = cell(reader, column)
+fn read_minutes(row: Sheet, column: Str) -> Minutes {
+  text = row.cell(column)
   if text.is_empty() { return 0 }
   if text.to_int() is some(number) and Minutes.of(number) is some(minutes) { return minutes }
-  fail invalid_row(reader, "{column} must be whole minutes, from 0 to {clock.minutes_per_day}")
+  fail row.mistake("{column} must be whole minutes, from 0 to {clock.minutes_per_day}")
 }
 
 // Reads all but `avoids`.
-fn read_row(reader: csv.Reader) -> Appointment {
+fn read_row(row: Sheet) -> Appointment {
   claim if succeeds { mentions.has_species(result.identity) }
 
-  name = cell(reader, "pet")
-  if typed.looks_blank(name) { fail invalid_row(reader, "the pet has no name") }
+  name = row.cell("pet")
+  if typed.looks_blank(name) { fail row.mistake("the pet has no name") }
 
   // We know no breeds, so a mere "poodle" would be put in with the pets that avoid dogs.
-  identity = Identity(name, listed_entries(cell(reader, "kind")))
+  identity = Identity(name, listed_entries(row.cell("kind")))
   if not identity.gives_species() {
     words = mentions.species.join(", ")
-    fail invalid_row(reader, "{name} needs a kind that has one of these words: {words}")
+    fail row.mistake("{name} needs a kind that has one of these words: {words}")
   }
 
-  arrival = read_time(reader, "arrival")
-  pickup = read_time(reader, "pickup")
+  arrival = read_time(row, "arrival")
+  pickup = read_time(row, "pickup")
   if pickup <= arrival {
-    fail invalid_row(
-      reader,
-      "pickup at {clock.format(pickup)} isn't after arrival at {clock.format(arrival)}",
+    fail row.mistake(
+      "pickup at {clock.format(pickup)} isn't after arrival at {clock.format(arrival)}"
     )
   }
 
-  contagion = cell(reader, "contagious")
+  contagion = row.cell("contagious")
   Appointment {
     name,
     arrival,
     pickup,
-    bath: read_minutes(reader, "bath"),
-    dry: read_minutes(reader, "dry"),
-    grooming: read_minutes(reader, "table"),
+    bath: read_minutes(row, "bath"),
+    dry: read_minutes(row, "dry"),
+    grooming: read_minutes(row, "table"),
     identity,
     contagion: if says_no(contagion) { none } else { contagion },
-  }
-}
-
-// A time or a number of minutes, even one that would be refused, such as 9.30.
-fn is_figure(text: Str) -> Bool {
-  text.get(0) is some('0'..='9') and text.trim_chars(ascii_set("0123456789:. apm")).is_empty()
-}
-
-// Two stray quotes, such as ditto marks, make one cell of all the rows between them. That's valid
-// CSV, and in a column that we ignore, those appointments would go missing.
-fn holds_a_row(text: Str, column_count: Size) -> Bool {
-  pieces = text.split_in(ascii_set(",\n"))
-  text.has('\n')
-    and text.count(",") >= column_count - 1
-    and pieces.count(piece => is_figure(typed.key(piece))) >= 2
-}
-
-fn refuse_swallowed_rows(reader: csv.Reader, cells: [Text]) {
-  if cells.any(each_cell => holds_a_row(each_cell, cells.size)) {
-    fail invalid_row(reader, "a quoted cell runs on into the next row, so look for a stray quote")
   }
 }
 
@@ -142,26 +112,16 @@ fn read_rows(text: Str) -> List<Appointment> {
     every pet in result { mentions.has_species(pet.identity) }
   }
 
-  var reader = csv.named_reader(text, ',')
-  refuse_swallowed_rows(reader, reader.names)
-  reader.rename_columns(name => typed.key(name))
-  missing = columns.filter(column => not reader.names.has(column))
-  if not missing.is_empty() {
-    fail InvalidAppointments { message: "the first line lacks these columns: {missing.join(", ")}" }
-  }
-
+  var rows = Sheet(text, columns)
   var pets = List<Appointment>(), names = Set<Text>(), avoids_cells = List<Text>()
-  while reader.next() {
-    if reader.row.all(each_cell => typed.looks_blank(each_cell)) { continue }
-    refuse_swallowed_rows(reader, reader.row)
-
-    pet = read_row(reader)
+  while rows.next() {
+    pet = read_row(rows)
     if not names.add(typed.key(pet.name)) {
-      fail invalid_row(reader, "two pets are named \"{pet.name}\", so add the owners' names")
+      fail rows.mistake("two pets are named \"{pet.name}\", so add the owners' names")
     }
 
     pets.push(pet)
-    avoids_cells.push(cell(reader, "avoids"))
+    avoids_cells.push(rows.cell("avoids"))
   }
 
   identities: List<Identity> = pets.map(pet => pet.identity)
@@ -171,7 +131,5 @@ fn read_rows(text: Str) -> List<Appointment> {
 }
 
 pub fn parse(text: Str) -> List<Appointment> {
-  read_rows(text) catch csv.ParseError(e) {
-    fail InvalidAppointments { message: "line {e.line}: {e.kind.message()}" }
-  }
+  read_rows(text) catch e { fail InvalidAppointments { message: e.message } }
 }
