@@ -1,0 +1,67 @@
+// The groomers and their shifts, and the CSV file that lists them.
+import ./clock { Span, Time }
+import ./sheet { Sheet }
+import ./typed
+
+pub table Duty | word: Str {
+  baths        | "bath"
+  tables       | "table"
+  both         | ""
+}
+
+pub data Shift { start: Time, end: Time, does: Duty } where start < end
+
+pub fn Shift.span(self) -> Span { Span { start: @start, end: @end } }
+
+// `name` is as it was first written, and `key` is its typed.key. The shifts are in order of time.
+pub data Groomer { name: Text, key: Text, shifts: List<Shift> }
+
+pub data InvalidStaff { message: Text }
+
+const columns: List<Text> = ["groomer", "start", "end", "does"]
+
+fn read_time(row: Sheet, name: Str, column: Str) -> Time {
+  clock.parse(row.cell(column))
+    else fail row.mistake("{name}'s {column} must be a time, such as 9:30, 14:00 or 2:00 pm")
+}
+
+fn read_shift(row: Sheet, name: Str) -> Shift {
+  start = read_time(row, name, "start")
+  end = read_time(row, name, "end")
+  if end <= start {
+    fail row.mistake(
+      "{name}'s end at {clock.format(end)} isn't after the start at {clock.format(start)}"
+    )
+  }
+
+  word = typed.key(row.cell("does"))
+  does = Duty.all.first_where(duty => duty.word == word)
+    else fail row.mistake("what {name} does must be bath, table, or blank for both")
+  Shift { start, end, does }
+}
+
+fn read_rows(text: Str) -> List<Groomer> {
+  var rows = Sheet(text, columns), groomers = Map<Text, Groomer>()
+  while rows.next() {
+    name = rows.cell("groomer")
+    key = typed.key(name)
+    if key.is_empty() { fail rows.mistake("the groomer has no name") }
+
+    edit groomer = groomers.get_or_insert(key, Groomer { name, key, shifts: [] })
+    shift = read_shift(rows, groomer.name)
+    if groomer.shifts.first_where(other => other.span().overlaps(shift.span())) is some(other) {
+      fail rows.mistake(
+        "{groomer.name}'s shifts {other.span().text()} and {shift.span().text()} overlap"
+      )
+    }
+
+    groomer.shifts.insert(groomer.shifts.partition_point(other => other.start < shift.start), shift)
+  }
+
+  groomers.values()
+}
+
+// Returns the groomers in the order of their first rows.
+pub fn parse(text: Str) -> List<Groomer> {
+  read_rows(text) catch e { fail InvalidStaff { message: e.message } }
+}
