@@ -8,6 +8,9 @@ import ./typed
 
 pub data Stage { kind: Kind, minutes: Minutes }
 
+// The groomer that an owner asked for. `name` is as in the cell, and `key` is its typed.key.
+pub data Request { name: Text, key: Text }
+
 pub data Appointment {
   name: Text,
   arrival: Time,
@@ -18,6 +21,7 @@ pub data Appointment {
   identity: Identity,
   avoids: List<Mention> = [],  // the pets that it can't be near
   contagion: Text? = none,
+  asks_for: Request? = none,  // for its table work, and only if the salon has a staff file
 } where arrival < pickup
 
 pub fn Appointment.visit(self) -> Span { Span { start: @arrival, end: @pickup } }
@@ -46,7 +50,7 @@ pub fn are_incompatible(a: Appointment, b: Appointment) -> Bool {
 
 pub data InvalidAppointments { message: Text }
 
-// Every column is required, since a misspelled heading mustn't make a contagious pet look healthy.
+// These are all required, since a misspelled heading mustn't make a contagious pet look healthy.
 const columns: List<Text> = [
   "pet", "kind", "arrival", "pickup", "bath", "dry", "table", "avoids", "contagious",
 ]
@@ -70,6 +74,13 @@ fn read_minutes(row: Sheet, column: Str) -> Minutes {
   if text.is_empty() { return 0 }
   if text.to_int() is some(number) and Minutes.of(number) is some(minutes) { return minutes }
   fail row.mistake("{column} must be whole minutes, from 0 to {clock.minutes_per_day}")
+}
+
+fn read_request(row: Sheet) -> Request? {
+  if not row.has_column("groomer") { return none }
+  name = row.cell("groomer")
+  key = typed.key(name)
+  if key == "any" or says_no(name) { none } else { Request { name, key } }
 }
 
 // Reads all but `avoids`.
@@ -104,6 +115,7 @@ fn read_row(row: Sheet) -> Appointment {
     grooming: read_minutes(row, "table"),
     identity,
     contagion: if says_no(contagion) { none } else { contagion },
+    asks_for: read_request(row),
   }
 }
 

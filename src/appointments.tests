@@ -42,6 +42,16 @@ test "only the listed ways of saying no make a pet healthy" {
   }
 }
 
+fn request_in(cell: Str) -> Request? {
+  parse(" Groomer,{heading}{cell},Rex,dog,9:00,10:00,1,1,1,,")[0].asks_for
+}
+
+test "a pet may ask for a groomer, or for anyone" {
+  expect request_in(" Mary  ANN ") == Request { name: "Mary  ANN", key: "mary ann" }
+  expect request_in("anyone") == Request { name: "anyone", key: "anyone" }
+  expect request_in(each("", " Any ", "-", "N", "no", "None", "FALSE", "\u{200b}")) is none
+}
+
 test "each entry of a list counts, whatever is between them" {
   gap = each(",", "; ", "\n", "\r\n", " ;; ")
   pets = parse(

@@ -12,13 +12,15 @@ pub fn Sheet.new(text: Str, columns: [Text]) -> Sheet {
   var sheet = Sheet { reader: csv.named_reader(text, ',') catch e { fail malformed(e) } }
   sheet.refuse_swallowed_rows(sheet.reader.names)
   sheet.reader.rename_columns(name => typed.key(name)) catch e { fail malformed(e) }
-  missing = columns.filter(column => not sheet.reader.names.has(column))
+  missing = columns.filter(column => not sheet.has_column(column))
   if not missing.is_empty() {
     fail Mistake { message: "the first line lacks these columns: {missing.join(", ")}" }
   }
 
   sheet
 }
+
+pub fn Sheet.has_column(self, column: Str) -> Bool { @reader.names.has(column) }
 
 // Moves to the next row that isn't blank, and returns false if there's none.
 pub fn Sheet.next(edit self) -> Bool {
