@@ -1,6 +1,7 @@
 // The salon's rooms and stations, and the JSON file that describes them.
 import json { Json }
 import ./clock { Minutes }
+import ./staff { Groomer }
 import ./typed
 
 // A kennel is where a pet waits. It's a station like the others, so it holds one animal and is
@@ -15,8 +16,20 @@ pub table Kind | noun: Str | activity: Str {
 // `room` is a position in Salon.rooms.
 pub data Station { name: Text, kind: Kind, room: Size }
 
-pub data Salon { sanitation: Minutes, rooms: List<Text>, stations: List<Station> }
-  where every station in stations { station.room < rooms.size }
+pub data Salon {
+  sanitation: Minutes,
+  rooms: List<Text>,
+  stations: List<Station>,
+  staff: List<Groomer>? = none,  // Without a staff file, groomers aren't counted.
+} where every station in stations { station.room < rooms.size }
+
+pub fn Salon.groomers(self) -> [Groomer] {
+  if @staff is some(groomers) { groomers[..] } else { [] }
+}
+
+pub fn Salon.needs_groomer(self, kind: Kind) -> Bool {
+  @staff is not none and kind is :tub | :grooming
+}
 
 pub data InvalidSalon { message: Text }
 

@@ -1,5 +1,8 @@
 // The groomers and their shifts, and the CSV file that lists them.
+import ./appointments { Appointment }
 import ./clock { Span, Time }
+import ./minute_set { MinuteSet }
+import ./salon { Kind }
 import ./sheet { Sheet }
 import ./typed
 
@@ -15,6 +18,35 @@ pub fn Shift.span(self) -> Span { Span { start: @start, end: @end } }
 
 // `name` is as it was first written, and `key` is its typed.key. The shifts are in order of time.
 pub data Groomer { name: Text, key: Text, shifts: List<Shift> }
+
+// Whether the groomer may do this kind of work on the pet, and is on a shift for it in this minute.
+pub spec fn Groomer.may_do(self, pet: Appointment, kind: Kind, minute: Int) -> Bool {
+  is_wanted = kind == :tub or pet.asks_for is none or pet.asks_for?.key == @key
+  is_wanted and any shift in @shifts {
+    shift.start <= minute < shift.end
+      and ((kind == :tub and shift.does != :tables) or (kind == :grooming and shift.does != :baths))
+  }
+}
+
+table Duty.allows(self, kind: Kind) -> Bool {
+  :baths or :both  | :tub      => true
+  :tables or :both | :grooming => true
+  _                | _         => false
+}
+
+// The minutes in which the groomer may do this kind of work on the pet.
+pub fn Groomer.hours(self, pet: Appointment, kind: Kind) -> MinuteSet {
+  claim every minute: Int { result.contains(minute) == @may_do(pet, kind, minute) }
+  claim never panics
+
+  var hours = MinuteSet.empty()
+  if kind is :grooming and pet.asks_for is some(request) and request.key != @key { return hours }
+  for shift in @shifts {
+    if shift.does.allows(kind) { hours.add(shift.span()) }
+  }
+
+  hours
+}
 
 pub data InvalidStaff { message: Text }
 

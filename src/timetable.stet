@@ -19,8 +19,9 @@ pub fn Day.by_arrival(self) -> List<Size> {
   positions.sorted_by(pet => @pets[pet].arrival)
 }
 
-// A pet is in `station`, a position in Salon.stations, from `start` up to `end`.
-pub data Stay { station: Size, start: Int, end: Int }
+// A pet is in `station`, a position in Salon.stations, from `start` up to `end`. `groomer` is
+// the position in Salon.staff of whoever works on it there.
+pub data Stay { station: Size, start: Int, end: Int, groomer: Size? = none }
 
 pub fn Stay.span(self) -> Span { Span { start: @start, end: @end } }
 
@@ -34,6 +35,9 @@ pub type Timetable { pub readonly day: Day, pub readonly routes: List<Route> }
     @routes[pet].is_empty()
       or (is_unbroken(@day.salon, @day.pets[pet], @routes[pet])
         and does_the_work(@day.salon, @day.pets[pet], @routes[pet]))
+  }
+  claim every pet in 0..@routes.size {
+    every stay in @routes[pet] { is_staffed(@day.salon, @day.pets[pet], stay) }
   }
   claim every a in 0..@routes.size {
     every b in 0..@routes.size {
@@ -77,7 +81,19 @@ pub proof fn avoided_pets_are_apart(plan: Timetable, a: Size, b: Size, entry: Me
   }
 }
 
-// Rules 1 to 4 of NOTES.md, as a Timetable claims them, for routes that aren't in one yet.
+// Rules 9 and 10 of NOTES.md: a groomer is done with one pet, and has washed up if it's contagious,
+// before starting on another.
+pub proof fn groomers_take_pets_in_turn(plan: Timetable, a: Size, x: Stay, b: Size, y: Stay) {
+  require a < plan.routes.size, b < plan.routes.size, a != b
+  require plan.routes[a].has(x), plan.routes[b].has(y)
+  require x.groomer is not none, x.groomer == y.groomer, x.start <= y.start
+  claim x.end <= y.start
+  claim if plan.day.pets[a].contagion is not none { x.end + plan.day.salon.sanitation <= y.start }
+
+  prove is_during(y, y.start)
+}
+
+// Rules 1 to 4, 9 and 10 of NOTES.md, as a Timetable claims them, for routes that aren't in one.
 pub spec fn keeps_rules(day: Day, routes: [Route]) -> Bool {
   routes.size == day.pets.size
     and (every pet in 0..routes.size {
@@ -122,7 +138,9 @@ pub spec fn get_along(
 }
 
 pub spec fn is_visit(salon: Salon, pet: Appointment, route: [Stay]) -> Bool {
-  is_unbroken(salon, pet, route) and does_the_work(salon, pet, route)
+  is_unbroken(salon, pet, route)
+    and does_the_work(salon, pet, route)
+    and every stay in route { is_staffed(salon, pet, stay) }
 }
 
 pub spec fn spares(
@@ -141,7 +159,8 @@ pub spec fn is_during(stay: Stay, minute: Int) -> Bool { stay.start <= minute < 
 
 pub spec fn room_of(salon: Salon, stay: Stay) -> Int? { salon.stations.get(stay.station)?.room }
 
-// Rules 1 to 3 of NOTES.md, minute by minute, for `pet` in `stay` and another in `other_stay`.
+// Rules 1 to 3 and 10 of NOTES.md, and that a groomer has one pet at a time. They're given minute
+// by minute, for `pet` in `stay` and another in `other_stay`.
 pub spec fn does_no_harm(
   salon: Salon,
   pet: Appointment,
@@ -150,12 +169,13 @@ pub spec fn does_no_harm(
   other_stay: Stay,
 ) -> Bool {
   is_same_station = stay.station == other_stay.station
+  is_same_groomer = stay.groomer is not none and stay.groomer == other_stay.groomer
   is_same_room = room_of(salon, stay) == room_of(salon, other_stay)
   every minute in other_stay.start..other_stay.end {
-    not (is_same_station and is_during(stay, minute))
+    not ((is_same_station or is_same_groomer) and is_during(stay, minute))
       and not (cannot_be_near(pet, other) and is_same_room and is_during(stay, minute))
       and not (pet.contagion is not none
-        and is_same_station
+        and (is_same_station or is_same_groomer)
         and stay.end <= minute < stay.end + salon.sanitation)
   }
 }
@@ -187,8 +207,44 @@ pub spec fn does_the_work(salon: Salon, pet: Appointment, route: [Stay]) -> Bool
   }
 }
 
+// Rule 9: with a staff file, a bath or a table stage has a groomer who may do it in every minute.
+// No other stay has one.
+pub spec fn is_staffed(salon: Salon, pet: Appointment, stay: Stay) -> Bool {
+  kind_of(salon, stay) is some(kind)
+    and may_staff(salon, pet, kind, stay.groomer, stay.start, stay.end)
+}
+
+pub spec fn may_staff(
+  salon: Salon,
+  pet: Appointment,
+  kind: Kind,
+  groomer: Size?,
+  start: Int,
+  end: Int,
+) -> Bool {
+  if salon.staff is some(groomers) and (kind == :tub or kind == :grooming) {
+    groomer is some(index)
+      and index < groomers.size
+      and every minute in start..end { groomers[index].may_do(pet, kind, minute) }
+  } else {
+    groomer is none
+  }
+}
+
+fn has_right_groomer(salon: Salon, pet: Appointment, stay: Stay) -> Bool {
+  proved require stay.station < salon.stations.size and stay.start < stay.end
+  claim result == is_staffed(salon, pet, stay)
+  claim never panics
+
+  kind = salon.stations[stay.station].kind
+  if not salon.needs_groomer(kind) { return stay.groomer is none }
+  stay.groomer is some(index)
+    and salon.groomers().get(index) is some(groomer)
+    and groomer.hours(pet, kind).covers(stay.span())
+}
+
 fn is_whole_visit(salon: Salon, pet: Appointment, route: [Stay]) -> Bool {
-  claim result == (is_unbroken(salon, pet, route) and does_the_work(salon, pet, route))
+  claim result == is_visit(salon, pet, route)
   claim never panics
 
   if route.first()?.start != pet.arrival or route.last()?.end != pet.pickup { return false }
@@ -209,7 +265,7 @@ fn is_whole_visit(salon: Salon, pet: Appointment, route: [Stay]) -> Bool {
     if stay.end - stay.start != stages[i].minutes { return false }
   }
 
-  true
+  route.all(stay => has_right_groomer(salon, pet, stay))
 }
 
 // Whether `pet`, on its route, does no harm to another on `other_route`.
@@ -231,14 +287,16 @@ fn is_harmless(
   sanitation = if pet.is_contagious() { salon.sanitation } else { 0 }
   route.all(stay => other_route.all(other_stay => {
     blocked = Span { start: stay.start, end: stay.end + sanitation }
-    shares_station = stay.station == other_stay.station and blocked.overlaps(other_stay.span())
+    is_same_groomer = stay.groomer is not none and stay.groomer == other_stay.groomer
+    is_too_soon = (stay.station == other_stay.station or is_same_groomer)
+      and blocked.overlaps(other_stay.span())
     shares_room = salon.stations[stay.station].room == salon.stations[other_stay.station].room
       and stay.span().overlaps(other_stay.span())
 
     // If the two clash, they do so in this minute.
     spec minute = max(stay.start, other_stay.start)
-    prove if shares_station or (must_be_apart and shares_room) { is_during(other_stay, minute) }
-    not shares_station and not (must_be_apart and shares_room)
+    prove if is_too_soon or (must_be_apart and shares_room) { is_during(other_stay, minute) }
+    not is_too_soon and not (must_be_apart and shares_room)
   }))
 }
 
