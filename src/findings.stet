@@ -10,12 +10,16 @@ import ./salon { Salon }
 import ./timetable { Day, Route, Stay, is_visit, room_of }
 
 // Throughout `span`, the pets `others` close `place` to ours. That's a room if the cause is that
-// they're incompatible, and otherwise a station.
+// they're incompatible, a groomer if it's about one, and otherwise a station.
 pub data Finding { cause: Cause, place: Size, span: Span, others: List<Size> }
 
-// Whether `stay` is in the finding's room or station.
+// Whether `stay` is in the finding's room or station, or has its groomer.
 spec fn Finding.is_at(self, salon: Salon, stay: Stay) -> Bool {
-  if @cause is :incompatible { room_of(salon, stay) == @place } else { stay.station == @place }
+  match @cause {
+    :occupied | :being_sanitized | :needed_clean => stay.station == @place
+    :incompatible => room_of(salon, stay) == @place
+    :busy | :washing_up | :needed_washed => stay.groomer == @place
+  }
 }
 
 // Whether the pet `other` does, in this minute, what the finding says.
@@ -35,8 +39,11 @@ spec fn Finding.holds(
 // The place is closed for all of the time, and each pet that's named has a part in that.
 pub spec fn Finding.is_true(self, day: Day, routes: [Route], pet: Appointment) -> Bool {
   0 <= @span.start < @span.end
-    and @place
-      < (if @cause is :incompatible { day.salon.rooms.size } else { day.salon.stations.size })
+    and @place < match @cause {
+      :occupied | :being_sanitized | :needed_clean => day.salon.stations.size
+      :incompatible => day.salon.rooms.size
+      :busy | :washing_up | :needed_washed => day.salon.groomers().size
+    }
     and (every minute in @span.start..@span.end {
       any other in @others { @holds(day, routes, pet, other, minute) }
     })
@@ -61,19 +68,19 @@ pub spec fn is_cleared(
   }
 }
 
-// Whether `cleared` has everything that keeps the pet out of this station in this minute.
+// Whether `cleared` has everything that keeps the pet from this minute of the stay `ours`.
 pub spec fn is_open_once_cleared(
   day: Day,
   routes: [Route],
   pet: Appointment,
   cleared: [Finding],
-  station: Int,
+  ours: Stay,
   minute: Int,
 ) -> Bool {
   every other in 0..min(routes.size, day.pets.size) {
     every stay in routes[other] {
       every cause: Cause {
-        if obstacles.reaches(day.salon, stay, cause, station)
+        if obstacles.reaches(day.salon, stay, cause, ours)
             and keeps_out(day.salon, pet, day.pets[other], stay, cause, minute) {
           is_cleared(day.salon, cleared, cause, other, stay, minute)
         }
@@ -103,14 +110,18 @@ pub spec fn is_clear_once_cleared(
 ) -> Bool {
   every stay in route {
     every minute in stay.start..stay.end {
-      is_open_once_cleared(day, routes, pet, cleared, stay.station, minute)
+      is_open_once_cleared(day, routes, pet, cleared, stay, minute)
     }
   }
 }
 
 fn place_of(salon: Salon, obstacle: Obstacle) -> Size {
-  station = obstacle.stay.station
-  if obstacle.cause is :incompatible { salon.stations[station].room } else { station }
+  match obstacle.cause {
+    :occupied | :being_sanitized | :needed_clean => obstacle.stay.station
+    :incompatible => salon.stations[obstacle.stay.station].room
+    :busy | :washing_up | :needed_washed =>
+      obstacle.stay.groomer else panic("the stay has a groomer")
+  }
 }
 
 fn closes_room(salon: Salon, obstacle: Obstacle, room: Size) -> Bool {
@@ -214,7 +225,7 @@ pub fn describe(salon: Salon, blocking: [Obstacle], in_the_way: [Obstacle]) -> L
     if obstacle.cause is :incompatible { continue }
     found.push(Finding {
       cause: obstacle.cause,
-      place: obstacle.stay.station,
+      place: place_of(salon, obstacle),
       span: obstacle.closed,
       others: [obstacle.other],
     })
@@ -247,11 +258,11 @@ pub fn left_after(salon: Salon, in_the_way: [Obstacle], cleared: [Finding]) -> L
     closed = uncleared_minutes(salon, obstacle, cleared)
     spec before = left
     for at, span in closed.spans {
-      invariant every station: Size {
+      invariant every ours: Stay {
         every minute: Int {
-          is_open(salon, left, station, minute)
-            == (is_open(salon, before, station, minute)
-              and not (obstacles.reaches(salon, obstacle.stay, obstacle.cause, station)
+          is_open(salon, left, ours, minute)
+            == (is_open(salon, before, ours, minute)
+              and not (obstacles.reaches(salon, obstacle.stay, obstacle.cause, ours)
                 and any i in 0..at { closed.spans[i].contains(minute) }))
         }
       }
@@ -264,7 +275,7 @@ pub fn left_after(salon: Salon, in_the_way: [Obstacle], cleared: [Finding]) -> L
 }
 
 fn uncleared_minutes(salon: Salon, obstacle: Obstacle, cleared: [Finding]) -> MinuteSet {
-  proved require obstacle.stay.station < salon.stations.size
+  proved require obstacle.is_in(salon)
   claim every minute: Int {
     result.contains(minute)
       == (obstacle.closed.contains(minute) and not clear(salon, cleared, obstacle, minute))

@@ -7,7 +7,7 @@ part proofs/fitting
 import ./appointments { Appointment, Stage }
 import ./clock { Minutes, Span, Time }
 import ./minute_set { MinuteSet }
-import ./obstacles { Obstacle, are_in_salon, is_clear, is_open }
+import ./obstacles { Obstacle, are_in_salon, is_clear, is_station_open }
 import ./salon { Kind, Salon }
 import ./timetable { Day, Route, Stay, is_visit, kind_of }
 

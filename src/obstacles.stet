@@ -4,7 +4,7 @@ part proofs/obstacles
 import ./appointments { Appointment, are_incompatible, cannot_be_near }
 import ./clock { Span }
 import ./minute_set { MinuteSet }
-import ./salon { Salon }
+import ./salon { Kind, Salon }
 import ./timetable {
   Day, Route, Stay, get_along, is_during, is_room_for, is_visit, keeps_rules, room_of,
 }
@@ -17,39 +17,81 @@ pub type Cause =
   | being_sanitized  // The other pet is contagious, and has just left the station.
   | needed_clean     // Our pet is contagious, and the other is about to enter the station.
   | incompatible     // The other pet is in the room.
+  | busy             // The groomer is working on the other pet.
+  | washing_up       // The other pet is contagious, and the groomer has just finished with it.
+  | needed_washed    // Our pet is contagious, and the groomer is about to start on the other.
+
+pub fn Cause.is_about_groomer(self) -> Bool { self is :busy | :washing_up | :needed_washed }
 
 // Because of `stay`, which is the pet `other`'s, its station is closed to our pet during `closed`.
-// If the two are incompatible, so is the rest of that room.
+// If the two are incompatible, so is the rest of that room. A cause that's about the stay's groomer
+// closes just that groomer.
 pub data Obstacle { cause: Cause, other: Size, stay: Stay, closed: Span }
 
 // Whether this cause, on account of `stay`, applies to `station`.
-pub spec fn reaches(salon: Salon, stay: Stay, cause: Cause, station: Int) -> Bool {
-  station == stay.station
+pub spec fn reaches_station(salon: Salon, stay: Stay, cause: Cause, station: Int) -> Bool {
+  (not cause.is_about_groomer() and station == stay.station)
     or (cause is :incompatible and salon.stations.get(station)?.room == room_of(salon, stay))
 }
 
-pub spec fn Obstacle.closes(self, salon: Salon, station: Int, minute: Int) -> Bool {
-  @closed.contains(minute) and reaches(salon, @stay, @cause, station)
+pub spec fn reaches_groomer(stay: Stay, cause: Cause, groomer: Int) -> Bool {
+  cause.is_about_groomer() and stay.groomer is some(theirs) and theirs == groomer
 }
 
-pub spec fn is_open(salon: Salon, in_the_way: [Obstacle], station: Int, minute: Int) -> Bool {
-  every obstacle in in_the_way { not obstacle.closes(salon, station, minute) }
+// Whether it applies to the station or the groomer of `ours`, which is a stay of our pet's.
+pub spec fn reaches(salon: Salon, stay: Stay, cause: Cause, ours: Stay) -> Bool {
+  reaches_station(salon, stay, cause, ours.station)
+    or (ours.groomer is some(groomer) and reaches_groomer(stay, cause, groomer))
+}
+
+pub spec fn Obstacle.closes(self, salon: Salon, ours: Stay, minute: Int) -> Bool {
+  @closed.contains(minute) and reaches(salon, @stay, @cause, ours)
+}
+
+pub spec fn is_open(salon: Salon, in_the_way: [Obstacle], ours: Stay, minute: Int) -> Bool {
+  every obstacle in in_the_way { not obstacle.closes(salon, ours, minute) }
+}
+
+pub spec fn is_station_open(
+  salon: Salon,
+  in_the_way: [Obstacle],
+  station: Int,
+  minute: Int,
+) -> Bool {
+  every obstacle in in_the_way {
+    not (obstacle.closed.contains(minute)
+      and reaches_station(salon, obstacle.stay, obstacle.cause, station))
+  }
+}
+
+pub spec fn is_groomer_free(in_the_way: [Obstacle], groomer: Int, minute: Int) -> Bool {
+  every obstacle in in_the_way {
+    not (obstacle.closed.contains(minute)
+      and reaches_groomer(obstacle.stay, obstacle.cause, groomer))
+  }
 }
 
 pub spec fn is_clear(salon: Salon, in_the_way: [Obstacle], route: [Stay]) -> Bool {
   every stay in route {
-    every minute in stay.start..stay.end { is_open(salon, in_the_way, stay.station, minute) }
+    every minute in stay.start..stay.end { is_open(salon, in_the_way, stay, minute) }
   }
 }
 
 pub spec fn avoids(salon: Salon, route: [Stay], obstacle: Obstacle) -> Bool {
   every stay in route {
-    every minute in stay.start..stay.end { not obstacle.closes(salon, stay.station, minute) }
+    every minute in stay.start..stay.end { not obstacle.closes(salon, stay, minute) }
   }
 }
 
+pub spec fn Obstacle.is_in(self, salon: Salon) -> Bool {
+  @stay.station < salon.stations.size
+    and if @cause.is_about_groomer() {
+      @stay.groomer is some(groomer) and groomer < salon.groomers().size
+    }
+}
+
 pub spec fn are_in_salon(salon: Salon, in_the_way: [Obstacle]) -> Bool {
-  every obstacle in in_the_way { obstacle.stay.station < salon.stations.size }
+  every obstacle in in_the_way { obstacle.is_in(salon) }
 }
 
 // What each cause means: that `other`, in `stay`, keeps `pet` out in this minute.
@@ -62,18 +104,23 @@ pub spec fn keeps_out(
   minute: Int,
 ) -> Bool {
   must_be_apart = cannot_be_near(pet, other) or cannot_be_near(other, pet)
+  is_just_after = other.contagion is not none and 0 <= minute - stay.end < salon.sanitation
+  is_just_before = pet.contagion is not none and 0 < stay.start - minute <= salon.sanitation
   match cause {
     :occupied => not must_be_apart and is_during(stay, minute)
     :incompatible => must_be_apart and is_during(stay, minute)
-    :being_sanitized => other.contagion is not none and 0 <= minute - stay.end < salon.sanitation
-    :needed_clean => pet.contagion is not none and 0 < stay.start - minute <= salon.sanitation
+    :being_sanitized => is_just_after
+    :needed_clean => is_just_before
+    :busy => stay.groomer is not none and is_during(stay, minute)
+    :washing_up => stay.groomer is not none and is_just_after
+    :needed_washed => stay.groomer is not none and is_just_before
   }
 }
 
 pub spec fn is_real(day: Day, routes: [Route], pet: Appointment, obstacle: Obstacle) -> Bool {
   obstacle.other < min(routes.size, day.pets.size)
     and routes[obstacle.other].has(obstacle.stay)
-    and obstacle.stay.station < day.salon.stations.size
+    and obstacle.is_in(day.salon)
     and obstacle.closed.start >= 0
     and every minute in obstacle.closed.start..obstacle.closed.end {
       keeps_out(day.salon, pet, day.pets[obstacle.other], obstacle.stay, obstacle.cause, minute)
@@ -136,14 +183,19 @@ pub spec fn are_neighbors(day: Day, pet: Appointment, nearby: [Neighbor]) -> Boo
 pub fn Obstacle.blocks(self, salon: Salon, stay: Stay) -> Bool {
   proved require max(stay.station, @stay.station) < salon.stations.size
   claim if not result {
-    every minute in stay.start..stay.end { not @closes(salon, stay.station, minute) }
+    every minute in stay.start..stay.end { not @closes(salon, stay, minute) }
   }
 
   claim never panics
 
   is_same_room = salon.stations[stay.station].room == salon.stations[@stay.station].room
-  is_in_place = if @cause is :incompatible { is_same_room } else { stay.station == @stay.station }
-  is_in_place and @closed.overlaps(stay.span())
+  is_reached = match @cause {
+    :occupied | :being_sanitized | :needed_clean => stay.station == @stay.station
+    :incompatible => is_same_room
+    :busy | :washing_up | :needed_washed => stay.groomer == @stay.groomer
+  }
+
+  is_reached and @closed.overlaps(stay.span())
 }
 
 pub fn neighbors(day: Day, pet: Appointment) -> List<Neighbor> {
@@ -189,15 +241,26 @@ pub fn list(day: Day, routes: [Route], pet: Appointment, nearby: [Neighbor]) -> 
 
       cause: Cause = if neighbor.is_incompatible { :incompatible } else { :occupied }
       found.push(Obstacle { cause, other, stay, closed: stay.span() })
+      has_groomer = stay.groomer is not none
+      if has_groomer {
+        found.push(Obstacle { cause: :busy, other, stay, closed: stay.span() })
+      }
+
       if day.pets[other].is_contagious() {
         closed = Span { start: stay.end, end: stay.end + sanitation }
         found.push(Obstacle { cause: :being_sanitized, other, stay, closed })
+        if has_groomer {
+          found.push(Obstacle { cause: :washing_up, other, stay, closed })
+        }
       }
 
       if pet.is_contagious() {
         // The sanitation can't start before our pet arrives, which also keeps it within the day.
         closed = Span { start: max(stay.start - sanitation, pet.arrival), end: stay.start }
         found.push(Obstacle { cause: :needed_clean, other, stay, closed })
+        if has_groomer {
+          found.push(Obstacle { cause: :needed_washed, other, stay, closed })
+        }
       }
     }
   }
@@ -213,7 +276,8 @@ pub fn openings(salon: Salon, pet: Appointment, in_the_way: [Obstacle]) -> List<
   claim every station in 0..result.size {
     every minute: Int {
       result[station].contains(minute)
-        == (pet.arrival <= minute < pet.pickup and is_open(salon, in_the_way, station, minute))
+        == (pet.arrival <= minute < pet.pickup
+          and is_station_open(salon, in_the_way, station, minute))
     }
   }
 
@@ -245,13 +309,57 @@ pub fn openings(salon: Salon, pet: Appointment, in_the_way: [Obstacle]) -> List<
       every minute: Int {
         stations[station].contains(minute)
           == (rooms[salon.stations[station].room].contains(minute) and every i in 0..done {
-            not (in_the_way[i].stay.station == station and in_the_way[i].closed.contains(minute))
+            not (not in_the_way[i].cause.is_about_groomer()
+              and in_the_way[i].stay.station == station
+              and in_the_way[i].closed.contains(minute))
           })
       }
     }
 
-    stations[obstacle.stay.station].remove(obstacle.closed)
+    if not obstacle.cause.is_about_groomer() {
+      stations[obstacle.stay.station].remove(obstacle.closed)
+    }
   }
 
   stations
+}
+
+// Returns, for each groomer, the minutes when they could do this kind of work on the pet.
+pub fn groomer_openings(
+  salon: Salon,
+  pet: Appointment,
+  kind: Kind,
+  in_the_way: [Obstacle],
+) -> List<MinuteSet> {
+  proved require are_in_salon(salon, in_the_way)
+  claim result.size == salon.groomers().size
+  claim every groomer in 0..result.size {
+    every minute: Int {
+      result[groomer].contains(minute)
+        == (salon.groomers()[groomer].may_do(pet, kind, minute)
+          and is_groomer_free(in_the_way, groomer, minute))
+    }
+  }
+
+  claim never panics
+
+  var groomers: List<MinuteSet> = salon.groomers().map(groomer => groomer.hours(pet, kind))
+  for done, obstacle in in_the_way {
+    invariant groomers.size == salon.groomers().size
+    invariant every groomer in 0..groomers.size {
+      every minute: Int {
+        groomers[groomer].contains(minute)
+          == (salon.groomers()[groomer].may_do(pet, kind, minute) and every i in 0..done {
+            not (reaches_groomer(in_the_way[i].stay, in_the_way[i].cause, groomer)
+              and in_the_way[i].closed.contains(minute))
+          })
+      }
+    }
+
+    if obstacle.cause.is_about_groomer() and obstacle.stay.groomer is some(groomer) {
+      groomers[groomer].remove(obstacle.closed)
+    }
+  }
+
+  groomers
 }

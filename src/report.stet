@@ -48,6 +48,8 @@ fn finding_text(day: Day, pet: Appointment, finding: Finding) -> Text {
   others = names.join(", ")
   place = if finding.cause is :incompatible {
     day.salon.rooms[finding.place]
+  } else if finding.cause.is_about_groomer() {
+    day.salon.groomers()[finding.place].name
   } else {
     station_name(day.salon, finding.place)
   }
@@ -57,6 +59,9 @@ fn finding_text(day: Day, pet: Appointment, finding: Finding) -> Text {
     :being_sanitized => "{place} is blocked for sanitation after {others}"
     :needed_clean => "{place} would have to be sanitized after {pet.name}, in time for {others}"
     :incompatible => "{pet.name} can't share {place} with {others}"
+    :busy => "{place} is busy with {others}"
+    :washing_up => "{place} is washing up after {others}"
+    :needed_washed => "{place} would have to wash up after {pet.name}, in time for {others}"
   }
 }
 

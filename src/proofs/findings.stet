@@ -46,11 +46,11 @@ spec fn is_opened(
   salon: Salon,
   in_the_way: [Obstacle],
   cleared: [Finding],
-  station: Int,
+  ours: Stay,
   minute: Int,
 ) -> Bool {
   every obstacle in in_the_way {
-    if obstacle.closes(salon, station, minute) { clear(salon, cleared, obstacle, minute) }
+    if obstacle.closes(salon, ours, minute) { clear(salon, cleared, obstacle, minute) }
   }
 }
 
@@ -60,10 +60,9 @@ pub spec fn is_what_is_left(
   cleared: [Finding],
   left: [Obstacle],
 ) -> Bool {
-  every station: Size {
+  every ours: Stay {
     every minute: Int {
-      is_open(salon, left, station, minute)
-        == is_opened(salon, in_the_way, cleared, station, minute)
+      is_open(salon, left, ours, minute) == is_opened(salon, in_the_way, cleared, ours, minute)
     }
   }
 }
@@ -102,8 +101,8 @@ proof fn route_is_opened(
   require are_obstacles(day, routes, pet, in_the_way), is_visit(day.salon, pet, route)
   claim every stay in route {
     every minute in stay.start..stay.end {
-      is_opened(day.salon, in_the_way, cleared, stay.station, minute)
-        == is_open_once_cleared(day, routes, pet, cleared, stay.station, minute)
+      is_opened(day.salon, in_the_way, cleared, stay, minute)
+        == is_open_once_cleared(day, routes, pet, cleared, stay, minute)
     }
   } by {
     timetable.stays_are_in_order(day.salon, pet, route)
@@ -188,10 +187,10 @@ pub proof fn clearing_more(
   require every finding in fewer { more.has(finding) }
   claim if fits_once_cleared(day, routes, pet, fewer) { fits_once_cleared(day, routes, pet, more) }
 
-  prove every station: Size {
+  prove every ours: Stay {
     every minute: Int {
-      if is_open_once_cleared(day, routes, pet, fewer, station, minute) {
-        is_open_once_cleared(day, routes, pet, more, station, minute)
+      if is_open_once_cleared(day, routes, pet, fewer, ours, minute) {
+        is_open_once_cleared(day, routes, pet, more, ours, minute)
       }
     }
   }

@@ -75,7 +75,8 @@ spec fn Options.has_openings(self, pet: Appointment, in_the_way: [Obstacle]) -> 
   every station in 0..@openings.size {
     every minute: Int {
       @openings[station].contains(minute)
-        == (pet.arrival <= minute < pet.pickup and is_open(@salon, in_the_way, station, minute))
+        == (pet.arrival <= minute < pet.pickup
+          and is_station_open(@salon, in_the_way, station, minute))
     }
   }
 }

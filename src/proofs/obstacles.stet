@@ -7,6 +7,7 @@ pub proof fn stays_are_within_visits(day: Day, routes: [Route]) {
     every stay in routes[index] {
       day.pets[index].arrival <= stay.start < stay.end <= day.pets[index].pickup
         and stay.station < day.salon.stations.size
+        and if stay.groomer is some(groomer) { groomer < day.salon.groomers().size }
     }
   }
 }
@@ -48,8 +49,7 @@ spec fn is_kept_out(
   minute: Int,
 ) -> Bool {
   is_during(x, minute)
-    and (x.station == y.station
-      or (cause is :incompatible and room_of(salon, x) == room_of(salon, y)))
+    and reaches(salon, y, cause, x)
     and keeps_out(salon, pet, other, y, cause, minute)
 }
 
@@ -100,10 +100,10 @@ pub proof fn clear_is_safe(
   if is_room_for(day, routes, pet, route) {
     prove every stay in route {
       every minute in stay.start..stay.end {
-        every obstacle in found { not obstacle.closes(day.salon, stay.station, minute) }
+        every obstacle in found { not obstacle.closes(day.salon, stay, minute) }
       }
     } by {
-      if obstacle.closes(day.salon, stay.station, minute) {
+      if obstacle.closes(day.salon, stay, minute) {
         kept_out_is_harm(
           day.salon,
           pet,
