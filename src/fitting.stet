@@ -6,6 +6,7 @@ part proofs/fitting
 
 import ./appointments { Appointment, Stage }
 import ./clock { Minutes, Span, Time }
+import ./crew { Crew }
 import ./minute_set { MinuteSet }
 import ./obstacles { Obstacle, are_in_salon, is_clear, is_station_open }
 import ./salon { Kind, Salon }
@@ -13,11 +14,12 @@ import ./timetable { Day, Route, Stay, is_visit, kind_of }
 
 pub type Timing = earliest | latest
 
-// Chooses among the routes that fit. Stations are tried in order from `first_station`, wrapping
-// around. `timings` starts with the last stage's. By default a pet is finished as early as it can
-// be, and does its waiting before the bath and not while it's wet.
+// Chooses among the routes that fit. Stations and groomers are tried in order from `first_station`
+// and `first_groomer`, wrapping around. `timings` starts with the last stage's. By default a pet is
+// finished as early as it can be, and does its waiting before the bath and not while it's wet.
 pub data Preference {
   first_station: Size = 0,
+  first_groomer: Size = 0,
   timings: [Timing; 3] = [:earliest, :latest, :latest],
 }
 
@@ -25,6 +27,7 @@ type Options {
   salon: read Salon,
   openings: List<MinuteSet>,  // for each station
   waiting: MinuteSet,         // the minutes when some kennel is open
+  crew: Crew,
   // The first entry is the arrival, and each later one has the times when a stage could end.
   progress: List<MinuteSet>,
 }
@@ -62,7 +65,14 @@ fn Options.new(salon: Salon, pet: Appointment, in_the_way: [Obstacle]) -> Option
   }
 
   arrival = MinuteSet.of(Span { start: pet.arrival, end: pet.arrival + 1 })
-  var options = Options { salon, openings, waiting, progress: [arrival] }
+  var options = Options {
+    salon,
+    openings,
+    waiting,
+    crew: Crew(salon, pet, in_the_way),
+    progress: [arrival],
+  }
+
   stages = pet.stages()
   for done, stage in stages {
     invariant options.has_progress(pet.arrival, stages[..done])
@@ -103,7 +113,7 @@ fn Options.ready_times(self) -> MinuteSet {
 
 fn Options.end_times(self, next: Stage) -> MinuteSet {
   proved require next.minutes > 0
-  claim follows(@salon, @openings, @waiting, @progress[@progress.size - 1], next, result)
+  claim follows(@salon, @openings, @waiting, @crew, @progress[@progress.size - 1], next, result)
   claim is_within_day(result)
   claim never panics
 
@@ -115,6 +125,7 @@ fn Options.end_times(self, next: Stage) -> MinuteSet {
     }
   }
 
+  @crew.keep_staffed(edit ends, next)
   ends
 }
 
@@ -229,7 +240,8 @@ fn Options.pick_work(self, pet: Appointment, preference: Preference) -> List<Sta
     station = @stations_in_order(stage.kind, preference)
         .first_where(candidate => @openings[candidate].covers(Span { start, end }))
       else panic("the forward pass found a station for this time")
-    work.push(Stay { station, start, end })
+    groomer = @crew.pick(stage.kind, Span { start, end }, preference.first_groomer)
+    work.push(Stay { station, start, end, groomer })
     needed_at = start
   }
 

@@ -1,6 +1,6 @@
 import random
 import ./model
-import ./samples { day_of, route_of }
+import ./samples { day_of, route_of, staffed_day }
 import ./timetable { Day, Timetable }
 
 fn route_among(
@@ -37,13 +37,27 @@ test "a waiting cat is moved out of a dog's way" {
     == route_of(day, "0 F1 10 W1 20")
 }
 
+test "each stage goes to the first groomer who's free for it" {
+  day = staffed_day(
+    ["Rex,dog,0:00,0:35,10,20,5,,,"],
+    ["Ann,0:05,1:00,", "Cy,0:00,1:00,", "Di,0:00,1:00,"],
+  )
+  expect route_among(day, [[]], 0) == route_of(day, "0 Tub+Cy 10 Dryer 30 Table+Ann 35")
+}
+
+test "a pet waits until one groomer can do the whole stage" {
+  day = staffed_day(["Rex,dog,0:00,0:30,20,,,,,"], ["Ann,0:00,0:10,", "Cy,0:10,1:00,"])
+  expect route_among(day, [[]], 0) == route_of(day, "0 W1 10 Tub+Cy 30")
+}
+
 test "a route is found just when the model has one, and it keeps the rules" (seed: u64) {
   var rng = random.new(seed)
-  day = model.small_day(edit rng, 8)
+  day = model.small_day_with(edit rng, 8, has_staff: each(false, true))
   var routes = List.filled(day.pets.size, Route())
   for index, pet in day.pets {
     preference = Preference {
       first_station: rng.below(10),
+      first_groomer: rng.below(4),
       timings: [Timing.all[rng.below(2)], Timing.all[rng.below(2)], Timing.all[rng.below(2)]],
     }
 

@@ -85,6 +85,23 @@ pub fn MinuteSet.last_in(self, window: Span) -> Int? {
   min(run.end, window.end) - 1
 }
 
+pub fn MinuteSet.intersection(self, other: MinuteSet) -> MinuteSet {
+  claim every minute: Int {
+    result.contains(minute) == (@contains(minute) and other.contains(minute))
+  }
+
+  claim never panics
+
+  var both = MinuteSet.empty()
+  for ours in @spans {
+    for theirs in other.spans {
+      both.add(Span { start: max(ours.start, theirs.start), end: min(ours.end, theirs.end) })
+    }
+  }
+
+  both
+}
+
 // Does nothing if `span` ends at or before its start, and nor does `remove`.
 pub fn MinuteSet.add(edit self, span: Span) {
   claim every minute: Int {

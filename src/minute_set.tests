@@ -19,5 +19,8 @@ test "acts like a plain set of numbers" (changes: List<Change>, start: Small, en
   window = Span { start, end }
   inside = model.keys().filter(minute => start <= minute < end)
   expect set.first_in(window) == inside.min() and set.last_in(window) == inside.max()
+  common = set.intersection(MinuteSet.of(window))
+  for minute in -1..=17 { expect common.has(minute) == inside.has(minute) }
+  expect common == MinuteSet.of(window).intersection(set)
   if start < end { expect set.covers(window) == (inside.size == end - start) }
 }

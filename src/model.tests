@@ -1,9 +1,10 @@
 // Generated days, and a slow model of the spec that goes minute by minute. It calls none of the
 // program's rules.
 import random
-import ./appointments { Appointment }
+import ./appointments { Appointment, Request }
 import ./mentions { Identity, Mention }
 import ./salon { Kind, Salon, Station }
+import ./staff { Duty, Groomer, Shift }
 import ./timetable { Day, Route, Stay }
 
 // A short, crowded day, on which every rule comes into play.
@@ -38,6 +39,36 @@ pub fn small_day(edit rng: random.Rng, pet_count: Size) -> Day {
   Day { salon: Salon { sanitation: rng.below(4), rooms, stations }, pets }
 }
 
+// Up to three groomers, with breaks and shifts that touch. Some pets ask for one, or for a
+// stranger.
+fn add_staff(edit day: Day, edit rng: random.Rng) {
+  var groomers = List<Groomer>()
+  for index in 0..(rng.weighted([1.0, 8.0, 8.0, 6.0]) else 0) {
+    var shifts = List<Shift>(), start = rng.below(3)
+    for _ in 0..rng.between(1, 3) {
+      end = start + rng.between(1, 18)
+      does: Duty = if rng.chance(0.6) { :both } else { Duty.all[rng.below(3)] }
+      shifts.push(Shift { start, end, does })
+      start = end + rng.below(3)
+    }
+
+    groomers.push(Groomer { name: "G{index}", key: "g{index}", shifts })
+  }
+
+  for edit pet in day.pets {
+    index = rng.below(groomers.size + 1)
+    if rng.chance(0.25) { pet.asks_for = Request { name: "G{index}", key: "g{index}" } }
+  }
+
+  day.salon.staff = groomers
+}
+
+pub fn small_day_with(edit rng: random.Rng, pet_count: Size, has_staff: Bool) -> Day {
+  var day = small_day(edit rng, pet_count)
+  if has_staff { add_staff(edit day, edit rng) }
+  day
+}
+
 pub fn minds(pet: Appointment, other: Appointment) -> Bool {
   pet.avoids.any(mention => other.identity.kinds.has(mention.text))
 }
@@ -63,8 +94,71 @@ pub fn may_be_in(day: Day, routes: [Route], pet: Appointment, station: Size, min
   true
 }
 
-// Whether the pet can get from its arrival to its pickup, given where it may be in each minute.
-pub fn can_visit(salon: Salon, pet: Appointment, is_allowed: fn(Size, Int) -> Bool) -> Bool {
+// Whether the other pets leave this groomer free to spend this minute on one that isn't in
+// `routes`.
+pub fn may_touch(day: Day, routes: [Route], pet: Appointment, groomer: Size, minute: Int) -> Bool {
+  for index, other in day.pets {
+    for stay in routes[index] {
+      if stay.groomer != groomer { continue }
+      for theirs in stay.start..stay.end {
+        earlier = if theirs < minute { other } else { pet }
+        gap = if earlier.contagion is none { 0 } else { day.salon.sanitation }
+        if (theirs - minute).abs() <= gap { return false }
+      }
+    }
+  }
+
+  true
+}
+
+fn is_on_duty(groomer: Groomer, pet: Appointment, kind: Kind, minute: Int) -> Bool {
+  if kind is :grooming and pet.asks_for is some(request) and request.name != groomer.name {
+    return false
+  }
+
+  shift = groomer.shifts.first_where(shift => shift.start <= minute < shift.end) else return false
+  shift.does.word == "" or shift.does.word == kind.activity
+}
+
+// Each groomer that a stay could have, in the file's order, or just none if it needs nobody.
+pub fn groomers_for(
+  salon: Salon,
+  pet: Appointment,
+  stay: Stay,
+  is_free: fn(Size, Int) -> Bool,
+) -> List<Size?> {
+  kind = salon.stations[stay.station].kind
+  groomers = salon.staff else return [none]
+  if kind is :dryer | :kennel { return [none] }
+
+  minutes = List.filled_by(stay.end - stay.start, i => stay.start + i)
+  var able = List<Size?>()
+  for index, groomer in groomers {
+    if minutes.all(minute => is_on_duty(groomer, pet, kind, minute) and is_free(index, minute)) {
+      able.push(index)
+    }
+  }
+
+  able
+}
+
+pub fn free_groomers(day: Day, routes: [Route], pet: Appointment, stay: Stay) -> List<Size?> {
+  groomers_for(
+    day.salon,
+    pet,
+    stay,
+    (groomer, minute) => may_touch(day, routes, pet, groomer, minute),
+  )
+}
+
+// Whether the pet can get from its arrival to its pickup, given where it may be and which groomers
+// are free in each minute.
+pub fn can_visit(
+  salon: Salon,
+  pet: Appointment,
+  is_allowed: fn(Size, Int) -> Bool,
+  is_free: fn(Size, Int) -> Bool,
+) -> Bool {
   stages = [(Kind.tub, pet.bath), (Kind.dryer, pet.dry), (Kind.grooming, pet.grooming)]
   var reached = Set.of([(Int(pet.arrival), 0)])
   for now in pet.arrival..=pet.pickup {
@@ -75,7 +169,9 @@ pub fn can_visit(salon: Salon, pet: Appointment, is_allowed: fn(Size, Int) -> Bo
         if station.kind is :kennel and is_allowed(index, now) { _ = reached.add((now + 1, done)) }
         if done == 3 or station.kind != stages[done].0 { continue }
         end = now + stages[done].1
-        if List.filled_by(end - now, i => now + i).all(minute => is_allowed(index, minute)) {
+        stay = Stay { station: index, start: now, end }
+        if List.filled_by(end - now, i => now + i).all(minute => is_allowed(index, minute))
+            and not groomers_for(salon, pet, stay, is_free).is_empty() {
           _ = reached.add((end, done + 1))
         }
       }
@@ -86,5 +182,10 @@ pub fn can_visit(salon: Salon, pet: Appointment, is_allowed: fn(Size, Int) -> Bo
 }
 
 pub fn would_fit(day: Day, routes: [Route], pet: Appointment) -> Bool {
-  can_visit(day.salon, pet, (station, minute) => may_be_in(day, routes, pet, station, minute))
+  can_visit(
+    day.salon,
+    pet,
+    (station, minute) => may_be_in(day, routes, pet, station, minute),
+    (groomer, minute) => may_touch(day, routes, pet, groomer, minute),
+  )
 }

@@ -15,13 +15,23 @@ test "everything that's wrong with an impossible appointment is given" {
 fn closes(salon: Salon, obstacle: Obstacle, station: Size, minute: Int) -> Bool {
   is_same_room = salon.stations[station].room == salon.stations[obstacle.stay.station].room
   obstacle.closed.start <= minute < obstacle.closed.end
+    and obstacle.cause is :occupied | :being_sanitized | :needed_clean | :incompatible
     and (station == obstacle.stay.station or (obstacle.cause is :incompatible and is_same_room))
 }
 
+fn holds_up(obstacle: Obstacle, groomer: Size, minute: Int) -> Bool {
+  obstacle.closed.start <= minute < obstacle.closed.end
+    and obstacle.cause is :busy | :washing_up | :needed_washed
+    and obstacle.stay.groomer == groomer
+}
+
 fn fits_around(salon: Salon, pet: Appointment, in_the_way: [Obstacle]) -> Bool {
-  model.can_visit(salon, pet, (station, minute) => {
-    not in_the_way.any(obstacle => closes(salon, obstacle, station, minute))
-  })
+  model.can_visit(
+    salon,
+    pet,
+    (station, minute) => not in_the_way.any(obstacle => closes(salon, obstacle, station, minute)),
+    (groomer, minute) => not in_the_way.any(obstacle => holds_up(obstacle, groomer, minute)),
+  )
 }
 
 test "the named obstacles are real, each of them matters, and nothing else does" (seed: u64) {
@@ -48,12 +58,12 @@ test "the named obstacles are real, each of them matters, and nothing else does"
 
 test "a suggested pickup works, and no nearer one does" (seed: u64) {
   var rng = random.new(seed)
-  day = model.small_day(edit rng, 4)
+  day = model.small_day_with(edit rng, 4, has_staff: each(false, true))
   plan = search.schedule(day, tries: 20)
   index = plan.routes.find_where(route => route.is_empty()) else return
   pet = day.pets[index]
   suggested = other_pickup(plan, pet)
-  for pickup in pet.arrival + 1..45 {
+  for pickup in pet.arrival + 1..75 {
     is_nearer = if suggested is some(time) {
       (pickup - pet.pickup).abs() < (time - pet.pickup).abs()
     } else {

@@ -83,15 +83,47 @@ fn truths(plan: Timetable, pet: Appointment, station: Size, minute: Int) -> List
   found
 }
 
+// The same, about why this groomer can't work on it.
+fn groomer_truths(
+  plan: Timetable,
+  pet: Appointment,
+  groomer: Size,
+  minute: Int,
+) -> List<(Text, Text)> {
+  sanitation = plan.day.salon.sanitation
+  var found = List<(Text, Text)>()
+  for index, other in plan.day.pets {
+    for stay in plan.routes[index] {
+      if stay.groomer != groomer {
+        continue
+      } else if stay.start <= minute < stay.end {
+        found.push(("G{groomer} is busy with", other.name))
+      } else if other.contagion is not none and 0 <= minute - stay.end < sanitation {
+        found.push(("G{groomer} is washing up after", other.name))
+      } else if pet.contagion is not none and 0 < stay.start - minute <= sanitation {
+        found.push(("G{groomer} would have to wash up after {pet.name}, in time for", other.name))
+      }
+    }
+  }
+
+  found
+}
+
 fn Printed.says(self, truth: (Text, Text), minute: Int) -> Bool {
   @span.start <= minute < @span.end and @wording == truth.0 and @others.has(truth.1)
 }
 
+fn are_cleared(found: [(Text, Text)], cleared: [Printed], minute: Int) -> Bool {
+  found.all(truth => cleared.any(printed => printed.says(truth, minute)))
+}
+
 fn fits_once_cleared(plan: Timetable, pet: Appointment, cleared: [Printed]) -> Bool {
-  model.can_visit(plan.day.salon, pet, (station, minute) => {
-    truths(plan, pet, station, minute)
-      .all(truth => cleared.any(printed => printed.says(truth, minute)))
-  })
+  model.can_visit(
+    plan.day.salon,
+    pet,
+    (station, minute) => are_cleared(truths(plan, pet, station, minute), cleared, minute),
+    (groomer, minute) => are_cleared(groomer_truths(plan, pet, groomer, minute), cleared, minute),
+  )
 }
 
 fn expect_true(plan: Timetable, pet: Appointment, printed: Printed) {

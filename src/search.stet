@@ -99,6 +99,10 @@ fn Draft.any_preference(self, edit rng: random.Rng) -> Preference {
 
   var preference = Preference { first_station: rng.below(@day.salon.stations.size) }
   for edit timing in preference.timings { timing = Timing.all[rng.below(Timing.all.size)] }
+
+  // Nothing is drawn unless there's a choice, so a day with no staff file gets the same tries.
+  groomer_count = @day.salon.groomers().size
+  if groomer_count > 1 { preference.first_groomer = rng.below(groomer_count) }
   preference
 }
 

@@ -1,7 +1,7 @@
 import ./appointments { Appointment }
 import ./model
 import ./salon { Kind }
-import ./samples { day_of }
+import ./samples { day_of, staffed_day }
 import ./timetable { Stay }
 
 fn booked(plan: Timetable) -> Size { plan.routes.count(route => not route.is_empty()) }
@@ -21,6 +21,12 @@ test "a waiting dog is moved to make room for a cat" {
   expect booked(schedule(day, tries: 0)) == 1 and booked(schedule(day)) == 2
 }
 
+test "a bath goes to another groomer, to free the one that a pet asks for" {
+  rows = ["Rex,dog,9:00,9:30,30,,,,,", "Bo,dog,9:00,9:30,,,30,,,Ann"]
+  day = staffed_day(rows, ["Ann,9:00,12:00,", "Cy,9:00,12:00,"])
+  expect booked(schedule(day, tries: 0)) == 1 and booked(schedule(day)) == 2
+}
+
 test "the earlier arrival keeps its place if only one can have it" {
   day = day_of(["Bo,dog,9:05,9:25,20,,,,", "Rex,dog,9:00,9:20,20,,,,"])
   expect schedule(day, tries: each(0..6)).routes.map(route => route.is_empty()) == [true, false]
@@ -28,7 +34,7 @@ test "the earlier arrival keeps its place if only one can have it" {
 
 test "by the model, every stay is allowed and nobody who's left off would fit" (seed_of_day: u64) {
   var rng = random.new(seed_of_day)
-  day = model.small_day(edit rng, rng.below(9))
+  day = model.small_day_with(edit rng, rng.below(9), has_staff: each(false, true))
   plan = schedule(day, tries: 30)
   expect booked(plan) >= booked(schedule(day, tries: 0))
   for index, pet in day.pets {
@@ -36,6 +42,7 @@ test "by the model, every stay is allowed and nobody who's left off would fit" (
     route = replace(edit others[index], Route())
     if route.is_empty() { expect not model.would_fit(day, others, pet) }
     for stay in route {
+      expect model.free_groomers(day, others, pet, stay).has(stay.groomer)
       for minute in stay.start..stay.end {
         expect model.may_be_in(day, others, pet, stay.station, minute)
       }
@@ -45,14 +52,14 @@ test "by the model, every stay is allowed and nobody who's left off would fit" (
 
 test "first come, first served stands unless more pets get in" (seed_of_day: u64) {
   var rng = random.new(seed_of_day)
-  day = model.small_day(edit rng, 8)
+  day = model.small_day_with(edit rng, 8, has_staff: each(false, true))
   (plan, first_come) = (schedule(day, tries: 30), schedule(day, tries: 0))
   expect booked(plan) > booked(first_come) or plan.routes == first_come.routes
 }
 
 test "no try leaves fewer pets booked, and tidying drops nobody" (seed_of_day: u64) {
   var rng = random.new(seed_of_day)
-  day = model.small_day(edit rng, 10)
+  day = model.small_day_with(edit rng, 10, has_staff: each(false, true))
   if day.salon.stations.is_empty() { return }
   var draft = Draft(day)
   for _ in 0..40 {
@@ -67,7 +74,8 @@ test "no try leaves fewer pets booked, and tidying drops nobody" (seed_of_day: u
   expect draft.routes.map(route => not route.is_empty()) == were_booked
 }
 
-// Gives the pet random waits and stations, and returns none if the model doesn't allow them.
+// Gives the pet random waits, stations and groomers, and returns none if the model doesn't allow
+// them.
 fn random_route(day: Day, routes: [Route], pet: Appointment, edit rng: random.Rng) -> Route? {
   var steps: List<(Kind, Int)> = [(:kennel, rng.between(1, 3))]
   for stage in pet.stages() {
@@ -83,7 +91,12 @@ fn random_route(day: Day, routes: [Route], pet: Appointment, edit rng: random.Rn
         and span.all(minute => model.may_be_in(day, routes, pet, station, minute))
     })
 
-    route.push(Stay { station: try rng.choice(stations), start: now, end: now + minutes })
+    var stay = Stay { station: try rng.choice(stations), start: now, end: now + minutes }
+    if day.salon.staff is not none {
+      stay.groomer = try rng.choice(model.free_groomers(day, routes, pet, stay))
+    }
+
+    route.push(stay)
     now += minutes
   }
 
@@ -91,8 +104,8 @@ fn random_route(day: Day, routes: [Route], pet: Appointment, edit rng: random.Rn
 }
 
 // A day that's built from a timetable, so that everyone is known to fit.
-fn solvable_day(edit rng: random.Rng) -> Day {
-  candidates = model.small_day(edit rng, 60)
+fn solvable_day(edit rng: random.Rng, has_staff: Bool) -> Day {
+  candidates = model.small_day_with(edit rng, 60, has_staff)
   var day = Day { salon: candidates.salon, pets: [] }, routes = List<Route>()
   for pet in candidates.pets {
     route = random_route(day, routes, pet, edit rng) else continue
@@ -105,10 +118,11 @@ fn solvable_day(edit rng: random.Rng) -> Day {
 
 // The seeds are fixed, since the search doesn't promise this for every day.
 test "finds room for everyone on days that are known to have it" {
+  has_staff = each(false, true)
   var hard_days = 0
   for seed_of_day in 0..300 {
     var rng = random.new(u64(seed_of_day))
-    day = solvable_day(edit rng)
+    day = solvable_day(edit rng, has_staff)
     if booked(schedule(day, tries: 0)) < day.pets.size { hard_days += 1 }
     expect (seed_of_day, booked(schedule(day))) == (seed_of_day, day.pets.size)
   }

@@ -60,6 +60,7 @@ spec fn follows(
   salon: Salon,
   openings: [MinuteSet],
   waiting: MinuteSet,
+  crew: Crew,
   done: MinuteSet,
   stage: Stage,
   ends: MinuteSet,
@@ -67,6 +68,7 @@ spec fn follows(
   every end: Int {
     ends.contains(end)
       == (is_ready(done, waiting, end - stage.minutes)
+        and crew.can_staff(stage.kind, end - stage.minutes, end)
         and any station in 0..openings.size { can_work(salon, openings, station, stage, end) })
   }
 }
@@ -86,7 +88,7 @@ spec fn Options.has_progress(self, arrival: Int, stages: [Stage]) -> Bool {
     and (every stage in stages { stage.minutes > 0 and stage.kind != :kennel })
     and (every time: Int { @progress[0].contains(time) == (time == arrival) })
     and every i in 0..stages.size {
-      follows(@salon, @openings, @waiting, @progress[i], stages[i], @progress[i + 1])
+      follows(@salon, @openings, @waiting, @crew, @progress[i], stages[i], @progress[i + 1])
     }
 }
 
