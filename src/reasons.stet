@@ -12,6 +12,8 @@ import ./timetable { Day, Route, Stay, Timetable, would_fit }
 pub type Reason =
   | no_station(Kind)  // The salon has none at all.
   | too_little_time(needed: Int, allowed: Int)
+  | no_table_work(groomer: Text)  // The pet asks for someone who has no such shift.
+  | nobody_on_shift
   // The pet would fit without these, and wouldn't if any one of them were put back.
   | blocked(List<Finding>)
 
@@ -33,6 +35,16 @@ pub spec fn Reason.is_true(self, day: Day, routes: [Route], pet: Appointment) ->
       and every station in day.salon.stations { station.kind != kind }
     :too_little_time(needed, allowed) =>
       needed == work_minutes(pet) and allowed == pet.pickup - pet.arrival and needed > allowed
+    :no_table_work(name) => day.salon.staff is not none
+      and pet.grooming > 0
+      and pet.asks_for is some(request)
+      and request.name == name
+      and every groomer in day.salon.groomers() {
+        groomer.key != request.key or every shift in groomer.shifts { shift.does == :baths }
+      }
+    // With the salon to itself, it's only the shifts that keep it off.
+    :nobody_on_shift =>
+      not has_route(day.salon, pet, []) and has_route(Salon { ..day.salon, staff: none }, pet, [])
     :blocked(found) => found.size > 0 and explain(day, routes, pet, found)
   }
 }
@@ -134,7 +146,7 @@ fn obstacles_for(timetable: Timetable, pet: Appointment) -> List<Obstacle> {
   obstacles.list(timetable.day, timetable.routes, pet, obstacles.neighbors(timetable.day, pet))
 }
 
-// Returns what would keep the pet off even if it had the salon to itself.
+// Returns what would keep the pet off even if it had the salon to itself, and groomers to spare.
 fn own_reasons(day: Day, pet: Appointment) -> List<Reason> {
   claim every reason in result { reason is not :blocked(_) and reason.is_true(day, [], pet) }
   claim if result.is_empty() { is_possible(day.salon, pet) }
@@ -164,6 +176,26 @@ fn own_reasons(day: Day, pet: Appointment) -> List<Reason> {
   reasons
 }
 
+// Returns why the shifts would keep the pet off even if it had the salon to itself.
+fn staff_reason(day: Day, pet: Appointment) -> Reason? {
+  proved require is_possible(day.salon, pet)
+  claim if result is some(reason) { reason is not :blocked(_) and reason.is_true(day, [], pet) }
+  claim (result is none) == has_route(day.salon, pet, [])
+  claim never panics
+
+  proof fits_alone(Salon { ..day.salon, staff: none }, pet)
+  if fitting.fits(day.salon, pet, []) { return none }
+  if pet.grooming > 0 and pet.asks_for is some(request) {
+    does_tables = day.salon.groomers().any(groomer => {
+      groomer.key == request.key and groomer.shifts.any(shift => shift.does is not :baths)
+    })
+
+    if not does_tables { return :no_table_work(request.name) }
+  }
+
+  :nobody_on_shift
+}
+
 pub fn why_left_off(timetable: Timetable, pet: Appointment) -> List<Reason> {
   proved require not would_fit(timetable.day, timetable.routes, pet)
   claim result.size > 0
@@ -175,8 +207,7 @@ pub fn why_left_off(timetable: Timetable, pet: Appointment) -> List<Reason> {
 
   reasons = own_reasons(timetable.day, pet)
   if not reasons.is_empty() { return reasons }
-
-  proof fits_alone(timetable.day.salon, pet)
+  if staff_reason(timetable.day, pet) is some(reason) { return [reason] }
   [:blocked(findings_that_matter(timetable, pet))]
 }
 

@@ -1,6 +1,6 @@
 import random
 import ./model
-import ./samples { day_of }
+import ./samples { day_of, staffed_day }
 import ./search
 
 test "everything that's wrong with an impossible appointment is given" {
@@ -10,6 +10,20 @@ test "everything that's wrong with an impossible appointment is given" {
   expect why_left_off(plan, day.pets[0]) == [:no_station(:dryer), :too_little_time(40, 30)]
   expect why_left_off(plan, day.pets[1]) == [:no_station(:kennel)]
   expect other_pickup(plan, day.pets[0]) is none and other_pickup(plan, day.pets[1]) == 9 * 60 + 20
+}
+
+test "a pet that wouldn't fit even alone gets the first kind of reason that applies" {
+  (row, reason) = each<(Str, Reason)>(
+    ("Rex,dog,9:00,9:10,,,20,,,Dee", :too_little_time(20, 10)),
+    ("Rex,dog,9:00,10:00,,,20,,,Dee", :no_table_work("Dee")),
+    ("Rex,dog,9:00,10:00,,,20,,,BEA", :no_table_work("BEA")),
+    ("Rex,dog,7:00,8:00,10,,20,,,Dee", :no_table_work("Dee")),
+    ("Rex,dog,7:00,8:00,10,,,,,Dee", :nobody_on_shift),
+    ("Rex,dog,9:00,10:00,,,20,,,Cy", :nobody_on_shift),
+    ("Rex,dog,11:50,12:10,,,20,,,", :nobody_on_shift),
+  )
+  day = staffed_day([row], ["Ann,9:00,12:00,", "Bea,9:00,12:00,bath", "Cy,12:00,13:00,table"])
+  expect why_left_off(search.schedule(day, tries: 20), day.pets[0]) == [reason]
 }
 
 fn closes(salon: Salon, obstacle: Obstacle, station: Size, minute: Int) -> Bool {
@@ -36,7 +50,7 @@ fn fits_around(salon: Salon, pet: Appointment, in_the_way: [Obstacle]) -> Bool {
 
 test "the named obstacles are real, each of them matters, and nothing else does" (seed: u64) {
   var rng = random.new(seed)
-  day = model.small_day(edit rng, 6)
+  day = model.small_day_with(edit rng, 6, has_staff: each(false, true))
   plan = search.schedule(day, tries: 20)
   for index, pet in day.pets {
     if not plan.routes[index].is_empty() { continue }

@@ -71,6 +71,8 @@ fn reason_text(day: Day, pet: Appointment, reason: Reason) -> Text {
     :no_station(kind) => line("  The salon has no {kind.noun}.")
     :too_little_time(needed, allowed) =>
       line("  The work takes {needed} minutes, but pickup is only {allowed} after arrival.")
+    :no_table_work(groomer) => line("  {groomer} does no table work today.")
+    :nobody_on_shift => line("  Nobody who may do its work is on shift when it's needed.")
     :blocked(found) => line("  It would fit, except that:")
       + rows(found.map(finding => [finding.span.text(), finding_text(day, pet, finding)]))
   }

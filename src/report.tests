@@ -11,7 +11,7 @@ test "sanitation for a booking just after midnight isn't put in the day before" 
 
 test "each pet is listed once, with its stays or with a reason" (seed: u64) {
   var rng = random.new(seed)
-  day = model.small_day(edit rng, 8)
+  day = model.small_day_with(edit rng, 8, has_staff: each(false, true))
   plan = search.schedule(day, tries: 10)
   printed = text(plan)
   (above_pets, _) = printed.cut_text("== By pet ==")
@@ -129,10 +129,10 @@ fn fits_once_cleared(plan: Timetable, pet: Appointment, cleared: [Printed]) -> B
 fn expect_true(plan: Timetable, pet: Appointment, printed: Printed) {
   var seen = Set<Text>()
   for minute in printed.span.start..printed.span.end {
-    here = List
-      .filled_by(plan.day.salon.stations.size, station => station)
-      .flat_map(station => truths(plan, pet, station, minute))
-      .filter(truth => truth.0 == printed.wording)
+    salon = plan.day.salon
+    found = List.filled_by(salon.stations.size, station => truths(plan, pet, station, minute))
+      + List.filled_by(salon.groomers().size, groomer => groomer_truths(plan, pet, groomer, minute))
+    here = found.flat_map(some_truths => some_truths.filter(truth => truth.0 == printed.wording))
     expect here.any(truth => printed.says(truth, minute))
     if printed.wording.contains("can't share") and pet.arrival <= minute < pet.pickup {
       expect here.all(truth => printed.says(truth, minute))
@@ -145,10 +145,10 @@ fn expect_true(plan: Timetable, pet: Appointment, printed: Printed) {
 }
 
 // A line that isn't needed is rare, so each seed makes several days.
-test "the printed lines are true, enough to clear, and each of them matters" (seed: u64) {
+fn expect_good_lines(seed: u64, has_staff: Bool) {
   var rng = random.new(seed)
   for _ in 0..5 {
-    plan = search.schedule(model.small_day(edit rng, 10), tries: 0)
+    plan = search.schedule(model.small_day_with(edit rng, 10, has_staff), tries: 0)
     for index, pet in plan.day.pets {
       if not plan.routes[index].is_empty() { continue }
       entry = left_off_entry(plan, pet)
@@ -162,6 +162,14 @@ test "the printed lines are true, enough to clear, and each of them matters" (se
       }
     }
   }
+}
+
+test "the printed lines are true, enough to clear, and each of them matters" (seed: u64) {
+  expect_good_lines(seed, has_staff: false)
+}
+
+test "so are the lines on a day with groomers" (seed: u64) {
+  expect_good_lines(seed, has_staff: true)
 }
 
 test "each thing that the salon lacks is named" {

@@ -18,9 +18,9 @@ spec fn stay_in(salon: Salon, kind: Kind, start: Time, end: Time) -> [Stay] {
   }
 }
 
-// In an empty salon, the pet can have all its work done at once and then wait.
+// In an empty salon that doesn't count groomers, the pet can have all its work done and then wait.
 proof fn fits_alone(salon: Salon, pet: Appointment) {
-  require is_possible(salon, pet)
+  require is_possible(salon, pet), salon.staff is none
   claim has_route(salon, pet, [])
 
   spec washed = pet.arrival + pet.bath
