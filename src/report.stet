@@ -34,12 +34,16 @@ fn pet_heading(pet: Appointment) -> Text {
   line("{pet.name}, {pet.visit().text()}{warning}")
 }
 
+fn with_groomer(salon: Salon, stay: Stay) -> Text {
+  if stay.groomer is some(groomer) { " with {salon.groomers()[groomer].name}" } else { "" }
+}
+
 fn pet_entry(timetable: Timetable, pet: Size) -> Text {
   salon = timetable.day.salon
   pet_heading(timetable.day.pets[pet]) + rows(timetable.routes[pet].map(stay => [
     stay.span().text(),
     salon.stations[stay.station].kind.activity,
-    station_name(salon, stay.station),
+    station_name(salon, stay.station) + with_groomer(salon, stay),
   ]))
 }
 
@@ -182,6 +186,67 @@ fn station_entry(timetable: Timetable, station: Size, bookings: [Booking]) -> Te
   line(station_name(salon, station)) + rows(cells)
 }
 
+// Returns the groomer's bookings, in order of time.
+fn bookings_of(timetable: Timetable, groomer: Size) -> List<Booking> {
+  // A groomer's timetable has just the stays that the pets' give to that groomer.
+  claim every booking in result {
+    booking.is_in(timetable, booking.stay.station) and booking.stay.groomer == groomer
+  }
+
+  claim every pet in 0..timetable.routes.size {
+    every stay in timetable.routes[pet] {
+      if stay.groomer == groomer { result.has(Booking { pet, stay }) }
+    }
+  }
+
+  claim every i in 1..result.size { result[i - 1].stay.start <= result[i].stay.start }
+  claim never panics
+
+  var bookings = List<Booking>()
+  for pet, route in timetable.routes {
+    for stay in route {
+      if stay.groomer == groomer { bookings.push(Booking { pet, stay }) }
+    }
+  }
+
+  bookings.sorted_by(booking => booking.stay.start)
+}
+
+// Like `sanitation_row`, except that a groomer may go straight on to the same pet's next stage.
+fn wash_up_row(salon: Salon, name: Str, left_at: Int, next: Booking?) -> List<Text>? {
+  clean_at = left_at + salon.sanitation
+  if next is some(return_visit) and return_visit.stay.start < clean_at {
+    if return_visit.stay.start == left_at { return none }
+    [Span { start: left_at, end: return_visit.stay.start }.text(), "KEEP FREE for {name}"]
+  } else {
+    [Span { start: left_at, end: clean_at }.text(), "WASH UP after {name}"]
+  }
+}
+
+fn groomer_entry(timetable: Timetable, index: Size) -> Text {
+  proved require index < timetable.day.salon.groomers().size
+  claim never panics
+
+  proof obstacles.stays_are_within_visits(timetable.day, timetable.routes)
+  salon = timetable.day.salon
+  bookings = bookings_of(timetable, index)
+  var cells = List<List<Text>>()
+  for at, booking in bookings {
+    pet = timetable.day.pets[booking.pet]
+    station = station_name(salon, booking.stay.station)
+    cells.push([booking.stay.span().text(), "{pet.name}, {station}"])
+    if pet.is_contagious()
+        and wash_up_row(salon, pet.name, booking.stay.end, bookings.get(at + 1)) is some(row) {
+      cells.push(row)
+    }
+  }
+
+  if cells.is_empty() { cells.push(["free all day"]) }
+  groomer = salon.groomers()[index]
+  shifts = groomer.shifts.map(shift => shift.span().text()).join(", ")
+  line("{groomer.name}, {shifts}") + rows(cells)
+}
+
 pub fn text(timetable: Timetable) -> Text {
   proved require is_full(timetable.day, timetable.routes)
 
@@ -228,12 +293,14 @@ pub fn text(timetable: Timetable) -> Text {
     stations.push(station_entry(timetable, station, bookings))
   }
 
+  groomers = List.filled_by(day.salon.groomers().size, index => groomer_entry(timetable, index))
   parts: List<Text> = [
     line("Scheduled {booked.size} of {day.pets.size.with_noun("appointment", "appointments")}."),
     section("Check the appointments", warnings.list(day.pets).map(warning => line(warning))),
     section("Left off", left_off),
     section("By pet", booked),
     section("By station", stations),
+    section("By groomer", groomers),
   ]
   whole = parts.join("")
   proof join_includes_each(parts, "")

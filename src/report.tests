@@ -1,6 +1,6 @@
 import random
 import ./model
-import ./samples { day_of, route_of }
+import ./samples { day_of, route_of, staffed_day }
 import ./search
 
 test "sanitation for a booking just after midnight isn't put in the day before" {
@@ -227,4 +227,52 @@ test "a kennel is sanitized if there's just time before its pet comes back" {
   day = day_of(["Rex,dog,0:00,0:30,15,,,,fleas"])
   plan = Timetable.of(day, [route_of(day, "0 W1 5 Tub 20 W1 30")]) else panic("it keeps the rules")
   expect text(plan).contains("00:05-00:20  SANITIZE after Rex\n  00:20-00:30  Rex\n")
+}
+
+// What a groomer's timetable should say about this minute, going by the pets' routes.
+fn due_from(plan: Timetable, groomer: Size, minute: Int) -> List<Text> {
+  for index, pet in plan.day.pets {
+    stays = plan.routes[index].filter(stay => stay.groomer == groomer)
+    last = stays.last_where(stay => stay.start <= minute) else continue
+    station = plan.day.salon.stations[last.station]
+    if minute < last.end { return ["{pet.name}, {station.name} (R{station.room})"] }
+
+    clean_at = last.end + plan.day.salon.sanitation
+    is_back_soon = stays.any(stay => last.end <= stay.start < clean_at)
+    if pet.contagion is not none and minute < clean_at {
+      return [if is_back_soon { "KEEP FREE for {pet.name}" } else { "WASH UP after {pet.name}" }]
+    }
+  }
+
+  []
+}
+
+test "each groomer's printed timetable is right in every minute" (seed: u64) {
+  var rng = random.new(seed)
+  plan = search.schedule(model.small_day_with(edit rng, 10, has_staff: true), tries: 10)
+  (_, after_title) = text(plan).cut_text("== By groomer ==\n\n")
+  expect (after_title is none) == plan.day.salon.groomers().is_empty()
+  entries = (after_title else "").split_text("\n\n")
+  for index, groomer in plan.day.salon.groomers() {
+    expect entries[index].starts_with("{groomer.name}, ")
+    for minute in 0..40 {
+      expect printed_for(entries[index], minute) == due_from(plan, index, minute)
+    }
+  }
+}
+
+test "a groomer who goes straight on with a pet has no gap, and may wash up past midnight" {
+  day = staffed_day(["Rex,dog,23:30,23:50,10,,10,,fleas,"], ["Ann,23:00,23:50,"])
+  expect text(search.schedule(day)).ends_with("""
+    Ann, 23:00-23:50
+      23:30-23:40    Rex, Tub (Wash)
+      23:40-23:50    Rex, Table (Front)
+      23:50-00:05+1  WASH UP after Rex
+
+    """)
+}
+
+test "a groomer washes up if there's just time before going back to the pet" {
+  day = staffed_day(["Rex,dog,0:00,0:35,10,15,10,,fleas,"], ["Ann,0:00,1:00,"])
+  expect text(search.schedule(day)).contains("00:10-00:25  WASH UP after Rex\n  00:25-00:35  Rex, ")
 }
