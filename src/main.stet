@@ -1,4 +1,4 @@
-// groom SALON APPOINTMENTS
+// groom SALON APPOINTMENTS [--staff FILE]
 import cli
 import io
 import system
@@ -7,6 +7,7 @@ import ./mentions { has_species }
 import ./report
 import ./salon
 import ./search
+import ./staff
 import ./timetable { Day, Timetable, is_full }
 
 // Prints a day's timetable for each pet and each station. SALON is a JSON file of rooms and
@@ -14,16 +15,22 @@ import ./timetable { Day, Timetable, is_full }
 data Options {
   salon_file: cli.File,
   appointments_file: cli.File,
+  staff_file: cli.File?,  // a CSV file of shifts, to give every bath and table a groomer
   tries: Size = search.default_tries,  // rearrangements to try, where 0 is first come, first served
 }
 
-Options is cli.Cli { salon_file as "SALON", appointments_file as "APPOINTMENTS" }
+Options is cli.Cli {
+  salon_file as "SALON", appointments_file as "APPOINTMENTS", staff_file as "--staff FILE"
+}
 
 fn read_day(options: Options) -> Day {
-  Day {
+  var day = Day {
     salon: salon.parse(io.read_text(options.salon_file.path())),
     pets: appointments.parse(io.read_text(options.appointments_file.path())),
   }
+
+  if options.staff_file is some(file) { day.salon.staff = staff.parse(io.read_text(file.path())) }
+  day
 }
 
 // Prints the message on standard error, with any control characters escaped, and returns the code.
@@ -39,6 +46,10 @@ fn main() -> u8 {
       salon.InvalidSalon(error) => "{options.salon_file.path()}: {error.message}"
       appointments.InvalidAppointments(error) =>
         "{options.appointments_file.path()}: {error.message}"
+      staff.InvalidStaff(error) => {
+        file = options.staff_file else panic("only a staff file has shifts")
+        "{file.path()}: {error.message}"
+      }
     })
   }
 
