@@ -236,6 +236,43 @@ fn Draft.tidy(edit self) {
   }
 }
 
+// Moves a booked pet to `route`, if that keeps the rules.
+fn Draft.try_route(edit self, pet: Size, take route: Route) {
+  proved require pet < @routes.size
+  claim @routes == old @routes or @routes == (old @routes).with_item_at(pet, old route)
+  claim never panics
+
+  if not timetable.is_whole_visit(@day.salon, @day.pets[pet], route) { return }
+  earlier = @unbook(pet)
+  in_the_way = @in_the_way_of(pet)
+  if in_the_way.any(obstacle => route.any(stay => obstacle.blocks(@day.salon, stay))) {
+    @routes[pet] = earlier.route
+  } else {
+    proof obstacles.clear_is_safe(@day, @routes, @day.pets[pet], in_the_way, route)
+    proof booking_is_safe(@day, @routes, pet, route)
+    @routes[pet] = route
+  }
+}
+
+// Gives each stage to the first groomer who's free for it, who may have become so since its pet was
+// tidied. One round is enough, because a groomer's turn only frees those who come later.
+fn Draft.hand_over(edit self) {
+  claim never panics
+
+  order = @day.by_arrival()
+  for groomer in 0..@day.salon.groomers().size {
+    for pet in order {
+      for at in 0..@routes[pet].size {
+        if @routes[pet][at].groomer is some(current) and current > groomer {
+          var route = copy @routes[pet]
+          route[at].groomer = groomer
+          @try_route(pet, route)
+        }
+      }
+    }
+  }
+}
+
 fn Draft.improve(edit self, tries: Size) {
   claim never panics
 
@@ -263,6 +300,7 @@ pub fn schedule(day: Day, tries: Size = default_tries) -> Timetable {
   var searched = copy first_come
   searched.improve(tries)
   searched.tidy()
+  searched.hand_over()
   searched.fill()
 
   // First come, first served stands unless the search got more pets in.

@@ -50,6 +50,22 @@ test "by the model, every stay is allowed and nobody who's left off would fit" (
   }
 }
 
+// It's rare for the search to leave an earlier groomer free, so each seed makes several days.
+test "each stage has the first groomer who's free around the printed timetable" (seed_of_day: u64) {
+  var rng = random.new(seed_of_day)
+  for _ in 0..10 {
+    day = model.small_day_with(edit rng, 10, has_staff: true)
+    plan = schedule(day, tries: 30)
+    for index, pet in day.pets {
+      var others = copy plan.routes
+      route = replace(edit others[index], Route())
+      for stay in route {
+        expect model.free_groomers(day, others, pet, stay)[0] == stay.groomer
+      }
+    }
+  }
+}
+
 test "first come, first served stands unless more pets get in" (seed_of_day: u64) {
   var rng = random.new(seed_of_day)
   day = model.small_day_with(edit rng, 8, has_staff: each(false, true))

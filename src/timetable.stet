@@ -243,7 +243,7 @@ fn has_right_groomer(salon: Salon, pet: Appointment, stay: Stay) -> Bool {
     and groomer.hours(pet, kind).covers(stay.span())
 }
 
-fn is_whole_visit(salon: Salon, pet: Appointment, route: [Stay]) -> Bool {
+pub fn is_whole_visit(salon: Salon, pet: Appointment, route: [Stay]) -> Bool {
   claim result == is_visit(salon, pet, route)
   claim never panics
 
