@@ -8,7 +8,7 @@ import re
 import subprocess
 
 SANITATION = 15
-Pet = collections.namedtuple("Pet", "kind arrival pickup work avoids is_contagious")
+Pet = collections.namedtuple("Pet", "kind arrival pickup work avoids is_contagious groomer")
 ACTIVITY_OF_PREFIX = {"T": "bath", "D": "dry", "G": "table", "K": "wait"}
 SPELLINGS = ["{}", "{} (large)", "Old  {}", "{}s", "mixed; {}", "{}/rescue"]
 
@@ -19,6 +19,21 @@ def clock(minute):
 
 def minute_of(text):
     return int(text[:2]) * 60 + int(text[3:5])
+
+
+def write_staff(groomer_count):
+    """Returns the work that each groomer is on shift for, as pairs of an activity and a minute."""
+    duties = collections.defaultdict(set)
+    with open("staff.csv", "w") as file:
+        print("groomer,start,end,does", file=file)
+        for number in range(groomer_count):
+            lunch = 11 * 60 + 30 * (number % 5)
+            does = {1: "bath", 2: "table"}.get(number % 8, "")
+            for start, end in [(lunch + 30, 18 * 60), (8 * 60, lunch)]:
+                print(f"Groomer{number}", clock(start), clock(end), does, sep=",", file=file)
+                for activity in [does] if does else ["bath", "table"]:
+                    duties[f"Groomer{number}"] |= {(activity, now) for now in range(start, end)}
+    return duties
 
 
 def write_day(pet_count, wings):
@@ -37,19 +52,20 @@ def write_day(pet_count, wings):
     rng = random.Random(pet_count)
     pets = {}
     with open("day.csv", "w") as file:
-        print("pet,kind,arrival,pickup,bath,dry,table,avoids,contagious", file=file)
+        print("pet,kind,arrival,pickup,bath,dry,table,avoids,contagious,groomer", file=file)
         for number in range(pet_count):
             kind = "cat" if rng.random() < 0.2 else "dog"
             avoids = "dog" if kind == "cat" else f"P{rng.randrange(pet_count)}"
             arrival = rng.randrange(8 * 60, 16 * 60, 5)
             work = [rng.choice([10, 20, 30]), rng.choice([10, 25]), rng.choice([0, 15, 45])]
             pickup = arrival + sum(work) + rng.randrange(0, 120, 5)
-            pet = Pet(kind, arrival, pickup, work, avoids, rng.random() < 0.1)
+            groomer = f"Groomer{2 + number // 10 % 6}" if number % 10 == 0 else ""
+            pet = Pet(kind, arrival, pickup, work, avoids, rng.random() < 0.1, groomer)
             pets[f"P{number}"] = pet
             illness = "ringworm" if pet.is_contagious else ""
             spelled = SPELLINGS[number % len(SPELLINGS)].format(kind)
             print(f"P{number}", spelled, clock(arrival), clock(pickup), *work, avoids, illness,
-                  sep=",", file=file)
+                  groomer, sep=",", file=file)
     return pets
 
 
@@ -73,7 +89,8 @@ def check_visits(pets, entries):
     for heading, rows in entries:
         name = heading.split(",")[0]
         now, done = pets[name].arrival, []
-        for start, end, activity, station in map(parse_row, rows):
+        for start, end, activity, place in map(parse_row, rows):
+            station = place.partition(" with ")[0]
             assert start == now < end and ACTIVITY_OF_PREFIX[station[0]] == activity, name
             now = end
             stays[station].append((start, end, name))
@@ -110,8 +127,33 @@ def check_rooms(pets, stays):
                 assert pets[name].avoids not in (other, pets[other].kind), (place, name, other)
 
 
-def check_day(pet_count, wings, at_least, *options):
+def check_groomers(pets, duties, booked, entries):
+    work = collections.defaultdict(list)
+    for heading, rows in booked:
+        name = heading.split(",")[0]
+        for start, end, activity, place in map(parse_row, rows):
+            station, _, groomer = place.partition(" with ")
+            assert bool(groomer) == (activity in ("bath", "table")), name
+            if groomer:
+                assert all((activity, now) in duties[groomer] for now in range(start, end)), name
+                assert activity == "bath" or pets[name].groomer in ("", groomer), name
+                work[groomer].append((start, end, name, station))
+
+    assert [heading.split(",")[0] for heading, _ in entries] == list(duties)
+    for groomer, (_, lines) in zip(duties, entries):
+        stages = sorted(work[groomer])
+        for (_, end, name, _), (start, _, next_name, _) in zip(stages, stages[1:]):
+            must_wash = pets[name].is_contagious and next_name != name
+            assert end + (SANITATION if must_wash else 0) <= start, (groomer, name)
+        printed = [parse_row(line) for line in lines if ", " in line]
+        assert printed == [(start, end, f"{name}, {at}") for start, end, name, at in stages], groomer
+
+
+def check_day(pet_count, wings, at_least, *options, groomer_count=0):
     pets = write_day(pet_count, wings)
+    if groomer_count:
+        duties = write_staff(groomer_count)
+        options += ("--staff", "staff.csv")
     command = [os.environ["PROGRAM"], "salon.json", "day.csv", *options]
     run = subprocess.run(command, capture_output=True, text=True)
     assert run.returncode == 1 and not run.stderr, run.stderr
@@ -123,12 +165,22 @@ def check_day(pet_count, wings, at_least, *options):
     assert len(booked) >= at_least
     assert sorted(heading.split(",")[0] for heading, _ in booked + left_off) == sorted(pets)
     for heading, lines in left_off:
+        if groomer_count and lines[0].startswith("  Nobody who may do its work"):
+            # The others cover each break, so this pet has to have asked for someone.
+            assert pets[heading.split(",")[0]].groomer, heading
+            continue
         assert lines[0] == "  It would fit, except that:" and lines[1][2].isdigit(), heading
 
     stays = check_visits(pets, booked)
     check_stations(pets, stays, sections["By station"])
     check_rooms(pets, stays)
+    if groomer_count:
+        check_groomers(pets, duties, booked, sections["By groomer"])
+    else:
+        assert " with Groomer" not in run.stdout and "By groomer" not in sections
 
 
 check_day(80, 1, 60)
 check_day(1000, 10, 740, "--tries", "2000")
+check_day(80, 1, 58, groomer_count=8)
+check_day(1000, 10, 720, "--tries", "2000", groomer_count=80)

@@ -32,6 +32,9 @@ example=$(dirname "$0")/../example
 expect_exit 1 "$PROGRAM" "$example/salon.json" "$example/day.csv"
 expect_text out 'Scheduled 7 of 8 appointments.'
 
+expect_exit 1 "$PROGRAM" "$example/salon.json" "$example/day.csv" --staff "$example/staff.csv"
+expect_text out 'WASH UP after Ziggy'
+
 if [ -w /dev/full ]; then
   expect_exit 3 sh -c '"$PROGRAM" salon.json day.csv > /dev/full'
   expect_text err 'the timetable is incomplete'
