@@ -214,6 +214,40 @@ pub fn neighbors(day: Day, pet: Appointment) -> List<Neighbor> {
   found
 }
 
+// Adds an obstacle at the stay's station and one for any groomer, if `closed` is during the visit.
+fn add_pair(edit found: List<Obstacle>, visit: Span, at_station: Obstacle, for_groomer: Cause) {
+  if not at_station.closed.overlaps(visit) { return }
+  found.push(at_station)
+  if at_station.stay.groomer is not none {
+    found.push(Obstacle { ..at_station, cause: for_groomer })
+  }
+}
+
+fn add_for_stay(
+  edit found: List<Obstacle>,
+  day: Day,
+  pet: Appointment,
+  neighbor: Neighbor,
+  stay: Stay,
+) {
+  other = neighbor.pet
+  sanitation = day.salon.sanitation
+  cause: Cause = if neighbor.is_incompatible { :incompatible } else { :occupied }
+  add_pair(edit found, pet.visit(), Obstacle { cause, other, stay, closed: stay.span() }, :busy)
+  if day.pets[other].is_contagious() {
+    closed = Span { start: stay.end, end: stay.end + sanitation }
+    after = Obstacle { cause: :being_sanitized, other, stay, closed }
+    add_pair(edit found, pet.visit(), after, :washing_up)
+  }
+
+  if pet.is_contagious() {
+    // The sanitation can't start before our pet arrives, which also keeps it within the day.
+    closed = Span { start: max(stay.start - sanitation, pet.arrival), end: stay.start }
+    before = Obstacle { cause: :needed_clean, other, stay, closed }
+    add_pair(edit found, pet.visit(), before, :needed_washed)
+  }
+}
+
 // Lists the obstacles during the visit of `pet`, whose own route in `routes` has to be empty.
 pub fn list(day: Day, routes: [Route], pet: Appointment, nearby: [Neighbor]) -> List<Obstacle> {
   proved require keeps_rules(day, routes) and are_neighbors(day, pet, nearby)
@@ -221,10 +255,12 @@ pub fn list(day: Day, routes: [Route], pet: Appointment, nearby: [Neighbor]) -> 
   claim never panics
 
   proof stays_are_within_visits(day, routes)
-  sanitation = day.salon.sanitation
   var found = List<Obstacle>()
   for done, neighbor in nearby {
-    invariant every obstacle in found { is_real(day, routes, pet, obstacle) }
+    invariant every obstacle in found {
+      is_real(day, routes, pet, obstacle) and obstacle.closed.start < obstacle.closed.end
+    }
+
     invariant every i in 0..done {
       every stay in routes[nearby[i].pet] { accounts_for(day, pet, found, nearby[i].pet, stay) }
     }
@@ -239,33 +275,10 @@ pub fn list(day: Day, routes: [Route], pet: Appointment, nearby: [Neighbor]) -> 
 
       invariant every i in 0..at { accounts_for(day, pet, found, other, routes[other][i]) }
 
-      cause: Cause = if neighbor.is_incompatible { :incompatible } else { :occupied }
-      found.push(Obstacle { cause, other, stay, closed: stay.span() })
-      has_groomer = stay.groomer is not none
-      if has_groomer {
-        found.push(Obstacle { cause: :busy, other, stay, closed: stay.span() })
-      }
-
-      if day.pets[other].is_contagious() {
-        closed = Span { start: stay.end, end: stay.end + sanitation }
-        found.push(Obstacle { cause: :being_sanitized, other, stay, closed })
-        if has_groomer {
-          found.push(Obstacle { cause: :washing_up, other, stay, closed })
-        }
-      }
-
-      if pet.is_contagious() {
-        // The sanitation can't start before our pet arrives, which also keeps it within the day.
-        closed = Span { start: max(stay.start - sanitation, pet.arrival), end: stay.start }
-        found.push(Obstacle { cause: :needed_clean, other, stay, closed })
-        if has_groomer {
-          found.push(Obstacle { cause: :needed_washed, other, stay, closed })
-        }
-      }
+      add_for_stay(edit found, day, pet, neighbor, stay)
     }
   }
 
-  found.retain(obstacle => obstacle.closed.overlaps(pet.visit()))
   found
 }
 
