@@ -1,13 +1,17 @@
 // Who could bathe one pet or do its table work, and when, around a fixed list of obstacles.
+part proofs/crew
+
 import ./appointments { Appointment, Stage }
-import ./clock { Span }
-import ./minute_set { MinuteSet }
+import ./clock { Minutes, Span }
+import ./minute_set { MinuteSet, is_within_day }
 import ./obstacles { Obstacle, are_in_salon, is_groomer_free }
 import ./salon { Kind, Salon }
-import ./timetable { may_staff }
+import ./timetable { Stay, may_staff }
 
 // Each list has every groomer's openings for that work.
 pub type Crew { is_counted: Bool, baths: List<MinuteSet>, tables: List<MinuteSet> }
+  claim every set in @baths { is_within_day(set) }
+  claim every set in @tables { is_within_day(set) }
 
 fn Crew.is_needed(self, kind: Kind) -> Bool { @is_counted and kind is :tub | :grooming }
 
@@ -58,6 +62,35 @@ pub fn Crew.new(salon: Salon, pet: Appointment, in_the_way: [Obstacle]) -> Crew 
   }
 }
 
+// Adds the times when work of this length could end, with all of it in `open`.
+fn add_end_times(edit ends: MinuteSet, open: MinuteSet, minutes: Minutes) {
+  proved require minutes > 0 and is_within_day(open)
+  claim every end: Int {
+    ends.contains(end) == ((old ends).contains(end) or open.contains_all(end - minutes, end))
+  }
+
+  claim never panics
+
+  for done, run in open.spans {
+    invariant every end: Int {
+      ends.contains(end)
+        == ((old ends).contains(end) or any i in 0..done {
+          open.spans[i].start <= end - minutes and end <= open.spans[i].end
+        })
+    }
+
+    prove open.contains(run.start) and open.contains(run.end - 1)
+    ends.add(Span { start: run.start + minutes, end: run.end + 1 })
+  }
+
+  prove every end: Int {
+    open.contains_all(end - minutes, end)
+      == any run in open.spans { run.start <= end - minutes and end <= run.end }
+  } by {
+    minute_set.is_one_run(open, end - minutes, end)
+  }
+}
+
 // Keeps the times at which the stage could end with one groomer on it throughout.
 pub fn Crew.keep_staffed(self, edit ends: MinuteSet, stage: Stage) {
   proved require stage.minutes > 0
@@ -70,10 +103,14 @@ pub fn Crew.keep_staffed(self, edit ends: MinuteSet, stage: Stage) {
 
   if not @is_needed(stage.kind) { return }
   var staffed = MinuteSet.empty()
-  for open in @openings(stage.kind) {
-    for run in open.spans {
-      staffed.add(Span { start: run.start + stage.minutes, end: run.end + 1 })
+  for done, open in @openings(stage.kind) {
+    invariant every end: Int {
+      staffed.contains(end) == any i in 0..done {
+        @openings(stage.kind)[i].contains_all(end - stage.minutes, end)
+      }
     }
+
+    add_end_times(edit staffed, open, stage.minutes)
   }
 
   ends = ends.intersection(staffed)

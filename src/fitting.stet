@@ -7,7 +7,7 @@ part proofs/fitting
 import ./appointments { Appointment, Stage }
 import ./clock { Minutes, Span, Time }
 import ./crew { Crew }
-import ./minute_set { MinuteSet }
+import ./minute_set { MinuteSet, is_within_day }
 import ./obstacles { Obstacle, are_in_salon, is_clear, is_station_open }
 import ./salon { Kind, Salon }
 import ./timetable { Day, Route, Stay, is_visit, kind_of }
@@ -120,6 +120,12 @@ fn Options.end_times(self, next: Stage) -> MinuteSet {
   ready = @ready_times()
   var ends = MinuteSet.empty()
   for index, station in @salon.stations {
+    invariant every end: Int {
+      ends.contains(end)
+        == (ready.contains(end - next.minutes)
+          and any able in 0..index { can_work(@salon, @openings, able, next, end) })
+    }
+
     if station.kind == next.kind {
       add_end_times(edit ends, ready, @openings[index], next.minutes)
     }

@@ -17,6 +17,12 @@ pub spec fn MinuteSet.contains_all(self, start: Int, end: Int) -> Bool {
   every minute in start..end { @contains(minute) }
 }
 
+pub spec fn is_within_day(set: MinuteSet) -> Bool {
+  every minute: Int {
+    if set.contains(minute) { 0 <= minute < clock.minutes_per_day }
+  }
+}
+
 // Minutes in a row are all in the same span.
 pub proof fn is_one_run(set: MinuteSet, start: Int, end: Int) {
   require start < end

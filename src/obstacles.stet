@@ -117,14 +117,22 @@ pub spec fn keeps_out(
   }
 }
 
+spec fn is_in_day(salon: Salon, stay: Stay) -> Bool {
+  0 <= stay.start < stay.end < clock.minutes_per_day
+    and stay.station < salon.stations.size
+    and if stay.groomer is some(groomer) { groomer < salon.groomers().size }
+}
+
+spec fn Obstacle.is_sound(self, salon: Salon, pet: Appointment, other: Appointment) -> Bool {
+  @is_in(salon) and @closed.start >= 0 and every minute in @closed.start..@closed.end {
+    keeps_out(salon, pet, other, @stay, @cause, minute)
+  }
+}
+
 pub spec fn is_real(day: Day, routes: [Route], pet: Appointment, obstacle: Obstacle) -> Bool {
   obstacle.other < min(routes.size, day.pets.size)
     and routes[obstacle.other].has(obstacle.stay)
-    and obstacle.is_in(day.salon)
-    and obstacle.closed.start >= 0
-    and every minute in obstacle.closed.start..obstacle.closed.end {
-      keeps_out(day.salon, pet, day.pets[obstacle.other], obstacle.stay, obstacle.cause, minute)
-    }
+    and obstacle.is_sound(day.salon, pet, day.pets[obstacle.other])
 }
 
 // Whether `found` has every way in which this stay of another pet's keeps ours out.
@@ -163,13 +171,14 @@ spec fn is_nearby(salon: Salon, pet: Appointment, other: Appointment) -> Bool {
   other.arrival < pet.pickup + salon.sanitation and pet.arrival < other.pickup + salon.sanitation
 }
 
+spec fn Neighbor.is_of(self, day: Day, pet: Appointment) -> Bool {
+  @pet < day.pets.size
+    and @is_incompatible
+      == (cannot_be_near(pet, day.pets[@pet]) or cannot_be_near(day.pets[@pet], pet))
+}
+
 pub spec fn are_neighbors(day: Day, pet: Appointment, nearby: [Neighbor]) -> Bool {
-  (every neighbor in nearby {
-    neighbor.pet < day.pets.size
-      and neighbor.is_incompatible
-        == (cannot_be_near(pet, day.pets[neighbor.pet])
-          or cannot_be_near(day.pets[neighbor.pet], pet))
-  })
+  (every neighbor in nearby { neighbor.is_of(day, pet) })
     and (every j in 0..nearby.size {
       every i in 0..j { nearby[i].pet < nearby[j].pet }
     })
@@ -198,6 +207,15 @@ pub fn Obstacle.blocks(self, salon: Salon, stay: Stay) -> Bool {
   is_reached and @closed.overlaps(stay.span())
 }
 
+pub fn leave_clear(salon: Salon, in_the_way: [Obstacle], route: [Stay]) -> Bool {
+  proved require are_in_salon(salon, in_the_way)
+  proved require every stay in route { stay.station < salon.stations.size }
+  claim if result { is_clear(salon, in_the_way, route) }
+  claim never panics
+
+  in_the_way.all(obstacle => route.all(stay => not obstacle.blocks(salon, stay)))
+}
+
 pub fn neighbors(day: Day, pet: Appointment) -> List<Neighbor> {
   claim are_neighbors(day, pet, result)
   claim never panics
@@ -216,6 +234,23 @@ pub fn neighbors(day: Day, pet: Appointment) -> List<Neighbor> {
 
 // Adds an obstacle at the stay's station and one for any groomer, if `closed` is during the visit.
 fn add_pair(edit found: List<Obstacle>, visit: Span, at_station: Obstacle, for_groomer: Cause) {
+  claim every obstacle in old found { found.has(obstacle) }
+  claim every obstacle in found {
+    (old found).has(obstacle)
+      or (at_station.closed.overlaps(visit)
+        and (obstacle == at_station
+          or (at_station.stay.groomer is not none
+            and obstacle == Obstacle { ..at_station, cause: for_groomer })))
+  }
+
+  claim if at_station.closed.overlaps(visit) {
+    found.has(at_station)
+      and (at_station.stay.groomer is none
+        or found.has(Obstacle { ..at_station, cause: for_groomer }))
+  }
+
+  claim never panics
+
   if not at_station.closed.overlaps(visit) { return }
   found.push(at_station)
   if at_station.stay.groomer is not none {
@@ -230,6 +265,19 @@ fn add_for_stay(
   neighbor: Neighbor,
   stay: Stay,
 ) {
+  proved require neighbor.is_of(day, pet) and is_in_day(day.salon, stay)
+  claim every obstacle in old found { found.has(obstacle) }
+  claim every obstacle in found {
+    (old found).has(obstacle)
+      or (obstacle.other == neighbor.pet
+        and obstacle.stay == stay
+        and obstacle.is_sound(day.salon, pet, day.pets[neighbor.pet])
+        and obstacle.closed.start < obstacle.closed.end)
+  }
+
+  claim accounts_for(day, pet, found, neighbor.pet, stay)
+  claim never panics
+
   other = neighbor.pet
   sanitation = day.salon.sanitation
   cause: Cause = if neighbor.is_incompatible { :incompatible } else { :occupied }

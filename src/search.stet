@@ -245,12 +245,12 @@ fn Draft.try_route(edit self, pet: Size, take route: Route) {
   if not timetable.is_whole_visit(@day.salon, @day.pets[pet], route) { return }
   earlier = @unbook(pet)
   in_the_way = @in_the_way_of(pet)
-  if in_the_way.any(obstacle => route.any(stay => obstacle.blocks(@day.salon, stay))) {
-    @routes[pet] = earlier.route
-  } else {
+  if obstacles.leave_clear(@day.salon, in_the_way, route) {
     proof obstacles.clear_is_safe(@day, @routes, @day.pets[pet], in_the_way, route)
     proof booking_is_safe(@day, @routes, pet, route)
     @routes[pet] = route
+  } else {
+    @routes[pet] = earlier.route
   }
 }
 

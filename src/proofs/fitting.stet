@@ -1,12 +1,6 @@
 // Why the forward pass reaches a time just when some route does.
 part of fitting
 
-spec fn is_within_day(set: MinuteSet) -> Bool {
-  every minute: Int {
-    if set.contains(minute) { 0 <= minute < clock.minutes_per_day }
-  }
-}
-
 spec fn is_open_kennel(salon: Salon, openings: [MinuteSet], station: Int, minute: Int) -> Bool {
   0 <= station < min(salon.stations.size, openings.size)
     and salon.stations[station].kind == :kennel
@@ -74,7 +68,7 @@ spec fn follows(
 }
 
 spec fn Options.has_openings(self, pet: Appointment, in_the_way: [Obstacle]) -> Bool {
-  every station in 0..@openings.size {
+  @crew.is_for(@salon, pet, in_the_way) and every station in 0..@openings.size {
     every minute: Int {
       @openings[station].contains(minute)
         == (pet.arrival <= minute < pet.pickup
@@ -109,6 +103,7 @@ spec fn turn_of(station: Int, first: Int, count: Int) -> Int {
 spec fn Options.does_stage(self, stay: Stay, stage: Stage) -> Bool {
   stay.end - stay.start == stage.minutes
     and can_work(@salon, @openings, stay.station, stage, stay.end)
+    and @crew.allows(stage.kind, stay.groomer, stay.start, stay.end)
 }
 
 // Whether `work` does the stages in order, with a kennel open for all the rest of the visit.
@@ -119,6 +114,10 @@ spec fn Options.is_plan(self, pet: Appointment, stages: [Stage], work: [Stay]) -
       can_wait(@waiting, if i == 0 { pet.arrival } else { work[i - 1].end }, work[i].start)
     })
     and can_wait(@waiting, work.last()?.end else pet.arrival, pet.pickup)
+}
+
+spec fn Options.allows_groomer(self, stay: Stay) -> Bool {
+  kind_of(@salon, stay) is some(kind) and @crew.allows(kind, stay.groomer, stay.start, stay.end)
 }
 
 // Whether `route` is the start of a visit, which by `now` has `done` of the stages behind it.
@@ -138,6 +137,7 @@ spec fn Options.leads_to(
     and last.end == now
     and last.station < @openings.size
     and @openings[last.station].contains_all(last.start, last.end)
+    and @allows_groomer(last)
     and if kind_of(@salon, last) == :kennel {
       @leads_to(arrival, stages, before, done, last.start)
     } else {
@@ -222,15 +222,26 @@ proof fn reached_by_route(options: Options, arrival: Time, stages: [Stage], done
   } else {
     spec start = now - stages[done - 1].minutes
     reached_by_route(options, arrival, stages, done - 1, start)
+    crew.someone_is_allowed(options.crew, stages[done - 1].kind, start, now)
     prove every station in 0..options.openings.size {
-      every route: Route {
-        if can_work(options.salon, options.openings, station, stages[done - 1], now)
-            and options.leads_to(arrival, stages, route, done - 1, start) {
-          options.is_reachable(arrival, stages, done, now)
+      every groomer: Size? {
+        every route: Route {
+          if can_work(options.salon, options.openings, station, stages[done - 1], now)
+              and options.crew.allows(stages[done - 1].kind, groomer, start, now)
+              and options.leads_to(arrival, stages, route, done - 1, start) {
+            options.is_reachable(arrival, stages, done, now)
+          }
         }
       }
     } by {
-      reachable_by(options, arrival, stages, route + [Stay { station, start, end: now }], done, now)
+      reachable_by(
+        options,
+        arrival,
+        stages,
+        route + [Stay { station, start, end: now, groomer }],
+        done,
+        now,
+      )
     }
   }
 }
@@ -243,6 +254,7 @@ spec fn Options.is_chain(self, arrival: Int, route: [Stay], now: Int) -> Bool {
       stay.start < stay.end
         and stay.station < @openings.size
         and @openings[stay.station].contains_all(stay.start, stay.end)
+        and @allows_groomer(stay)
     }
 }
 
@@ -276,6 +288,35 @@ spec fn is_cut_short(pet: Appointment, sooner: Appointment) -> Bool {
   sooner.pickup <= pet.pickup
     and (sooner.arrival, sooner.bath, sooner.dry, sooner.grooming)
       == (pet.arrival, pet.bath, pet.dry, pet.grooming)
+    and sooner.asks_for == pet.asks_for
+}
+
+proof fn one_stay(
+  options: Options,
+  pet: Appointment,
+  in_the_way: [Obstacle],
+  sooner: Appointment,
+  stay: Stay,
+) {
+  require options.has_openings(pet, in_the_way), is_cut_short(pet, sooner)
+  require stay.station < options.openings.size, pet.arrival <= stay.start < stay.end <= pet.pickup
+  claim (options.openings[stay.station].contains_all(stay.start, stay.end)
+      and options.allows_groomer(stay))
+    == (timetable.is_staffed(options.salon, sooner, stay) and every minute in stay.start..stay.end {
+      obstacles.is_open(options.salon, in_the_way, stay, minute)
+    })
+
+  spec kind = options.salon.stations[stay.station].kind
+  crew.allows_what_is_right(options.crew, options.salon, pet, in_the_way, kind, stay)
+  prove timetable.is_staffed(options.salon, sooner, stay)
+    == timetable.is_staffed(options.salon, pet, stay)
+  prove every minute in stay.start..stay.end {
+    obstacles.is_open(options.salon, in_the_way, stay, minute)
+      == (is_station_open(options.salon, in_the_way, stay.station, minute)
+        and if stay.groomer is some(groomer) {
+          obstacles.is_groomer_free(in_the_way, groomer, minute)
+        })
+  }
 }
 
 proof fn whole_route(
@@ -292,6 +333,16 @@ proof fn whole_route(
   unrolled(options, pet.arrival, pet.stages(), route, pet.stages().size, sooner.pickup)
   if timetable.is_unbroken(options.salon, sooner, route) {
     timetable.stays_are_in_order(options.salon, sooner, route)
+    prove every stay in route {
+      (options.openings[stay.station].contains_all(stay.start, stay.end)
+          and options.allows_groomer(stay))
+        == (timetable.is_staffed(options.salon, sooner, stay)
+          and every minute in stay.start..stay.end {
+            obstacles.is_open(options.salon, in_the_way, stay, minute)
+          })
+    } by {
+      one_stay(options, pet, in_the_way, sooner, stay)
+    }
   }
 }
 
