@@ -315,12 +315,6 @@ pub fn list(day: Day, routes: [Route], pet: Appointment, nearby: [Neighbor]) -> 
 
     other = neighbor.pet
     for at, stay in routes[other] {
-      invariant every i in 0..done {
-        every earlier in routes[nearby[i].pet] {
-          accounts_for(day, pet, found, nearby[i].pet, earlier)
-        }
-      }
-
       invariant every i in 0..at { accounts_for(day, pet, found, other, routes[other][i]) }
 
       add_for_stay(edit found, day, pet, neighbor, stay)
@@ -406,7 +400,6 @@ pub fn groomer_openings(
 
   var groomers: List<MinuteSet> = salon.groomers().map(groomer => groomer.hours(pet, kind))
   for done, obstacle in in_the_way {
-    invariant groomers.size == salon.groomers().size
     invariant every groomer in 0..groomers.size {
       every minute: Int {
         groomers[groomer].contains(minute)

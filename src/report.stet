@@ -227,7 +227,6 @@ fn groomer_entry(timetable: Timetable, index: Size) -> Text {
   proved require index < timetable.day.salon.groomers().size
   claim never panics
 
-  proof obstacles.stays_are_within_visits(timetable.day, timetable.routes)
   salon = timetable.day.salon
   bookings = bookings_of(timetable, index)
   var cells = List<List<Text>>()

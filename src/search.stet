@@ -247,7 +247,6 @@ fn Draft.try_route(edit self, pet: Size, take route: Route) {
   in_the_way = @in_the_way_of(pet)
   if obstacles.leave_clear(@day.salon, in_the_way, route) {
     proof obstacles.clear_is_safe(@day, @routes, @day.pets[pet], in_the_way, route)
-    proof booking_is_safe(@day, @routes, pet, route)
     @routes[pet] = route
   } else {
     @routes[pet] = earlier.route

@@ -296,7 +296,6 @@ fn is_harmless(
     // If the two clash, they do so in this minute.
     spec minute = max(stay.start, other_stay.start)
     prove if is_too_soon or (must_be_apart and shares_room) { is_during(other_stay, minute) }
-    prove if is_too_soon { not does_no_harm(salon, pet, stay, other, other_stay) }
     prove if must_be_apart and shares_room {
       is_during(stay, minute)
         and not (does_no_harm(salon, pet, stay, other, other_stay)

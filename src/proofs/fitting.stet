@@ -308,15 +308,6 @@ proof fn one_stay(
 
   spec kind = options.salon.stations[stay.station].kind
   crew.allows_what_is_right(options.crew, options.salon, pet, in_the_way, kind, stay)
-  prove timetable.is_staffed(options.salon, sooner, stay)
-    == timetable.is_staffed(options.salon, pet, stay)
-  prove every minute in stay.start..stay.end {
-    obstacles.is_open(options.salon, in_the_way, stay, minute)
-      == (is_station_open(options.salon, in_the_way, stay.station, minute)
-        and if stay.groomer is some(groomer) {
-          obstacles.is_groomer_free(in_the_way, groomer, minute)
-        })
-  }
 }
 
 proof fn whole_route(
