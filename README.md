@@ -1,6 +1,6 @@
 # Grooming Day Sequencer
 
-`groom` plans a pet salon's day. It prints a timetable for each pet and each station, keeps incompatible pets in different rooms, and allows for sanitation after contagious ones. If an appointment can't be fitted in, it says what got in the way.
+`groom` plans a pet salon's day. It prints a timetable for each pet and each station, keeps incompatible pets in different rooms, and allows for sanitation after contagious ones. With a staff file, it also gives every bath and table a groomer. If an appointment can't be fitted in, it says what got in the way.
 
     stet build -o tmp/groom
     tmp/groom example/salon.json example/day.csv
@@ -49,6 +49,7 @@ A CSV file, like [example/day.csv](example/day.csv), has these columns in any or
 | `bath`, `dry`, `table` | Minutes. Blank or 0 skips the stage |
 | `avoids` | The names or kinds that it can't be near, as in `Rex; large dogs` or `all cats and birds`, or just `all`. Within an entry, case, spacing and punctuation don't matter, so `large dogs` covers a `Dog (large)`. Only one of two pets has to say so |
 | `contagious` | Blank or `no` if it's healthy, and otherwise what it has |
+| `groomer` | Optional, and only used with `--staff`. The one groomer who may do its table work. Anyone may bathe it. Blank, `no` or `any` means anyone |
 
 The program knows no breeds, so a kind that's just `poodle`, `bulldog` or `puppy` refuses the run. All other words are still taken as written. So `large dogs` covers neither a `big dog` nor a plain `dog`, and a `cat-friendly poodle` passes as a cat.
 
@@ -56,13 +57,40 @@ An entry under `avoids` covers every pet whose name has each of the entry's word
 
 An entry under `avoids` that matches no other pet is pointed out above the timetable, in case it's a typo. So is a kind that it nearly matches, as `hounds` does `greyhound; dog`.
 
+## The staff
+Without `--staff FILE`, groomers aren't counted, and every station can be worked at once.
+
+    tmp/groom example/salon.json example/day.csv --staff example/staff.csv
+
+The file is a CSV, like [example/staff.csv](example/staff.csv), that's read like the appointments. A row is one shift, so a groomer with a lunch break has two. One groomer's shifts may touch, but not overlap. With no shifts, nobody is working.
+
+| Column | What it holds |
+|-|-|
+| `groomer` | A name. Case and spacing don't make it different, and it's printed as first written |
+| `start`, `end` | Times, written as for `arrival` |
+| `does` | `bath`, `table`, or blank for both |
+
+Each bath and each table stage has one groomer from start to finish: the first in the file who may do it and is free. Drying and waiting need nobody. After a contagious pet, a groomer washes up for the sanitation time before any other, even through a break or past the shift.
+
+The pets' rows then end as in `Tub 2 (Wash room) with Bea`, and a last section lists each groomer:
+
+    == By groomer ==
+
+    Bea, 08:30-13:00
+      09:05-09:20  Pip, Tub 1 (Wash room)
+      09:20-09:40  Ziggy, Tub 2 (Wash room)
+      09:40-10:00  WASH UP after Ziggy
+      10:00-10:20  Daisy, Tub 2 (Wash room)
+
+If the groomer goes back to the contagious pet before that time is up, any gap is `KEEP FREE for Ziggy`. The reasons for leaving a pet off, and the suggested pickups, allow for the groomers.
+
 ## The search
-Pets are booked in order of arrival. If some don't fit, the program tries up to 50,000 rearrangements to get more in, or as many as `--tries N` says. The same files and options always give the same timetable. An overbooked day of 80 pets takes about 2 seconds, and one of 1,000 about 40. It's slower when pets stay long and there are many kennels: 80 that all stay until closing, with 90 kennels, take about 30 seconds.
+Pets are booked in order of arrival. If some don't fit, the program tries up to 50,000 rearrangements to get more in, or as many as `--tries N` says. The same files and options always give the same timetable. An overbooked day of 80 pets takes about 2 seconds, and one of 1,000 about 40. It's slower when pets stay long and there are many kennels: 80 that all stay until closing, with 90 kennels, take about 30 seconds. A staff file adds about half as much again, so that 80 pets and 8 groomers take about 4 seconds.
 
 It may miss the best timetable, often by a pet or two on a tight day of 30. A reason tells why a pet doesn't fit around the one that's printed, and not that no other would have had room.
 
 ## How sure it is
-The proofs start from the salon and the appointments as they were read, with each `avoids` cell already cut into entries, each name and kind into words, and each species put in the singular. They hold for every such day and any `--tries`.
+The proofs start from the salon, the appointments and any shifts as they were read, with each `avoids` cell already cut into entries, each name and kind into words, and each species put in the singular. They hold for every such day and any `--tries`.
 
 **Proved of the timetable:**
 - No station ever holds two pets.
@@ -70,24 +98,26 @@ The proofs start from the salon and the appointments as they were read, with eac
 - No timetable is printed unless every pet was read as one of the five species. Finding the species in a kind is only tested.
 - No other pet enters a station in the sanitation time after a contagious pet leaves it.
 - Each scheduled pet gets exactly its booked work, in order, and has a place from arrival to pickup.
-- No pet is left off if there's any way to fit it around the others' stays.
-- The search always ends, with a timetable that keeps those rules. The first four are still checked on every run, by a check that's proved to refuse just the timetables that break them.
+- With a staff file, each bath and table stage has one groomer who may do it, is on a shift that allows it in every minute, and has no other pet then. No other stay has a groomer. Which names count as the same groomer is only tested.
+- No groomer touches another pet in the sanitation time after a contagious one.
+- No pet is left off if there's any way to fit it around the others' stays and groomers.
+- The search always ends, with a timetable that keeps those rules. The rules for stations, rooms, sanitation, work and groomers are still checked on every run, by a check that's proved to refuse just the timetables that break them.
 
 **Proved of the reasons, before they're put into words:**
 - A pet that's left off has at least one reason, and each is true.
-- Each listed place really is closed to the pet for all of the time given, by the pets that are named. Clearing all the lines would let it in, and clearing all but one wouldn't.
+- Each listed place or groomer really is closed to the pet for all of the time given, by the pets that are named. Clearing all the lines would let it in, and clearing all but one wouldn't.
 - A suggested pickup would work, and no nearer one would. There's a suggestion whenever some pickup that day would work.
 
 **Proved of the report:**
 - No pet's entry is dropped from it, and nor is any reason of a pet that's left off. What an entry says is only tested.
-- The stays that are gathered for the stations are just those of the pets, in order of time. Printing them is only tested.
+- The stays that are gathered for the stations and the groomers are just those of the pets, in order of time. Printing them is only tested.
 - Unless writing fails, the whole report is printed, and the exit code is 0 just when everyone is scheduled.
 - Neither the search nor the making of the report can crash, unless memory or the stack runs out.
 
 The proofs trust Stet's own libraries. They don't say that the timetable has the most pets possible.
 
 **Only tested:**
-- Reading the files: that every row and station is read, how an `avoids` cell is cut into entries, how names and kinds are split into words, which kinds are accepted, and the ways of writing a time. Generated files and spellings are compared with what they should give.
-- The wording and layout of the report, including the SANITIZE and KEEP EMPTY lines, which section a pet is in, and that a room's line names everyone who closes it. The printed reasons and stations are read back and compared with a minute-by-minute model. A script checks the rules again on what's printed for days of 80 and 1,000 pets.
+- Reading the files: that every row, station and shift is read, which groomer a pet asks for, how an `avoids` cell is cut into entries, how names and kinds are split into words, which kinds are accepted, and the ways of writing a time. Generated files and spellings are compared with what they should give.
+- The wording and layout of the report, including the SANITIZE, KEEP EMPTY, WASH UP and KEEP FREE lines, which section a pet is in, which true reason is given to a pet that wouldn't fit even alone, and that a room's line names everyone who closes it. The printed reasons, stations and groomers are read back and compared with a minute-by-minute model. A script checks the rules again on what's printed for days of 80 and 1,000 pets, with and without staff.
 - The slips that are pointed out above the timetable.
-- The search's preferences, such as first come, first served, and that it finds room for everyone on 300 small days that are known to have it.
+- The search's preferences, such as first come, first served and the first free groomer, and that it finds room for everyone on 300 small days that are known to have it, and on 300 more with staff.
