@@ -1,19 +1,21 @@
 # Notes
 
 ## Open questions about the spec
-- **Should a reason say `Ann is washing up after Ziggy` for time in which she goes back to Ziggy?** We assume so, since the ticket asks for times like those about stations. The line gives the whole sanitation time after one of Ziggy's stages, in which she can't take another pet, though `By groomer` may show some of it as KEEP FREE or as Ziggy's next stage.
+- **Should a pet that was left off get the place that a cancellation frees?** We assume so. The ticket for `--cancel` asks for "the rest as it was", but the sheet would then leave off a pet that fits, and blame one that isn't coming, against rules 5 and 6. So it's booked, and nobody else is moved. Nothing on the sheet marks it as new, and its owner may already have been turned away.
 
 ## Rules that must always hold
 1. No two animals are ever in the same tub, dryer, table or kennel.
 2. Two animals are never in the same room if either can't be near the other, whether they're being groomed or waiting.
 3. After a contagious animal leaves a station, no other goes in until the whole sanitation time has passed.
 4. A pet on the timetable gets its full bath, drying and table work, in that order, and has exactly one place to be from its arrival to its pickup.
-5. No appointment goes missing: each is on the timetable, or is listed as left off. Every reason and suggested pickup is true.
+5. No appointment goes missing: each is on the timetable, or is listed as left off or as cancelled. Every reason and suggested pickup is true.
 6. No appointment is left off if it would fit around the printed stays and groomers.
 7. No timetable is printed for a day on which some pet's kind gives none of the five species.
 8. Two pets never share a room if one's entry under `avoids` is the other's species, or has only words from its name.
 9. With `--staff`, every bath and table stage has one groomer who may do it, is on shift throughout, and has no other pet then.
 10. No groomer touches another pet within the sanitation time after a contagious one.
+11. A cancelled pet is listed as cancelled, and holds no station or groomer.
+12. When a pet is cancelled, every other pet that was on the timetable keeps exactly its times, stations and groomers.
 
 ## Other rules
 - The search needn't find the most pets possible.
@@ -22,10 +24,13 @@
 - Moving a pet takes no time. One pet may enter a station or a room in the minute that another leaves it, even if the two are incompatible.
 - Groomers are only counted with `--staff`. Without it, every station can be worked at once.
 - A stage may span shifts that touch, if each allows that work. Washing up needs no shift, and a groomer may go back to the same pet before it's done.
-- A stage's time and station are chosen first. It then goes to the first groomer in the file who may do it and is free, around the rest of the printed timetable. So a pet's bath and table work may have different groomers.
+- A stage's time and station are chosen first. It then goes to the first groomer in the file who may do it and is free, around the rest of the printed timetable. So a pet's bath and table work may have different groomers. A stage keeps its groomer when a cancellation frees an earlier one.
 - A pet's `groomer` only limits its table work. `any`, `-`, `n`, `no`, `none` and `false` there mean anyone, even if a groomer has that name. A name that isn't in the staff file isn't a mistake, but the pet is left off if it needs a table.
 - A staff file with no shifts means that nobody is working, and there's no `By groomer` section.
 - With a sanitation time of 0, WASH UP is still shown, for no minutes, as SANITIZE is.
+- `Ann is washing up after Ziggy` gives the whole sanitation time, even if `By groomer` shows her going back to Ziggy in it.
+- Cancellations are made in the order given. After each, the pets that are left off are offered the room in order of arrival, with no rearranging. So adding a `--cancel` at the end moves nobody, not even a pet that an earlier one let in.
+- Reasons and suggested pickups are worked out afresh around the timetable that's printed. So a cancellation can change them, and they never name a cancelled pet.
 - The search counts appointments, whatever their length. First come, first served stands unless another timetable gets more pets in, and then an earlier arrival may be the one that's left off.
 - Where there's a choice, a pet is finished early, waits before its bath and not between stages, and keeps its kennel. On a tight day it may wait while it's wet, or be moved between kennels.
 - A pet never waits in a tub, in a dryer or on a table, and a stage is never split.
