@@ -58,16 +58,17 @@ fn main() -> u8 {
 
 // Returns the exit code.
 fn print_timetable(plan: Timetable) -> u8 {
-  proved require is_full(plan.day, plan.routes)
+  proved require is_full(plan.day, plan.routes, plan.cancelled)
   proved require every pet in plan.day.pets { has_species(pet.identity) }
   claim result == 3 or io.printed() == report.text(plan).bytes
   claim if result != 3 {
-    (result == 0) == every route in plan.routes { route.size > 0 }
+    (result == 0)
+      == every pet in 0..plan.routes.size { plan.routes[pet].size > 0 or plan.cancelled.has(pet) }
   }
 
   io.with_stdout(add => add(report.text(plan))) catch e {
     return report_error(3, "the timetable is incomplete: {e}")
   }
 
-  if plan.routes.any(route => route.is_empty()) { 1 } else { 0 }
+  if plan.day.by_arrival().any(pet => plan.is_left_off(pet)) { 1 } else { 0 }
 }

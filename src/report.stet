@@ -107,6 +107,13 @@ fn left_off_entry(timetable: Timetable, pet: Appointment) -> Text {
   entry
 }
 
+fn cancelled_section(timetable: Timetable) -> Text {
+  claim every pet in timetable.cancelled { result.contains(pet_heading(timetable.day.pets[pet])) }
+
+  pets = timetable.day.by_arrival().filter(pet => timetable.cancelled.has(pet))
+  section("Cancelled", pets.map(pet => pet_heading(timetable.day.pets[pet])))
+}
+
 data Booking { pet: Size, stay: Stay }
 
 spec fn Booking.is_in(self, timetable: Timetable, station: Int) -> Bool {
@@ -247,11 +254,13 @@ fn groomer_entry(timetable: Timetable, index: Size) -> Text {
 }
 
 pub fn text(timetable: Timetable) -> Text {
-  proved require is_full(timetable.day, timetable.routes)
+  proved require is_full(timetable.day, timetable.routes, timetable.cancelled)
 
   // Rule 5: nobody goes missing.
   claim every pet in 0..timetable.routes.size {
-    if timetable.routes[pet].is_empty() {
+    if timetable.cancelled.has(pet) {
+      result.contains(cancelled_section(timetable))
+    } else if timetable.routes[pet].is_empty() {
       result.contains(left_off_entry(timetable, timetable.day.pets[pet]))
     } else {
       result.contains(pet_entry(timetable, pet))
@@ -266,12 +275,14 @@ pub fn text(timetable: Timetable) -> Text {
   for done, pet in order {
     invariant every i in 0..done {
       if timetable.routes[order[i]].is_empty() {
-        left_off.has(left_off_entry(timetable, day.pets[order[i]]))
+        timetable.cancelled.has(order[i])
+          or left_off.has(left_off_entry(timetable, day.pets[order[i]]))
       } else {
         booked.has(pet_entry(timetable, order[i]))
       }
     }
 
+    if timetable.cancelled.has(pet) { continue }
     if timetable.routes[pet].is_empty() {
       left_off.push(left_off_entry(timetable, day.pets[pet]))
     } else {
@@ -282,7 +293,7 @@ pub fn text(timetable: Timetable) -> Text {
   // The order has every pet in it.
   prove every pet in 0..timetable.routes.size {
     if timetable.routes[pet].is_empty() {
-      left_off.has(left_off_entry(timetable, day.pets[pet]))
+      timetable.cancelled.has(pet) or left_off.has(left_off_entry(timetable, day.pets[pet]))
     } else {
       booked.has(pet_entry(timetable, pet))
     }
@@ -293,9 +304,11 @@ pub fn text(timetable: Timetable) -> Text {
   }
 
   groomers = List.filled_by(day.salon.groomers().size, index => groomer_entry(timetable, index))
+  total = booked.size + left_off.size
   parts: List<Text> = [
-    line("Scheduled {booked.size} of {day.pets.size.with_noun("appointment", "appointments")}."),
+    line("Scheduled {booked.size} of {total.with_noun("appointment", "appointments")}."),
     section("Check the appointments", warnings.list(day.pets).map(warning => line(warning))),
+    cancelled_section(timetable),
     section("Left off", left_off),
     section("By pet", booked),
     section("By station", stations),
@@ -304,11 +317,11 @@ pub fn text(timetable: Timetable) -> Text {
   whole = parts.join("")
   proof join_includes_each(parts, "")
   prove every entry in left_off { whole.contains(entry) } by {
-    included_twice(whole, parts[2], entry)
+    included_twice(whole, parts[3], entry)
   }
 
   prove every entry in booked { whole.contains(entry) } by {
-    included_twice(whole, parts[3], entry)
+    included_twice(whole, parts[4], entry)
   }
 
   whole

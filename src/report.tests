@@ -276,3 +276,33 @@ test "a groomer washes up if there's just time before going back to the pet" {
   day = staffed_day(["Rex,dog,0:00,0:35,10,15,10,,fleas,"], ["Ann,0:00,1:00,"])
   expect text(search.schedule(day)).contains("00:10-00:25  WASH UP after Rex\n  00:25-00:35  Rex, ")
 }
+
+test "cancelled pets are listed by arrival, and aren't counted" {
+  day = day_of([
+    "Bo,dog,10:00,10:10,10,,,,",
+    "Rex,dog,9:00,9:10,10,,,,fleas",
+    "Pip,dog,8:00,8:05,10,,,,",
+    "Ace,dog,10:00,10:10,10,,,,",
+  ])
+  plan = Timetable.of(day, List.filled(4, timetable.Route()), cancelled: Set.of([3, 0, 1]))
+    else panic("it keeps the rules")
+  expect text(plan).starts_with("""
+    Scheduled 0 of 1 appointment.
+
+    == Cancelled ==
+
+    Rex, 09:00-09:10, CONTAGIOUS (fleas)
+
+    Bo, 10:00-10:10
+
+    Ace, 10:00-10:10
+
+    == Left off ==
+
+    Pip, 08:00-08:05
+      The work takes 10 minutes, but pickup is only 5 after arrival.
+      This timetable has room for it if pickup is at 08:10.
+
+    == By station ==
+    """)
+}

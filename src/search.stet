@@ -78,7 +78,7 @@ fn Draft.book(edit self, pet: Size, preference: Preference) {
 
 // Afterward no pet that's left off would fit, since a booking never makes room for another.
 fn Draft.fill(edit self) {
-  claim is_full(@day, @routes)
+  claim is_full(@day, @routes, Set())
   claim never panics
 
   order = @day.by_arrival()
@@ -286,8 +286,8 @@ fn Draft.improve(edit self, tries: Size) {
 fn Draft.booked_count(self) -> Size { @routes.count(route => not route.is_empty()) }
 
 pub fn schedule(day: Day, tries: Size = default_tries) -> Timetable {
-  claim result.day == day
-  claim is_full(day, result.routes)
+  claim result.day == day and result.cancelled.is_empty()
+  claim is_full(day, result.routes, result.cancelled)
 
   // So the search always passes the check, and there's always a timetable.
   claim never panics

@@ -25,12 +25,17 @@ pub data Stay { station: Size, start: Int, end: Int, groomer: Size? = none }
 
 pub fn Stay.span(self) -> Span { Span { start: @start, end: @end } }
 
-// A pet's stays, in order. It's empty if the pet is left off.
+// A pet's stays, in order. It's empty if the pet is left off or cancelled.
 pub type Route = List<Stay>
 
-// `routes` has an entry for each of the day's pets.
-pub type Timetable { pub readonly day: Day, pub readonly routes: List<Route> }
+// `routes` has an entry for each of the day's pets, and `cancelled` has positions among them.
+pub type Timetable {
+  pub readonly day: Day,
+  pub readonly routes: List<Route>,
+  pub readonly cancelled: Set<Size>,
+}
   claim @routes.size == @day.pets.size
+  claim hold_nothing(@routes, @cancelled)
   claim every pet in 0..@routes.size {
     @routes[pet].is_empty()
       or (is_unbroken(@day.salon, @day.pets[pet], @routes[pet])
@@ -48,6 +53,15 @@ pub type Timetable { pub readonly day: Day, pub readonly routes: List<Route> }
       }
     }
   }
+
+pub fn Timetable.is_left_off(self, pet: Size) -> Bool {
+  @routes[pet].is_empty() and not @cancelled.has(pet)
+}
+
+// Rule 11: a cancelled pet has no stay, and so no station or groomer.
+pub spec fn hold_nothing(routes: [Route], cancelled: Set<Size>) -> Bool {
+  every pet in cancelled { pet < routes.size and routes[pet].is_empty() }
+}
 
 // Whether the entry is the pet's species, or has only words from its name.
 pub spec fn plainly_means(entry: Mention, pet: Identity) -> Bool {
@@ -114,9 +128,11 @@ pub spec fn would_fit(day: Day, routes: [Route], pet: Appointment) -> Bool {
 }
 
 // Rule 6: no pet that's left off would fit around the others.
-pub spec fn is_full(day: Day, routes: [Route]) -> Bool {
+pub spec fn is_full(day: Day, routes: [Route], cancelled: Set<Size>) -> Bool {
   every index in 0..min(routes.size, day.pets.size) {
-    if routes[index].is_empty() { not would_fit(day, routes, day.pets[index]) }
+    if routes[index].is_empty() and not cancelled.has(index) {
+      not would_fit(day, routes, day.pets[index])
+    }
   }
 }
 
@@ -307,12 +323,23 @@ fn is_harmless(
 }
 
 // Returns none if the routes break a rule.
-pub fn Timetable.of(take day: Day, take routes: List<Route>) -> Timetable? {
-  claim if result is some(timetable) { timetable.day == old day and timetable.routes == old routes }
-  claim (result is not none) == keeps_rules(old day, old routes)
+pub fn Timetable.of(
+  take day: Day,
+  take routes: List<Route>,
+  take cancelled: Set<Size> = Set(),
+) -> Timetable? {
+  claim if result is some(timetable) {
+    timetable.day == old day
+      and timetable.routes == old routes
+      and timetable.cancelled == old cancelled
+  }
+
+  claim (result is not none)
+    == (keeps_rules(old day, old routes) and hold_nothing(old routes, old cancelled))
   claim never panics
 
   if routes.size != day.pets.size { return none }
+  if cancelled.any(pet => pet >= routes.size or not routes[pet].is_empty()) { return none }
   for pet, route in routes {
     if not route.is_empty() and not is_whole_visit(day.salon, day.pets[pet], route) { return none }
   }
@@ -325,5 +352,5 @@ pub fn Timetable.of(take day: Day, take routes: List<Route>) -> Timetable? {
     }
   }
 
-  Timetable { day, routes }
+  Timetable { day, routes, cancelled }
 }

@@ -99,3 +99,10 @@ test "a groomer washes up for the whole sanitation time, unless it's the same pe
   expect accepts_with(ann_and_cy, rows, [rex, "30 W1 35 Tub+Ann 45"])
   expect not accepts_with(ann_and_cy, rows, [rex, "30 W1 34 Tub+Ann 44 W1 45"])
 }
+
+test "a cancelled pet is one of the day's, and has no stays" {
+  day = day_of(["Rex,dog,0:00,0:10,10,,,,"])
+  expect Timetable.of(day, [Route()], cancelled: Set.of([0])) is not none
+  expect Timetable.of(day, [Route()], cancelled: Set.of([1])) is none
+  expect Timetable.of(day, [route_of(day, "0 Tub 10")], cancelled: Set.of([0])) is none
+}
