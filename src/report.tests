@@ -145,12 +145,13 @@ fn expect_true(plan: Timetable, pet: Appointment, printed: Printed) {
 }
 
 // A line that isn't needed is rare, so each seed makes several days.
-fn expect_good_lines(seed: u64, has_staff: Bool) {
+fn expect_good_lines(seed: u64, has_staff: Bool, cancelled: [Size] = []) {
   var rng = random.new(seed)
   for _ in 0..5 {
-    plan = search.schedule(model.small_day_with(edit rng, 10, has_staff), tries: 0)
+    day = model.small_day_with(edit rng, 10, has_staff)
+    plan = search.cancel(search.schedule(day, tries: 0), cancelled)
     for index, pet in plan.day.pets {
-      if not plan.routes[index].is_empty() { continue }
+      if not plan.routes[index].is_empty() or cancelled.has(index) { continue }
       entry = left_off_entry(plan, pet)
       if not entry.contains("It would fit, except that:") { continue }
 
@@ -170,6 +171,10 @@ test "the printed lines are true, enough to clear, and each of them matters" (se
 
 test "so are the lines on a day with groomers" (seed: u64) {
   expect_good_lines(seed, has_staff: true)
+}
+
+test "so are the lines once some pets are cancelled" (seed: u64, has_staff: Bool) {
+  expect_good_lines(seed, has_staff, cancelled: [0, 1, 2])
 }
 
 test "each thing that the salon lacks is named" {

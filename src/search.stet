@@ -77,18 +77,26 @@ fn Draft.book(edit self, pet: Size, preference: Preference) {
 }
 
 // Afterward no pet that's left off would fit, since a booking never makes room for another.
-fn Draft.fill(edit self) {
-  claim is_full(@day, @routes, Set())
+fn Draft.fill(edit self, cancelled: Set<Size> = Set()) {
+  claim is_full(@day, @routes, cancelled)
+  claim every pet in 0..@routes.size {
+    if cancelled.has(pet) or not (old @routes)[pet].is_empty() {
+      @routes[pet] == (old @routes)[pet]
+    }
+  }
+
   claim never panics
 
   order = @day.by_arrival()
   for done, pet in order {
     invariant every i in 0..done {
-      @is_booked(order[i]) or not would_fit(@day, @routes, @day.pets[order[i]])
+      @is_booked(order[i])
+        or cancelled.has(order[i])
+        or not would_fit(@day, @routes, @day.pets[order[i]])
     }
 
     spec before = @routes
-    if not @is_booked(pet) { @book(pet, Preference {}) }
+    if not @is_booked(pet) and not cancelled.has(pet) { @book(pet, Preference {}) }
     proof booking_makes_no_room(@day, before, @routes)
   }
 }
@@ -305,4 +313,38 @@ pub fn schedule(day: Day, tries: Size = default_tries) -> Timetable {
   // First come, first served stands unless the search got more pets in.
   best = if searched.booked_count() > first_come.booked_count() { searched } else { first_come }
   Timetable.of(day, best.routes) else panic("the search broke one of the salon's rules")
+}
+
+// Takes the pets off the timetable, and books any that were left off and now fit. It does that
+// after each one, so that a later cancellation can't move a pet that an earlier one let in.
+pub fn cancel(take plan: Timetable, pets: [Size]) -> Timetable {
+  proved require every pet in pets { pet < plan.routes.size }
+  proved require is_full(plan.day, plan.routes, plan.cancelled)
+  claim result.day == (old plan).day
+  claim every pet: Size {
+    result.cancelled.has(pet) == ((old plan).cancelled.has(pet) or pets.has(pet))
+  }
+
+  // Rule 12: nobody else is moved.
+  claim every pet in 0..result.routes.size {
+    if not pets.has(pet) and not (old plan).routes[pet].is_empty() {
+      result.routes[pet] == (old plan).routes[pet]
+    }
+  }
+
+  claim is_full(result.day, result.routes, result.cancelled)
+  claim never panics
+  claim terminates
+
+  if pets.is_empty() { return plan }
+  var draft = Draft(plan.day), cancelled = copy plan.cancelled
+  draft.routes = plan.routes
+  for pet in pets {
+    _ = draft.unbook(pet)
+    cancelled.add(pet)
+    draft.fill(cancelled)
+  }
+
+  Timetable.of(plan.day, draft.routes, cancelled)
+    else panic("cancelling broke one of the salon's rules")
 }

@@ -145,3 +145,34 @@ test "finds room for everyone on days that are known to have it" {
 
   expect hard_days >= 50
 }
+
+test "a cancelled pet's place goes to the earliest arrival that was left off" {
+  day = day_of(["Pip,dog,9:10,9:30,20,,,,", "Bo,dog,9:05,9:25,20,,,,", "Rex,dog,9:00,9:20,20,,,,"])
+  plan = schedule(day, tries: 30)
+  expect cancel(plan, [2]).routes.map(route => route.size) == [0, 1, 0]
+  expect cancel(plan, each([2, 1], [1, 2])).routes.map(route => route.size) == [1, 0, 0]
+}
+
+test "one more cancellation moves nobody, and by the model leaves off nobody who'd fit" (
+  seed_of_day: u64,
+) {
+  var rng = random.new(seed_of_day)
+  day = model.small_day_with(edit rng, 8, has_staff: each(false, true))
+  plan = schedule(day, tries: 30)
+  var named = List<Size>()
+  for _ in 0..4 {
+    before = cancel(plan, named)
+    named.push(rng.below(day.pets.size))
+    after = cancel(plan, named)
+    for index, pet in day.pets {
+      expect after.cancelled.has(index) == named.has(index)
+      if named.has(index) {
+        expect after.routes[index].is_empty()
+      } else if not before.routes[index].is_empty() {
+        expect after.routes[index] == before.routes[index]
+      } else if after.routes[index].is_empty() {
+        expect not model.would_fit(day, after.routes, pet)
+      }
+    }
+  }
+}
