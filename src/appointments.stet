@@ -48,6 +48,16 @@ pub fn are_incompatible(a: Appointment, b: Appointment) -> Bool {
     or b.avoids.any(mention => mention.matches(a.identity))
 }
 
+pub data UnknownPet { name: Text }
+
+// Returns the position of the pet whose whole name this is.
+pub fn position_of(pets: [Appointment], name: Str) -> Size {
+  claim if succeeds { result < pets.size }
+
+  key = typed.key(name)
+  pets.find_where(pet => typed.key(pet.name) == key) else fail UnknownPet { name }
+}
+
 pub data InvalidAppointments { message: Text }
 
 // These are all required, since a misspelled heading mustn't make a contagious pet look healthy.

@@ -1,4 +1,4 @@
-// groom SALON APPOINTMENTS [--staff FILE]
+// groom SALON APPOINTMENTS [--staff FILE] [--cancel NAME]...
 import cli
 import io
 import system
@@ -16,11 +16,15 @@ data Options {
   salon_file: cli.File,
   appointments_file: cli.File,
   staff_file: cli.File?,  // a CSV file of shifts, to give every bath and table a groomer
+  cancel: List<Text>,  // a pet to take off the timetable, without moving the others
   tries: Size = search.default_tries,  // rearrangements to try, where 0 is first come, first served
 }
 
 Options is cli.Cli {
-  salon_file as "SALON", appointments_file as "APPOINTMENTS", staff_file as "--staff FILE"
+  salon_file as "SALON",
+  appointments_file as "APPOINTMENTS",
+  staff_file as "--staff FILE",
+  cancel as "--cancel NAME"
 }
 
 fn read_day(options: Options) -> Day {
@@ -53,7 +57,11 @@ fn main() -> u8 {
     })
   }
 
-  print_timetable(search.schedule(day, options.tries))
+  cancelled = options.cancel.map(name => appointments.position_of(day.pets, name)) catch e {
+    return report_error(2, "--cancel: no pet is named \"{e.name}\"")
+  }
+
+  print_timetable(search.cancel(search.schedule(day, options.tries), cancelled))
 }
 
 // Returns the exit code.
