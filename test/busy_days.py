@@ -149,6 +149,27 @@ def check_groomers(pets, duties, booked, entries):
         assert printed == [(start, end, f"{name}, {at}") for start, end, name, at in stages], groomer
 
 
+def check_cancelling(pets, duties, command, booked_before):
+    names = set(list(pets)[::7])
+    options = [f"--cancel={name}" for name in sorted(names)]
+    run = subprocess.run(command + options, capture_output=True, text=True)
+    assert run.returncode == 1 and not run.stderr, run.stderr
+
+    sections = parse_sections(run.stdout)
+    cancelled, booked, left_off = sections["Cancelled"], sections["By pet"], sections["Left off"]
+    assert {heading.split(",")[0] for heading, _ in cancelled} == names
+    assert names.isdisjoint(re.findall(r"P\d+", run.stdout.partition("== Left off ==")[2]))
+    listed = [heading.split(",")[0] for heading, _ in cancelled + booked + left_off]
+    assert sorted(listed) == sorted(pets)
+    for heading, rows in booked_before:
+        assert heading.split(",")[0] in names or (heading, rows) in booked, heading
+
+    stays = check_visits(pets, booked)
+    check_stations(pets, stays, sections["By station"])
+    check_rooms(pets, stays)
+    check_groomers(pets, duties, booked, sections["By groomer"])
+
+
 def check_day(pet_count, wings, at_least, *options, groomer_count=0):
     pets = write_day(pet_count, wings)
     if groomer_count:
@@ -176,6 +197,7 @@ def check_day(pet_count, wings, at_least, *options, groomer_count=0):
     check_rooms(pets, stays)
     if groomer_count:
         check_groomers(pets, duties, booked, sections["By groomer"])
+        check_cancelling(pets, duties, command, booked)
     else:
         assert " with Groomer" not in run.stdout and "By groomer" not in sections
 
