@@ -111,7 +111,10 @@ fn cancelled_section(timetable: Timetable) -> Text {
   claim every pet in timetable.cancelled { result.contains(pet_heading(timetable.day.pets[pet])) }
 
   pets = timetable.day.by_arrival().filter(pet => timetable.cancelled.has(pet))
-  section("Cancelled", pets.map(pet => pet_heading(timetable.day.pets[pet])))
+  prove every pet in timetable.cancelled { pets.has(pet) }
+  headings = pets.map(pet => pet_heading(timetable.day.pets[pet]))
+  prove every i in 0..pets.size { headings[i] == pet_heading(timetable.day.pets[pets[i]]) }
+  section("Cancelled", headings)
 }
 
 data Booking { pet: Size, stay: Stay }

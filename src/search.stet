@@ -340,6 +340,8 @@ pub fn cancel(take plan: Timetable, pets: [Size]) -> Timetable {
   var draft = Draft(plan.day), cancelled = copy plan.cancelled
   draft.routes = plan.routes
   for pet in pets {
+    invariant timetable.hold_nothing(draft.routes, cancelled)
+
     _ = draft.unbook(pet)
     cancelled.add(pet)
     draft.fill(cancelled)

@@ -86,6 +86,9 @@ pub proof fn avoided_pets_are_apart(plan: Timetable, a: Size, b: Size, entry: Me
     unfold mentions.refers_to(entry, plan.day.pets[b].identity)
   }
 
+  prove cannot_be_near(plan.day.pets[a], plan.day.pets[b])
+  prove spares(plan.day.salon, plan.day.pets[a], plan.routes[a], plan.day.pets[b], plan.routes[b])
+
   // If two stays overlap, they do so in the minute that the later one starts.
   prove every x in plan.routes[a] {
     every y in plan.routes[b] {
