@@ -30,7 +30,7 @@
 - With a sanitation time of 0, WASH UP is still shown, for no minutes, as SANITIZE is.
 - `Ann is washing up after Ziggy` gives the whole sanitation time, even if `By groomer` shows her going back to Ziggy in it.
 - Cancellations are made in the order given. After each, the pets that are left off are offered the room in order of arrival, with no rearranging. So adding a `--cancel` at the end moves nobody, not even a pet that an earlier one let in.
-- Reasons and suggested pickups are worked out afresh around the timetable that's printed. So a cancellation can change them, and they never name a cancelled pet.
+- A pet that's still left off keeps the lines that it had with no `--cancel`, if they still hold. Otherwise they're worked out afresh, so they never name a cancelled pet. A suggested pickup is always for the timetable that's printed.
 - The search counts appointments, whatever their length. First come, first served stands unless another timetable gets more pets in, and then an earlier arrival may be the one that's left off.
 - Where there's a choice, a pet is finished early, waits before its bath and not between stages, and keeps its kennel. On a tight day it may wait while it's wet, or be moved between kennels.
 - A pet never waits in a tub, in a dryer or on a table, and a stage is never split.

@@ -132,6 +132,15 @@ fn Finding.is_about(self, salon: Salon, obstacle: Obstacle) -> Bool {
   @cause == obstacle.cause and @place == place_of(salon, obstacle) and @others.has(obstacle.other)
 }
 
+// Whether it's about a room, and leaves out a pet that keeps that closed in its time.
+pub fn Finding.misses_someone(self, salon: Salon, in_the_way: [Obstacle]) -> Bool {
+  proved require are_in_salon(salon, in_the_way)
+  claim never panics
+
+  @cause is :incompatible
+    and room_finding(salon, @place, @span, in_the_way).others.any(other => not @others.has(other))
+}
+
 // It names everyone who keeps the room closed during `span`, so that clearing it opens the room.
 fn room_finding(salon: Salon, room: Size, span: Span, in_the_way: [Obstacle]) -> Finding {
   proved require are_in_salon(salon, in_the_way)

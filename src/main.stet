@@ -61,20 +61,22 @@ fn main() -> u8 {
     return report_error(2, "--cancel: no pet is named \"{e.name}\"")
   }
 
-  print_timetable(search.cancel(search.schedule(day, options.tries), cancelled))
+  plan = search.schedule(day, options.tries)
+  if cancelled.is_empty() { return print_timetable(plan) }
+  print_timetable(search.cancel(plan, cancelled), before: plan)
 }
 
 // Returns the exit code.
-fn print_timetable(plan: Timetable) -> u8 {
-  proved require is_full(plan.day, plan.routes, plan.cancelled)
+fn print_timetable(plan: Timetable, before: Timetable? = none) -> u8 {
+  proved require is_full(plan.day, plan.routes, plan.cancelled) and plan.follows(before)
   proved require every pet in plan.day.pets { has_species(pet.identity) }
-  claim result == 3 or io.printed() == report.text(plan).bytes
+  claim result == 3 or io.printed() == report.text(plan, before).bytes
   claim if result != 3 {
     (result == 0)
       == every pet in 0..plan.routes.size { plan.routes[pet].size > 0 or plan.cancelled.has(pet) }
   }
 
-  io.with_stdout(add => add(report.text(plan))) catch e {
+  io.with_stdout(add => add(report.text(plan, before))) catch e {
     return report_error(3, "the timetable is incomplete: {e}")
   }
 

@@ -1231,3 +1231,33 @@ test "a pet that was left off gets the freed place, and no reason blames a cance
   expect run_unstaffed(`"tables": ["Table"]`, day, "--cancel Rex")
     == CommandResult { exit_code: 1, stdout: expected }
 }
+
+test "a reason that still holds is kept, though clearing Pip would now be enough too"
+    with scenarios {
+  rows = [
+    "Rex,dog,9:00,9:40,,10,10,all,",
+    "Bo,dog,9:10,9:40,,10,,all,",
+    "Pip,dog,9:20,9:30,,,,all,",
+    "Ace,dog,9:20,10:00,10,10,,all,",
+  ]
+  with_day(rows, () => {
+    for options in ["", "--cancel Rex"] {
+      expect run_command("salon.json day.csv --tries 0 {options}").stdout
+        .contains("except that:\n  09:20-09:40  Ace can't share Front with Bo\n\n")
+    }
+  })
+}
+
+test "a room's line also names a pet that a cancellation let in" with scenarios {
+  rows = [
+    "Rex,dog,9:10,9:30,,,,all,",
+    "Bo,dog,9:10,9:40,10,,10,,",
+    "Pip,dog,9:20,9:50,,,10,all,",
+    "Ace,dog,9:30,9:40,,,,,",
+    "Kit,dog,9:10,9:40,,,10,,",
+  ]
+  with_day(rows, () => {
+    expect run_command("salon.json day.csv --tries 0 --cancel Rex").stdout
+      .contains("except that:\n  09:20-09:40  Pip can't share Front with Bo, Kit\n\n")
+  })
+}

@@ -7,7 +7,7 @@ import ./findings { Finding, fits_once_cleared }
 import ./fitting { has_route }
 import ./obstacles { Obstacle, are_in_salon, are_obstacles }
 import ./salon { Kind, Salon }
-import ./timetable { Day, Route, Stay, Timetable, would_fit }
+import ./timetable { Day, Route, Stay, Timetable, had_no_room, would_fit }
 
 pub type Reason =
   | no_station(Kind)  // The salon has none at all.
@@ -96,6 +96,24 @@ fn blocking_obstacles(salon: Salon, pet: Appointment, candidates: [Obstacle]) ->
   blocking.sorted_by(obstacle => obstacle.closed.start)
 }
 
+// Whether clearing these findings would let the pet in.
+fn are_enough(
+  timetable: Timetable,
+  pet: Appointment,
+  in_the_way: [Obstacle],
+  cleared: [Finding],
+) -> Bool {
+  proved require are_obstacles(timetable.day, timetable.routes, pet, in_the_way)
+  claim result == fits_once_cleared(timetable.day, timetable.routes, pet, cleared)
+  claim never panics
+
+  left = findings.left_after(timetable.day.salon, in_the_way, cleared)
+  proof findings.fits_around_the_rest(
+    timetable.day, timetable.routes, pet, in_the_way, cleared, left,
+  )
+  fitting.fits(timetable.day.salon, pet, left)
+}
+
 // A finding may clear more than the obstacles that it was made from, since it has all that happens
 // in a room for its whole time. That can leave another with nothing to add.
 fn findings_that_matter(timetable: Timetable, pet: Appointment) -> List<Finding> {
@@ -124,15 +142,13 @@ fn findings_that_matter(timetable: Timetable, pet: Appointment) -> List<Finding>
 
     var rest = copy kept
     _ = rest.remove(index)
-    left = findings.left_after(salon, in_the_way, rest)
-    proof findings.fits_around_the_rest(day, routes, pet, in_the_way, rest, left)
     prove every i in index..rest.size {
       not fits_once_cleared(day, routes, pet, rest.without(i))
     } by {
       still_matters(day, routes, pet, kept, index, i)
     }
 
-    if fitting.fits(salon, pet, left) { kept = rest }
+    if are_enough(timetable, pet, in_the_way, rest) { kept = rest }
   }
 
   proof findings.nothing_cleared(day, routes, pet, in_the_way)
@@ -209,6 +225,48 @@ pub fn why_left_off(timetable: Timetable, pet: Appointment) -> List<Reason> {
   if not reasons.is_empty() { return reasons }
   if staff_reason(timetable.day, pet) is some(reason) { return [reason] }
   [:blocked(findings_that_matter(timetable, pet))]
+}
+
+// Whether findings from `before` the cancellations explain why the pet is left off `now`.
+fn still_explain(before: Timetable, now: Timetable, pet: Appointment, found: [Finding]) -> Bool {
+  proved require before.day == now.day
+  proved require every finding in found { finding.is_true(before.day, before.routes, pet) }
+  claim if result { explain(now.day, now.routes, pet, found) }
+  claim never panics
+
+  in_the_way = obstacles_for(now, pet)
+  for index, finding in found {
+    if finding.others.any(other => now.routes[other] != before.routes[other]) { return false }
+    if finding.misses_someone(now.day.salon, in_the_way) { return false }
+    var rest = copy found
+    _ = rest.remove(index)
+    if are_enough(now, pet, in_the_way, rest) { return false }
+  }
+
+  are_enough(now, pet, in_the_way, found)
+}
+
+// There's often more than one true explanation, so the one that was given `before` the
+// cancellations stands for as long as it holds.
+pub fn why_still_left_off(
+  timetable: Timetable,
+  pet: Appointment,
+  before: Timetable?,
+) -> List<Reason> {
+  proved require not would_fit(timetable.day, timetable.routes, pet)
+  proved require had_no_room(before, timetable.day, pet)
+  claim result.size > 0
+    and every reason in result { reason.is_true(timetable.day, timetable.routes, pet) }
+  claim never panics except ["deep recursion"]
+  claim terminates
+
+  if before is some(earlier)
+      and why_left_off(earlier, pet) is [:blocked(found)]
+      and still_explain(earlier, timetable, pet, found) {
+    return [:blocked(found)]
+  }
+
+  why_left_off(timetable, pet)
 }
 
 // The pickup nearest to the promised one with which the pet would fit around the timetable.

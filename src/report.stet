@@ -9,7 +9,7 @@ import ./findings { Finding }
 import ./obstacles
 import ./reasons { Reason }
 import ./salon { Salon }
-import ./timetable { Day, Stay, Timetable, is_full, would_fit }
+import ./timetable { Day, Stay, Timetable, had_no_room, is_full, would_fit }
 import ./warnings
 
 // Names come from the files, so they may hold control characters. `rows` escapes them too.
@@ -82,15 +82,16 @@ fn reason_text(day: Day, pet: Appointment, reason: Reason) -> Text {
   }
 }
 
-fn left_off_entry(timetable: Timetable, pet: Appointment) -> Text {
+fn left_off_entry(timetable: Timetable, pet: Appointment, before: Timetable? = none) -> Text {
   proved require not would_fit(timetable.day, timetable.routes, pet)
+  proved require had_no_room(before, timetable.day, pet)
 
-  claim every reason in reasons.why_left_off(timetable, pet) {
+  claim every reason in reasons.why_still_left_off(timetable, pet, before) {
     result.contains(reason_text(timetable.day, pet, reason))
   }
 
   var entry = pet_heading(pet)
-  found = reasons.why_left_off(timetable, pet)
+  found = reasons.why_still_left_off(timetable, pet, before)
   for done, reason in found {
     invariant every i in 0..done { entry.contains(reason_text(timetable.day, pet, found[i])) }
 
@@ -256,15 +257,17 @@ fn groomer_entry(timetable: Timetable, index: Size) -> Text {
   line("{groomer.name}, {shifts}") + rows(cells)
 }
 
-pub fn text(timetable: Timetable) -> Text {
+// If pets have been cancelled, `before` is the timetable that they were taken off.
+pub fn text(timetable: Timetable, before: Timetable? = none) -> Text {
   proved require is_full(timetable.day, timetable.routes, timetable.cancelled)
+  proved require timetable.follows(before)
 
   // Rule 5: nobody goes missing.
   claim every pet in 0..timetable.routes.size {
     if timetable.cancelled.has(pet) {
       result.contains(cancelled_section(timetable))
     } else if timetable.routes[pet].is_empty() {
-      result.contains(left_off_entry(timetable, timetable.day.pets[pet]))
+      result.contains(left_off_entry(timetable, timetable.day.pets[pet], before))
     } else {
       result.contains(pet_entry(timetable, pet))
     }
@@ -279,7 +282,7 @@ pub fn text(timetable: Timetable) -> Text {
     invariant every i in 0..done {
       if timetable.routes[order[i]].is_empty() {
         timetable.cancelled.has(order[i])
-          or left_off.has(left_off_entry(timetable, day.pets[order[i]]))
+          or left_off.has(left_off_entry(timetable, day.pets[order[i]], before))
       } else {
         booked.has(pet_entry(timetable, order[i]))
       }
@@ -287,7 +290,7 @@ pub fn text(timetable: Timetable) -> Text {
 
     if timetable.cancelled.has(pet) { continue }
     if timetable.routes[pet].is_empty() {
-      left_off.push(left_off_entry(timetable, day.pets[pet]))
+      left_off.push(left_off_entry(timetable, day.pets[pet], before))
     } else {
       booked.push(pet_entry(timetable, pet))
     }
@@ -296,7 +299,7 @@ pub fn text(timetable: Timetable) -> Text {
   // The order has every pet in it.
   prove every pet in 0..timetable.routes.size {
     if timetable.routes[pet].is_empty() {
-      timetable.cancelled.has(pet) or left_off.has(left_off_entry(timetable, day.pets[pet]))
+      timetable.cancelled.has(pet) or left_off.has(left_off_entry(timetable, day.pets[pet], before))
     } else {
       booked.has(pet_entry(timetable, pet))
     }

@@ -149,10 +149,11 @@ fn expect_good_lines(seed: u64, has_staff: Bool, cancelled: [Size] = []) {
   var rng = random.new(seed)
   for _ in 0..5 {
     day = model.small_day_with(edit rng, 10, has_staff)
-    plan = search.cancel(search.schedule(day, tries: 0), cancelled)
+    before = search.schedule(day, tries: 0)
+    plan = search.cancel(before, cancelled)
     for index, pet in plan.day.pets {
       if not plan.routes[index].is_empty() or cancelled.has(index) { continue }
-      entry = left_off_entry(plan, pet)
+      entry = left_off_entry(plan, pet, before)
       if not entry.contains("It would fit, except that:") { continue }
 
       lines = printed_obstacles(entry)
@@ -175,6 +176,38 @@ test "so are the lines on a day with groomers" (seed: u64) {
 
 test "so are the lines once some pets are cancelled" (seed: u64, has_staff: Bool) {
   expect_good_lines(seed, has_staff, cancelled: [0, 1, 2])
+}
+
+// Whether the lines are about just the same pets' stays, are enough to clear, and each matters.
+fn still_hold(before: Timetable, plan: Timetable, pet: Appointment, lines: [Printed]) -> Bool {
+  for index, other in plan.day.pets {
+    if plan.routes[index] == before.routes[index] { continue }
+    was_let_in = before.routes[index].is_empty()
+    if was_let_in or lines.any(printed => printed.others.has(other.name)) { return false }
+  }
+
+  for at in 0..lines.size {
+    if fits_once_cleared(plan, pet, lines[..at] + lines[at + 1..]) { return false }
+  }
+
+  fits_once_cleared(plan, pet, lines)
+}
+
+test "a cancellation leaves a pet's lines as they were, if they still hold" (
+  seed: u64,
+  has_staff: Bool,
+) {
+  var rng = random.new(seed)
+  before = search.schedule(model.small_day_with(edit rng, 10, has_staff), tries: 0)
+  for cancelled in 0..5 {
+    plan = search.cancel(before, [cancelled])
+    for index, pet in plan.day.pets {
+      if not plan.is_left_off(index) { continue }
+      lines = printed_obstacles(left_off_entry(before, pet))
+      expect printed_obstacles(left_off_entry(plan, pet, before)) == lines
+        or not still_hold(before, plan, pet, lines)
+    }
+  }
 }
 
 test "each thing that the salon lacks is named" {

@@ -317,18 +317,18 @@ pub fn schedule(day: Day, tries: Size = default_tries) -> Timetable {
 
 // Takes the pets off the timetable, and books any that were left off and now fit. It does that
 // after each one, so that a later cancellation can't move a pet that an earlier one let in.
-pub fn cancel(take plan: Timetable, pets: [Size]) -> Timetable {
+pub fn cancel(plan: Timetable, pets: [Size]) -> Timetable {
   proved require every pet in pets { pet < plan.routes.size }
   proved require is_full(plan.day, plan.routes, plan.cancelled)
-  claim result.day == (old plan).day
+  claim result.day == plan.day
   claim every pet: Size {
-    result.cancelled.has(pet) == ((old plan).cancelled.has(pet) or pets.has(pet))
+    result.cancelled.has(pet) == (plan.cancelled.has(pet) or pets.has(pet))
   }
 
   // Rule 12: nobody else is moved.
   claim every pet in 0..result.routes.size {
-    if not pets.has(pet) and not (old plan).routes[pet].is_empty() {
-      result.routes[pet] == (old plan).routes[pet]
+    if not pets.has(pet) and not plan.routes[pet].is_empty() {
+      result.routes[pet] == plan.routes[pet]
     }
   }
 
@@ -336,7 +336,6 @@ pub fn cancel(take plan: Timetable, pets: [Size]) -> Timetable {
   claim never panics
   claim terminates
 
-  if pets.is_empty() { return plan }
   var draft = Draft(plan.day), cancelled = copy plan.cancelled
   draft.routes = plan.routes
   for pet in pets {

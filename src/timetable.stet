@@ -58,6 +58,23 @@ pub fn Timetable.is_left_off(self, pet: Size) -> Bool {
   @routes[pet].is_empty() and not @cancelled.has(pet)
 }
 
+// Whether `before`, if there is one, is for the same day, and had no room for those left off now.
+pub spec fn Timetable.follows(self, before: Timetable?) -> Bool {
+  every pet in 0..@routes.size {
+    if @routes[pet].is_empty() and not @cancelled.has(pet) {
+      had_no_room(before, @day, @day.pets[pet])
+    }
+  }
+}
+
+pub spec fn had_no_room(before: Timetable?, day: Day, pet: Appointment) -> Bool {
+  if before is some(earlier) {
+    earlier.day == day and not would_fit(day, earlier.routes, pet)
+  } else {
+    true
+  }
+}
+
 // Rule 11: a cancelled pet has no stay, and so no station or groomer.
 pub spec fn hold_nothing(routes: [Route], cancelled: Set<Size>) -> Bool {
   every pet in cancelled { pet < routes.size and routes[pet].is_empty() }
