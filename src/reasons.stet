@@ -236,6 +236,11 @@ fn still_explain(before: Timetable, now: Timetable, pet: Appointment, found: [Fi
 
   in_the_way = obstacles_for(now, pet)
   for index, finding in found {
+    invariant every i in 0..index { found[i].is_true(now.day, now.routes, pet) }
+    invariant every i in 0..index {
+      not fits_once_cleared(now.day, now.routes, pet, found.without(i))
+    }
+
     if finding.others.any(other => now.routes[other] != before.routes[other]) { return false }
     if finding.misses_someone(now.day.salon, in_the_way) { return false }
     var rest = copy found
