@@ -1,6 +1,6 @@
 # Grooming Day Sequencer
 
-`groom` plans a pet salon's day. It prints a timetable for each pet and each station, keeps incompatible pets in different rooms, and allows for sanitation after contagious ones. With a staff file, it also gives every bath and table a groomer. If an appointment can't be fitted in, it says what got in the way.
+`groom` plans a pet salon's day. It prints a timetable for each pet and each station, keeps incompatible pets in different rooms, and allows for sanitation after contagious ones. With a staff file, it also gives every bath and table a groomer. If an appointment can't be fitted in, it says what got in the way. One that's cancelled can be taken off without moving the others.
 
     stet build -o tmp/groom
     tmp/groom example/salon.json example/day.csv
@@ -31,7 +31,7 @@ Part of what that prints:
       09:20-09:40  SANITIZE after Ziggy
       10:00-10:20  Daisy
 
-It exits with 0 if everyone is scheduled, 1 if someone is left off, 2 for a mistake in a file or an option, and 3 if the output couldn't be written.
+It exits with 0 if everyone is scheduled or cancelled, 1 if someone is left off, 2 for a mistake in a file or an option, and 3 if the output couldn't be written.
 
 ## The salon
 A JSON file, like [example/salon.json](example/salon.json), gives `sanitation_minutes` and the `rooms`. A room has a `name`, and any of `tubs`, `dryers`, `tables` and `kennels`, each a list of names.
@@ -84,13 +84,32 @@ The pets' rows then end as in `Tub 2 (Wash room) with Bea`, and a last section l
 
 If the groomer goes back to the contagious pet before that time is up, any gap is `KEEP FREE for Ziggy`. The reasons for leaving a pet off, and the suggested pickups, allow for the groomers.
 
+## Cancelling
+When an owner cancels, leave the files as they are, and add `--cancel NAME` to the same command.
+
+    tmp/groom example/salon.json example/day.csv --cancel Ziggy --cancel Luna
+
+Those pets' rows go, with any sanitation and washing up after them. Every other pet on the timetable keeps its times, stations and groomers. Cancelled pets aren't counted, and have their own section:
+
+    Scheduled 5 of 6 appointments.
+
+    == Cancelled ==
+
+    Ziggy, 09:00-11:00, CONTAGIOUS (ringworm)
+
+    Luna, 10:00-11:00
+
+NAME is a pet's whole name, in any case or spacing, so `rex` cancels `Rex` and not `Rex Smith`. A name that no pet has refuses the run. A pet that was left off may be cancelled too, and `Check the appointments` still covers the whole file.
+
+**A pet that was left off is booked if it now fits** around the others. If it still doesn't, it keeps its reason, unless that no longer holds. Put each new `--cancel` after the earlier ones, so that a pet that they let in keeps its place too.
+
 ## The search
 Pets are booked in order of arrival. If some don't fit, the program tries up to 50,000 rearrangements to get more in, or as many as `--tries N` says. The same files and options always give the same timetable. An overbooked day of 80 pets takes about 2 seconds, and one of 1,000 about 40. It's slower when pets stay long and there are many kennels: 80 that all stay until closing, with 90 kennels, take about 30 seconds. A staff file adds about half as much again, so that 80 pets and 8 groomers take about 4 seconds.
 
 It may miss the best timetable, often by a pet or two on a tight day of 30. A reason tells why a pet doesn't fit around the one that's printed, and not that no other would have had room.
 
 ## How sure it is
-The proofs start from the salon, the appointments and any shifts as they were read, with each `avoids` cell already cut into entries, each name and kind into words, and each species put in the singular. They hold for every such day and any `--tries`.
+The proofs start from the salon, the appointments and any shifts as they were read, with each `avoids` cell already cut into entries, each name and kind into words, and each species put in the singular. They hold for every such day and any `--tries` or cancellations.
 
 **Proved of the timetable:**
 - No station ever holds two pets.
@@ -101,23 +120,26 @@ The proofs start from the salon, the appointments and any shifts as they were re
 - With a staff file, each bath and table stage has one groomer who may do it, is on a shift that allows it in every minute, and has no other pet then. No other stay has a groomer. Which names count as the same groomer is only tested.
 - No groomer touches another pet in the sanitation time after a contagious one.
 - No pet is left off if there's any way to fit it around the others' stays and groomers.
+- Just the pets that were picked are cancelled, and they hold no station or groomer. Picking a pet by its name is only tested.
+- Every other pet that's on the timetable with no `--cancel` keeps exactly its times, stations and groomers. That one more `--cancel` doesn't move a pet that an earlier one let in is only tested.
 - The search always ends, with a timetable that keeps those rules. The rules for stations, rooms, sanitation, work and groomers are still checked on every run, by a check that's proved to refuse just the timetables that break them.
 
 **Proved of the reasons, before they're put into words:**
-- A pet that's left off has at least one reason, and each is true.
+- A pet that's left off has at least one reason, and each is true of the timetable after any cancellations. That a reason which still holds is kept is only tested.
 - Each listed place or groomer really is closed to the pet for all of the time given, by the pets that are named. Clearing all the lines would let it in, and clearing all but one wouldn't.
 - A suggested pickup would work, and no nearer one would. There's a suggestion whenever some pickup that day would work.
 
 **Proved of the report:**
 - No pet's entry is dropped from it, and nor is any reason of a pet that's left off. What an entry says is only tested.
+- Each cancelled pet's heading is in the `Cancelled` section.
 - The stays that are gathered for the stations and the groomers are just those of the pets, in order of time. Printing them is only tested.
-- Unless writing fails, the whole report is printed, and the exit code is 0 just when everyone is scheduled.
-- Neither the search nor the making of the report can crash, unless memory or the stack runs out.
+- Unless writing fails, the whole report is printed, and the exit code is 0 just when everyone is scheduled or cancelled.
+- The search, cancelling and the making of the report can't crash, unless memory or the stack runs out.
 
 The proofs trust Stet's own libraries. They don't say that the timetable has the most pets possible.
 
 **Only tested:**
 - Reading the files: that every row, station and shift is read, which groomer a pet asks for, how an `avoids` cell is cut into entries, how names and kinds are split into words, which kinds are accepted, and the ways of writing a time. Generated files and spellings are compared with what they should give.
-- The wording and layout of the report, including the SANITIZE, KEEP EMPTY, WASH UP and KEEP FREE lines, which section a pet is in, which true reason is given to a pet that wouldn't fit even alone, and that a room's line names everyone who closes it. The printed reasons, stations and groomers are read back and compared with a minute-by-minute model. A script checks the rules again on what's printed for days of 80 and 1,000 pets, with and without staff.
+- The wording and layout of the report, including the SANITIZE, KEEP EMPTY, WASH UP and KEEP FREE lines, the counts in the first line, which section a scheduled or left-off pet is in, which true reason is given to a pet that wouldn't fit even alone, and that a room's line names everyone who closes it. The printed reasons, stations and groomers are read back and compared with a minute-by-minute model. A script checks the rules again on what's printed for days of 80 and 1,000 pets, with and without staff, and after cancellations.
 - The slips that are pointed out above the timetable.
 - The search's preferences, such as first come, first served and the first free groomer, and that it finds room for everyone on 300 small days that are known to have it, and on 300 more with staff.
