@@ -109,30 +109,30 @@ Pets are booked in order of arrival. If some don't fit, the program tries up to 
 It may miss the best timetable, often by a pet or two on a tight day of 30. A reason tells why a pet doesn't fit around the one that's printed, and not that no other would have had room.
 
 ## How sure it is
-The proofs start from the salon, the appointments and any shifts as they were read, with each `avoids` cell already cut into entries, each name and kind into words, and each species put in the singular. They hold for every such day and any `--tries` or cancellations.
+The proofs hold for every day as it was read, with any `--tries` or cancellations. Reading the files and options, and handing them to the proved code, is only tested. So if a word is lost when an `avoids` cell is cut into entries, no proof keeps those pets apart. [REVIEWS.md](REVIEWS.md) has cases where that happens.
 
 **Proved of the timetable:**
 - No station ever holds two pets.
-- No pet is ever in a room with one that it avoids, even while waiting. That covers the rule for which words match: `all`, each word in the pet's name, or each word among its kinds, singular or plural. A separate proof says that two pets never share a room if one's entry is the other's species, or has only words from its name.
+- No pet is ever in a room with one that it avoids, even while waiting. It avoids another if one of its entries is `all`, is the other's species, has only words from the other's name, or has only words from the other's kind. For a kind, plurals in -s, -es and -ies count too, but `mice` doesn't cover a `mouse`.
 - No timetable is printed unless every pet was read as one of the five species. Finding the species in a kind is only tested.
 - No other pet enters a station in the sanitation time after a contagious pet leaves it.
 - Each scheduled pet gets exactly its booked work, in order, and has a place from arrival to pickup.
 - With a staff file, each bath and table stage has one groomer who may do it, is on a shift that allows it in every minute, and has no other pet then. No other stay has a groomer. Which names count as the same groomer is only tested.
 - No groomer touches another pet in the sanitation time after a contagious one.
 - No pet is left off if there's any way to fit it around the others' stays and groomers.
-- Just the pets that were picked are cancelled, and they hold no station or groomer. Picking a pet by its name is only tested.
-- Every other pet that's on the timetable with no `--cancel` keeps exactly its times, stations and groomers. That one more `--cancel` doesn't move a pet that an earlier one let in is only tested.
+- The pets that you cancel, and no others, are cancelled, and they hold no station or groomer. Finding the pet that a name means is only tested.
+- Every other pet on the original timetable keeps exactly its times, stations and groomers. For a pet that a cancellation let in, that's only tested, and only holds if each new `--cancel` is put last.
 - The search always ends, with a timetable that keeps those rules. The rules for stations, rooms, sanitation, work and groomers are still checked on every run, by a check that's proved to refuse just the timetables that break them.
 
 **Proved of the reasons, before they're put into words:**
-- A pet that's left off has at least one reason, and each is true of the timetable after any cancellations. That a reason which still holds is kept is only tested.
+- A pet that's left off has at least one reason, and each is true of the timetable after any cancellations. Keeping its original reason while that still holds is only tested.
 - Each listed place or groomer really is closed to the pet for all of the time given, by the pets that are named. Clearing all the lines would let it in, and clearing all but one wouldn't.
 - A suggested pickup would work, and no nearer one would. There's a suggestion whenever some pickup that day would work.
 
 **Proved of the report:**
-- No pet's entry is dropped from it, and nor is any reason of a pet that's left off. What an entry says is only tested.
+- No pet's entry is dropped from it, and nor is any reason of a pet that's left off. What an entry says, including its suggested pickup, is only tested.
 - Each cancelled pet's heading is in the `Cancelled` section.
-- The stays that are gathered for the stations and the groomers are just those of the pets, in order of time. Printing them is only tested.
+- `By station` and `By groomer` are made from the same stays as `By pet`, in order of time. Printing their rows is only tested.
 - Unless writing fails, the whole report is printed, and the exit code is 0 just when everyone is scheduled or cancelled.
 - The search, cancelling and the making of the report can't crash, unless memory or the stack runs out.
 
@@ -140,6 +140,6 @@ The proofs trust Stet's own libraries. They don't say that the timetable has the
 
 **Only tested:**
 - Reading the files: that every row, station and shift is read, which groomer a pet asks for, how an `avoids` cell is cut into entries, how names and kinds are split into words, which kinds are accepted, and the ways of writing a time. Generated files and spellings are compared with what they should give.
-- The wording and layout of the report, including the SANITIZE, KEEP EMPTY, WASH UP and KEEP FREE lines, the counts in the first line, which section a scheduled or left-off pet is in, which true reason is given to a pet that wouldn't fit even alone, and that a room's line names everyone who closes it. The printed reasons, stations and groomers are read back and compared with a minute-by-minute model. A script checks the rules again on what's printed for days of 80 and 1,000 pets, with and without staff, and after cancellations.
+- The wording and layout of the report, including the SANITIZE, KEEP EMPTY, WASH UP and KEEP FREE lines, the counts in the first line, that each pet is listed just once, which section a scheduled or left-off pet is in, which true reason is given to a pet that wouldn't fit even alone, and that a room's line names everyone who closes it. The printed reasons, stations and groomers are read back and compared with a minute-by-minute model. A script checks the rules again on what's printed for days of 80 and 1,000 pets, with and without staff, and after cancellations.
 - The slips that are pointed out above the timetable.
 - The search's preferences, such as first come, first served and the first free groomer, and that it finds room for everyone on 300 small days that are known to have it, and on 300 more with staff.
