@@ -1261,3 +1261,122 @@ test "a room's line also names a pet that a cancellation let in" with scenarios 
       .contains("except that:\n  09:20-09:40  Pip can't share Front with Bo, Kit\n\n")
   })
 }
+
+test "a pet that avoids all and Bo has the room to itself" with scenarios {
+  stations = `"tables": ["Table 1", "Table 2"]`
+  day = """
+    pet,kind,arrival,pickup,bath,dry,table,avoids,contagious
+    Milo,cat,09:00,09:30,0,0,30,all and Bo,
+    Rex,dog,09:00,09:30,0,0,30,,
+    Bo,dog,11:00,11:30,0,0,30,,
+    """
+  expected = """
+    Scheduled 2 of 3 appointments.
+
+    == Left off ==
+
+    Rex, 09:00-09:30
+      It would fit, except that:
+      09:00-09:30  Rex can't share Main with Milo
+
+    == By pet ==
+
+    Milo, 09:00-09:30
+      09:00-09:30  table  Table 1 (Main)
+
+    Bo, 11:00-11:30
+      11:00-11:30  table  Table 1 (Main)
+
+    == By station ==
+
+    Table 1 (Main)
+      09:00-09:30  Milo
+      11:00-11:30  Bo
+
+    Table 2 (Main)
+      free all day
+
+    """
+  expect run_unstaffed(stations, day, "") == CommandResult { exit_code: 1, stdout: expected }
+}
+
+test "all means every pet unless it leads on to a word, and the rest is pointed out"
+    with scenarios {
+  rows = [
+    "Milo,black cat,09:00,09:30,0,0,30,all (reactive),",
+    "Rex,dog,09:00,09:30,0,0,30,,",
+    "Luna,black cat,10:00,10:30,0,0,30,ALL - bites,",
+    "Bo,dog,10:00,10:30,0,0,30,,",
+    "Tom,black cat,11:00,11:30,0,0,30,all or Rex,",
+    "Pip,dog,11:00,11:30,0,0,30,,",
+    "Jet,black cat,12:00,12:30,0,0,30,all-black cats,",
+    "Ace,dog,12:00,12:30,0,0,30,,",
+    "Kit,black cat,13:00,13:30,0,0,30,all except Bo,",
+    "Mo,dog,13:00,13:30,0,0,30,,",
+  ]
+  expected = """
+    Scheduled 10 of 10 appointments.
+
+    == Check the appointments ==
+
+    Milo avoids "reactive", which is no pet's name or kind today.
+
+    Luna avoids "bites", which is no pet's name or kind today.
+
+    Kit avoids "except bo", which is no pet's name or kind today.
+
+    == By pet ==
+
+    Milo, 09:00-09:30
+      09:00-09:30  table  Table 1 (Front)
+
+    Rex, 09:00-09:30
+      09:00-09:30  table  Table 3 (Quiet)
+
+    Luna, 10:00-10:30
+      10:00-10:30  table  Table 1 (Front)
+
+    Bo, 10:00-10:30
+      10:00-10:30  table  Table 3 (Quiet)
+
+    Tom, 11:00-11:30
+      11:00-11:30  table  Table 1 (Front)
+
+    Pip, 11:00-11:30
+      11:00-11:30  table  Table 3 (Quiet)
+
+    Jet, 12:00-12:30
+      12:00-12:30  table  Table 1 (Front)
+
+    Ace, 12:00-12:30
+      12:00-12:30  table  Table 2 (Front)
+
+    Kit, 13:00-13:30
+      13:00-13:30  table  Table 1 (Front)
+
+    Mo, 13:00-13:30
+      13:00-13:30  table  Table 2 (Front)
+
+    == By station ==
+
+    Table 1 (Front)
+      09:00-09:30  Milo
+      10:00-10:30  Luna
+      11:00-11:30  Tom
+      12:00-12:30  Jet
+      13:00-13:30  Kit
+
+    Table 2 (Front)
+      12:00-12:30  Ace
+      13:00-13:30  Mo
+
+    Table 3 (Quiet)
+      09:00-09:30  Rex
+      10:00-10:30  Bo
+      11:00-11:30  Pip
+
+    """
+  with_salon(front_and_quiet, rows, () => {
+    expect run_command("salon.json day.csv") == CommandResult { stdout: expected }
+  })
+}
