@@ -16,6 +16,7 @@
 10. No groomer touches another pet within the sanitation time after a contagious one.
 11. A cancelled pet is listed as cancelled, and holds no station or groomer.
 12. When a pet is cancelled, every other pet that was on the timetable keeps exactly its times, stations and groomers.
+13. A pet whose `all` means every pet never shares a room.
 
 ## Other rules
 - The search needn't find the most pets possible.

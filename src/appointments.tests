@@ -172,6 +172,51 @@ test "a pet avoids just those that are listed, however the list is worded" (list
   }
 }
 
+type CellWord = all | also | small | bites | cats | bo | no | other | a | word_and | word_or
+
+table CellGap | text: Str  | leads_on: Bool {
+  space       | " "        | true
+  spaces      | " \u{a0} " | true
+  hyphen      | "-"        | true
+  no_break    | "\u{2011}" | true
+  hyphens     | "--"       | false
+  spaced      | " - "      | false
+  hanging     | "- "       | false
+  dash        | "–"        | false
+  colon       | ": "       | false
+  stop        | "."        | false
+  opening     | " ("       | false
+  closing     | ") "       | false
+  comma       | ", "       | false
+  ampersand   | " & "      | false
+  line_feed   | "\n"       | false
+  old_break   | "\r"       | false
+}
+
+data CellPiece { word: CellWord, is_upper: Bool, gap: CellGap }
+type CellPieces = List<CellPiece> where it.size <= 3
+
+// No word here is Rex's name or kind, so only an `all` that means every pet can keep him away.
+test "all keeps a stranger away, just unless it leads on to a word" (
+  before: CellPieces,
+  after: CellPieces,
+  is_upper: Bool,
+) {
+  pieces = before + [CellPiece { word: :all, is_upper, gap: each(CellGap.all) }] + after
+  var cell = "", means_every_pet = false
+  for index, piece in pieces {
+    word = piece.word.name.trim_prefix("word_")
+    cell += "{if piece.is_upper { word.upper_ascii() } else { copy word }}{piece.gap.text}"
+    leads_on = piece.gap.leads_on
+      and pieces.get(index + 1) is some(next)
+      and next.word is not :word_and | :word_or
+    if piece.word is :all and not leads_on { means_every_pet = true }
+  }
+
+  pets = parse("{heading}Milo,cat,9:00,10:00,1,1,1,\"{cell}\",\nRex,dog,9:00,10:00,1,1,1,,")
+  expect (cell, are_incompatible(pets[0], pets[1])) == (cell, means_every_pet)
+}
+
 test "a dog is a dog, however its kind is worded" {
   kind =
     each("dog", "Dogs", "doges", "large dog", "poodle; dog", "dog (large)", "\"dog (large, old)\"")

@@ -80,16 +80,17 @@ pub spec fn hold_nothing(routes: [Route], cancelled: Set<Size>) -> Bool {
   every pet in cancelled { pet < routes.size and routes[pet].is_empty() }
 }
 
-// Whether the entry is the pet's species, or has only words from its name.
+// Whether the entry is `all` or the pet's species, or has only words from its name.
 pub spec fn plainly_means(entry: Mention, pet: Identity) -> Bool {
-  (every word in entry.words { pet.name.has(word) })
+  (entry.words.size == 1 and entry.words[0] == "all")
+    or (every word in entry.words { pet.name.has(word) })
     or (entry.words.size == 1 and any kind in pet.kinds {
       mentions.is_species(kind)
         and (entry.words[0] == kind or entry.words[0].bytes == kind.bytes + "s")
     })
 }
 
-// Rule 8 of NOTES.md. It's worded apart from the rule for matching, so as not to share its slips.
+// Rules 8 and 13 of NOTES.md, worded apart from the rule for matching so as not to share its slips.
 pub proof fn avoided_pets_are_apart(plan: Timetable, a: Size, b: Size, entry: Mention) {
   require a < plan.routes.size, b < plan.routes.size, a != b
   require plan.day.pets[a].avoids.has(entry), plainly_means(entry, plan.day.pets[b].identity)
