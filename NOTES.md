@@ -40,6 +40,7 @@
 - The lines that are listed for a pet are enough to clear, and each of them matters. Clearing some other set might work too. A line about a room names every incompatible pet that's there in that time, while ours is in the salon.
 - A suggested pickup is the nearest to the promised one, earlier or later. Each is worked out alone, so two suggestions may need the same place.
 - A cell under `avoids` is cut into entries at `,`, `;`, `/`, `&`, `+`, a line break, `and`, `or` and `a`, and at an `all`, `any`, `every`, `other` or `no` that comes before a word. So `no dogs` avoids dogs, and `black and white cats` avoids every black pet too. `animals` or `pets` alone means `all`. Pieces that together spell a pet's whole name are an entry too.
+- An `all` that means every pet is one more entry, so the cell's others are still pointed out, as `reactive` is in `all (reactive)`. The words before it don't matter, even in `not at all`. After it, a tab counts as a space, but a line break doesn't, and a dash isn't a hyphen.
 - An entry is compared with names and kinds word by word, whatever their case, spacing or punctuation. It matches a pet that has each of its words in its name, or else each among its kinds, but not some in one and some in the other. So `cat` also covers a dog named `Cat Stevens`. A kind's words match in any order, and with or without a plural in -s, -es or -ies. So `large dogs` matches `dog (large)` and not `dog`, and `cats` also matches `cat-friendly dog`.
 - A kind's species is found by that same comparison, so `Dogs (toy)` gives one and `bulldog` doesn't. A kind that gives two counts as both.
 - `-`, `n`, `no`, `none` and `false` count as blank under `kind` and `contagious`, and under `avoids` unless that's a pet's whole name. So `None` there doesn't cover `None Smith`, and nor does a lone `a`, `and` or `or` cover a longer name. Any other word under `contagious` means that the pet is.

@@ -55,6 +55,8 @@ The program knows no breeds, so a kind that's just `poodle`, `bulldog` or `puppy
 
 An entry under `avoids` covers every pet whose name has each of the entry's words, in any order. The words must be whole, and plurals don't count for names. So `Rex` covers `Rex`, `Rex Smith` and `Jones, Rex`, but not `Rexy`. A comma starts a new entry, so `Jones, Rex` under `avoids` covers every Jones and every Rex. Leave out the comma, as in `Rex Jones`, to pick just the one.
 
+The word `all`, anywhere in the cell, means every pet, unless the next word follows it after only spaces or only a hyphen, and isn't `and` or `or`. So a pet that avoids `all and Bo`, `all (reactive)`, `all - bites` or `bites all` has a room to itself, while `all dogs` and `all-black cats` cover just those. **The program knows no exceptions:** `all except Bo` keeps no pet away, and is only pointed out.
+
 An entry under `avoids` that matches no other pet is pointed out above the timetable, in case it's a typo. So is a kind that it nearly matches, as `hounds` does `greyhound; dog`.
 
 ## The staff
@@ -109,7 +111,7 @@ Pets are booked in order of arrival. If some don't fit, the program tries up to 
 It may miss the best timetable, often by a pet or two on a tight day of 30. A reason tells why a pet doesn't fit around the one that's printed, and not that no other would have had room.
 
 ## How sure it is
-The proofs hold for every day as it was read, with any `--tries` or cancellations. Reading the files and options, and handing them to the proved code, is only tested. So if a word is lost when an `avoids` cell is cut into entries, no proof keeps those pets apart. [REVIEWS.md](REVIEWS.md) has cases where that happens.
+The proofs hold for every day as it was read, with any `--tries` or cancellations. Reading the files and options, and handing them to the proved code, is only tested. So if a word is lost when an `avoids` cell is cut into entries, no proof keeps those pets apart.
 
 **Proved of the timetable:**
 - No station ever holds two pets.
@@ -139,7 +141,7 @@ The proofs hold for every day as it was read, with any `--tries` or cancellation
 The proofs trust Stet's own libraries. They don't say that the timetable has the most pets possible.
 
 **Only tested:**
-- Reading the files: that every row, station and shift is read, which groomer a pet asks for, how an `avoids` cell is cut into entries, how names and kinds are split into words, which kinds are accepted, and the ways of writing a time. Generated files and spellings are compared with what they should give.
+- Reading the files: that every row, station and shift is read, which groomer a pet asks for, how an `avoids` cell is cut into entries, when its `all` means every pet, how names and kinds are split into words, which kinds are accepted, and the ways of writing a time. Generated files and spellings are compared with what they should give.
 - The wording and layout of the report, including the SANITIZE, KEEP EMPTY, WASH UP and KEEP FREE lines, the counts in the first line, that each pet is listed just once, which section a scheduled or left-off pet is in, which true reason is given to a pet that wouldn't fit even alone, and that a room's line names everyone who closes it. The printed reasons, stations and groomers are read back and compared with a minute-by-minute model. A script checks the rules again on what's printed for days of 80 and 1,000 pets, with and without staff, and after cancellations.
 - The slips that are pointed out above the timetable.
 - The search's preferences, such as first come, first served and the first free groomer, and that it finds room for everyone on 300 small days that are known to have it, and on 300 more with staff.

@@ -1,4 +1,5 @@
 // Reads a cell of `avoids`, such as "all dogs and Smith, Rex", into its entries.
+import unicode
 import ./appointments { says_no }
 import ./mentions { Identity, Mention }
 import ./typed
@@ -61,6 +62,26 @@ fn names_among(pieces: [Piece], pets: [Identity]) -> List<Mention> {
   names
 }
 
+fn is_line_break(c: Char) -> Bool { c is '\n'..='\r' | '\u{85}' | '\u{2028}' | '\u{2029}' }
+fn is_space_or_hyphen(c: Char) -> Bool { c is ' ' | '-' | '\u{2010}' | '\u{2011}' }
+
+// Whether an `all` on this line means every pet. It does unless it leads on to another word, as in
+// "all dogs" or "all-black cats". Pieces can't tell, since they've lost what was between the words.
+fn says_all(line: Str) -> Bool {
+  key = typed.key(line)
+  phrases =
+    unicode.split_where(key, c => mentions.is_between_words(c) and not is_space_or_hyphen(c))
+  for phrase in phrases {
+    // The key has no two spaces in a row, so a longer gap, such as " - ", leaves an empty word.
+    words = unicode.split_where(phrase, c => is_space_or_hyphen(c))
+    for index, word in words {
+      if word == "all" and words.get(index + 1) is none | some("" | "and" | "or") { return true }
+    }
+  }
+
+  false
+}
+
 // It takes all of the day's pets to find a name such as "No", none of whose pieces is an entry.
 pub fn parse(cell: Str, pets: [Identity]) -> List<Mention> {
   pieces = cell.split_in(separators)
@@ -71,6 +92,10 @@ pub fn parse(cell: Str, pets: [Identity]) -> List<Mention> {
     if not piece.is_entry or says_no(piece.mention.text) { continue }
     is_everyone = piece.mention.words is [word] and words_for_all.has(word)
     entries.push(if is_everyone { Mention("all") } else { piece.mention })
+  }
+
+  if unicode.split_where(cell, c => is_line_break(c)).any(line => says_all(line)) {
+    entries.push_unique(Mention("all"))
   }
 
   for name in names_among(pieces, pets) {

@@ -31,7 +31,7 @@ pub fn Identity.gives_species(self) -> Bool {
 
 pub fn Mention.new(text: Str) -> Mention { Mention { text, words: words_of(text) } }
 
-fn is_between_words(c: Char) -> Bool {
+pub fn is_between_words(c: Char) -> Bool {
   not unicode.is_printable(c)
     or c == ' '
     or (unicode.is_punctuation_or_symbol(c) and unicode.category(c) != :other_symbol)
