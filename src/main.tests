@@ -1380,3 +1380,97 @@ test "all means every pet unless it leads on to a word, and the rest is pointed 
     expect run_command("salon.json day.csv") == CommandResult { stdout: expected }
   })
 }
+
+test "a pet is dried straight after its bath, and then waits for its groomer" with scenarios {
+  stations = `"tubs": ["Tub"], "dryers": ["Dryer"], "tables": ["Table"], "kennels": ["Kennel"]`
+  day = """
+    pet,kind,arrival,pickup,bath,dry,table,avoids,contagious
+    Rex,dog,09:00,15:00,20,20,30,,
+    """
+  shifts = """
+    groomer,start,end,does
+    Bea,09:00,10:00,bath
+    Cy,14:00,17:00,table
+    """
+  expected = """
+    Scheduled 1 of 1 appointment.
+
+    == By pet ==
+
+    Rex, 09:00-15:00
+      09:00-09:40  wait   Kennel (Main)
+      09:40-10:00  bath   Tub (Main) with Bea
+      10:00-10:20  dry    Dryer (Main)
+      10:20-14:00  wait   Kennel (Main)
+      14:00-14:30  table  Table (Main) with Cy
+      14:30-15:00  wait   Kennel (Main)
+
+    == By station ==
+
+    Tub (Main)
+      09:40-10:00  Rex
+
+    Dryer (Main)
+      10:00-10:20  Rex
+
+    Table (Main)
+      14:00-14:30  Rex
+
+    Kennel (Main)
+      09:00-09:40  Rex
+      10:20-14:00  Rex
+      14:30-15:00  Rex
+
+    == By groomer ==
+
+    Bea, 09:00-10:00
+      09:40-10:00  Rex, Tub (Main)
+
+    Cy, 14:00-17:00
+      14:00-14:30  Rex, Table (Main)
+
+    """
+  expect run_staffed(stations, day, shifts) == CommandResult { stdout: expected }
+}
+
+test "a pet that gives way at the table is dried before it waits" with scenarios {
+  stations = `"tubs": ["Tub"], "dryers": ["Dryer"], "tables": ["Table"], "kennels": ["Kennel"]`
+  day = """
+    pet,kind,arrival,pickup,bath,dry,table,avoids,contagious
+    Rex,dog,09:10,10:30,10,20,30,,
+    Bo,dog,09:20,10:00,20,0,20,,
+    """
+  expected = """
+    Scheduled 2 of 2 appointments.
+
+    == By pet ==
+
+    Rex, 09:10-10:30
+      09:10-09:20  bath   Tub (Main)
+      09:20-09:40  dry    Dryer (Main)
+      09:40-10:00  wait   Kennel (Main)
+      10:00-10:30  table  Table (Main)
+
+    Bo, 09:20-10:00
+      09:20-09:40  bath   Tub (Main)
+      09:40-10:00  table  Table (Main)
+
+    == By station ==
+
+    Tub (Main)
+      09:10-09:20  Rex
+      09:20-09:40  Bo
+
+    Dryer (Main)
+      09:20-09:40  Rex
+
+    Table (Main)
+      09:40-10:00  Bo
+      10:00-10:30  Rex
+
+    Kennel (Main)
+      09:40-10:00  Rex
+
+    """
+  expect run_unstaffed(stations, day, "") == CommandResult { stdout: expected }
+}
