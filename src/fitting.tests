@@ -68,3 +68,14 @@ test "a route is found just when the model has one, and it keeps the rules" (see
 
   expect Timetable.of(day, routes) is not none
 }
+
+test "by default, a pet gets the times that the model finds best" (seed: u64, has_staff: Bool) {
+  var rng = random.new(seed)
+  day = model.slack_day(edit rng, 8, has_staff)
+  var routes = List.filled(day.pets.size, Route())
+  for index, pet in day.pets {
+    found = route_among(day, routes, index)
+    expect found.map(route => model.work_in(day, route)) == model.best_work(day, routes, pet)
+    if found is some(route) { routes[index] = route }
+  }
+}

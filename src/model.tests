@@ -2,6 +2,7 @@
 // program's rules.
 import random
 import ./appointments { Appointment, Request }
+import ./clock { Span }
 import ./mentions { Identity, Mention }
 import ./salon { Kind, Salon, Station }
 import ./staff { Duty, Groomer, Shift }
@@ -188,4 +189,60 @@ pub fn would_fit(day: Day, routes: [Route], pet: Appointment) -> Bool {
     (station, minute) => may_be_in(day, routes, pet, station, minute),
     (groomer, minute) => may_touch(day, routes, pet, groomer, minute),
   )
+}
+
+fn minutes_of(span: Span) -> List<Int> { List.filled_by(span.end - span.start, i => span.start + i) }
+
+// The stations of this kind that the pet could have for all of `span`, with any groomer it needs.
+fn stations_for(day: Day, routes: [Route], pet: Appointment, kind: Kind, span: Span) -> List<Size> {
+  stations: List<Size> = List.filled_by(day.salon.stations.size, station => station)
+  stations.filter(station => {
+    stay = Stay { station, start: span.start, end: span.end }
+    day.salon.stations[station].kind == kind
+      and minutes_of(span).all(minute => may_be_in(day, routes, pet, station, minute))
+      and not free_groomers(day, routes, pet, stay).is_empty()
+  })
+}
+
+// Every set of times at which a pet that isn't in `routes` could have its stages.
+fn ways_to_work(day: Day, routes: [Route], pet: Appointment) -> List<List<Span>> {
+  kennel_minutes = minutes_of(pet.visit()).filter(start => {
+    not stations_for(day, routes, pet, :kennel, Span { start, end: start + 1 }).is_empty()
+  })
+
+  var ways: List<List<Span>> = [[]]
+  for (kind, minutes) in [(Kind.tub, pet.bath), (Kind.dryer, pet.dry), (Kind.grooming, pet.grooming)] {
+    if minutes == 0 { continue }
+    spans = minutes_of(pet.visit())
+      .map(start => Span { start, end: start + minutes })
+      .filter(span => span.end <= pet.pickup and not stations_for(day, routes, pet, kind, span).is_empty())
+    ways = ways.flat_map(way => {
+      spans.filter(span => span.start >= (way.last()?.end else 0)).map(span => way + [span])
+    })
+  }
+
+  ways.filter(way => minutes_of(pet.visit()).all(minute => {
+    kennel_minutes.has(minute) or way.any(span => span.start <= minute < span.end)
+  }))
+}
+
+// The times that the pet's stages should have. It's finished as early as it can be, then has the
+// fewest minutes between bath and dryer, and then starts latest. That leaves no choice.
+pub fn best_work(day: Day, routes: [Route], pet: Appointment) -> List<Span>? {
+  ways = ways_to_work(day, routes, pet)
+  ways.min_by(way => {
+    wet = if pet.bath > 0 and pet.dry > 0 { way[1].start - way[0].end } else { 0 }
+    (way.last()?.end else 0, wet, -(way.first()?.start else 0))
+  })
+}
+
+pub fn work_in(day: Day, route: [Stay]) -> List<Span> {
+  route.filter(stay => day.salon.stations[stay.station].kind != :kennel).map(stay => stay.span())
+}
+
+// A day on which pets have time to spare, and so a choice of routes.
+pub fn slack_day(edit rng: random.Rng, pet_count: Size, has_staff: Bool) -> Day {
+  var day = small_day_with(edit rng, pet_count, has_staff)
+  for edit pet in day.pets { pet.pickup += rng.below(10) }
+  day
 }
