@@ -33,7 +33,7 @@
 - Cancellations are made in the order given. After each, the pets that are left off are offered the room in order of arrival, with no rearranging. So adding a `--cancel` at the end moves nobody, not even a pet that an earlier one let in.
 - A pet that's still left off keeps the lines that it had with no `--cancel`, if they still hold. Otherwise they're worked out afresh, so they never name a cancelled pet. A suggested pickup is always for the timetable that's printed.
 - The search counts appointments, whatever their length. First come, first served stands unless another timetable gets more pets in, and then an earlier arrival may be the one that's left off.
-- Where there's a choice, a pet is finished early, waits before its bath and not between stages, and keeps its kennel. On a tight day it may wait while it's wet, or be moved between kennels.
+- A pet is finished when its last stage ends. Only the minutes between bath and dryer count as wet, so a pet that's booked for no drying has none. Finishing early comes first, so a pet may still wait wet if that gets it finished sooner.
 - A pet never waits in a tub, in a dryer or on a table, and a stage is never split.
 - A contagious pet may go back to its own kennel before that's sanitized. The kennel shows KEEP EMPTY meanwhile.
 - The salon has no opening hours. A visit is within one day, and sanitation that runs past midnight is shown as in `00:14+1`.

@@ -12,15 +12,17 @@ import ./obstacles { Obstacle, are_in_salon, is_clear, is_station_open }
 import ./salon { Kind, Salon }
 import ./timetable { Day, Route, Stay, is_visit, kind_of }
 
-pub type Timing = earliest | latest
+// `driest` is the latest of the times that leave the pet wet for the fewest minutes.
+pub type Timing = earliest | latest | driest
 
 // Chooses among the routes that fit. Stations and groomers are tried in order from `first_station`
 // and `first_groomer`, wrapping around. `timings` starts with the last stage's. By default a pet is
-// finished as early as it can be, and does its waiting before the bath and not while it's wet.
+// finished as early as it can be, then is wet for as little time as it can be, and then starts
+// as late as it can, so that it waits before its bath.
 pub data Preference {
   first_station: Size = 0,
   first_groomer: Size = 0,
-  timings: [Timing; 3] = [:earliest, :latest, :latest],
+  timings: [Timing; 3] = [:earliest, :driest, :latest],
 }
 
 type Options {
@@ -182,8 +184,26 @@ fn add_end_times(edit ends: MinuteSet, ready: MinuteSet, open: MinuteSet, minute
   }
 }
 
+// Of the times in `window` when drying could end, returns the latest that's soonest after a bath.
+fn driest_end(bath_ends: MinuteSet, dry_ends: MinuteSet, minutes: Minutes, window: Span) -> Int? {
+  var best: Int? = none, least_wet = clock.minutes_per_day
+  for end in window.start..window.end {
+    if not dry_ends.has(end) { continue }
+    start = end - minutes
+    bath_end = bath_ends.last_in(Span { start: 0, end: start + 1 })
+      else panic("the forward pass found a bath for this time")
+    if start - bath_end <= least_wet {
+      best = end
+      least_wet = start - bath_end
+    }
+  }
+
+  best
+}
+
 // Picks the end of stage number `stage`, so that the pet can wait from then until `needed_at`.
-fn Options.pick_end(self, stage: Size, needed_at: Int, timing: Timing) -> Int {
+fn Options.pick_end(self, pet: Appointment, stage: Size, needed_at: Int, timing: Timing) -> Int {
+  proved require @has_progress(pet.arrival, pet.stages())
   proved require stage + 1 < @progress.size and is_ready(@progress[stage + 1], @waiting, needed_at)
   claim @progress[stage + 1].contains(result) and can_wait(@waiting, result, needed_at)
   claim never panics
@@ -194,9 +214,11 @@ fn Options.pick_end(self, stage: Size, needed_at: Int, timing: Timing) -> Int {
   }
 
   ends = @progress[stage + 1]
+  is_drying_after_bath = stage == 1 and pet.bath > 0 and pet.dry > 0
   end = match timing {
     :earliest => ends.first_in(window)
-    :latest => ends.last_in(window)
+    :driest if is_drying_after_bath => driest_end(@progress[stage], ends, pet.dry, window)
+    :driest | :latest => ends.last_in(window)
   }
 
   end else panic("the forward pass reached this time")
@@ -240,7 +262,7 @@ fn Options.pick_work(self, pet: Appointment, preference: Preference) -> List<Sta
       can_wait(@waiting, work[i].end, if i == 0 { pet.pickup } else { work[i - 1].start })
     }
 
-    end = @pick_end(index, needed_at, preference.timings[work.size])
+    end = @pick_end(pet, index, needed_at, preference.timings[work.size])
     prove any able in 0..@openings.size { can_work(@salon, @openings, able, stage, end) }
     start = end - stage.minutes
     station = @stations_in_order(stage.kind, preference)

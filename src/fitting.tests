@@ -58,7 +58,7 @@ test "a route is found just when the model has one, and it keeps the rules" (see
     preference = Preference {
       first_station: rng.below(10),
       first_groomer: rng.below(4),
-      timings: [Timing.all[rng.below(2)], Timing.all[rng.below(2)], Timing.all[rng.below(2)]],
+      timings: [Timing.all[rng.below(3)], Timing.all[rng.below(3)], Timing.all[rng.below(3)]],
     }
 
     found = route_among(day, routes, index, preference)

@@ -191,7 +191,9 @@ pub fn would_fit(day: Day, routes: [Route], pet: Appointment) -> Bool {
   )
 }
 
-fn minutes_of(span: Span) -> List<Int> { List.filled_by(span.end - span.start, i => span.start + i) }
+fn minutes_of(span: Span) -> List<Int> {
+  List.filled_by(span.end - span.start, i => span.start + i)
+}
 
 // The stations of this kind that the pet could have for all of `span`, with any groomer it needs.
 fn stations_for(day: Day, routes: [Route], pet: Appointment, kind: Kind, span: Span) -> List<Size> {
@@ -211,11 +213,17 @@ fn ways_to_work(day: Day, routes: [Route], pet: Appointment) -> List<List<Span>>
   })
 
   var ways: List<List<Span>> = [[]]
-  for (kind, minutes) in [(Kind.tub, pet.bath), (Kind.dryer, pet.dry), (Kind.grooming, pet.grooming)] {
+  for (kind, minutes) in [
+    (Kind.tub, pet.bath),
+    (Kind.dryer, pet.dry),
+    (Kind.grooming, pet.grooming),
+  ] {
     if minutes == 0 { continue }
     spans = minutes_of(pet.visit())
       .map(start => Span { start, end: start + minutes })
-      .filter(span => span.end <= pet.pickup and not stations_for(day, routes, pet, kind, span).is_empty())
+      .filter(
+        span => span.end <= pet.pickup and not stations_for(day, routes, pet, kind, span).is_empty()
+      )
     ways = ways.flat_map(way => {
       spans.filter(span => span.start >= (way.last()?.end else 0)).map(span => way + [span])
     })

@@ -6,7 +6,7 @@
 part proofs/search
 
 import random
-import ./fitting { Preference, Timing }
+import ./fitting { Preference }
 import ./obstacles { Neighbor, Obstacle, are_neighbors, are_obstacles }
 import ./timetable {
   Day, Route, Timetable, get_along, is_full, is_room_for, keeps_rules, would_fit,
@@ -106,7 +106,9 @@ fn Draft.any_preference(self, edit rng: random.Rng) -> Preference {
   claim never panics
 
   var preference = Preference { first_station: rng.below(@day.salon.stations.size) }
-  for edit timing in preference.timings { timing = Timing.all[rng.below(Timing.all.size)] }
+  for edit timing in preference.timings {
+    timing = if rng.below(2) == 0 { :earliest } else { :latest }
+  }
 
   // Nothing is drawn unless there's a choice, so a day with no staff file gets the same tries.
   groomer_count = @day.salon.groomers().size
