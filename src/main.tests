@@ -1474,3 +1474,73 @@ test "a pet that gives way at the table is dried before it waits" with scenarios
     """
   expect run_unstaffed(stations, day, "") == CommandResult { stdout: expected }
 }
+
+test "pets that make way for each other are both finished as early as that allows" with scenarios {
+  stations = `"tubs": ["Tub"], "dryers": ["Dryer"], "tables": ["Table"], "kennels": ["Kennel"]`
+  day = """
+    pet,kind,arrival,pickup,bath,dry,table,avoids,contagious
+    Bo,dog,09:10,10:20,10,0,30,,
+    Rex,dog,09:50,11:00,10,0,10,,
+    """
+  expected = """
+    Scheduled 2 of 2 appointments.
+
+    == By pet ==
+
+    Bo, 09:10-10:20
+      09:10-09:20  wait   Kennel (Main)
+      09:20-09:30  bath   Tub (Main)
+      09:30-10:00  table  Table (Main)
+      10:00-10:20  wait   Kennel (Main)
+
+    Rex, 09:50-11:00
+      09:50-10:00  wait   Kennel (Main)
+      10:00-10:10  bath   Tub (Main)
+      10:10-10:20  table  Table (Main)
+      10:20-11:00  wait   Kennel (Main)
+
+    == By station ==
+
+    Tub (Main)
+      09:20-09:30  Bo
+      10:00-10:10  Rex
+
+    Dryer (Main)
+      free all day
+
+    Table (Main)
+      09:30-10:00  Bo
+      10:10-10:20  Rex
+
+    Kennel (Main)
+      09:10-09:20  Bo
+      09:50-10:00  Rex
+      10:00-10:20  Bo
+      10:20-11:00  Rex
+
+    """
+  expect run_unstaffed(stations, day, "") == CommandResult { stdout: expected }
+}
+
+test "a pet isn't held up or moved for one that has since gone elsewhere" with scenarios {
+  rooms = """
+    \{"sanitation_minutes": 20, "rooms": [
+      \{"name": "Wash", "tubs": ["Tub 1", "Tub 2"], "dryers": ["Dryer 1", "Dryer 2"]},
+      \{"name": "Styling", "tables": ["Table 1", "Table 2"], "kennels": ["Crate 1"]},
+      \{"name": "Back", "kennels": ["Kennel 1", "Kennel 2", "Kennel 3"]},
+      \{"name": "Quiet", "tables": ["Table 3"], "kennels": ["Cubby 1", "Cubby 2"]}
+    ]}
+    """
+  rows = [
+    "Milo,cat,11:15,13:45,20,15,30,dogs,",
+    "Rex,dog,10:30,13:00,20,30,30,,",
+    "Bo,dog,11:00,15:00,30,30,45,,",
+    "Pip,dog,10:30,13:30,25,15,45,,",
+    "Luna,cat,11:15,13:45,20,30,60,dogs,",
+  ]
+  with_salon(rooms, rows, () => {
+    output = run_command("salon.json day.csv").stdout
+    expect output.contains("13:00-13:30  dry    Dryer 1 (Wash)\n  13:30-14:15  table  ")
+    expect output.contains("13:10-13:30  wait   Cubby 1 (Quiet)\n\nBo, ")
+  })
+}
