@@ -17,6 +17,7 @@
 11. A cancelled pet is listed as cancelled, and holds no station or groomer.
 12. When a pet is cancelled, every other pet that was on the timetable keeps exactly its times, stations and groomers.
 13. A pet whose `all` means every pet never shares a room.
+14. With no `--cancel`, no pet could be finished earlier, or as early with less time wet, without moving another.
 
 ## Other rules
 - The search needn't find the most pets possible.

@@ -248,6 +248,31 @@ pub fn work_in(day: Day, route: [Stay]) -> List<Span> {
   route.filter(stay => day.salon.stations[stay.station].kind != :kennel).map(stay => stay.span())
 }
 
+// The fewest stays in kennels that would get the pet through `wait`.
+fn fewest_kennels(day: Day, routes: [Route], pet: Appointment, wait: Span) -> Int? {
+  var fewest = Map.of_pairs([(wait.start, 0)])
+  for start in wait.start..wait.end {
+    so_far = fewest.get(start) else continue
+    for end in start + 1..=wait.end {
+      if stations_for(day, routes, pet, :kennel, Span { start, end }).is_empty() { break }
+      fewest[end] = min(fewest.get(end) else so_far + 1, so_far + 1)
+    }
+  }
+
+  fewest.get(wait.end)
+}
+
+// Whether each of the route's waits has as few changes of kennel as `routes` allow.
+pub fn moves_least(day: Day, routes: [Route], pet: Appointment, route: [Stay]) -> Bool {
+  for wait in route.split_where(stay => day.salon.stations[stay.station].kind != :kennel) {
+    if wait.is_empty() { continue }
+    span = Span { start: wait[0].start, end: wait[wait.size - 1].end }
+    if fewest_kennels(day, routes, pet, span) != wait.size { return false }
+  }
+
+  true
+}
+
 // A day on which pets have time to spare, and so a choice of routes.
 pub fn slack_day(edit rng: random.Rng, pet_count: Size, has_staff: Bool) -> Day {
   var day = small_day_with(edit rng, pet_count, has_staff)

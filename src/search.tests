@@ -66,6 +66,25 @@ test "each stage has the first groomer who's free around the printed timetable" 
   }
 }
 
+// Only a day that the search rearranges can go wrong, so each seed makes several.
+test "each pet has the model's best route around the printed timetable" (
+  seed_of_day: u64,
+  has_staff: Bool,
+) {
+  var rng = random.new(seed_of_day)
+  for _ in 0..5 {
+    day = model.slack_day(edit rng, 8, has_staff)
+    plan = schedule(day, tries: 30)
+    for index, pet in day.pets {
+      var others = copy plan.routes
+      route = replace(edit others[index], Route())
+      if route.is_empty() { continue }
+      expect model.work_in(day, route) == model.best_work(day, others, pet)
+      expect model.moves_least(day, others, pet, route)
+    }
+  }
+}
+
 test "first come, first served stands unless more pets get in" (seed_of_day: u64) {
   var rng = random.new(seed_of_day)
   day = model.small_day_with(edit rng, 8, has_staff: each(false, true))
