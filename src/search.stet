@@ -2,12 +2,15 @@
 //
 // It books the pets in order of arrival. While some are left off, it forces one of them in, rebooks
 // those that it displaced, and keeps the change unless fewer pets are booked. Keeping the ties lets
-// it wander to timetables that no single improvement would reach.
+// it wander to timetables that no single improvement would reach. Last, it moves pets to better
+// routes until none has one.
 part proofs/search
 
 import random
+import ./appointments { Appointment }
 import ./fitting { Preference }
 import ./obstacles { Neighbor, Obstacle, are_neighbors, are_obstacles }
+import ./salon { Salon }
 import ./timetable {
   Day, Route, Timetable, get_along, is_full, is_room_for, keeps_rules, would_fit,
 }
@@ -282,6 +285,44 @@ fn Draft.hand_over(edit self) {
   }
 }
 
+// Orders a pet's routes, best first: by when it's finished, how long it's wet, how late it starts,
+// and how often it's moved.
+fn rank(salon: Salon, pet: Appointment, route: Route) -> (Int, Int, Int, Int) {
+  work = route.filter(stay => salon.stations[stay.station].kind != :kennel)
+  wet = if pet.bath > 0 and pet.dry > 0 { work[1].start - work[0].end } else { 0 }
+  (work.last()?.end else 0, wet, -(work.first()?.start else 0), route.size)
+}
+
+// Moves a booked pet to the best route that's open to it, and returns true, unless its own is as
+// good. Moving it on a tie could go on forever.
+fn Draft.upgrade(edit self, pet: Size) -> Bool {
+  earlier = @unbook(pet)
+  @book(pet, Preference {})
+  is_better =
+    rank(@day.salon, @day.pets[pet], @routes[pet]) < rank(@day.salon, @day.pets[pet], earlier.route)
+  if not is_better { @routes[pet] = earlier.route }
+  is_better
+}
+
+// Returns whether any pet was moved.
+fn Draft.upgrade_each(edit self) -> Bool {
+  var has_moved = false
+  for pet in @day.by_arrival() {
+    if @is_booked(pet) and @upgrade(pet) { has_moved = true }
+  }
+
+  has_moved
+}
+
+// One pet's move can free a better route for another, an earlier groomer, or room for a pet that's
+// left off. So this goes on until nobody moves.
+fn Draft.settle(edit self) {
+  while @upgrade_each() {
+    @hand_over()
+    @fill()
+  }
+}
+
 fn Draft.improve(edit self, tries: Size) {
   claim never panics
 
@@ -313,7 +354,8 @@ pub fn schedule(day: Day, tries: Size = default_tries) -> Timetable {
   searched.fill()
 
   // First come, first served stands unless the search got more pets in.
-  best = if searched.booked_count() > first_come.booked_count() { searched } else { first_come }
+  var best = if searched.booked_count() > first_come.booked_count() { searched } else { first_come }
+  best.settle()
   Timetable.of(day, best.routes) else panic("the search broke one of the salon's rules")
 }
 
