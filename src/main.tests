@@ -1211,6 +1211,10 @@ test "a pet that was left off gets the freed place, and no reason blames a cance
 
     Rex, 09:00-09:30
 
+    == Booked after a cancellation ==
+
+    Bo, 09:10-09:40
+
     == Left off ==
 
     Pip, 09:20-09:50
@@ -1543,4 +1547,99 @@ test "a pet isn't held up or moved for one that has since gone elsewhere" with s
     expect output.contains("13:00-13:30  dry    Dryer 1 (Wash)\n  13:30-14:15  table  ")
     expect output.contains("13:10-13:30  wait   Cubby 1 (Quiet)\n\nBo, ")
   })
+}
+
+test "a pet that a cancellation lets in is listed as newly booked" with scenarios {
+  stations = `"tables": ["Table"]`
+  day = """
+    pet,kind,arrival,pickup,bath,dry,table,avoids,contagious
+    Rex,dog,09:00,09:30,0,0,30,,
+    Bo,dog,09:30,10:00,0,0,30,,
+    Pip,dog,09:00,09:40,0,0,40,,
+    Milo,cat,09:10,09:30,0,0,20,,
+    """
+  expected = """
+    Scheduled 2 of 3 appointments.
+
+    == Cancelled ==
+
+    Rex, 09:00-09:30
+
+    == Booked after a cancellation ==
+
+    Milo, 09:10-09:30
+
+    == Left off ==
+
+    Pip, 09:00-09:40
+      It would fit, except that:
+      09:10-09:30  Table (Main) is taken by Milo
+      09:30-10:00  Table (Main) is taken by Bo
+
+    == By pet ==
+
+    Milo, 09:10-09:30
+      09:10-09:30  table  Table (Main)
+
+    Bo, 09:30-10:00
+      09:30-10:00  table  Table (Main)
+
+    == By station ==
+
+    Table (Main)
+      09:10-09:30  Milo
+      09:30-10:00  Bo
+
+    """
+  expect run_unstaffed(stations, day, "--cancel Rex")
+    == CommandResult { exit_code: 1, stdout: expected }
+}
+
+test "the newly booked are listed by arrival, unless they cancel too" with scenarios {
+  stations = `"tables": ["Table"]`
+  day = """
+    pet,kind,arrival,pickup,bath,dry,table,avoids,contagious
+    Ace,dog,11:10,11:40,0,0,30,,
+    Mo,dog,11:00,11:30,0,0,30,,
+    Rex,dog,09:00,09:30,0,0,30,,
+    Milo,cat,09:10,09:40,0,0,30,,
+    Bo,dog,10:00,10:30,0,0,30,,
+    Pip,dog,10:10,10:40,0,0,30,,
+    """
+  expected = """
+    Scheduled 2 of 2 appointments.
+
+    == Cancelled ==
+
+    Rex, 09:00-09:30
+
+    Bo, 10:00-10:30
+
+    Pip, 10:10-10:40
+
+    Mo, 11:00-11:30
+
+    == Booked after a cancellation ==
+
+    Milo, 09:10-09:40
+
+    Ace, 11:10-11:40
+
+    == By pet ==
+
+    Milo, 09:10-09:40
+      09:10-09:40  table  Table (Main)
+
+    Ace, 11:10-11:40
+      11:10-11:40  table  Table (Main)
+
+    == By station ==
+
+    Table (Main)
+      09:10-09:40  Milo
+      11:10-11:40  Ace
+
+    """
+  expect run_unstaffed(stations, day, "--cancel Mo --cancel Bo --cancel Rex --cancel Pip")
+    == CommandResult { stdout: expected }
 }
