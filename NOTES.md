@@ -1,7 +1,7 @@
 # Notes
 
 ## Open questions about the spec
-- **Should a pet that was left off get the place that a cancellation frees?** We assume so. The ticket for `--cancel` asks for "the rest as it was", but the sheet would then leave off a pet that fits, and blame one that isn't coming, against rules 5 and 6. So it's booked, and nobody else is moved. Nothing on the sheet marks it as new, and its owner may already have been turned away.
+None.
 
 ## Rules that must always hold
 1. No two animals are ever in the same tub, dryer, table or kennel.
@@ -18,6 +18,7 @@
 12. When a pet is cancelled, every other pet that was on the timetable keeps exactly its times, stations and groomers.
 13. A pet whose `all` means every pet never shares a room.
 14. With no `--cancel`, no pet could be finished earlier, or as early with less time wet, without moving another.
+15. Every pet that a cancellation lets in, and that's still coming, is listed as newly booked.
 
 ## Other rules
 - The search needn't find the most pets possible.

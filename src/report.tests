@@ -344,3 +344,27 @@ test "cancelled pets are listed by arrival, and aren't counted" {
     == By station ==
     """)
 }
+
+// The first lines of the entries in a section of the report.
+fn headings_under(printed: Str, title: Str) -> List<Text> {
+  (_, some(rest)) = printed.cut_text("\n== {title} ==\n\n") else return []
+  (body, _) = rest.cut_text("\n== ")
+  body.split_text("\n\n").map(entry => copy entry.lines()[0])
+}
+
+test "the newly booked are just those who go from left off to the timetable" (
+  seed: u64,
+  has_staff: Bool,
+) {
+  var rng = random.new(seed)
+  before = search.schedule(model.small_day_with(edit rng, 10, has_staff), tries: 10)
+  turned_away = headings_under(text(before), "Left off")
+  var cancelled = List<Size>()
+  for _ in 0..5 {
+    printed = text(search.cancel(before, cancelled), before)
+    let_in = headings_under(printed, "By pet").filter(heading => turned_away.has(heading))
+    expect headings_under(printed, "Booked after a cancellation") == let_in
+    expect printed.contains("Booked after") == not let_in.is_empty()
+    cancelled.push(rng.below(before.day.pets.size))
+  }
+}
