@@ -103,7 +103,7 @@ Those pets' rows go, with any sanitation and washing up after them. Every other 
 
 NAME is a pet's whole name, in any case or spacing, so `rex` cancels `Rex` and not `Rex Smith`. A name that no pet has refuses the run. A pet that was left off may be cancelled too, and `Check the appointments` still covers the whole file.
 
-**A pet that was left off is booked if it now fits** around the others. If it still doesn't, it keeps its reason, unless that no longer holds. Put each new `--cancel` after the earlier ones, so that a pet that they let in keeps its place too.
+**A pet that was left off is booked if it now fits** around the others. It's then also listed under `Booked after a cancellation`, so that you can ring its owner back. That section has every pet on the timetable that would be left off with no `--cancel`. If a pet still doesn't fit, it keeps its reason, unless that no longer holds. Put each new `--cancel` after the earlier ones, so that a pet that they let in keeps its place too.
 
 ## The search
 Pets are booked in order of arrival. If some don't fit, the program tries up to 50,000 rearrangements to get more in, or as many as `--tries N` says. The same files and options always give the same timetable. An overbooked day of 80 pets takes about 2 seconds, and one of 1,000 about 40. It's slower when pets stay long and there are many kennels: 80 that all stay until closing, with 90 kennels, take about 30 seconds. A staff file adds about half as much again, so that 80 pets and 8 groomers take about 4 seconds.

@@ -108,14 +108,31 @@ fn left_off_entry(timetable: Timetable, pet: Appointment, before: Timetable? = n
   entry
 }
 
+// A section that has only the pets' headings.
+fn headings_section(title: Str, day: Day, pets: [Size]) -> Text {
+  proved require every pet in pets { pet < day.pets.size }
+  claim every pet in pets { result.contains(pet_heading(day.pets[pet])) }
+
+  headings = pets.map(pet => pet_heading(day.pets[pet]))
+  prove every i in 0..pets.size { headings[i] == pet_heading(day.pets[pets[i]]) }
+  section(title, headings)
+}
+
 fn cancelled_section(timetable: Timetable) -> Text {
   claim every pet in timetable.cancelled { result.contains(pet_heading(timetable.day.pets[pet])) }
 
   pets = timetable.day.by_arrival().filter(pet => timetable.cancelled.has(pet))
   prove every pet in timetable.cancelled { pets.has(pet) }
-  headings = pets.map(pet => pet_heading(timetable.day.pets[pet]))
-  prove every i in 0..pets.size { headings[i] == pet_heading(timetable.day.pets[pets[i]]) }
-  section("Cancelled", headings)
+  headings_section("Cancelled", timetable.day, pets)
+}
+
+fn newly_booked_section(timetable: Timetable, before: Timetable?) -> Text {
+  proved require timetable.follows(before)
+
+  earlier = before else return ""
+  pets = timetable.day.by_arrival()
+    .filter(pet => earlier.is_left_off(pet) and not timetable.routes[pet].is_empty())
+  headings_section("Booked after a cancellation", timetable.day, pets)
 }
 
 data Booking { pet: Size, stay: Stay }
@@ -315,6 +332,7 @@ pub fn text(timetable: Timetable, before: Timetable? = none) -> Text {
     line("Scheduled {booked.size} of {total.with_noun("appointment", "appointments")}."),
     section("Check the appointments", warnings.list(day.pets).map(warning => line(warning))),
     cancelled_section(timetable),
+    newly_booked_section(timetable, before),
     section("Left off", left_off),
     section("By pet", booked),
     section("By station", stations),
@@ -323,11 +341,11 @@ pub fn text(timetable: Timetable, before: Timetable? = none) -> Text {
   whole = parts.join("")
   proof join_includes_each(parts, "")
   prove every entry in left_off { whole.contains(entry) } by {
-    included_twice(whole, parts[3], entry)
+    included_twice(whole, parts[4], entry)
   }
 
   prove every entry in booked { whole.contains(entry) } by {
-    included_twice(whole, parts[4], entry)
+    included_twice(whole, parts[5], entry)
   }
 
   whole

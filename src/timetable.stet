@@ -60,7 +60,7 @@ pub fn Timetable.is_left_off(self, pet: Size) -> Bool {
 
 // Whether `before`, if there is one, is for the same day, and had no room for those left off now.
 pub spec fn Timetable.follows(self, before: Timetable?) -> Bool {
-  every pet in 0..@routes.size {
+  (before is none or before?.day == @day) and every pet in 0..@routes.size {
     if @routes[pet].is_empty() and not @cancelled.has(pet) {
       had_no_room(before, @day, @day.pets[pet])
     }

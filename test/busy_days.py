@@ -163,6 +163,9 @@ def check_cancelling(pets, duties, command, booked_before):
     assert sorted(listed) == sorted(pets)
     for heading, rows in booked_before:
         assert heading.split(",")[0] in names or (heading, rows) in booked, heading
+    had_a_place = {heading for heading, _ in booked_before}
+    let_in = [(heading, []) for heading, _ in booked if heading not in had_a_place]
+    assert sections.get("Booked after a cancellation", []) == let_in
 
     stays = check_visits(pets, booked)
     check_stations(pets, stays, sections["By station"])
