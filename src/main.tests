@@ -1643,3 +1643,55 @@ test "the newly booked are listed by arrival, unless they cancel too" with scena
   expect run_unstaffed(stations, day, "--cancel Mo --cancel Bo --cancel Rex --cancel Pip")
     == CommandResult { stdout: expected }
 }
+
+test "each shift that starts before 06:00 is pointed out, and still taken as written"
+    with scenarios {
+  stations = `"tables": ["Table"]`
+  day = """
+    pet,kind,arrival,pickup,bath,dry,table,avoids,contagious
+    Rex,dog,09:00,09:30,0,0,30,Brunno,
+    """
+  shifts = """
+    groomer,start,end,does
+    Cy,06:00,12:00,bath
+    Bea,05:59,09:00,bath
+    Ann,1:00,5:00 pm,
+    bea,02:00,04:00,bath
+    """
+  expected = """
+    Scheduled 1 of 1 appointment.
+
+    == Check the appointments ==
+
+    Rex avoids "brunno", which is no pet's name or kind today.
+
+    Bea starts at 02:00. If that's pm, say so.
+
+    Bea starts at 05:59. If that's pm, say so.
+
+    Ann starts at 01:00. If that's pm, say so.
+
+    == By pet ==
+
+    Rex, 09:00-09:30
+      09:00-09:30  table  Table (Main) with Ann
+
+    == By station ==
+
+    Table (Main)
+      09:00-09:30  Rex
+
+    == By groomer ==
+
+    Cy, 06:00-12:00
+      free all day
+
+    Bea, 02:00-04:00, 05:59-09:00
+      free all day
+
+    Ann, 01:00-17:00
+      09:00-09:30  Rex, Table (Main)
+
+    """
+  expect run_staffed(stations, day, shifts) == CommandResult { stdout: expected }
+}
