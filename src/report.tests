@@ -368,3 +368,36 @@ test "the newly booked are just those who go from left off to the timetable" (
     cancelled.push(rng.below(before.day.pets.size))
   }
 }
+
+type HalfHours = Int where 0 <= it < 47
+
+// A time that lacks its pm is a valid one, so this is all that can catch it.
+test "just the arrivals and shifts before 06:00 are pointed out, in order" (
+  arrival: HalfHours,
+  shifts: List<(Bool, HalfHours)>,
+) {
+  var rows = List<Text>(), starts = Map<Text, List<Int>>()
+  for (is_ann, half_hours) in shifts {
+    (name, start) = (if is_ann { "Ann" } else { "Bea" }, half_hours * 30 + 29 * (half_hours % 2))
+    if starts.get(name) is some(others) and others.has(start) { continue }
+    starts.get_or_insert(name, []).push(start)
+    rows.push("{name},{clock.format(start)},{clock.format(start + 1)},")
+  }
+
+  var expected = List<Text>()
+  arrives = clock.format(arrival * 30)
+  if arrives < "06:00" {
+    expected.push("Rex arrives at {arrives}. If that's pm, say so.")
+  }
+
+  for name, times in starts {
+    for time in times.sorted().map(start => clock.format(start)) {
+      if time < "06:00" {
+        expected.push("{name} starts at {time}. If that's pm, say so.")
+      }
+    }
+  }
+
+  day = staffed_day(["Rex,dog,{arrives},23:59,,,,,,"], rows.map(row => row[..]))
+  expect headings_under(text(search.schedule(day)), "Check the appointments") == expected
+}
