@@ -64,7 +64,7 @@ Without `--staff FILE`, groomers aren't counted, and every station can be worked
 
     tmp/groom example/salon.json example/day.csv --staff example/staff.csv
 
-The file is a CSV, like [example/staff.csv](example/staff.csv), that's read like the appointments. A row is one shift, so a groomer with a lunch break has two. One groomer's shifts may touch, but not overlap. With no shifts, nobody is working.
+The file is a CSV, like [example/staff.csv](example/staff.csv), that's read like the appointments. A row is one shift, so a groomer with a lunch break has two. One groomer's shifts may touch, but not overlap. With no shifts, nobody is working. A shift that starts before 06:00 is taken as written, but is pointed out under `Check the appointments`, in case pm was meant.
 
 | Column | What it holds |
 |-|-|

@@ -330,7 +330,7 @@ pub fn text(timetable: Timetable, before: Timetable? = none) -> Text {
   total = booked.size + left_off.size
   parts: List<Text> = [
     line("Scheduled {booked.size} of {total.with_noun("appointment", "appointments")}."),
-    section("Check the appointments", warnings.list(day.pets).map(warning => line(warning))),
+    section("Check the appointments", warnings.list(day).map(warning => line(warning))),
     cancelled_section(timetable),
     newly_booked_section(timetable, before),
     section("Left off", left_off),

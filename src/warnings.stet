@@ -1,10 +1,17 @@
-// Entries that are valid, but may be slips that would put incompatible pets together.
+// Entries that are valid, but may be slips that would put incompatible pets together, or that
+// lack a "pm".
 import ./appointments { Appointment }
-import ./clock
+import ./clock { Time }
 import ./mentions { Mention }
+import ./timetable { Day }
 
-// An earlier arrival is probably an afternoon one that lacks its "pm".
-const earliest_likely_arrival = 6 * 60
+// An earlier arrival or shift is probably an afternoon one that lacks its "pm".
+const earliest_likely_time = 6 * 60
+
+fn early_warning(name: Str, verb: Str, time: Time) -> Text? {
+  if time >= earliest_likely_time { return none }
+  "{name} {verb} at {clock.format(time)}. If that's pm, say so."
+}
 
 fn unmatched_warning(pets: [Appointment], index: Size, mention: Mention) -> Text? {
   for other_index, other in pets {
@@ -25,7 +32,8 @@ fn near_miss_warning(mention: Mention, other: Appointment) -> Text? {
   "\"{mention.text}\" doesn't match the kind \"{kind}\". If it should, give that pet both kinds."
 }
 
-pub fn list(pets: [Appointment]) -> List<Text> {
+pub fn list(day: Day) -> List<Text> {
+  pets = day.pets
   var warnings = List<Text>()
   for index, pet in pets {
     for mention in pet.avoids {
@@ -35,8 +43,14 @@ pub fn list(pets: [Appointment]) -> List<Text> {
       }
     }
 
-    if pet.arrival < earliest_likely_arrival {
-      warnings.push("{pet.name} arrives at {clock.format(pet.arrival)}. If that's pm, say so.")
+    if early_warning(pet.name, "arrives", pet.arrival) is some(warning) { warnings.push(warning) }
+  }
+
+  for groomer in day.salon.groomers() {
+    for shift in groomer.shifts {
+      if early_warning(groomer.name, "starts", shift.start) is some(warning) {
+        warnings.push(warning)
+      }
     }
   }
 

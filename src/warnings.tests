@@ -4,7 +4,7 @@ import ./samples { day_of }
 fn warnings_for(pets: [(Str, Str)]) -> List<Text> {
   var rows = List<Text>()
   for (kind, avoids) in pets { rows.push("P{rows.size},{kind},9:00,10:00,,,,{avoids},") }
-  list(day_of(rows.map(row => row[..])).pets)
+  list(day_of(rows.map(row => row[..])))
 }
 
 test "a kind that nearly matches is pointed out once, even if another pet does match" {
@@ -23,6 +23,6 @@ test "an entry that only matches the pet itself is pointed out" {
 }
 
 test "an arrival is pointed out just if it's before 06:00" {
-  expect list(day_of(["Rex,dog,5:59,7:00,,,,,", "Bo,dog,6:00,7:00,,,,,"]).pets)
+  expect list(day_of(["Rex,dog,5:59,7:00,,,,,", "Bo,dog,6:00,7:00,,,,,"]))
     == ["Rex arrives at 05:59. If that's pm, say so."]
 }
