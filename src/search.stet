@@ -273,9 +273,14 @@ fn Draft.hand_over(edit self) {
 
   order = @day.by_arrival()
   for groomer in 0..@day.salon.groomers().size {
+    // Most stages overlap one that the groomer has, which is much quicker to see than to try.
+    taken = @routes.flat_map(route => route.filter(stay => stay.groomer == groomer))
     for pet in order {
       for at in 0..@routes[pet].size {
-        if @routes[pet][at].groomer is some(current) and current > groomer {
+        stay = @routes[pet][at]
+        if stay.groomer is some(current)
+            and current > groomer
+            and not taken.any(other => other.span().overlaps(stay.span())) {
           var route = copy @routes[pet]
           route[at].groomer = groomer
           @try_route(pet, route)
