@@ -186,8 +186,27 @@ fn add_end_times(edit ends: MinuteSet, ready: MinuteSet, open: MinuteSet, minute
 
 // Of the times in `window` when drying could end, returns the latest that's soonest after a bath.
 fn driest_end(bath_ends: MinuteSet, dry_ends: MinuteSet, minutes: Minutes, window: Span) -> Int? {
+  proved require is_within_day(dry_ends)
+  proved require every end: Int {
+    if dry_ends.contains(end) {
+      any bath_end in 0..end - minutes + 1 { bath_ends.contains(bath_end) }
+    }
+  }
+
+  claim if result is some(best) { window.contains(best) and dry_ends.contains(best) }
+  claim every end in window.start..window.end {
+    if dry_ends.contains(end) { result is not none }
+  }
+
+  claim never panics
+
   var best: Int? = none, least_wet = clock.minutes_per_day
   for end in window.start..window.end {
+    invariant if best is none {
+      least_wet == clock.minutes_per_day
+        and every tried in window.start..end { not dry_ends.contains(tried) }
+    }
+
     if not dry_ends.has(end) { continue }
     start = end - minutes
     bath_end = bath_ends.last_in(Span { start: 0, end: start + 1 })

@@ -126,8 +126,21 @@ fn cancelled_section(timetable: Timetable) -> Text {
   headings_section("Cancelled", timetable.day, pets)
 }
 
+spec fn is_newly_booked(timetable: Timetable, before: Timetable?, pet: Int) -> Bool {
+  before is some(earlier)
+    and 0 <= pet < min(earlier.routes.size, timetable.routes.size)
+    and earlier.routes[pet].is_empty()
+    and not earlier.cancelled.has(pet)
+    and not timetable.routes[pet].is_empty()
+}
+
 fn newly_booked_section(timetable: Timetable, before: Timetable?) -> Text {
   proved require timetable.follows(before)
+  claim every pet in 0..timetable.routes.size {
+    if is_newly_booked(timetable, before, pet) {
+      result.contains(pet_heading(timetable.day.pets[pet]))
+    }
+  }
 
   earlier = before else return ""
   pets = timetable.day.by_arrival()
@@ -290,6 +303,8 @@ pub fn text(timetable: Timetable, before: Timetable? = none) -> Text {
     }
   }
 
+  // Rule 15.
+  claim result.contains(newly_booked_section(timetable, before))
   claim never panics except ["deep recursion"]
 
   day = timetable.day

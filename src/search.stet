@@ -12,7 +12,8 @@ import ./fitting { Preference }
 import ./obstacles { Neighbor, Obstacle, are_neighbors, are_obstacles }
 import ./salon { Salon }
 import ./timetable {
-  Day, Route, Timetable, get_along, is_full, is_room_for, keeps_rules, would_fit,
+  Day, Route, Stay, Timetable, finish_of, get_along, is_full, is_room_for, is_visit, keeps_rules,
+  start_of, wet_minutes, work_of, would_fit,
 }
 
 pub const default_tries = 50_000
@@ -269,20 +270,28 @@ fn Draft.try_route(edit self, pet: Size, take route: Route) {
 // Gives each stage to the first groomer who's free for it, who may have become so since its pet was
 // tidied. One round is enough, because a groomer's turn only frees those who come later.
 fn Draft.hand_over(edit self) {
+  claim are_no_worse(@day.salon, old @routes, @routes)
   claim never panics
 
   order = @day.by_arrival()
   for groomer in 0..@day.salon.groomers().size {
+    invariant are_no_worse(@day.salon, old @routes, @routes)
+
     // Most stages overlap one that the groomer has, which is much quicker to see than to try.
     taken = @routes.flat_map(route => route.filter(stay => stay.groomer == groomer))
     for pet in order {
+      invariant are_no_worse(@day.salon, old @routes, @routes)
+
       for at in 0..@routes[pet].size {
+        invariant are_no_worse(@day.salon, old @routes, @routes)
+
         stay = @routes[pet][at]
         if stay.groomer is some(current)
             and current > groomer
             and not taken.any(other => other.span().overlaps(stay.span())) {
           var route = copy @routes[pet]
           route[at].groomer = groomer
+          proof groomers_cost_nothing(@day.salon, @routes[pet], route)
           @try_route(pet, route)
         }
       }
@@ -293,7 +302,15 @@ fn Draft.hand_over(edit self) {
 // Orders a pet's routes, best first: by when it's finished, how long it's wet, how late it starts,
 // and how often it's moved.
 fn rank(salon: Salon, pet: Appointment, route: Route) -> (Int, Int, Int, Int) {
+  proved require is_visit(salon, pet, route)
+  claim result.0 == finish_of(work_of(salon, route))
+  claim result.1 == wet_minutes(salon, work_of(salon, route))
+  claim result.2 == -start_of(work_of(salon, route)) and result.3 == route.size
+  claim never panics
+
+  proof timetable.stays_are_in_order(salon, pet, route)
   work = route.filter(stay => salon.stations[stay.station].kind != :kennel)
+  prove work == work_of(salon, route)
   wet = if pet.bath > 0 and pet.dry > 0 { work[1].start - work[0].end } else { 0 }
   (work.last()?.end else 0, wet, -(work.first()?.start else 0), route.size)
 }
@@ -301,8 +318,22 @@ fn rank(salon: Salon, pet: Appointment, route: Route) -> (Int, Int, Int, Int) {
 // Moves a booked pet to the best route that's open to it, and returns true, unless its own is as
 // good. Moving it on a tie could go on forever.
 fn Draft.upgrade(edit self, pet: Size) -> Bool {
+  proved require pet < @routes.size and @is_booked(pet)
+  claim @routes.size == (old @routes).size
+  claim every other in 0..@routes.size { other == pet or @routes[other] == (old @routes)[other] }
+  claim if result {
+    cost(@day.salon, @routes[pet]) < cost(@day.salon, (old @routes)[pet])
+  } else {
+    @routes == old @routes
+  }
+
+  claim never panics
+
   earlier = @unbook(pet)
+  prove is_room_for(@day, @routes, @day.pets[pet], earlier.route)
   @book(pet, Preference {})
+  proof visit_is_bounded(@day.salon, @day.pets[pet], @routes[pet])
+  proof visit_is_bounded(@day.salon, @day.pets[pet], earlier.route)
   is_better =
     rank(@day.salon, @day.pets[pet], @routes[pet]) < rank(@day.salon, @day.pets[pet], earlier.route)
   if not is_better { @routes[pet] = earlier.route }
@@ -311,9 +342,25 @@ fn Draft.upgrade(edit self, pet: Size) -> Bool {
 
 // Returns whether any pet was moved.
 fn Draft.upgrade_each(edit self) -> Bool {
+  claim if result {
+    total_cost(@day.salon, @routes) < total_cost(@day.salon, old @routes)
+  } else {
+    @routes == old @routes
+  }
+
+  claim never panics
+
   var has_moved = false
   for pet in @day.by_arrival() {
+    invariant if has_moved {
+      total_cost(@day.salon, @routes) < total_cost(@day.salon, old @routes)
+    } else {
+      @routes == old @routes
+    }
+
+    spec before = @routes
     if @is_booked(pet) and @upgrade(pet) { has_moved = true }
+    proof total_follows_each(@day.salon, before, @routes)
   }
 
   has_moved
@@ -322,9 +369,20 @@ fn Draft.upgrade_each(edit self) -> Bool {
 // One pet's move can free a better route for another, an earlier groomer, or room for a pet that's
 // left off. So this goes on until nobody moves.
 fn Draft.settle(edit self) {
-  while @upgrade_each() {
+  proved require is_full(@day, @routes, Set())
+  claim is_full(@day, @routes, Set())
+  claim never panics
+  claim terminates
+
+  loop {
+    invariant is_full(@day, @routes, Set())
+    decreases total_cost(@day.salon, @routes)
+
+    if not @upgrade_each() { return }
+    spec moved = @routes
     @hand_over()
     @fill()
+    proof total_follows_each(@day.salon, moved, @routes)
   }
 }
 

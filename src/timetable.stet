@@ -244,6 +244,21 @@ pub spec fn does_the_work(salon: Salon, pet: Appointment, route: [Stay]) -> Bool
   }
 }
 
+pub spec fn work_of(salon: Salon, route: [Stay]) -> [Stay] {
+  route.filter(stay => kind_of(salon, stay) != :kennel)
+}
+
+pub spec fn start_of(work: [Stay]) -> Int { work.first()?.start else 0 }
+pub spec fn finish_of(work: [Stay]) -> Int { work.last()?.end else 0 }
+
+pub spec fn wet_minutes(salon: Salon, work: [Stay]) -> Int {
+  if work.size >= 2 and kind_of(salon, work[0]) == :tub and kind_of(salon, work[1]) == :dryer {
+    work[1].start - work[0].end
+  } else {
+    0
+  }
+}
+
 // Rule 9: with a staff file, a bath or a table stage has a groomer who may do it in every minute.
 // No other stay has one.
 pub spec fn is_staffed(salon: Salon, pet: Appointment, stay: Stay) -> Bool {
