@@ -2,7 +2,7 @@
 //
 // A pass forward through the stages collects every minute at which each could end. A pass backward
 // from the pickup then picks one of those for each stage, and kennels fill the gaps.
-part proofs/fitting
+part proofs/fitting, proofs/best_times
 
 import ./appointments { Appointment, Stage }
 import ./clock { Minutes, Span, Time }
@@ -10,7 +10,7 @@ import ./crew { Crew }
 import ./minute_set { MinuteSet, is_within_day }
 import ./obstacles { Obstacle, are_in_salon, is_clear, is_station_open }
 import ./salon { Kind, Salon }
-import ./timetable { Day, Route, Stay, is_visit, kind_of }
+import ./timetable { Day, Route, Stay, is_timed_as_well, is_visit, kind_of, work_of }
 
 // `driest` is the latest of the times that leave the pet wet for the fewest minutes.
 pub type Timing = earliest | latest | driest
@@ -23,6 +23,10 @@ pub data Preference {
   first_station: Size = 0,
   first_groomer: Size = 0,
   timings: [Timing; 3] = [:earliest, :driest, :latest],
+}
+
+pub spec fn Preference.has_default_timings(self) -> Bool {
+  @timings[0] == :earliest and @timings[1] == :driest and @timings[2] == :latest
 }
 
 type Options {
@@ -186,14 +190,19 @@ fn add_end_times(edit ends: MinuteSet, ready: MinuteSet, open: MinuteSet, minute
 
 // Of the times in `window` when drying could end, returns the latest that's soonest after a bath.
 fn driest_end(bath_ends: MinuteSet, dry_ends: MinuteSet, minutes: Minutes, window: Span) -> Int? {
-  proved require is_within_day(dry_ends)
+  proved require is_within_day(bath_ends) and is_within_day(dry_ends)
   proved require every end: Int {
     if dry_ends.contains(end) {
       any bath_end in 0..end - minutes + 1 { bath_ends.contains(bath_end) }
     }
   }
 
-  claim if result is some(best) { window.contains(best) and dry_ends.contains(best) }
+  claim if result is some(best) {
+    window.contains(best)
+      and dry_ends.contains(best)
+      and is_driest(bath_ends, dry_ends, minutes, window, best)
+  }
+
   claim every end in window.start..window.end {
     if dry_ends.contains(end) { result is not none }
   }
@@ -201,7 +210,22 @@ fn driest_end(bath_ends: MinuteSet, dry_ends: MinuteSet, minutes: Minutes, windo
   claim never panics
 
   var best: Int? = none, least_wet = clock.minutes_per_day
+  spec var its_bath = 0
   for end in window.start..window.end {
+    invariant if best is some(so_far) {
+      so_far < end
+        and bath_ends.contains(its_bath)
+        and 0 <= least_wet == so_far - minutes - its_bath
+        and none_is_drier(
+          bath_ends,
+          dry_ends,
+          minutes,
+          Span { start: window.start, end },
+          its_bath,
+          so_far,
+        )
+    }
+
     invariant if best is none {
       least_wet == clock.minutes_per_day
         and every tried in window.start..end { not dry_ends.contains(tried) }
@@ -214,6 +238,7 @@ fn driest_end(bath_ends: MinuteSet, dry_ends: MinuteSet, minutes: Minutes, windo
     if start - bath_end <= least_wet {
       best = end
       least_wet = start - bath_end
+      spec its_bath = bath_end
     }
   }
 
@@ -225,6 +250,7 @@ fn Options.pick_end(self, pet: Appointment, stage: Size, needed_at: Int, timing:
   proved require @has_progress(pet.arrival, pet.stages())
   proved require stage + 1 < @progress.size and is_ready(@progress[stage + 1], @waiting, needed_at)
   claim @progress[stage + 1].contains(result) and can_wait(@waiting, result, needed_at)
+  claim @is_pick(pet, stage, needed_at, timing, result)
   claim never panics
 
   window = Span {
@@ -232,6 +258,7 @@ fn Options.pick_end(self, pet: Appointment, stage: Size, needed_at: Int, timing:
     end: needed_at + 1,
   }
 
+  prove is_wait_window(@waiting, window, needed_at)
   ends = @progress[stage + 1]
   is_drying_after_bath = stage == 1 and pet.bath > 0 and pet.dry > 0
   end = match timing {
@@ -269,6 +296,7 @@ fn Options.pick_work(self, pet: Appointment, preference: Preference) -> List<Sta
   proved require @has_progress(pet.arrival, pet.stages())
   proved require is_ready(@progress[@progress.size - 1], @waiting, pet.pickup)
   claim @is_plan(pet, pet.stages(), result)
+  claim @is_picked(pet, preference, result)
   claim never panics
 
   stages = pet.stages()
@@ -279,6 +307,16 @@ fn Options.pick_work(self, pet: Appointment, preference: Preference) -> List<Sta
     invariant every i in 0..work.size { @does_stage(work[i], stages[stages.size - 1 - i]) }
     invariant every i in 0..work.size {
       can_wait(@waiting, work[i].end, if i == 0 { pet.pickup } else { work[i - 1].start })
+    }
+
+    invariant every i in 0..work.size {
+      @is_pick(
+        pet,
+        stages.size - 1 - i,
+        if i == 0 { pet.pickup } else { work[i - 1].start },
+        preference.timings[i],
+        work[i].end,
+      )
     }
 
     end = @pick_end(pet, index, needed_at, preference.timings[work.size])
@@ -308,10 +346,13 @@ fn Options.add_wait(self, edit route: Route, wait: Span, kennels: [Size]) {
     }
   }
 
+  claim work_of(@salon, route) == work_of(@salon, old route)
   claim never panics
 
   var start = wait.start
   while start < wait.end {
+    invariant work_of(@salon, route) == work_of(@salon, old route)
+
     // Some kennel is open now, so the one that lasts longest is.
     prove @waiting.contains(start)
     station = kennels.min_by(kennel => {
@@ -384,6 +425,14 @@ pub fn find_route(
     is_visit(salon, pet, route) and is_clear(salon, in_the_way, route)
   }
 
+  claim if result is some(route) and preference.has_default_timings() {
+    every other: Route {
+      if is_visit(salon, pet, other) and is_clear(salon, in_the_way, other) {
+        is_timed_as_well(salon, work_of(salon, route), work_of(salon, other))
+      }
+    }
+  }
+
   claim never panics
 
   options = Options(salon, pet, in_the_way)
@@ -396,6 +445,7 @@ pub fn find_route(
   for done, stay in work {
     invariant free_from == if done == 0 { pet.arrival } else { work[done - 1].end }
     invariant options.leads_to(pet.arrival, pet.stages(), route, done, free_from)
+    invariant work_of(salon, route) == work[..done]
 
     options.add_wait(edit route, Span { start: free_from, end: stay.start }, kennels)
     route.push(stay)
@@ -404,5 +454,10 @@ pub fn find_route(
 
   options.add_wait(edit route, Span { start: free_from, end: pet.pickup }, kennels)
   proof whole_route(options, pet, in_the_way, pet, route)
+  prove work_of(salon, route) == work
+  proof if preference.has_default_timings() {
+    no_route_is_better(options, pet, in_the_way, preference, work)
+  }
+
   route
 }

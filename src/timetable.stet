@@ -259,6 +259,18 @@ pub spec fn wet_minutes(salon: Salon, work: [Stay]) -> Int {
   }
 }
 
+// Whether `work` is finished earlier than `other`, or as early with less time wet, or else as early
+// and as dry with a start that's no earlier.
+pub spec fn is_timed_as_well(salon: Salon, work: [Stay], other: [Stay]) -> Bool {
+  if finish_of(work) != finish_of(other) {
+    finish_of(work) < finish_of(other)
+  } else if wet_minutes(salon, work) != wet_minutes(salon, other) {
+    wet_minutes(salon, work) < wet_minutes(salon, other)
+  } else {
+    start_of(work) >= start_of(other)
+  }
+}
+
 // Rule 9: with a staff file, a bath or a table stage has a groomer who may do it in every minute.
 // No other stay has one.
 pub spec fn is_staffed(salon: Salon, pet: Appointment, stay: Stay) -> Bool {

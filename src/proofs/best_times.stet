@@ -1,0 +1,177 @@
+// Why the backward pass, with the default timings, picks the best times of any route.
+part of fitting
+
+// Whether no bath and drying leave the pet wet for less than these two do, or for as long but
+// later.
+spec fn none_is_drier(
+  bath_ends: MinuteSet,
+  dry_ends: MinuteSet,
+  minutes: Int,
+  window: Span,
+  bath: Int,
+  dry: Int,
+) -> Bool {
+  every other_dry: Int {
+    every other_bath: Int {
+      if window.contains(other_dry)
+          and dry_ends.contains(other_dry)
+          and bath_ends.contains(other_bath)
+          and other_bath <= other_dry - minutes {
+        dry - bath < other_dry - other_bath
+          or (dry - bath == other_dry - other_bath and other_dry <= dry)
+      }
+    }
+  }
+}
+
+spec fn is_driest(
+  bath_ends: MinuteSet,
+  dry_ends: MinuteSet,
+  minutes: Int,
+  window: Span,
+  dry: Int,
+) -> Bool {
+  any bath: Int {
+    bath_ends.contains(bath)
+      and bath <= dry - minutes
+      and none_is_drier(bath_ends, dry_ends, minutes, window, bath, dry)
+  }
+}
+
+spec fn is_wait_window(waiting: MinuteSet, window: Span, needed_at: Int) -> Bool {
+  every time: Int { window.contains(time) == can_wait(waiting, time, needed_at) }
+}
+
+// Whether `end` is what the timing asks for, of the ends from which the pet can wait until
+// `needed_at`.
+spec fn Options.is_pick(
+  self,
+  pet: Appointment,
+  stage: Int,
+  needed_at: Int,
+  timing: Timing,
+  end: Int,
+) -> Bool {
+  0 <= stage < @progress.size - 1
+    and if timing == :driest and stage == 1 and pet.bath > 0 and pet.dry > 0 {
+      any window: Span {
+        is_wait_window(@waiting, window, needed_at)
+          and is_driest(@progress[1], @progress[2], pet.dry, window, end)
+      }
+    } else {
+      every other: Int {
+        if @progress[stage + 1].contains(other) and can_wait(@waiting, other, needed_at) {
+          if timing == :earliest { end <= other } else { other <= end }
+        }
+      }
+    }
+}
+
+spec fn Options.is_picked(self, pet: Appointment, preference: Preference, work: [Stay]) -> Bool {
+  work.size <= 3 and every i in 0..work.size {
+    @is_pick(
+      pet,
+      i,
+      if i + 1 == work.size { pet.pickup } else { work[i + 1].start },
+      preference.timings[work.size - 1 - i],
+      work[i].end,
+    )
+  }
+}
+
+// Whether `work` does the first few stages, and the pet can wait between them and until `now`.
+spec fn Options.is_part_done(self, stages: [Stage], work: [Stay], now: Int) -> Bool {
+  work.size <= stages.size and work.size < @progress.size and every i in 0..work.size {
+    is_stage(@salon, work[i], stages[i])
+      and @progress[i + 1].contains(work[i].end)
+      and can_wait(@waiting, work[i].end, if i + 1 == work.size { now } else { work[i + 1].start })
+  }
+}
+
+// Each stage of any route ends at a time that the forward pass reached.
+proof fn work_is_reached(
+  options: Options,
+  arrival: Time,
+  stages: [Stage],
+  route: [Stay],
+  done: Int,
+  now: Int,
+) {
+  require options.has_progress(arrival, stages), options.leads_to(arrival, stages, route, done, now)
+  claim work_of(options.salon, route).size == done
+  claim options.is_part_done(stages, work_of(options.salon, route), now)
+  decreases route.size
+
+  if route.last() is some(last) {
+    spec before = route[..route.size - 1]
+    if kind_of(options.salon, last) == :kennel {
+      work_is_reached(options, arrival, stages, before, done, last.start)
+      prove work_of(options.salon, route) == work_of(options.salon, before)
+      prove can_wait(options.waiting, last.start, now)
+    } else {
+      work_is_reached(options, arrival, stages, before, done - 1, last.start)
+      routes_are_reached(options, arrival, stages, before, done - 1, last.start)
+      prove work_of(options.salon, route) == work_of(options.salon, before) + [last]
+      prove can_work(options.salon, options.openings, last.station, stages[done - 1], now)
+      prove options.progress[done].contains(now)
+    }
+  }
+}
+
+proof fn picked_is_best(
+  options: Options,
+  pet: Appointment,
+  preference: Preference,
+  work: [Stay],
+  other: [Stay],
+) {
+  require options.is_plan(pet, pet.stages(), work)
+  require preference.has_default_timings(), options.is_picked(pet, preference, work)
+  require other.size == work.size, options.is_part_done(pet.stages(), other, pet.pickup)
+  claim is_timed_as_well(options.salon, work, other)
+
+  if work.size > 0 {
+    prove work[work.size - 1].end <= other[work.size - 1].end
+    if work[work.size - 1].end == other[work.size - 1].end {
+      prove work[work.size - 1].start == other[work.size - 1].start
+      if work.size == 2 {
+        prove other[0].end <= work[0].end
+      } else if work.size == 3 {
+        prove options.is_pick(pet, 1, work[2].start, :driest, work[1].end)
+        prove options.is_pick(pet, 0, work[1].start, :latest, work[0].end)
+        prove every bath: Int {
+          if options.progress[1].contains(bath) and bath <= work[1].start { bath <= work[0].end }
+        }
+
+        prove options.progress[1].contains(other[0].end) and other[0].end <= other[1].end - pet.dry
+        prove options.progress[2].contains(other[1].end)
+          and can_wait(options.waiting, other[1].end, work[2].start)
+        prove work[1].end - work[0].end <= other[1].end - other[0].end
+        prove if work[1].end - work[0].end == other[1].end - other[0].end {
+          other[1].end <= work[1].end
+        }
+      }
+    }
+  }
+}
+
+proof fn no_route_is_better(
+  options: Options,
+  pet: Appointment,
+  in_the_way: [Obstacle],
+  preference: Preference,
+  work: [Stay],
+) {
+  require options.has_openings(pet, in_the_way), options.has_progress(pet.arrival, pet.stages())
+  require options.is_plan(pet, pet.stages(), work)
+  require preference.has_default_timings(), options.is_picked(pet, preference, work)
+  claim every other: Route {
+    if is_visit(options.salon, pet, other) and is_clear(options.salon, in_the_way, other) {
+      is_timed_as_well(options.salon, work, work_of(options.salon, other))
+    }
+  } by {
+    whole_route(options, pet, in_the_way, pet, other)
+    work_is_reached(options, pet.arrival, pet.stages(), other, work.size, pet.pickup)
+    picked_is_best(options, pet, preference, work, work_of(options.salon, other))
+  }
+}
