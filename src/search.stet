@@ -12,8 +12,8 @@ import ./fitting { Preference }
 import ./obstacles { Neighbor, Obstacle, are_neighbors, are_obstacles }
 import ./salon { Salon }
 import ./timetable {
-  Day, Route, Stay, Timetable, finish_of, get_along, is_full, is_room_for, is_visit, keeps_rules,
-  start_of, wet_minutes, work_of, would_fit,
+  Day, Route, Stay, Timetable, finish_of, get_along, has_best_times, is_best_around, is_full,
+  is_room_for, is_visit, keeps_rules, start_of, wet_minutes, work_of, would_fit,
 }
 
 pub const default_tries = 50_000
@@ -68,9 +68,20 @@ fn Draft.book(edit self, pet: Size, preference: Preference) {
   claim @is_booked(pet)
     == (not (old @routes)[pet].is_empty() or would_fit(@day, old @routes, @day.pets[pet]))
   claim every other in 0..@routes.size { other == pet or @routes[other] == (old @routes)[other] }
+  claim if preference.has_default_timings() {
+    is_best_around(@day, old @routes, @day.pets[pet], @routes[pet])
+  }
+
   claim never panics
 
   in_the_way = @in_the_way_of(pet)
+  prove every route: Route {
+    if is_room_for(@day, @routes, @day.pets[pet], route) {
+      obstacles.is_clear(@day.salon, in_the_way, route)
+    }
+  } by {
+    obstacles.clear_is_safe(@day, @routes, @day.pets[pet], in_the_way, route)
+  }
 
   // There's a route around the obstacles just when there's room in the timetable.
   proof fitting.route_is_room(@day, @routes, @day.pets[pet], in_the_way)
@@ -319,12 +330,12 @@ fn rank(salon: Salon, pet: Appointment, route: Route) -> (Int, Int, Int, Int) {
 // good. Moving it on a tie could go on forever.
 fn Draft.upgrade(edit self, pet: Size) -> Bool {
   proved require pet < @routes.size and @is_booked(pet)
-  claim @routes.size == (old @routes).size
+  claim @routes.size == (old @routes).size and @is_booked(pet)
   claim every other in 0..@routes.size { other == pet or @routes[other] == (old @routes)[other] }
   claim if result {
     cost(@day.salon, @routes[pet]) < cost(@day.salon, (old @routes)[pet])
   } else {
-    @routes == old @routes
+    @routes == old @routes and has_best_times(@day, @routes, pet)
   }
 
   claim never panics
@@ -345,17 +356,18 @@ fn Draft.upgrade_each(edit self) -> Bool {
   claim if result {
     total_cost(@day.salon, @routes) < total_cost(@day.salon, old @routes)
   } else {
-    @routes == old @routes
+    @routes == old @routes and every pet in 0..@routes.size { has_best_times(@day, @routes, pet) }
   }
 
   claim never panics
 
   var has_moved = false
-  for pet in @day.by_arrival() {
+  order = @day.by_arrival()
+  for done, pet in order {
     invariant if has_moved {
       total_cost(@day.salon, @routes) < total_cost(@day.salon, old @routes)
     } else {
-      @routes == old @routes
+      @routes == old @routes and every i in 0..done { has_best_times(@day, old @routes, order[i]) }
     }
 
     spec before = @routes
@@ -371,6 +383,7 @@ fn Draft.upgrade_each(edit self) -> Bool {
 fn Draft.settle(edit self) {
   proved require is_full(@day, @routes, Set())
   claim is_full(@day, @routes, Set())
+  claim every pet in 0..@routes.size { has_best_times(@day, @routes, pet) }
   claim never panics
   claim terminates
 
@@ -402,6 +415,7 @@ fn Draft.booked_count(self) -> Size { @routes.count(route => not route.is_empty(
 pub fn schedule(day: Day, tries: Size = default_tries) -> Timetable {
   claim result.day == day and result.cancelled.is_empty()
   claim is_full(day, result.routes, result.cancelled)
+  claim every pet in 0..result.routes.size { has_best_times(day, result.routes, pet) }
 
   // So the search always passes the check, and there's always a timetable.
   claim never panics

@@ -157,6 +157,21 @@ pub spec fn is_full(day: Day, routes: [Route], cancelled: Set<Size>) -> Bool {
   }
 }
 
+// Rule 14: the pet couldn't have better times without moving another.
+pub spec fn has_best_times(day: Day, routes: [Route], pet: Int) -> Bool {
+  0 <= pet < min(routes.size, day.pets.size)
+    and (routes[pet].is_empty()
+      or is_best_around(day, routes.with_item_at(pet, []), day.pets[pet], routes[pet]))
+}
+
+pub spec fn is_best_around(day: Day, routes: [Route], pet: Appointment, route: [Stay]) -> Bool {
+  every other: Route {
+    if is_room_for(day, routes, pet, other) {
+      is_timed_as_well(day.salon, work_of(day.salon, route), work_of(day.salon, other))
+    }
+  }
+}
+
 // Whether `pet`, which isn't in `routes`, could be added to them on `route`.
 pub spec fn is_room_for(day: Day, routes: [Route], pet: Appointment, route: [Stay]) -> Bool {
   is_visit(day.salon, pet, route) and every index in 0..min(routes.size, day.pets.size) {
