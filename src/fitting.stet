@@ -258,7 +258,6 @@ fn Options.pick_end(self, pet: Appointment, stage: Size, needed_at: Int, timing:
     end: needed_at + 1,
   }
 
-  prove is_wait_window(@waiting, window, needed_at)
   ends = @progress[stage + 1]
   is_drying_after_bath = stage == 1 and pet.bath > 0 and pet.dry > 0
   end = match timing {
@@ -351,8 +350,6 @@ fn Options.add_wait(self, edit route: Route, wait: Span, kennels: [Size]) {
 
   var start = wait.start
   while start < wait.end {
-    invariant work_of(@salon, route) == work_of(@salon, old route)
-
     // Some kennel is open now, so the one that lasts longest is.
     prove @waiting.contains(start)
     station = kennels.min_by(kennel => {

@@ -114,7 +114,6 @@ fn headings_section(title: Str, day: Day, pets: [Size]) -> Text {
   claim every pet in pets { result.contains(pet_heading(day.pets[pet])) }
 
   headings = pets.map(pet => pet_heading(day.pets[pet]))
-  prove every i in 0..pets.size { headings[i] == pet_heading(day.pets[pets[i]]) }
   section(title, headings)
 }
 

@@ -8,6 +8,7 @@ part proofs/search
 
 import random
 import ./appointments { Appointment }
+import ./clock { minutes_per_day }
 import ./fitting { Preference }
 import ./obstacles { Neighbor, Obstacle, are_neighbors, are_obstacles }
 import ./salon { Salon }
@@ -75,13 +76,6 @@ fn Draft.book(edit self, pet: Size, preference: Preference) {
   claim never panics
 
   in_the_way = @in_the_way_of(pet)
-  prove every route: Route {
-    if is_room_for(@day, @routes, @day.pets[pet], route) {
-      obstacles.is_clear(@day.salon, in_the_way, route)
-    }
-  } by {
-    obstacles.clear_is_safe(@day, @routes, @day.pets[pet], in_the_way, route)
-  }
 
   // There's a route around the obstacles just when there's room in the timetable.
   proof fitting.route_is_room(@day, @routes, @day.pets[pet], in_the_way)
@@ -286,16 +280,10 @@ fn Draft.hand_over(edit self) {
 
   order = @day.by_arrival()
   for groomer in 0..@day.salon.groomers().size {
-    invariant are_no_worse(@day.salon, old @routes, @routes)
-
     // Most stages overlap one that the groomer has, which is much quicker to see than to try.
     taken = @routes.flat_map(route => route.filter(stay => stay.groomer == groomer))
     for pet in order {
-      invariant are_no_worse(@day.salon, old @routes, @routes)
-
       for at in 0..@routes[pet].size {
-        invariant are_no_worse(@day.salon, old @routes, @routes)
-
         stay = @routes[pet][at]
         if stay.groomer is some(current)
             and current > groomer
@@ -341,10 +329,8 @@ fn Draft.upgrade(edit self, pet: Size) -> Bool {
   claim never panics
 
   earlier = @unbook(pet)
-  prove is_room_for(@day, @routes, @day.pets[pet], earlier.route)
   @book(pet, Preference {})
   proof visit_is_bounded(@day.salon, @day.pets[pet], @routes[pet])
-  proof visit_is_bounded(@day.salon, @day.pets[pet], earlier.route)
   is_better =
     rank(@day.salon, @day.pets[pet], @routes[pet]) < rank(@day.salon, @day.pets[pet], earlier.route)
   if not is_better { @routes[pet] = earlier.route }
@@ -388,7 +374,6 @@ fn Draft.settle(edit self) {
   claim terminates
 
   loop {
-    invariant is_full(@day, @routes, Set())
     decreases total_cost(@day.salon, @routes)
 
     if not @upgrade_each() { return }

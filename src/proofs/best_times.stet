@@ -106,12 +106,10 @@ proof fn work_is_reached(
     spec before = route[..route.size - 1]
     if kind_of(options.salon, last) == :kennel {
       work_is_reached(options, arrival, stages, before, done, last.start)
-      prove work_of(options.salon, route) == work_of(options.salon, before)
       prove can_wait(options.waiting, last.start, now)
     } else {
       work_is_reached(options, arrival, stages, before, done - 1, last.start)
       routes_are_reached(options, arrival, stages, before, done - 1, last.start)
-      prove work_of(options.salon, route) == work_of(options.salon, before) + [last]
       prove can_work(options.salon, options.openings, last.station, stages[done - 1], now)
       prove options.progress[done].contains(now)
     }
@@ -130,27 +128,10 @@ proof fn picked_is_best(
   require other.size == work.size, options.is_part_done(pet.stages(), other, pet.pickup)
   claim is_timed_as_well(options.salon, work, other)
 
-  if work.size > 0 {
-    prove work[work.size - 1].end <= other[work.size - 1].end
-    if work[work.size - 1].end == other[work.size - 1].end {
-      prove work[work.size - 1].start == other[work.size - 1].start
-      if work.size == 2 {
-        prove other[0].end <= work[0].end
-      } else if work.size == 3 {
-        prove options.is_pick(pet, 1, work[2].start, :driest, work[1].end)
-        prove options.is_pick(pet, 0, work[1].start, :latest, work[0].end)
-        prove every bath: Int {
-          if options.progress[1].contains(bath) and bath <= work[1].start { bath <= work[0].end }
-        }
-
-        prove options.progress[1].contains(other[0].end) and other[0].end <= other[1].end - pet.dry
-        prove options.progress[2].contains(other[1].end)
-          and can_wait(options.waiting, other[1].end, work[2].start)
-        prove work[1].end - work[0].end <= other[1].end - other[0].end
-        prove if work[1].end - work[0].end == other[1].end - other[0].end {
-          other[1].end <= work[1].end
-        }
-      }
+  // The drying was picked for the last bath that could come before it, and that's the bath it got.
+  if work.size == 3 {
+    prove every bath: Int {
+      if options.progress[1].contains(bath) and bath <= work[1].start { bath <= work[0].end }
     }
   }
 }

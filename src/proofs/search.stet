@@ -36,17 +36,17 @@ spec fn cost(salon: Salon, route: [Stay]) -> Int {
   work = work_of(salon, route)
   if not is_bounded(salon, route) { return cost_of_leaving_off }
   finish_of(work) * radix * radix * radix
-    + (1440 + wet_minutes(salon, work)) * radix * radix
-    + (1440 - start_of(work)) * radix
+    + (minutes_per_day + wet_minutes(salon, work)) * radix * radix
+    + (minutes_per_day - start_of(work)) * radix
     + route.size
 }
 
 spec fn is_bounded(salon: Salon, route: [Stay]) -> Bool {
   work = work_of(salon, route)
-  0 < route.size <= 1440
-    and 0 <= finish_of(work) <= 1440
-    and 0 <= start_of(work) <= 1440
-    and -1440 <= wet_minutes(salon, work) <= 1440
+  0 < route.size <= minutes_per_day
+    and 0 <= finish_of(work) <= minutes_per_day
+    and 0 <= start_of(work) <= minutes_per_day
+    and -minutes_per_day <= wet_minutes(salon, work) <= minutes_per_day
 }
 
 proof fn visit_is_bounded(salon: Salon, pet: Appointment, route: [Stay]) {
@@ -55,7 +55,6 @@ proof fn visit_is_bounded(salon: Salon, pet: Appointment, route: [Stay]) {
 
   timetable.stays_are_in_order(salon, pet, route)
   prove every i in 0..route.size { i <= route[i].start }
-  prove every stay in work_of(salon, route) { 0 <= stay.start < stay.end <= 1440 }
 }
 
 spec fn total_cost(salon: Salon, routes: [Route]) -> Int {
@@ -100,6 +99,4 @@ proof fn groomers_cost_nothing(salon: Salon, a: [Stay], b: [Stay]) {
   if a.size > 0 {
     groomers_cost_nothing(salon, a[..a.size - 1], b[..b.size - 1])
   }
-
-  prove differ_only_in_groomers(work_of(salon, a), work_of(salon, b))
 }
