@@ -36,7 +36,7 @@ None.
 - A pet that's still left off keeps the lines that it had with no `--cancel`, if they still hold. Otherwise they're worked out afresh, so they never name a cancelled pet. A suggested pickup is always for the timetable that's printed.
 - The search counts appointments, whatever their length. First come, first served stands unless another timetable gets more pets in, and then an earlier arrival may be the one that's left off.
 - A pet is finished when its last stage ends. Only the minutes between bath and dryer count as wet, so a pet that's booked for no drying has none. Finishing early comes first, so a pet may still wait wet if that gets it finished sooner.
-- Pets are moved to better routes one at a time, in order of arrival, until none has one. Two are never moved together, so a pet may be finished late where both would gain by a swap. A pet that a cancellation lets in gets the best route that's open at that point, and keeps it.
+- Pets are moved to better routes one at a time, in order of arrival, until none has one. Any room that this frees goes to the pets that are left off. Two are never moved together, so a pet may be finished late where both would gain by a swap. A pet that a cancellation lets in gets the best route that's open at that point, and keeps it.
 - A pet never waits in a tub, in a dryer or on a table, and a stage is never split.
 - A contagious pet may go back to its own kennel before that's sanitized. The kennel shows KEEP EMPTY meanwhile.
 - The salon has no opening hours. A visit is within one day, and sanitation that runs past midnight is shown as in `00:14+1`.

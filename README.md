@@ -79,10 +79,10 @@ The pets' rows then end as in `Tub 2 (Wash room) with Bea`, and a last section l
     == By groomer ==
 
     Bea, 08:30-13:00
-      09:05-09:20  Pip, Tub 1 (Wash room)
-      09:20-09:40  Ziggy, Tub 2 (Wash room)
-      09:40-10:00  WASH UP after Ziggy
-      10:00-10:20  Daisy, Tub 2 (Wash room)
+      09:05-09:25  Ziggy, Tub 1 (Wash room)
+      09:25-09:45  WASH UP after Ziggy
+      10:15-10:45  Bruno, Tub 2 (Wash room)
+      11:00-11:20  Teddy, Tub 1 (Wash room)
 
 If the groomer goes back to the contagious pet before that time is up, any gap is `KEEP FREE for Ziggy`. The reasons for leaving a pet off, and the suggested pickups, allow for the groomers.
 
@@ -108,6 +108,8 @@ NAME is a pet's whole name, in any case or spacing, so `rex` cancels `Rex` and n
 ## The search
 Pets are booked in order of arrival. If some don't fit, the program tries up to 50,000 rearrangements to get more in, or as many as `--tries N` says. The same files and options always give the same timetable. An overbooked day of 80 pets takes about 2 seconds, and one of 1,000 about 40. It's slower when pets stay long and there are many kennels: 80 that all stay until closing, with 90 kennels, take about 30 seconds. A staff file adds about half as much again, so that 80 pets and 8 groomers take about 4 seconds.
 
+Getting pets in comes first. Then, around the others' printed stays and groomers, each pet is finished as early as it can be. Of the ways to do that, it gets one with the fewest minutes between bath and dryer, and of those, one whose first stage starts latest, so that it waits before its bath where it can. Within each wait, it changes kennels as few times as the others' stays allow. That's for the sheet with no `--cancel`, since a cancellation moves nobody.
+
 It may miss the best timetable, often by a pet or two on a tight day of 30. A reason tells why a pet doesn't fit around the one that's printed, and not that no other would have had room.
 
 ## How sure it is
@@ -122,6 +124,7 @@ The proofs hold for every day as it was read, with any `--tries` or cancellation
 - With a staff file, each bath and table stage has one groomer who may do it, is on a shift that allows it in every minute, and has no other pet then. No other stay has a groomer. Which names count as the same groomer is only tested.
 - No groomer touches another pet in the sanitation time after a contagious one.
 - No pet is left off if there's any way to fit it around the others' stays and groomers.
+- With no `--cancel`, no pet could be finished earlier without moving another. Nor could it be finished as early with fewer minutes between bath and dryer, or with as few and a later start. That it changes kennels as seldom as it can is only tested.
 - The pets that you cancel, and no others, are cancelled, and they hold no station or groomer. Finding the pet that a name means is only tested.
 - Every other pet on the original timetable keeps exactly its times, stations and groomers. For a pet that a cancellation let in, that's only tested, and only holds if each new `--cancel` is put last.
 - The search always ends, with a timetable that keeps those rules. The rules for stations, rooms, sanitation, work and groomers are still checked on every run, by a check that's proved to refuse just the timetables that break them.
@@ -134,6 +137,7 @@ The proofs hold for every day as it was read, with any `--tries` or cancellation
 **Proved of the report:**
 - No pet's entry is dropped from it, and nor is any reason of a pet that's left off. What an entry says, including its suggested pickup, is only tested.
 - Each cancelled pet's heading is in the `Cancelled` section.
+- Each pet that's on the timetable, and was left off before the cancellations, has its heading in `Booked after a cancellation`. That no other pet does, and that the report is given the right earlier timetable, are only tested.
 - `By station` and `By groomer` are made from the same stays as `By pet`, in order of time. Printing their rows is only tested.
 - Unless writing fails, the whole report is printed, and the exit code is 0 just when everyone is scheduled or cancelled.
 - The search, cancelling and the making of the report can't crash, unless memory or the stack runs out.
@@ -144,4 +148,4 @@ The proofs trust Stet's own libraries. They don't say that the timetable has the
 - Reading the files: that every row, station and shift is read, which groomer a pet asks for, how an `avoids` cell is cut into entries, when its `all` means every pet, how names and kinds are split into words, which kinds are accepted, and the ways of writing a time. Generated files and spellings are compared with what they should give.
 - The wording and layout of the report, including the SANITIZE, KEEP EMPTY, WASH UP and KEEP FREE lines, the counts in the first line, that each pet is listed just once, which section a scheduled or left-off pet is in, which true reason is given to a pet that wouldn't fit even alone, and that a room's line names everyone who closes it. The printed reasons, stations and groomers are read back and compared with a minute-by-minute model. A script checks the rules again on what's printed for days of 80 and 1,000 pets, with and without staff, and after cancellations.
 - The slips that are pointed out above the timetable.
-- The search's preferences, such as first come, first served and the first free groomer, and that it finds room for everyone on 300 small days that are known to have it, and on 300 more with staff.
+- The search's preferences, such as first come, first served, the first free groomer and the fewest changes of kennel, and that it finds room for everyone on 300 small days that are known to have it, and on 300 more with staff.
