@@ -179,9 +179,10 @@ def check_day(pet_count, wings, at_least, *options, groomer_count=0):
         duties = write_staff(groomer_count)
         options += ("--staff", "staff.csv")
     command = [os.environ["PROGRAM"], "salon.json", "day.csv", *options]
-    run = subprocess.run(command, capture_output=True, text=True)
-    assert run.returncode == 1 and not run.stderr, run.stderr
-    assert subprocess.run(command, capture_output=True, text=True).stdout == run.stdout
+    with subprocess.Popen(command, stdout=subprocess.PIPE, text=True) as reprint:
+        run = subprocess.run(command, capture_output=True, text=True)
+        assert run.returncode == 1 and not run.stderr, run.stderr
+        assert reprint.stdout.read() == run.stdout
 
     sections = parse_sections(run.stdout)
     booked, left_off = sections["By pet"], sections["Left off"]
