@@ -302,7 +302,7 @@ pub fn text(timetable: Timetable, before: Timetable? = none) -> Text {
     }
   }
 
-  // Rule 15.
+  // Rule 11.
   claim result.contains(newly_booked_section(timetable, before))
   claim never panics except ["deep recursion"]
 

@@ -431,7 +431,7 @@ pub fn cancel(plan: Timetable, pets: [Size]) -> Timetable {
     result.cancelled.has(pet) == (plan.cancelled.has(pet) or pets.has(pet))
   }
 
-  // Rule 12: nobody else is moved.
+  // Rule 10: nobody else is moved.
   claim every pet in 0..result.routes.size {
     if not pets.has(pet) and not plan.routes[pet].is_empty() {
       result.routes[pet] == plan.routes[pet]

@@ -75,7 +75,7 @@ pub spec fn had_no_room(before: Timetable?, day: Day, pet: Appointment) -> Bool 
   }
 }
 
-// Rule 11: a cancelled pet has no stay, and so no station or groomer.
+// Rule 10: a cancelled pet has no stay, and so no station or groomer.
 pub spec fn hold_nothing(routes: [Route], cancelled: Set<Size>) -> Bool {
   every pet in cancelled { pet < routes.size and routes[pet].is_empty() }
 }
@@ -90,7 +90,7 @@ pub spec fn plainly_means(entry: Mention, pet: Identity) -> Bool {
     })
 }
 
-// Rules 8 and 13 of NOTES.md, worded apart from the rule for matching so as not to share its slips.
+// Rule 2 of NOTES.md, worded apart from the rule for matching so as not to share its slips.
 pub proof fn avoided_pets_are_apart(plan: Timetable, a: Size, b: Size, entry: Mention) {
   require a < plan.routes.size, b < plan.routes.size, a != b
   require plan.day.pets[a].avoids.has(entry), plainly_means(entry, plan.day.pets[b].identity)
@@ -116,7 +116,7 @@ pub proof fn avoided_pets_are_apart(plan: Timetable, a: Size, b: Size, entry: Me
   }
 }
 
-// Rules 9 and 10 of NOTES.md: a groomer is done with one pet, and has washed up if it's contagious,
+// Rules 8 and 9 of NOTES.md: a groomer is done with one pet, and has washed up if it's contagious,
 // before starting on another.
 pub proof fn groomers_take_pets_in_turn(plan: Timetable, a: Size, x: Stay, b: Size, y: Stay) {
   require a < plan.routes.size, b < plan.routes.size, a != b
@@ -128,7 +128,7 @@ pub proof fn groomers_take_pets_in_turn(plan: Timetable, a: Size, x: Stay, b: Si
   prove is_during(y, y.start)
 }
 
-// Rules 1 to 4, 9 and 10 of NOTES.md, as a Timetable claims them, for routes that aren't in one.
+// Rules 1 to 4, 8 and 9 of NOTES.md, as a Timetable claims them, for routes that aren't in one.
 pub spec fn keeps_rules(day: Day, routes: [Route]) -> Bool {
   routes.size == day.pets.size
     and (every pet in 0..routes.size {
@@ -157,7 +157,7 @@ pub spec fn is_full(day: Day, routes: [Route], cancelled: Set<Size>) -> Bool {
   }
 }
 
-// Rule 14: the pet couldn't have better times without moving another.
+// Rule 12: the pet couldn't have better times without moving another.
 pub spec fn has_best_times(day: Day, routes: [Route], pet: Int) -> Bool {
   0 <= pet < min(routes.size, day.pets.size)
     and (routes[pet].is_empty()
@@ -211,7 +211,7 @@ pub spec fn is_during(stay: Stay, minute: Int) -> Bool { stay.start <= minute < 
 
 pub spec fn room_of(salon: Salon, stay: Stay) -> Int? { salon.stations.get(stay.station)?.room }
 
-// Rules 1 to 3 and 10 of NOTES.md, and that a groomer has one pet at a time. They're given minute
+// Rules 1 to 3 and 9 of NOTES.md, and that a groomer has one pet at a time. They're given minute
 // by minute, for `pet` in `stay` and another in `other_stay`.
 pub spec fn does_no_harm(
   salon: Salon,
@@ -286,7 +286,7 @@ pub spec fn is_timed_as_well(salon: Salon, work: [Stay], other: [Stay]) -> Bool 
   }
 }
 
-// Rule 9: with a staff file, a bath or a table stage has a groomer who may do it in every minute.
+// Rule 8: with a staff file, a bath or a table stage has a groomer who may do it in every minute.
 // No other stay has one.
 pub spec fn is_staffed(salon: Salon, pet: Appointment, stay: Stay) -> Bool {
   kind_of(salon, stay) is some(kind)
