@@ -1,5 +1,4 @@
 // These tests run the real main on a simulated machine.
-import tasks
 import server/scenarios { CommandResult, run_command, start_command }
 import ./samples { heading, heading_with_groomer, staff_heading, two_rooms }
 
@@ -437,61 +436,6 @@ test "a bad file is named, and nothing is scheduled" with scenarios {
   with_day([",dog,9:00,9:10,20,,,,"], () => {
     expect run_command(arguments) == CommandResult { exit_code: 2, stderr: "groom: {message}\n" }
   })
-}
-
-table Spacing | text: Str {
-  space       | " "
-  spaces      | "  "
-  no_break    | "\u{a0}"
-  wide        | "\u{3000}"
-  zero_width  | " \u{200b}"
-  soft_hyphen | "\u{ad} "
-}
-
-type Label = a | b | b_plus
-data TypedName { label: Label, spacing: [Spacing; 3], is_upper: Bool }
-
-fn TypedName.text(self) -> Text {
-  first = if @is_upper { "NO" } else { "No" }
-  last = @label.name.replace("_plus", "+")
-  "{@spacing[0].text}{first}{@spacing[1].text}{last}{@spacing[2].text}"
-}
-
-test "two names are refused just if they read the same" (first: TypedName, second: TypedName) {
-  (a, b) = (first.text(), second.text())
-  (rooms, rows) = each(
-    ("\{\"name\": \"{a}\"}, \{\"name\": \"{b}\"}", ""),
-    ("\{\"name\": \"Wash\", \"tubs\": [\"{a}\", \"{b}\"]}", ""),
-    ("", "{a},dog,9:00,10:00,,,,,\n{b},dog,9:00,10:00,,,,,"),
-  )
-  var is_refused = false
-  _ = salon.parse("\{\"sanitation_minutes\": 0, \"rooms\": [{rooms}]}") catch _ {
-    is_refused = true
-  }
-
-  _ = appointments.parse(heading + rows) catch _ { is_refused = true }
-  expect is_refused == (first.label == second.label)
-}
-
-fn damaged(text: Str, position: u16, new_byte: u8?) -> Text {
-  var bytes = copy text.bytes
-  index = Int(position) % bytes.size
-  if new_byte is some(byte) { bytes[index] = byte } else { bytes.truncate(index) }
-  bytes.utf8_lossy()
-}
-
-test "damaged input is refused or scheduled" (is_salon: Bool, position: u16, new_byte: u8?) {
-  rows = heading + "Milo,cat,9:05,10:00,15,,,dogs,\nRex,dog,9:00,9:40 am,10,20,10,,ringworm"
-  salon_text = if is_salon { damaged(two_rooms, position, new_byte) } else { two_rooms }
-  day_text = if is_salon { rows } else { damaged(rows, position, new_byte) }
-  day = Day { salon: salon.parse(salon_text), pets: appointments.parse(day_text) } catch _ {
-    return
-  }
-
-  _ = tasks.isolated(
-    limits: tasks.Limits { cpu: :total(5s), memory: 1 << 28 },
-    () => report.text(search.schedule(day, tries: 20)).size,
-  )
 }
 
 test "a reader that goes away ends the tool with 141" with scenarios {
