@@ -1,13 +1,24 @@
 // These tests run the real main on a simulated machine.
 import server/scenarios { CommandResult, run_command, start_command }
-import ./samples { heading, heading_with_groomer, staff_heading, two_rooms }
+import ./samples { day_file, heading, heading_with_groomer, one_room, staff_heading, two_rooms }
 
-// Runs a test's commands on a machine that has salon.json, and day.csv with these rows.
-fn with_day(rows: [Str], scene: fn()) { with_salon(two_rooms, rows, scene) }
+// Runs the tool on files with these contents. It's given `--staff` just if there's a staff file.
+pub fn run_tool(
+  rooms: Str,
+  day: Str,
+  shifts: Str? = none,
+  options: Str = "",
+  operands: Str = "salon.json day.csv",
+) -> CommandResult {
+  var files: List<(Str, [u8])> = [("salon.json", rooms.bytes), ("day.csv", day.bytes)]
+  var arguments = "{operands} {options}", outcome = CommandResult {}
+  if shifts is some(text) {
+    files.push(("staff.csv", text.bytes))
+    arguments += " --staff staff.csv"
+  }
 
-fn with_salon(rooms: Str, rows: [Str], scene: fn()) {
-  day = heading + rows.join("\n")
-  scenarios.run(main, autostart: false, files: [("salon.json", rooms), ("day.csv", day)], scene)
+  scenarios.run(main, autostart: false, files: files, () => { outcome = run_command(arguments) })
+  outcome
 }
 
 const front_only = """
@@ -63,29 +74,26 @@ test "prints a timetable for each pet and each station" with scenarios {
       09:45-10:00  Milo
 
     """
-  with_day(["Milo,cat,9:05,10:00,15,,,dogs,", "Rex,dog,9:00,9:40,10,20,10,,ringworm"], () => {
-    expect run_command("salon.json day.csv") == CommandResult { stdout: expected }
-  })
+  day = day_file(["Milo,cat,9:05,10:00,15,,,dogs,", "Rex,dog,9:00,9:40,10,20,10,,ringworm"])
+  expect run_tool(two_rooms, day) == CommandResult { stdout: expected }
 }
 
 test "a contagious pet's kennel is kept for it, and sanitized when it has gone" with scenarios {
-  with_day(["Bo,dog,23:00,23:20,20,,,,", "Rex,dog,23:10,23:59,10,,,,fleas"], () => {
-    expect run_command("salon.json day.csv").stdout.contains("""
-      W1 (Wash)
-        23:10-23:20    Rex
-        23:20-23:30    KEEP EMPTY for Rex
-        23:30-23:59    Rex
-        23:59-00:14+1  SANITIZE after Rex
-      """)
-  })
+  day = day_file(["Bo,dog,23:00,23:20,20,,,,", "Rex,dog,23:10,23:59,10,,,,fleas"])
+  expect run_tool(two_rooms, day).stdout.contains("""
+    W1 (Wash)
+      23:10-23:20    Rex
+      23:20-23:30    KEEP EMPTY for Rex
+      23:30-23:59    Rex
+      23:59-00:14+1  SANITIZE after Rex
+    """)
 }
 
 test "exits with 1 if an appointment is left off" with scenarios {
-  with_day(["Rex,dog,9:00,9:10,20,,,,"], () => {
-    outcome = run_command("salon.json day.csv")
-    expect outcome.exit_code == 1
-    expect outcome.stdout.starts_with("Scheduled 0 of 1 appointment.\n\n== Left off ==\n\nRex, ")
-  })
+  day = day_file(["Rex,dog,9:00,9:10,20,,,,"])
+  outcome = run_tool(two_rooms, day)
+  expect outcome.exit_code == 1
+  expect outcome.stdout.starts_with("Scheduled 0 of 1 appointment.\n\n== Left off ==\n\nRex, ")
 }
 
 test "says what got in the way" with scenarios {
@@ -117,20 +125,17 @@ test "says what got in the way" with scenarios {
       "The work takes 40 minutes, but pickup is only 30 after arrival.",
     ),
   )
-  with_day([first, second], () => {
-    expect run_command("salon.json day.csv --tries 50").stdout.contains("  {reason}\n")
-  })
+  day = day_file([first, second])
+  expect run_tool(two_rooms, day, options: "--tries 50").stdout.contains("  {reason}\n")
 }
 
 test "pets that keep a room closed between them are given on one line" with scenarios {
   rows = ["Rex,dog,9:00,9:10,10,,,,", "Bo,dog,9:10,9:20,10,,,,", "Milo,cat,9:05,9:20,,15,,all,"]
-  with_day(rows, () => {
-    expect run_command("salon.json day.csv --tries 0").stdout.contains("""
-      Milo, 09:05-09:20
-        It would fit, except that:
-        09:00-09:20  Milo can't share Wash with Rex, Bo
-      """)
-  })
+  expect run_tool(two_rooms, day_file(rows), options: "--tries 0").stdout.contains("""
+    Milo, 09:05-09:20
+      It would fit, except that:
+      09:00-09:20  Milo can't share Wash with Rex, Bo
+    """)
 }
 
 test "a pet is kept from a kind that's worded differently, beside one that isn't" with scenarios {
@@ -140,27 +145,24 @@ test "a pet is kept from a kind that's worded differently, beside one that isn't
     "Milo,cat,9:10,9:20,,10,,{avoids},",
     "Bo,large dog,12:00,12:20,20,,,,",
   ]
-  with_day(rows.map(row => row[..]), () => {
-    expect run_command("salon.json day.csv --tries 0").stdout
-      .contains("09:00-09:20  Milo can't share Wash with Rex\n")
-  })
+  day = day_file(rows.map(row => row[..]))
+  expect run_tool(two_rooms, day, options: "--tries 0").stdout
+    .contains("09:00-09:20  Milo can't share Wash with Rex\n")
 }
 
 test "a pet is kept from those it avoids, when they're listed in plain words" with scenarios {
   avoids = each("all dogs", "other dogs", "no dogs", "dogs and birds", "birds/dogs", "Bo & Rex")
-  with_day(["Rex,dog,9:00,9:20,20,,,,", "Milo,cat,9:10,9:20,,10,,{avoids},"], () => {
-    expect run_command("salon.json day.csv --tries 0").stdout
-      .contains("09:00-09:20  Milo can't share Wash with Rex\n")
-  })
+  day = day_file(["Rex,dog,9:00,9:20,20,,,,", "Milo,cat,9:10,9:20,,10,,{avoids},"])
+  expect run_tool(two_rooms, day, options: "--tries 0").stdout
+    .contains("09:00-09:20  Milo can't share Wash with Rex\n")
 }
 
 test "a pet is kept from one whose name has a comma in it" with scenarios {
   rows = [`"Smith, Rex",dog,9:00,9:20,20,,,,`, `Milo,cat,9:10,9:20,,10,,"Smith, Rex",`]
-  with_day(rows.map(row => row[..]), () => {
-    output = run_command("salon.json day.csv --tries 0").stdout
-    expect output.contains("09:00-09:20  Milo can't share Wash with Smith, Rex\n")
-    expect not output.contains("Check the appointments")
-  })
+  day = day_file(rows.map(row => row[..]))
+  output = run_tool(two_rooms, day, options: "--tries 0").stdout
+  expect output.contains("09:00-09:20  Milo can't share Wash with Smith, Rex\n")
+  expect not output.contains("Check the appointments")
 }
 
 test "a kind that doesn't give the species refuses the day" with scenarios {
@@ -172,13 +174,11 @@ test "a kind that doesn't give the species refuses the day" with scenarios {
     ("Pip,dog,9:00,9:30,,,30,,\nBruno,bulldog,10:00,10:30,,,30,,", "line 3: Bruno"),
     ("Bo,{each("puppy", "kitten", "?")},9:00,9:30,,,30,,", "line 2: Bo"),
   )
-  with_day([rows], () => {
-    expect run_command("salon.json day.csv") == CommandResult {
-      exit_code: 2,
-      stderr: "groom: day.csv: {mistake} needs a kind that has one of these words: "
-        + "dog, cat, rabbit, bird, exotic\n",
-    }
-  })
+  expect run_tool(two_rooms, day_file([rows])) == CommandResult {
+    exit_code: 2,
+    stderr: "groom: day.csv: {mistake} needs a kind that has one of these words: "
+      + "dog, cat, rabbit, bird, exotic\n",
+  }
 }
 
 test "a poodle that's given as a dog is kept from a cat" with scenarios {
@@ -214,9 +214,7 @@ test "a poodle that's given as a dog is kept from a cat" with scenarios {
       09:00-09:30  Fifi
 
     """
-  with_salon(front_and_quiet, rows, () => {
-    expect run_command("salon.json day.csv") == CommandResult { stdout: expected }
-  })
+  expect run_tool(front_and_quiet, day_file(rows)) == CommandResult { stdout: expected }
 }
 
 test "a species may be plural, in capitals or among other words" with scenarios {
@@ -257,9 +255,7 @@ test "a species may be plural, in capitals or among other words" with scenarios 
       free all day
 
     """
-  with_salon(front_only, rows, () => {
-    expect run_command("salon.json day.csv") == CommandResult { exit_code: 1, stdout: expected }
-  })
+  expect run_tool(front_only, day_file(rows)) == CommandResult { exit_code: 1, stdout: expected }
 }
 
 test "a pet that avoids Rex is kept from every Rex, but not from Rexy" with scenarios {
@@ -304,9 +300,7 @@ test "a pet that avoids Rex is kept from every Rex, but not from Rexy" with scen
       10:30-11:00  Rex
 
     """
-  with_salon(front_and_quiet, rows, () => {
-    expect run_command("salon.json day.csv") == CommandResult { stdout: expected }
-  })
+  expect run_tool(front_and_quiet, day_file(rows)) == CommandResult { stdout: expected }
 }
 
 test "a name's words pick it out in any order" with scenarios {
@@ -346,9 +340,7 @@ test "a name's words pick it out in any order" with scenarios {
       09:00-09:30  Jones, Rex
 
     """
-  with_salon(front_and_quiet, rows, () => {
-    expect run_command("salon.json day.csv") == CommandResult { stdout: expected }
-  })
+  expect run_tool(front_and_quiet, day_file(rows)) == CommandResult { stdout: expected }
 }
 
 test "times may have seconds of :00, or be an hour with am or pm" with scenarios {
@@ -382,89 +374,68 @@ test "times may have seconds of :00, or be an hour with am or pm" with scenarios
       free all day
 
     """
-  with_salon(front_only, rows, () => {
-    expect run_command("salon.json day.csv") == CommandResult { stdout: expected }
-  })
+  expect run_tool(front_only, day_file(rows)) == CommandResult { stdout: expected }
 }
 
 test "a time with other seconds refuses the day" with scenarios {
-  with_salon(front_only, ["Pip,dog,9:00:00,9:30:30,,,30,,"], () => {
-    expect run_command("salon.json day.csv") == CommandResult {
-      exit_code: 2,
-      stderr: "groom: day.csv: line 2: pickup must be a time, such as 9:30, 14:00 or 2:00 pm\n",
-    }
-  })
+  day = day_file(["Pip,dog,9:00:00,9:30:30,,,30,,"])
+  expect run_tool(front_only, day) == CommandResult {
+    exit_code: 2,
+    stderr: "groom: day.csv: line 2: pickup must be a time, such as 9:30, 14:00 or 2:00 pm\n",
+  }
 }
 
 test "likely slips are pointed out above the timetable" with scenarios {
-  with_day(["Rex,dog,1:00,2:00,20,,,cats,", "Milo,cat,6:00,7:00,20,,,Rexx; rex,"], () => {
-    outcome = run_command("salon.json day.csv")
-    expect outcome.exit_code == 0
-    expect outcome.stdout.starts_with("""
-      Scheduled 2 of 2 appointments.
+  day = day_file(["Rex,dog,1:00,2:00,20,,,cats,", "Milo,cat,6:00,7:00,20,,,Rexx; rex,"])
+  outcome = run_tool(two_rooms, day)
+  expect outcome.exit_code == 0
+  expect outcome.stdout.starts_with("""
+    Scheduled 2 of 2 appointments.
 
-      == Check the appointments ==
+    == Check the appointments ==
 
-      Rex arrives at 01:00. If that's pm, say so.
+    Rex arrives at 01:00. If that's pm, say so.
 
-      Milo avoids "rexx", which is no pet's name or kind today.
+    Milo avoids "rexx", which is no pet's name or kind today.
 
-      == By pet ==
-      """)
-  })
+    == By pet ==
+    """)
 }
 
 test "a day with no appointments" with scenarios {
-  with_day([], () => {
-    outcome = run_command("salon.json day.csv")
-    expect outcome.exit_code == 0 and outcome.stdout.starts_with("Scheduled 0 of 0 appointments.")
-  })
+  outcome = run_tool(two_rooms, day_file([]))
+  expect outcome.exit_code == 0 and outcome.stdout.starts_with("Scheduled 0 of 0 appointments.")
 }
 
 test "a name can't send commands to the terminal" with scenarios {
-  with_day(["R\u{1b}[2Jex,dog,9:00,9:30,20,,,\u{1b},\u{1b}", "Bo,dog,9:00,9:30,20,,,,"], () => {
-    expect not run_command("salon.json day.csv --tries 50").stdout.contains("\u{1b}")
-  })
+  day = day_file(["R\u{1b}[2Jex,dog,9:00,9:30,20,,,\u{1b},\u{1b}", "Bo,dog,9:00,9:30,20,,,,"])
+  expect not run_tool(two_rooms, day, options: "--tries 50").stdout.contains("\u{1b}")
 }
 
 test "a bad file is named, and nothing is scheduled" with scenarios {
-  (arguments, message) = each(
+  (operands, message) = each(
     ("salon.json x", "x: no such file or folder"),
     ("salon.json day.csv", "day.csv: line 2: the pet has no name"),
     ("day.csv salon.json", "day.csv: line 1: must be JSON, but has a syntax error at byte 0"),
   )
-  with_day([",dog,9:00,9:10,20,,,,"], () => {
-    expect run_command(arguments) == CommandResult { exit_code: 2, stderr: "groom: {message}\n" }
-  })
+  day = day_file([",dog,9:00,9:10,20,,,,"])
+  expect run_tool(two_rooms, day, operands: operands)
+    == CommandResult { exit_code: 2, stderr: "groom: {message}\n" }
 }
 
 test "a reader that goes away ends the tool with 141" with scenarios {
-  with_day([], () => {
+  files = [("salon.json", two_rooms.bytes), ("day.csv", heading.bytes)]
+  scenarios.run(main, autostart: false, files: files, () => {
     process = start_command("salon.json day.csv")
     process.close_output()
     expect process.wait_for_exit(1m) == 141
   })
 }
 
-// Runs the tool on a salon of one room with these stations, and the given files.
-fn run_staffed(
-  stations: Str,
-  day: Str,
-  shifts: Str,
-  options: Str = "--staff staff.csv",
-) -> CommandResult {
-  rooms = "\{\"sanitation_minutes\": 15, \"rooms\": [\{\"name\": \"Main\", {stations}}]}"
-  files = [("salon.json", rooms[..]), ("day.csv", day), ("staff.csv", shifts)]
-  var outcome = CommandResult {}
-  scenarios.run(main, autostart: false, files: files.map(x => (x.0, x.1.bytes)), () => {
-    outcome = run_command("salon.json day.csv {options}")
-  })
-
-  outcome
-}
-
 test "one groomer takes two pets in turn" with scenarios {
-  stations = `"tubs": ["Tub 1"], "dryers": ["Dryer 1"], "tables": ["Table 1", "Table 2"], "kennels": ["Kennel 1"]`
+  rooms = one_room(
+    `"tubs": ["Tub 1"], "dryers": ["Dryer 1"], "tables": ["Table 1", "Table 2"], "kennels": ["Kennel 1"]`
+  )
   day = """
     pet,kind,arrival,pickup,bath,dry,table,avoids,contagious
     Rex,dog,9:00,10:30,20,30,30,,
@@ -518,12 +489,13 @@ test "one groomer takes two pets in turn" with scenarios {
       09:50-10:20  Rex, Table 1 (Main)
 
     """
-  expect run_staffed(stations, day, shifts) == CommandResult { stdout: expected }
+  expect run_tool(rooms, day, shifts) == CommandResult { stdout: expected }
 }
 
 test "a stage keeps to shifts that allow it, and may span two that touch" with scenarios {
-  stations =
+  rooms = one_room(
     `"tubs": ["Tub 1"], "dryers": ["Dryer 1"], "tables": ["Table 1"], "kennels": ["Kennel 1"]`
+  )
   day = """
     pet,kind,arrival,pickup,bath,dry,table,avoids,contagious
     Rex,dog,9:00,11:00,20,10,30,,
@@ -586,11 +558,13 @@ test "a stage keeps to shifts that allow it, and may span two that touch" with s
       free all day
 
     """
-  expect run_staffed(stations, day, shifts) == CommandResult { stdout: expected }
+  expect run_tool(rooms, day, shifts) == CommandResult { stdout: expected }
 }
 
 test "a groomer is kept for a contagious pet, and washes up through a break" with scenarios {
-  stations = `"tubs": ["Tub 1"], "dryers": ["Dryer 1"], "tables": ["Table 1", "Table 2"], "kennels": ["Kennel 1"]`
+  rooms = one_room(
+    `"tubs": ["Tub 1"], "dryers": ["Dryer 1"], "tables": ["Table 1", "Table 2"], "kennels": ["Kennel 1"]`
+  )
   day = """
     pet,kind,arrival,pickup,bath,dry,table,avoids,contagious
     Ziggy,dog,9:00,9:50,20,10,20,,ringworm
@@ -648,11 +622,12 @@ test "a groomer is kept for a contagious pet, and washes up through a break" wit
       10:05-10:15  Bo, Table 1 (Main)
 
     """
-  expect run_staffed(stations, day, shifts) == CommandResult { stdout: expected }
+  expect run_tool(rooms, day, shifts) == CommandResult { stdout: expected }
 }
 
 test "says what the groomer is doing instead" with scenarios {
-  stations = `"dryers": ["Dryer 1"], "tables": ["Table 1", "Table 2"], "kennels": ["Kennel 1"]`
+  rooms =
+    one_room(`"dryers": ["Dryer 1"], "tables": ["Table 1", "Table 2"], "kennels": ["Kennel 1"]`)
   day = """
     pet,kind,arrival,pickup,bath,dry,table,avoids,contagious
     Rex,dog,9:00,9:30,,,30,,
@@ -724,11 +699,11 @@ test "says what the groomer is doing instead" with scenarios {
       13:30-14:00  Daisy, Table 1 (Main)
 
     """
-  expect run_staffed(stations, day, shifts) == CommandResult { exit_code: 1, stdout: expected }
+  expect run_tool(rooms, day, shifts) == CommandResult { exit_code: 1, stdout: expected }
 }
 
 test "a groomer is changed to get another pet in" with scenarios {
-  stations = `"tubs": ["Tub 1"], "tables": ["Table 1"]`
+  rooms = one_room(`"tubs": ["Tub 1"], "tables": ["Table 1"]`)
   day = """
     pet,kind,arrival,pickup,bath,dry,table,avoids,contagious,groomer
     Rex,dog,9:00,9:30,30,,,,,any
@@ -767,11 +742,11 @@ test "a groomer is changed to get another pet in" with scenarios {
       09:00-09:30  Rex, Tub 1 (Main)
 
     """
-  expect run_staffed(stations, day, shifts) == CommandResult { stdout: expected }
+  expect run_tool(rooms, day, shifts) == CommandResult { stdout: expected }
 }
 
 test "says why a pet wouldn't fit even alone" with scenarios {
-  stations = `"tubs": ["Tub 1"], "tables": ["Table 1"], "kennels": ["Kennel 1"]`
+  rooms = one_room(`"tubs": ["Tub 1"], "tables": ["Table 1"], "kennels": ["Kennel 1"]`)
   day = """
     pet,kind,arrival,pickup,bath,dry,table,avoids,contagious,groomer
     Max,dog,8:00,9:00,,,30,,,
@@ -835,11 +810,11 @@ test "says why a pet wouldn't fit even alone" with scenarios {
       11:10-11:30  Rex, Table 1 (Main)
 
     """
-  expect run_staffed(stations, day, shifts) == CommandResult { exit_code: 1, stdout: expected }
+  expect run_tool(rooms, day, shifts) == CommandResult { exit_code: 1, stdout: expected }
 }
 
 test "overlapping shifts refuse the day" with scenarios {
-  stations = `"tables": ["Table 1"]`
+  rooms = one_room(`"tables": ["Table 1"]`)
   day = """
     pet,kind,arrival,pickup,bath,dry,table,avoids,contagious
     Rex,dog,9:00,9:30,,,30,,
@@ -850,14 +825,14 @@ test "overlapping shifts refuse the day" with scenarios {
     Cy,9:00,12:00,
     Ann,11:59,15:00,bath
     """
-  expect run_staffed(stations, day, shifts) == CommandResult {
+  expect run_tool(rooms, day, shifts) == CommandResult {
     exit_code: 2,
     stderr: "groom: staff.csv: line 4: Ann's shifts 09:00-12:00 and 11:59-15:00 overlap\n",
   }
 }
 
 test "without a staff file, the groomer column is ignored" with scenarios {
-  stations = `"tubs": ["Tub 1"], "tables": ["Table 1"]`
+  rooms = one_room(`"tubs": ["Tub 1"], "tables": ["Table 1"]`)
   day = """
     pet,kind,arrival,pickup,bath,dry,table,avoids,contagious,groomer
     Rex,dog,9:00,9:30,30,,,,,Dee
@@ -883,18 +858,18 @@ test "without a staff file, the groomer column is ignored" with scenarios {
       09:00-09:30  Bo
 
     """
-  expect run_staffed(stations, day, shifts: "", options: "") == CommandResult { stdout: expected }
+  expect run_tool(rooms, day) == CommandResult { stdout: expected }
 }
 
 test "with no shifts, nobody is working" with scenarios {
   day = heading + "Rex,dog,9:00,9:10,10,,,,\nBo,dog,9:00,9:10,,10,,,"
-  outcome = run_staffed(`"tubs": ["Tub"], "dryers": ["Dryer"]`, day, staff_heading)
+  outcome = run_tool(one_room(`"tubs": ["Tub"], "dryers": ["Dryer"]`), day, staff_heading)
   expect outcome.exit_code == 1 and outcome.stdout.ends_with("Dryer (Main)\n  09:00-09:10  Bo\n")
   expect outcome.stdout.contains("Rex, 09:00-09:10\n  Nobody who may do its work is on shift ")
 }
 
 test "a missing staff file isn't taken for an empty one" with scenarios {
-  outcome = run_staffed(`"tubs": ["Tub"]`, heading, staff_heading, "--staff rota.csv")
+  outcome = run_tool(one_room(`"tubs": ["Tub"]`), heading, options: "--staff rota.csv")
   expect outcome
     == CommandResult { exit_code: 2, stderr: "groom: rota.csv: no such file or folder\n" }
 }
@@ -903,17 +878,14 @@ test "a groomer's name can't send commands to the terminal" with scenarios {
   day = heading_with_groomer
     + "Rex,dog,9:00,9:10,10,,,,,\nBo,dog,9:00,9:10,,,10,,,\nPip,dog,9:00,9:10,,,10,,,D\u{1b}[2J"
   shifts = staff_heading + "A\u{1b}[2J,9:00,12:00,"
-  outcome = run_staffed(`"tubs": ["Tub"], "tables": ["Table"]`, day, shifts)
+  outcome = run_tool(one_room(`"tubs": ["Tub"], "tables": ["Table"]`), day, shifts)
   expect outcome.stdout.count("[2J") == 4 and not outcome.stdout.has('\u{1b}')
 }
 
-fn run_unstaffed(stations: Str, day: Str, options: Str) -> CommandResult {
-  run_staffed(stations, day, "", options)
-}
-
 test "a pet that was waiting for a cancelled one isn't moved earlier" with scenarios {
-  stations =
+  rooms = one_room(
     `"tubs": ["Tub 1"], "dryers": ["Dryer 1"], "tables": ["Table 1"], "kennels": ["Kennel 1"]`
+  )
   day = """
     pet,kind,arrival,pickup,bath,dry,table,avoids,contagious
     Rex,dog,09:00,10:00,20,10,30,,
@@ -950,11 +922,11 @@ test "a pet that was waiting for a cancelled one isn't moved earlier" with scena
       09:50-10:00  Bo
 
     """
-  expect run_unstaffed(stations, day, "--cancel Rex") == CommandResult { stdout: expected }
+  expect run_tool(rooms, day, options: "--cancel Rex") == CommandResult { stdout: expected }
 }
 
 test "a cancelled pet's sanitation and washing up go with it" with scenarios {
-  stations = `"tubs": ["Tub 1"], "dryers": ["Dryer 1"], "tables": ["Table 1", "Table 2"]`
+  rooms = one_room(`"tubs": ["Tub 1"], "dryers": ["Dryer 1"], "tables": ["Table 1", "Table 2"]`)
   day = """
     pet,kind,arrival,pickup,bath,dry,table,avoids,contagious
     Ziggy,dog,09:00,09:50,20,10,20,,ringworm
@@ -1000,12 +972,12 @@ test "a cancelled pet's sanitation and washing up go with it" with scenarios {
       09:50-10:10  Bo, Table 2 (Main)
 
     """
-  expect run_staffed(stations, day, shifts, "--staff staff.csv --cancel Ziggy")
+  expect run_tool(rooms, day, shifts, options: "--cancel Ziggy")
     == CommandResult { stdout: expected }
 }
 
 test "a pet is cancelled by its whole name, in any case or spacing, and only once" with scenarios {
-  stations = `"tables": ["Table 1"]`
+  rooms = one_room(`"tables": ["Table 1"]`)
   day = """
     pet,kind,arrival,pickup,bath,dry,table,avoids,contagious
     Bo Jones,dog,11:00,11:30,0,0,30,,
@@ -1032,12 +1004,12 @@ test "a pet is cancelled by its whole name, in any case or spacing, and only onc
       10:00-10:30  Rex Smith
 
     """
-  expect run_unstaffed(stations, day, "--cancel 'bo  JONES' --cancel rex --cancel Rex")
+  expect run_tool(rooms, day, options: "--cancel 'bo  JONES' --cancel rex --cancel Rex")
     == CommandResult { stdout: expected }
 }
 
 test "a pet that was left off may be cancelled" with scenarios {
-  stations = `"tables": ["Table 1"]`
+  rooms = one_room(`"tables": ["Table 1"]`)
   day = """
     pet,kind,arrival,pickup,bath,dry,table,avoids,contagious
     Rex,dog,09:00,09:30,0,0,30,,
@@ -1061,11 +1033,11 @@ test "a pet that was left off may be cancelled" with scenarios {
       09:00-09:30  Rex
 
     """
-  expect run_unstaffed(stations, day, "--cancel Bo") == CommandResult { stdout: expected }
+  expect run_tool(rooms, day, options: "--cancel Bo") == CommandResult { stdout: expected }
 }
 
 test "a cancelled pet's slips are still pointed out, and it may still be avoided" with scenarios {
-  stations = `"tables": ["Table 1"]`
+  rooms = one_room(`"tables": ["Table 1"]`)
   day = """
     pet,kind,arrival,pickup,bath,dry,table,avoids,contagious
     Rex,dog,09:00,09:30,0,0,30,Brunno,
@@ -1099,12 +1071,12 @@ test "a cancelled pet's slips are still pointed out, and it may still be avoided
       10:00-10:30  Milo
 
     """
-  expect run_unstaffed(stations, day, "--cancel Rex")
+  expect run_tool(rooms, day, options: "--cancel Rex")
     == CommandResult { exit_code: 1, stdout: expected }
 }
 
 test "the only pet may be cancelled" with scenarios {
-  stations = `"tables": ["Table 1"]`
+  rooms = one_room(`"tables": ["Table 1"]`)
   day = """
     pet,kind,arrival,pickup,bath,dry,table,avoids,contagious
     Rex,dog,09:00,09:30,0,0,30,,
@@ -1122,25 +1094,28 @@ test "the only pet may be cancelled" with scenarios {
       free all day
 
     """
-  expect run_unstaffed(stations, day, "--cancel Rex") == CommandResult { stdout: expected }
+  expect run_tool(rooms, day, options: "--cancel Rex") == CommandResult { stdout: expected }
 }
 
 test "cancelling a name that no pet has refuses the run" with scenarios {
-  stations = `"tables": ["Table 1"]`
+  rooms = one_room(`"tables": ["Table 1"]`)
   day = """
     pet,kind,arrival,pickup,bath,dry,table,avoids,contagious
     Rex Smith,dog,09:00,09:30,0,0,30,,
     Bo,dog,10:00,10:30,0,0,30,,
     """
-  expect run_unstaffed(stations, day, "--cancel Bo --cancel smith")
+  expect run_tool(rooms, day, options: "--cancel Bo --cancel smith")
     == CommandResult { exit_code: 2, stderr: "groom: --cancel: no pet is named \"smith\"\n" }
 }
 
 test "an unknown name can't send commands to the terminal, and a blank one is refused"
     with scenarios {
   name = each("\u{1b}[2J", "")
-  outcome =
-    run_unstaffed(`"tubs": ["Tub"]`, heading + "Rex,dog,9:00,9:10,10,,,,", "--cancel '{name}'")
+  outcome = run_tool(
+    one_room(`"tubs": ["Tub"]`),
+    heading + "Rex,dog,9:00,9:10,10,,,,",
+    options: "--cancel '{name}'",
+  )
   expect outcome.exit_code == 2 and outcome.stdout.is_empty()
   expect outcome.stderr.contains("no pet is named") and not outcome.stderr.has('\u{1b}')
 }
@@ -1176,7 +1151,7 @@ test "a pet that was left off gets the freed place, and no reason blames a cance
       09:10-09:40  Bo
 
     """
-  expect run_unstaffed(`"tables": ["Table"]`, day, "--cancel Rex")
+  expect run_tool(one_room(`"tables": ["Table"]`), day, options: "--cancel Rex")
     == CommandResult { exit_code: 1, stdout: expected }
 }
 
@@ -1188,12 +1163,10 @@ test "a reason that still holds is kept, though clearing Pip would now be enough
     "Pip,dog,9:20,9:30,,,,all,",
     "Ace,dog,9:20,10:00,10,10,,all,",
   ]
-  with_day(rows, () => {
-    for options in ["", "--cancel Rex"] {
-      expect run_command("salon.json day.csv --tries 0 {options}").stdout
-        .contains("except that:\n  09:20-09:40  Ace can't share Front with Bo\n\n")
-    }
-  })
+  for options in ["", "--cancel Rex"] {
+    expect run_tool(two_rooms, day_file(rows), options: "--tries 0 {options}").stdout
+      .contains("except that:\n  09:20-09:40  Ace can't share Front with Bo\n\n")
+  }
 }
 
 test "a room's line also names a pet that a cancellation let in" with scenarios {
@@ -1204,14 +1177,12 @@ test "a room's line also names a pet that a cancellation let in" with scenarios 
     "Ace,dog,9:30,9:40,,,,,",
     "Kit,dog,9:10,9:40,,,10,,",
   ]
-  with_day(rows, () => {
-    expect run_command("salon.json day.csv --tries 0 --cancel Rex").stdout
-      .contains("except that:\n  09:20-09:40  Pip can't share Front with Bo, Kit\n\n")
-  })
+  expect run_tool(two_rooms, day_file(rows), options: "--tries 0 --cancel Rex").stdout
+    .contains("except that:\n  09:20-09:40  Pip can't share Front with Bo, Kit\n\n")
 }
 
 test "a pet that avoids all and Bo has the room to itself" with scenarios {
-  stations = `"tables": ["Table 1", "Table 2"]`
+  rooms = one_room(`"tables": ["Table 1", "Table 2"]`)
   day = """
     pet,kind,arrival,pickup,bath,dry,table,avoids,contagious
     Milo,cat,09:00,09:30,0,0,30,all and Bo,
@@ -1245,7 +1216,7 @@ test "a pet that avoids all and Bo has the room to itself" with scenarios {
       free all day
 
     """
-  expect run_unstaffed(stations, day, "") == CommandResult { exit_code: 1, stdout: expected }
+  expect run_tool(rooms, day) == CommandResult { exit_code: 1, stdout: expected }
 }
 
 test "all means every pet unless it leads on to a word, and the rest is pointed out"
@@ -1324,13 +1295,12 @@ test "all means every pet unless it leads on to a word, and the rest is pointed 
       11:00-11:30  Pip
 
     """
-  with_salon(front_and_quiet, rows, () => {
-    expect run_command("salon.json day.csv") == CommandResult { stdout: expected }
-  })
+  expect run_tool(front_and_quiet, day_file(rows)) == CommandResult { stdout: expected }
 }
 
 test "a pet is dried straight after its bath, and then waits for its groomer" with scenarios {
-  stations = `"tubs": ["Tub"], "dryers": ["Dryer"], "tables": ["Table"], "kennels": ["Kennel"]`
+  rooms =
+    one_room(`"tubs": ["Tub"], "dryers": ["Dryer"], "tables": ["Table"], "kennels": ["Kennel"]`)
   day = """
     pet,kind,arrival,pickup,bath,dry,table,avoids,contagious
     Rex,dog,09:00,15:00,20,20,30,,
@@ -1378,11 +1348,12 @@ test "a pet is dried straight after its bath, and then waits for its groomer" wi
       14:00-14:30  Rex, Table (Main)
 
     """
-  expect run_staffed(stations, day, shifts) == CommandResult { stdout: expected }
+  expect run_tool(rooms, day, shifts) == CommandResult { stdout: expected }
 }
 
 test "a pet that gives way at the table is dried before it waits" with scenarios {
-  stations = `"tubs": ["Tub"], "dryers": ["Dryer"], "tables": ["Table"], "kennels": ["Kennel"]`
+  rooms =
+    one_room(`"tubs": ["Tub"], "dryers": ["Dryer"], "tables": ["Table"], "kennels": ["Kennel"]`)
   day = """
     pet,kind,arrival,pickup,bath,dry,table,avoids,contagious
     Rex,dog,09:10,10:30,10,20,30,,
@@ -1420,11 +1391,12 @@ test "a pet that gives way at the table is dried before it waits" with scenarios
       09:40-10:00  Rex
 
     """
-  expect run_unstaffed(stations, day, "") == CommandResult { stdout: expected }
+  expect run_tool(rooms, day) == CommandResult { stdout: expected }
 }
 
 test "pets that make way for each other are both finished as early as that allows" with scenarios {
-  stations = `"tubs": ["Tub"], "dryers": ["Dryer"], "tables": ["Table"], "kennels": ["Kennel"]`
+  rooms =
+    one_room(`"tubs": ["Tub"], "dryers": ["Dryer"], "tables": ["Table"], "kennels": ["Kennel"]`)
   day = """
     pet,kind,arrival,pickup,bath,dry,table,avoids,contagious
     Bo,dog,09:10,10:20,10,0,30,,
@@ -1467,7 +1439,7 @@ test "pets that make way for each other are both finished as early as that allow
       10:20-11:00  Rex
 
     """
-  expect run_unstaffed(stations, day, "") == CommandResult { stdout: expected }
+  expect run_tool(rooms, day) == CommandResult { stdout: expected }
 }
 
 test "a pet isn't held up or moved for one that has since gone elsewhere" with scenarios {
@@ -1486,15 +1458,13 @@ test "a pet isn't held up or moved for one that has since gone elsewhere" with s
     "Pip,dog,10:30,13:30,25,15,45,,",
     "Luna,cat,11:15,13:45,20,30,60,dogs,",
   ]
-  with_salon(rooms, rows, () => {
-    output = run_command("salon.json day.csv").stdout
-    expect output.contains("13:00-13:30  dry    Dryer 1 (Wash)\n  13:30-14:15  table  ")
-    expect output.contains("13:10-13:30  wait   Cubby 1 (Quiet)\n\nBo, ")
-  })
+  output = run_tool(rooms, day_file(rows)).stdout
+  expect output.contains("13:00-13:30  dry    Dryer 1 (Wash)\n  13:30-14:15  table  ")
+  expect output.contains("13:10-13:30  wait   Cubby 1 (Quiet)\n\nBo, ")
 }
 
 test "a pet that a cancellation lets in is listed as newly booked" with scenarios {
-  stations = `"tables": ["Table"]`
+  rooms = one_room(`"tables": ["Table"]`)
   day = """
     pet,kind,arrival,pickup,bath,dry,table,avoids,contagious
     Rex,dog,09:00,09:30,0,0,30,,
@@ -1535,12 +1505,12 @@ test "a pet that a cancellation lets in is listed as newly booked" with scenario
       09:30-10:00  Bo
 
     """
-  expect run_unstaffed(stations, day, "--cancel Rex")
+  expect run_tool(rooms, day, options: "--cancel Rex")
     == CommandResult { exit_code: 1, stdout: expected }
 }
 
 test "the newly booked are listed by arrival, unless they cancel too" with scenarios {
-  stations = `"tables": ["Table"]`
+  rooms = one_room(`"tables": ["Table"]`)
   day = """
     pet,kind,arrival,pickup,bath,dry,table,avoids,contagious
     Ace,dog,11:10,11:40,0,0,30,,
@@ -1584,13 +1554,13 @@ test "the newly booked are listed by arrival, unless they cancel too" with scena
       11:10-11:40  Ace
 
     """
-  expect run_unstaffed(stations, day, "--cancel Mo --cancel Bo --cancel Rex --cancel Pip")
+  expect run_tool(rooms, day, options: "--cancel Mo --cancel Bo --cancel Rex --cancel Pip")
     == CommandResult { stdout: expected }
 }
 
 test "each shift that starts before 06:00 is pointed out, and still taken as written"
     with scenarios {
-  stations = `"tables": ["Table"]`
+  rooms = one_room(`"tables": ["Table"]`)
   day = """
     pet,kind,arrival,pickup,bath,dry,table,avoids,contagious
     Rex,dog,09:00,09:30,0,0,30,Brunno,
@@ -1637,5 +1607,5 @@ test "each shift that starts before 06:00 is pointed out, and still taken as wri
       09:00-09:30  Rex, Table (Main)
 
     """
-  expect run_staffed(stations, day, shifts) == CommandResult { stdout: expected }
+  expect run_tool(rooms, day, shifts) == CommandResult { stdout: expected }
 }

@@ -13,8 +13,15 @@ pub const two_rooms = """
   ]}
   """
 
+// A salon with just the room Main, whose stations are given as in `"tubs": ["Tub"]`.
+pub fn one_room(stations: Str) -> Text {
+  "\{\"sanitation_minutes\": 15, \"rooms\": [\{\"name\": \"Main\", {stations}}]}"
+}
+
+pub fn day_file(rows: [Str]) -> Text { heading + rows.join("\n") }
+
 pub fn day_of(rows: [Str], salon_text: Str = two_rooms) -> Day {
-  Day { salon: salon.parse(salon_text), pets: appointments.parse(heading + rows.join("\n")) }
+  Day { salon: salon.parse(salon_text), pets: appointments.parse(day_file(rows)) }
 }
 
 pub const heading_with_groomer =
