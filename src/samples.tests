@@ -13,6 +13,17 @@ pub const two_rooms = """
   ]}
   """
 
+pub const front_only = """
+  \{"sanitation_minutes": 20, "rooms": [\{"name": "Front", "tables": ["Table 1", "Table 2"]}]}
+  """
+
+pub const front_and_quiet = """
+  \{"sanitation_minutes": 20, "rooms": [
+    \{"name": "Front", "tables": ["Table 1", "Table 2"]},
+    \{"name": "Quiet", "tables": ["Table 3"]}
+  ]}
+  """
+
 // A salon with just the room Main, whose stations are given as in `"tubs": ["Tub"]`.
 pub fn one_room(stations: Str) -> Text {
   "\{\"sanitation_minutes\": 15, \"rooms\": [\{\"name\": \"Main\", {stations}}]}"
