@@ -1,6 +1,6 @@
 import random
+import ./samples { heading }
 
-const heading = "pet,kind,arrival,pickup,bath,dry,table,avoids,contagious\n"
 const needs_species = "needs a kind that has one of these words: dog, cat, rabbit, bird, exotic"
 
 fn refusal(text: Str) -> Text {

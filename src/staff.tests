@@ -1,4 +1,4 @@
-const heading = "groomer,start,end,does\n"
+import ./samples { staff_heading }
 
 fn refusal(text: Str) -> Text {
   _ = parse(text) catch e { return e.message }
@@ -24,10 +24,10 @@ test "a spreadsheet's export, with its own columns, order and blank rows" {
 }
 
 test "punctuation makes a groomer's name different, as it does a pet's" {
-  expect parse("{heading}Ann B,9:00,12:00,\nAnn B.,9:00,12:00,").size == 2
+  expect parse("{staff_heading}Ann B,9:00,12:00,\nAnn B.,9:00,12:00,").size == 2
 }
 
-expect parse(heading).is_empty()
+expect parse(staff_heading).is_empty()
 
 test "a mistake is refused with its line and any name" {
   (row, message) = each(
@@ -42,12 +42,12 @@ test "a mistake is refused with its line and any name" {
     ),
     ("ANN,11:59,15:00,bath", "Ann's shifts 09:00-12:00 and 11:59-15:00 overlap"),
   )
-  expect refusal("{heading}Ann,9:00,12:00,table\n{row}") == "line 3: {message}"
+  expect refusal("{staff_heading}Ann,9:00,12:00,table\n{row}") == "line 3: {message}"
 }
 
 test "a missing column or cell isn't taken for a blank one" {
   expect refusal("groomer,start,end\nAnn,9:00,12:00") == "the first line lacks these columns: does"
-  expect refusal("{heading}Ann,9:00,12:00").starts_with("line 2: ")
+  expect refusal("{staff_heading}Ann,9:00,12:00").starts_with("line 2: ")
 }
 
 test "stray quotes can't hide a shift" {
@@ -62,7 +62,7 @@ data Row { who: Who, is_upper: Bool, start: Hour, hours: Hours, does: Duty }
 type Rows = List<Row> where it.size <= 6
 
 test "every shift is read, unless a groomer is down for one hour twice" (rows: Rows) {
-  var text: Text = heading, worked = Set<(Who, Int)>(), people = List<Who>()
+  var text: Text = staff_heading, worked = Set<(Who, Int)>(), people = List<Who>()
   for index, row in rows {
     name = if row.is_upper { row.who.name.upper_ascii() } else { row.who.name }
     text += "{name},{row.start}:00,{row.start + row.hours}:00,{row.does.word}\n"
