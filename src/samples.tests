@@ -66,3 +66,15 @@ pub fn route_of(day: Day, text: Str) -> Route {
 
   route
 }
+
+// What may come between two words of a name or a kind.
+pub table NameGap | text: Str {
+  space           | " "
+  comma           | ", "
+  semicolon       | ";"
+  line_break      | "\n"
+  opening         | " ("
+  slash           | "/"
+  ampersand       | " & "
+  conjunction     | " and "
+}
