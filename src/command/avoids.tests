@@ -231,3 +231,50 @@ test "all means every pet unless it leads on to a word, and the rest is pointed 
     """
   expect run_tool(front_and_quiet, day_file(rows)) == CommandResult { stdout: expected }
 }
+
+test "a way of saying no keeps a pet away only if it's that pet's whole name" with scenarios {
+  rooms = """
+    \{"sanitation_minutes": 15, "rooms": [
+      \{"name": "Front", "tables": ["Table 1", "Table 2"]},
+      \{"name": "Quiet", "tables": ["Table 3"]}
+    ]}
+    """
+  day = """
+    pet,kind,arrival,pickup,bath,dry,table,avoids,contagious
+    Milo,cat,9:00,9:30,,,30,No,
+    No,dog,9:00,9:30,,,30,,
+    Luna,cat,10:00,10:30,,,30,none,
+    None Smith,dog,10:00,10:30,,,30,,
+    """
+  expected = """
+    Scheduled 4 of 4 appointments.
+
+    == By pet ==
+
+    Milo, 09:00-09:30
+      09:00-09:30  table  Table 1 (Front)
+
+    No, 09:00-09:30
+      09:00-09:30  table  Table 3 (Quiet)
+
+    Luna, 10:00-10:30
+      10:00-10:30  table  Table 1 (Front)
+
+    None Smith, 10:00-10:30
+      10:00-10:30  table  Table 2 (Front)
+
+    == By station ==
+
+    Table 1 (Front)
+      09:00-09:30  Milo
+      10:00-10:30  Luna
+
+    Table 2 (Front)
+      10:00-10:30  None Smith
+
+    Table 3 (Quiet)
+      09:00-09:30  No
+
+    """
+  expect run_tool(rooms, day) == CommandResult { stdout: expected }
+}

@@ -206,3 +206,42 @@ test "each shift that starts before 06:00 is pointed out, and still taken as wri
     """
   expect run_tool(rooms, day, shifts) == CommandResult { stdout: expected }
 }
+
+test "an entry that matches only the pet itself, or nearly matches a kind, is pointed out"
+    with scenarios {
+  rooms = one_room(`"tables": ["Table"]`)
+  day = """
+    pet,kind,arrival,pickup,bath,dry,table,avoids,contagious
+    Rex,greyhound; dog,9:00,9:30,,,30,greyhounds,
+    Milo,cat,1:00,1:30,,,30,hounds,
+    """
+  expected = """
+    Scheduled 2 of 2 appointments.
+
+    == Check the appointments ==
+
+    Rex avoids "greyhounds", which is no other pet's name or kind today.
+
+    Milo avoids "hounds", which is no pet's name or kind today.
+
+    "hounds" doesn't match the kind "greyhound". If it should, give that pet both kinds.
+
+    Milo arrives at 01:00. If that's pm, say so.
+
+    == By pet ==
+
+    Milo, 01:00-01:30
+      01:00-01:30  table  Table (Main)
+
+    Rex, 09:00-09:30
+      09:00-09:30  table  Table (Main)
+
+    == By station ==
+
+    Table (Main)
+      01:00-01:30  Milo
+      09:00-09:30  Rex
+
+    """
+  expect run_tool(rooms, day) == CommandResult { stdout: expected }
+}

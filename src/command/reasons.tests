@@ -189,3 +189,84 @@ test "says why a pet wouldn't fit even alone" with scenarios {
     """
   expect run_tool(rooms, day, shifts) == CommandResult { exit_code: 1, stdout: expected }
 }
+
+test "sanitation keeps a pet off, whether it comes before or after that pet" with scenarios {
+  rooms = one_room(`"tubs": ["Tub"], "tables": ["Table"]`)
+  day = """
+    pet,kind,arrival,pickup,bath,dry,table,avoids,contagious
+    Ziggy,dog,9:00,9:30,,,30,,ringworm
+    Bo,dog,9:40,10:00,,,20,,
+    Rex,dog,10:00,11:00,30,,30,,
+    Mo,dog,10:05,10:25,,,20,,fleas
+    """
+  expected = """
+    Scheduled 2 of 4 appointments.
+
+    == Left off ==
+
+    Bo, 09:40-10:00
+      It would fit, except that:
+      09:30-09:45  Table (Main) is blocked for sanitation after Ziggy
+
+    Mo, 10:05-10:25, CONTAGIOUS (fleas)
+      It would fit, except that:
+      10:15-10:30  Table (Main) would have to be sanitized after Mo, in time for Rex
+
+    == By pet ==
+
+    Ziggy, 09:00-09:30, CONTAGIOUS (ringworm)
+      09:00-09:30  table  Table (Main)
+
+    Rex, 10:00-11:00
+      10:00-10:30  bath   Tub (Main)
+      10:30-11:00  table  Table (Main)
+
+    == By station ==
+
+    Tub (Main)
+      10:00-10:30  Rex
+
+    Table (Main)
+      09:00-09:30  Ziggy
+      09:30-09:45  SANITIZE after Ziggy
+      10:30-11:00  Rex
+
+    """
+  expect run_tool(rooms, day) == CommandResult { exit_code: 1, stdout: expected }
+}
+
+test "with no tries, a pet with time to spare doesn't give way" with scenarios {
+  rooms = one_room(`"tubs": ["Tub"], "kennels": ["Kennel"]`)
+  day = """
+    pet,kind,arrival,pickup,bath,dry,table,avoids,contagious
+    Rex,dog,9:00,10:00,30,,,,
+    Bo,dog,9:05,9:25,20,,,,
+    """
+  expected = """
+    Scheduled 1 of 2 appointments.
+
+    == Left off ==
+
+    Bo, 09:05-09:25
+      It would fit, except that:
+      09:00-09:30  Tub (Main) is taken by Rex
+      This timetable has room for it if pickup is at 09:50.
+
+    == By pet ==
+
+    Rex, 09:00-10:00
+      09:00-09:30  bath  Tub (Main)
+      09:30-10:00  wait  Kennel (Main)
+
+    == By station ==
+
+    Tub (Main)
+      09:00-09:30  Rex
+
+    Kennel (Main)
+      09:30-10:00  Rex
+
+    """
+  expect run_tool(rooms, day, options: "--tries 0")
+    == CommandResult { exit_code: 1, stdout: expected }
+}

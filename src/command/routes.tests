@@ -60,6 +60,47 @@ test "a contagious pet's kennel is kept for it, and sanitized when it has gone" 
     """)
 }
 
+test "a kennel is kept for a contagious pet, and may be sanitized past midnight" with scenarios {
+  rooms = """
+    \{"sanitation_minutes": 20, "rooms": [
+      \{"name": "Main", "tubs": ["Tub"], "kennels": ["Kennel"]}
+    ]}
+    """
+  day = """
+    pet,kind,arrival,pickup,bath,dry,table,avoids,contagious
+    Bo,dog,23:00,23:10,10,,,,
+    Ziggy,dog,23:00,23:50,10,,,,ringworm
+    """
+  expected = """
+    Scheduled 2 of 2 appointments.
+
+    == By pet ==
+
+    Bo, 23:00-23:10
+      23:00-23:10  bath  Tub (Main)
+
+    Ziggy, 23:00-23:50, CONTAGIOUS (ringworm)
+      23:00-23:10  wait  Kennel (Main)
+      23:10-23:20  bath  Tub (Main)
+      23:20-23:50  wait  Kennel (Main)
+
+    == By station ==
+
+    Tub (Main)
+      23:00-23:10  Bo
+      23:10-23:20  Ziggy
+      23:20-23:40  SANITIZE after Ziggy
+
+    Kennel (Main)
+      23:00-23:10    Ziggy
+      23:10-23:20    KEEP EMPTY for Ziggy
+      23:20-23:50    Ziggy
+      23:50-00:10+1  SANITIZE after Ziggy
+
+    """
+  expect run_tool(rooms, day) == CommandResult { stdout: expected }
+}
+
 test "a pet is dried straight after its bath, and then waits for its groomer" with scenarios {
   rooms =
     one_room(`"tubs": ["Tub"], "dryers": ["Dryer"], "tables": ["Table"], "kennels": ["Kennel"]`)

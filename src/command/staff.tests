@@ -307,3 +307,105 @@ test "a groomer's name can't send commands to the terminal" with scenarios {
   outcome = run_tool(one_room(`"tubs": ["Tub"], "tables": ["Table"]`), day, shifts)
   expect outcome.stdout.count("[2J") == 4 and not outcome.stdout.has('\u{1b}')
 }
+
+test "a groomer who goes straight on with a contagious pet washes up just once" with scenarios {
+  rooms = one_room(`"tubs": ["Tub"], "tables": ["Table"]`)
+  day = """
+    pet,kind,arrival,pickup,bath,dry,table,avoids,contagious
+    Ziggy,dog,9:00,9:30,10,,20,,ringworm
+    """
+  shifts = """
+    groomer,start,end,does
+    Ann,9:00,12:00,
+    """
+  expected = """
+    Scheduled 1 of 1 appointment.
+
+    == By pet ==
+
+    Ziggy, 09:00-09:30, CONTAGIOUS (ringworm)
+      09:00-09:10  bath   Tub (Main) with Ann
+      09:10-09:30  table  Table (Main) with Ann
+
+    == By station ==
+
+    Tub (Main)
+      09:00-09:10  Ziggy
+      09:10-09:25  SANITIZE after Ziggy
+
+    Table (Main)
+      09:10-09:30  Ziggy
+      09:30-09:45  SANITIZE after Ziggy
+
+    == By groomer ==
+
+    Ann, 09:00-12:00
+      09:00-09:10  Ziggy, Tub (Main)
+      09:10-09:30  Ziggy, Table (Main)
+      09:30-09:45  WASH UP after Ziggy
+
+    """
+  expect run_tool(rooms, day, shifts) == CommandResult { stdout: expected }
+}
+
+test "with no sanitation time, sanitizing and washing up are shown for no minutes" with scenarios {
+  rooms = """
+    \{"sanitation_minutes": 0, "rooms": [
+      \{"name": "Main", "tubs": ["Tub"], "tables": ["Table"]}
+    ]}
+    """
+  day = """
+    pet,kind,arrival,pickup,bath,dry,table,avoids,contagious
+    Ziggy,dog,9:00,9:30,10,,20,,ringworm
+    """
+  shifts = """
+    groomer,start,end,does
+    Ann,9:00,12:00,
+    """
+  expected = """
+    Scheduled 1 of 1 appointment.
+
+    == By pet ==
+
+    Ziggy, 09:00-09:30, CONTAGIOUS (ringworm)
+      09:00-09:10  bath   Tub (Main) with Ann
+      09:10-09:30  table  Table (Main) with Ann
+
+    == By station ==
+
+    Tub (Main)
+      09:00-09:10  Ziggy
+      09:10-09:10  SANITIZE after Ziggy
+
+    Table (Main)
+      09:10-09:30  Ziggy
+      09:30-09:30  SANITIZE after Ziggy
+
+    == By groomer ==
+
+    Ann, 09:00-12:00
+      09:00-09:10  Ziggy, Tub (Main)
+      09:10-09:10  WASH UP after Ziggy
+      09:10-09:30  Ziggy, Table (Main)
+      09:30-09:30  WASH UP after Ziggy
+
+    """
+  expect run_tool(rooms, day, shifts) == CommandResult { stdout: expected }
+}
+
+test "a mistake in a shift names the groomer as first written" with scenarios {
+  rooms = one_room(`"tables": ["Table"]`)
+  day = """
+    pet,kind,arrival,pickup,bath,dry,table,avoids,contagious
+    Rex,dog,9:00,9:30,,,30,,
+    """
+  shifts = """
+    groomer,start,end,does
+    Ann,9:00,12:00,
+    ANN,12.30,17:00,
+    """
+  expect run_tool(rooms, day, shifts) == CommandResult {
+    exit_code: 2,
+    stderr: "groom: staff.csv: line 3: Ann's start must be a time, such as 9:30, 14:00 or 2:00 pm\n",
+  }
+}
