@@ -147,22 +147,70 @@ fn newly_booked_section(timetable: Timetable, before: Timetable?) -> Text {
   headings_section("Booked after a cancellation", timetable.day, pets)
 }
 
-data Booking { pet: Size, stay: Stay }
-
-spec fn Booking.is_in(self, timetable: Timetable, station: Int) -> Bool {
-  @pet < timetable.routes.size and timetable.routes[@pet].has(@stay) and @stay.station == station
+// Stations and groomers both take one pet at a time, and are cleaned after a contagious one. Their
+// timetables differ only in this table and its methods.
+table Resource | title: Str   | keeping: Str | cleaning: Str {
+  station      | "By station" | "KEEP EMPTY" | "SANITIZE"
+  groomer      | "By groomer" | "KEEP FREE"  | "WASH UP"
 }
 
-// Returns each station's bookings, in order of time.
-fn bookings_by_station(timetable: Timetable) -> List<List<Booking>> {
-  // The stations' timetables have just the stays that the pets' have.
-  claim result.size == timetable.day.salon.stations.size
-  claim every station in 0..result.size {
-    every booking in result[station] { booking.is_in(timetable, station) }
+fn Resource.count(self, salon: Salon) -> Size {
+  claim result == if self is :station { salon.stations.size } else { salon.groomers().size }
+
+  match self {
+    :station => salon.stations.size
+    :groomer => salon.groomers().size
+  }
+}
+
+// Returns the position of the station or the groomer that the stay holds.
+fn Resource.held_by(self, stay: Stay) -> Size? {
+  claim if self is :station { result == stay.station } else { result == stay.groomer }
+
+  match self {
+    :station => stay.station
+    :groomer => stay.groomer
+  }
+}
+
+fn Resource.heading(self, salon: Salon, index: Size) -> Text {
+  match self {
+    :station => station_name(salon, index)
+    :groomer => {
+      groomer = salon.groomers()[index]
+      shifts = groomer.shifts.map(shift => shift.span().text()).join(", ")
+      "{groomer.name}, {shifts}"
+    }
+  }
+}
+
+fn Resource.stay_text(self, salon: Salon, pet: Appointment, stay: Stay) -> Text {
+  match self {
+    :station => pet.name
+    :groomer => "{pet.name}, {station_name(salon, stay.station)}"
+  }
+}
+
+data Booking { pet: Size, stay: Stay }
+
+spec fn Booking.is_in(self, timetable: Timetable) -> Bool {
+  @pet < timetable.routes.size and timetable.routes[@pet].has(@stay)
+}
+
+// Returns each station's bookings, or each groomer's, in order of time.
+fn bookings_by(resource: Resource, timetable: Timetable) -> List<List<Booking>> {
+  // Their timetables have just the stays that the pets' give them.
+  claim result.size == resource.count(timetable.day.salon)
+  claim every index in 0..result.size {
+    every booking in result[index] {
+      booking.is_in(timetable) and resource.held_by(booking.stay) == index
+    }
   }
 
   claim every pet in 0..timetable.routes.size {
-    every stay in timetable.routes[pet] { result[stay.station].has(Booking { pet, stay }) }
+    every stay in timetable.routes[pet] {
+      if resource.held_by(stay) is some(index) { result[index].has(Booking { pet, stay }) }
+    }
   }
 
   claim every bookings in result {
@@ -171,119 +219,84 @@ fn bookings_by_station(timetable: Timetable) -> List<List<Booking>> {
 
   claim never panics
 
-  var stations = List.filled(timetable.day.salon.stations.size, List<Booking>())
+  var lists = List.filled(resource.count(timetable.day.salon), List<Booking>())
   for pet, route in timetable.routes {
     invariant every done in 0..pet {
       every stay in timetable.routes[done] {
-        stations[stay.station].has(Booking { pet: done, stay })
+        if resource.held_by(stay) is some(index) { lists[index].has(Booking { pet: done, stay }) }
       }
     }
 
     for at, stay in route {
-      invariant every station in 0..stations.size {
-        every booking in stations[station] { booking.is_in(timetable, station) }
+      invariant every index in 0..lists.size {
+        every booking in lists[index] {
+          booking.is_in(timetable) and resource.held_by(booking.stay) == index
+        }
       }
 
       invariant every earlier in route[..at] {
-        stations[earlier.station].has(Booking { pet, stay: earlier })
+        if resource.held_by(earlier) is some(index) {
+          lists[index].has(Booking { pet, stay: earlier })
+        }
       }
 
-      stations[stay.station].push(Booking { pet, stay })
+      if resource.held_by(stay) is some(index) { lists[index].push(Booking { pet, stay }) }
     }
   }
 
-  stations.map(bookings => bookings.sorted_by(booking => booking.stay.start))
+  lists.map(bookings => bookings.sorted_by(booking => booking.stay.start))
 }
 
-// What happens to a station once a contagious pet has left it. Only that same pet can be next
-// before the sanitation time is up, and then the station is sanitized after its later stay.
-fn sanitation_row(salon: Salon, name: Str, left_at: Int, next: Booking?) -> List<Text> {
+// What follows a contagious pet's stay. Only that same pet can be next before the sanitation time
+// is up, and then the cleaning waits until after its later stay. There's no row if that one follows
+// at once, as when a groomer goes straight from the bath to the table.
+fn cleaning_row(
+  resource: Resource,
+  salon: Salon,
+  name: Str,
+  left_at: Int,
+  next: Booking?,
+) -> List<Text>? {
   clean_at = left_at + salon.sanitation
   if next is some(return_visit) and return_visit.stay.start < clean_at {
-    [Span { start: left_at, end: return_visit.stay.start }.text(), "KEEP EMPTY for {name}"]
+    if return_visit.stay.start == left_at { return none }
+    [Span { start: left_at, end: return_visit.stay.start }.text(), "{resource.keeping} for {name}"]
   } else {
-    [Span { start: left_at, end: clean_at }.text(), "SANITIZE after {name}"]
+    [Span { start: left_at, end: clean_at }.text(), "{resource.cleaning} after {name}"]
   }
 }
 
-fn station_entry(timetable: Timetable, station: Size, bookings: [Booking]) -> Text {
-  proved require station < timetable.day.salon.stations.size
-  proved require every booking in bookings { booking.is_in(timetable, station) }
+fn booking_rows(resource: Resource, timetable: Timetable, bookings: [Booking]) -> Text {
+  proved require every booking in bookings { booking.is_in(timetable) }
   claim never panics
 
   proof obstacles.stays_are_within_visits(timetable.day, timetable.routes)
   salon = timetable.day.salon
   var cells = List<List<Text>>()
-  for index, booking in bookings {
-    pet = timetable.day.pets[booking.pet]
-    cells.push([booking.stay.span().text(), pet.name])
-    if pet.is_contagious() {
-      cells.push(sanitation_row(salon, pet.name, booking.stay.end, bookings.get(index + 1)))
-    }
-  }
-
-  if cells.is_empty() { cells.push(["free all day"]) }
-  line(station_name(salon, station)) + rows(cells)
-}
-
-// Returns the groomer's bookings, in order of time.
-fn bookings_of(timetable: Timetable, groomer: Size) -> List<Booking> {
-  // A groomer's timetable has just the stays that the pets' give to that groomer.
-  claim every booking in result {
-    booking.is_in(timetable, booking.stay.station) and booking.stay.groomer == groomer
-  }
-
-  claim every pet in 0..timetable.routes.size {
-    every stay in timetable.routes[pet] {
-      if stay.groomer == groomer { result.has(Booking { pet, stay }) }
-    }
-  }
-
-  claim every i in 1..result.size { result[i - 1].stay.start <= result[i].stay.start }
-  claim never panics
-
-  var bookings = List<Booking>()
-  for pet, route in timetable.routes {
-    for stay in route {
-      if stay.groomer == groomer { bookings.push(Booking { pet, stay }) }
-    }
-  }
-
-  bookings.sorted_by(booking => booking.stay.start)
-}
-
-// Like `sanitation_row`, except that a groomer may go straight on to the same pet's next stage.
-fn wash_up_row(salon: Salon, name: Str, left_at: Int, next: Booking?) -> List<Text>? {
-  clean_at = left_at + salon.sanitation
-  if next is some(return_visit) and return_visit.stay.start < clean_at {
-    if return_visit.stay.start == left_at { return none }
-    [Span { start: left_at, end: return_visit.stay.start }.text(), "KEEP FREE for {name}"]
-  } else {
-    [Span { start: left_at, end: clean_at }.text(), "WASH UP after {name}"]
-  }
-}
-
-fn groomer_entry(timetable: Timetable, index: Size) -> Text {
-  proved require index < timetable.day.salon.groomers().size
-  claim never panics
-
-  salon = timetable.day.salon
-  bookings = bookings_of(timetable, index)
-  var cells = List<List<Text>>()
   for at, booking in bookings {
     pet = timetable.day.pets[booking.pet]
-    station = station_name(salon, booking.stay.station)
-    cells.push([booking.stay.span().text(), "{pet.name}, {station}"])
+    stay = booking.stay
+    cells.push([stay.span().text(), resource.stay_text(salon, pet, stay)])
     if pet.is_contagious()
-        and wash_up_row(salon, pet.name, booking.stay.end, bookings.get(at + 1)) is some(row) {
+        and cleaning_row(resource, salon, pet.name, stay.end, bookings.get(at + 1)) is some(row) {
       cells.push(row)
     }
   }
 
   if cells.is_empty() { cells.push(["free all day"]) }
-  groomer = salon.groomers()[index]
-  shifts = groomer.shifts.map(shift => shift.span().text()).join(", ")
-  line("{groomer.name}, {shifts}") + rows(cells)
+  rows(cells)
+}
+
+fn resource_section(resource: Resource, timetable: Timetable) -> Text {
+  claim never panics
+
+  var entries = List<Text>()
+  for index, bookings in bookings_by(resource, timetable) {
+    heading = line(resource.heading(timetable.day.salon, index))
+    entries.push(heading + booking_rows(resource, timetable, bookings))
+  }
+
+  section(resource.title, entries)
 }
 
 // If pets have been cancelled, `before` is the timetable that they were taken off.
@@ -308,7 +321,7 @@ pub fn text(timetable: Timetable, before: Timetable? = none) -> Text {
 
   day = timetable.day
   order = day.by_arrival()
-  var booked = List<Text>(), left_off = List<Text>(), stations = List<Text>()
+  var booked = List<Text>(), left_off = List<Text>()
   for done, pet in order {
     invariant every i in 0..done {
       if timetable.routes[order[i]].is_empty() {
@@ -336,11 +349,6 @@ pub fn text(timetable: Timetable, before: Timetable? = none) -> Text {
     }
   }
 
-  for station, bookings in bookings_by_station(timetable) {
-    stations.push(station_entry(timetable, station, bookings))
-  }
-
-  groomers = List.filled_by(day.salon.groomers().size, index => groomer_entry(timetable, index))
   total = booked.size + left_off.size
   parts: List<Text> = [
     line("Scheduled {booked.size} of {total.with_noun("appointment", "appointments")}."),
@@ -349,8 +357,8 @@ pub fn text(timetable: Timetable, before: Timetable? = none) -> Text {
     newly_booked_section(timetable, before),
     section("Left off", left_off),
     section("By pet", booked),
-    section("By station", stations),
-    section("By groomer", groomers),
+    resource_section(:station, timetable),
+    resource_section(:groomer, timetable),
   ]
   whole = parts.join("")
   proof join_includes_each(parts, "")
