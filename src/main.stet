@@ -8,7 +8,7 @@ import ./report
 import ./salon
 import ./search
 import ./staff
-import ./timetable { Day, Timetable, is_full }
+import ./timetable { Day, Timetable }
 
 // Prints a day's timetable for each pet and each station. SALON is a JSON file of rooms and
 // stations, and APPOINTMENTS is a CSV file. Exits with 1 if an appointment is left off.
@@ -63,20 +63,20 @@ fn main() -> u8 {
 
   plan = search.schedule(day, options.tries)
   if cancelled.is_empty() { return print_timetable(plan) }
-  print_timetable(search.cancel(plan, cancelled), before: plan)
+  print_timetable(search.cancel(plan, cancelled))
 }
 
 // Returns the exit code.
-fn print_timetable(plan: Timetable, before: Timetable? = none) -> u8 {
-  proved require is_full(plan.day, plan.routes, plan.cancelled) and plan.follows(before)
+fn print_timetable(plan: Timetable) -> u8 {
+  proved require plan.books_all_that_fit()
   proved require every pet in plan.day.pets { has_species(pet.identity) }
-  claim result == 3 or io.printed() == report.text(plan, before).bytes
+  claim result == 3 or io.printed() == report.text(plan).bytes
   claim if result != 3 {
     (result == 0)
       == every pet in 0..plan.routes.size { plan.routes[pet].size > 0 or plan.cancelled.has(pet) }
   }
 
-  io.with_stdout(add => add(report.text(plan, before))) catch e {
+  io.with_stdout(add => add(report.text(plan))) catch e {
     return report_error(3, "the timetable is incomplete: {e}")
   }
 

@@ -7,7 +7,7 @@ import ./findings { Finding, fits_once_cleared }
 import ./fitting { has_route }
 import ./obstacles { Obstacle, are_in_salon, are_obstacles }
 import ./salon { Kind, Salon }
-import ./timetable { Day, Route, Stay, Timetable, had_no_room, would_fit }
+import ./timetable { Day, Route, Stay, Timetable, keeps_rules, would_fit }
 
 pub type Reason =
   | no_station(Kind)  // The salon has none at all.
@@ -98,36 +98,32 @@ fn blocking_obstacles(salon: Salon, pet: Appointment, candidates: [Obstacle]) ->
 
 // Whether clearing these findings would let the pet in.
 fn are_enough(
-  timetable: Timetable,
+  day: Day,
+  routes: [Route],
   pet: Appointment,
   in_the_way: [Obstacle],
   cleared: [Finding],
 ) -> Bool {
-  proved require are_obstacles(timetable.day, timetable.routes, pet, in_the_way)
-  claim result == fits_once_cleared(timetable.day, timetable.routes, pet, cleared)
+  proved require keeps_rules(day, routes) and are_obstacles(day, routes, pet, in_the_way)
+  claim result == fits_once_cleared(day, routes, pet, cleared)
   claim never panics
 
-  left = findings.left_after(timetable.day.salon, in_the_way, cleared)
-  proof findings.fits_around_the_rest(
-    timetable.day, timetable.routes, pet, in_the_way, cleared, left,
-  )
-  fitting.fits(timetable.day.salon, pet, left)
+  left = findings.left_after(day.salon, in_the_way, cleared)
+  proof findings.fits_around_the_rest(day, routes, pet, in_the_way, cleared, left)
+  fitting.fits(day.salon, pet, left)
 }
 
 // A finding may clear more than the obstacles that it was made from, since it has all that happens
 // in a room for its whole time. That can leave another with nothing to add.
-fn findings_that_matter(timetable: Timetable, pet: Appointment) -> List<Finding> {
-  proved require has_route(timetable.day.salon, pet, [])
-  proved require not would_fit(timetable.day, timetable.routes, pet)
-  claim result.size > 0 and explain(timetable.day, timetable.routes, pet, result)
+fn findings_that_matter(day: Day, routes: [Route], pet: Appointment) -> List<Finding> {
+  proved require keeps_rules(day, routes)
+  proved require has_route(day.salon, pet, []) and not would_fit(day, routes, pet)
+  claim result.size > 0 and explain(day, routes, pet, result)
   claim never panics except ["deep recursion"]
 
-  spec day = timetable.day
-  spec routes = timetable.routes
-  salon = timetable.day.salon
-  in_the_way = obstacles_for(timetable, pet)
-  blocking = blocking_obstacles(salon, pet, in_the_way)
-  var kept = findings.describe(salon, blocking, in_the_way)
+  in_the_way = obstacles_for(day, routes, pet)
+  blocking = blocking_obstacles(day.salon, pet, in_the_way)
+  var kept = findings.describe(day.salon, blocking, in_the_way)
   proof findings.clearing_is_enough(day, routes, pet, in_the_way, blocking, kept)
   prove every finding in kept { finding.is_true(day, routes, pet) } by {
     findings.backed_is_true(day, routes, pet, in_the_way, finding)
@@ -148,18 +144,19 @@ fn findings_that_matter(timetable: Timetable, pet: Appointment) -> List<Finding>
       still_matters(day, routes, pet, kept, index, i)
     }
 
-    if are_enough(timetable, pet, in_the_way, rest) { kept = rest }
+    if are_enough(day, routes, pet, in_the_way, rest) { kept = rest }
   }
 
   proof findings.nothing_cleared(day, routes, pet, in_the_way)
   kept
 }
 
-fn obstacles_for(timetable: Timetable, pet: Appointment) -> List<Obstacle> {
-  claim are_obstacles(timetable.day, timetable.routes, pet, result)
+fn obstacles_for(day: Day, routes: [Route], pet: Appointment) -> List<Obstacle> {
+  proved require keeps_rules(day, routes)
+  claim are_obstacles(day, routes, pet, result)
   claim never panics
 
-  obstacles.list(timetable.day, timetable.routes, pet, obstacles.neighbors(timetable.day, pet))
+  obstacles.list(day, routes, pet, obstacles.neighbors(day, pet))
 }
 
 // Returns what would keep the pet off even if it had the salon to itself, and groomers to spare.
@@ -212,66 +209,66 @@ fn staff_reason(day: Day, pet: Appointment) -> Reason? {
   :nobody_on_shift
 }
 
-pub fn why_left_off(timetable: Timetable, pet: Appointment) -> List<Reason> {
-  proved require not would_fit(timetable.day, timetable.routes, pet)
-  claim result.size > 0
-    and every reason in result { reason.is_true(timetable.day, timetable.routes, pet) }
+// Works out why the pet doesn't fit around these routes.
+fn reasons_around(day: Day, routes: [Route], pet: Appointment) -> List<Reason> {
+  proved require keeps_rules(day, routes) and not would_fit(day, routes, pet)
+  claim result.size > 0 and every reason in result { reason.is_true(day, routes, pet) }
 
   // Each call of `sort_out` halves its list, so the recursion is shallow.
   claim never panics except ["deep recursion"]
   claim terminates
 
-  reasons = own_reasons(timetable.day, pet)
+  reasons = own_reasons(day, pet)
   if not reasons.is_empty() { return reasons }
-  if staff_reason(timetable.day, pet) is some(reason) { return [reason] }
-  [:blocked(findings_that_matter(timetable, pet))]
+  if staff_reason(day, pet) is some(reason) { return [reason] }
+  [:blocked(findings_that_matter(day, routes, pet))]
 }
 
-// Whether findings from `before` the cancellations explain why the pet is left off `now`.
-fn still_explain(before: Timetable, now: Timetable, pet: Appointment, found: [Finding]) -> Bool {
-  proved require before.day == now.day
-  proved require every finding in found { finding.is_true(before.day, before.routes, pet) }
-  claim if result { explain(now.day, now.routes, pet, found) }
-  claim never panics
-
-  in_the_way = obstacles_for(now, pet)
-  for index, finding in found {
-    invariant every i in 0..index { found[i].is_true(now.day, now.routes, pet) }
-    invariant every i in 0..index {
-      not fits_once_cleared(now.day, now.routes, pet, found.without(i))
-    }
-
-    if finding.others.any(other => now.routes[other] != before.routes[other]) { return false }
-    if finding.misses_someone(now.day.salon, in_the_way) { return false }
-    var rest = copy found
-    _ = rest.remove(index)
-    if are_enough(now, pet, in_the_way, rest) { return false }
+// Whether findings about the original routes still explain why the pet is left off.
+fn still_explain(timetable: Timetable, pet: Appointment, found: [Finding]) -> Bool {
+  proved require every finding in found {
+    finding.is_true(timetable.day, timetable.original_routes, pet)
   }
 
-  are_enough(now, pet, in_the_way, found)
+  claim if result { explain(timetable.day, timetable.routes, pet, found) }
+  claim never panics
+
+  day = timetable.day
+  routes = timetable.routes
+  in_the_way = obstacles_for(day, routes, pet)
+  for index, finding in found {
+    invariant every i in 0..index { found[i].is_true(day, routes, pet) }
+    invariant every i in 0..index { not fits_once_cleared(day, routes, pet, found.without(i)) }
+
+    if finding.others.any(other => routes[other] != timetable.original_routes[other]) {
+      return false
+    }
+
+    if finding.misses_someone(day.salon, in_the_way) { return false }
+    var rest = copy found
+    _ = rest.remove(index)
+    if are_enough(day, routes, pet, in_the_way, rest) { return false }
+  }
+
+  are_enough(day, routes, pet, in_the_way, found)
 }
 
-// There's often more than one true explanation, so the one that was given `before` the
-// cancellations stands for as long as it holds.
-pub fn why_still_left_off(
-  timetable: Timetable,
-  pet: Appointment,
-  before: Timetable?,
-) -> List<Reason> {
-  proved require not would_fit(timetable.day, timetable.routes, pet)
-  proved require had_no_room(before, timetable.day, pet)
+pub fn why_left_off(timetable: Timetable, pet: Appointment) -> List<Reason> {
+  proved require timetable.never_had_room(pet)
   claim result.size > 0
     and every reason in result { reason.is_true(timetable.day, timetable.routes, pet) }
   claim never panics except ["deep recursion"]
   claim terminates
 
-  if before is some(earlier)
-      and why_left_off(earlier, pet) is [:blocked(found)]
-      and still_explain(earlier, timetable, pet, found) {
+  // There's often more than one true explanation, so the one that was given with no cancellations
+  // stands if it still holds.
+  if not timetable.cancelled.is_empty()
+      and reasons_around(timetable.day, timetable.original_routes, pet) is [:blocked(found)]
+      and still_explain(timetable, pet, found) {
     return [:blocked(found)]
   }
 
-  why_left_off(timetable, pet)
+  reasons_around(timetable.day, timetable.routes, pet)
 }
 
 // The pickup nearest to the promised one with which the pet would fit around the timetable.
@@ -291,7 +288,7 @@ pub fn other_pickup(timetable: Timetable, pet: Appointment) -> Int? {
 
   last_minute: Time = clock.minutes_per_day - 1
   all_day = Appointment { ..pet, pickup: last_minute }
-  in_the_way = obstacles_for(timetable, all_day)
+  in_the_way = obstacles_for(timetable.day, timetable.routes, all_day)
   times = fitting.pickup_times(timetable.day.salon, all_day, in_the_way)
   prove every pickup in pet.arrival + 1..clock.minutes_per_day {
     times.contains(pickup)

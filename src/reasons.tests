@@ -60,8 +60,8 @@ test "the named obstacles are real, each of them matters, and nothing else does"
       continue
     }
 
-    named = blocking_obstacles(day.salon, pet, obstacles_for(plan, pet))
-    others = obstacles_for(plan, pet).filter(obstacle => not named.has(obstacle))
+    named = blocking_obstacles(day.salon, pet, obstacles_for(day, plan.routes, pet))
+    others = obstacles_for(day, plan.routes, pet).filter(obstacle => not named.has(obstacle))
     expect not named.is_empty() and fits_around(day.salon, pet, others)
     for obstacle in named {
       expect plan.routes[obstacle.other].has(obstacle.stay)

@@ -9,7 +9,7 @@ import ./findings { Finding }
 import ./obstacles
 import ./reasons { Reason }
 import ./salon { Salon }
-import ./timetable { Day, Stay, Timetable, had_no_room, is_full, would_fit }
+import ./timetable { Day, Stay, Timetable }
 import ./warnings
 
 // Names come from the files, so they may hold control characters. `rows` escapes them too.
@@ -82,16 +82,14 @@ fn reason_text(day: Day, pet: Appointment, reason: Reason) -> Text {
   }
 }
 
-fn left_off_entry(timetable: Timetable, pet: Appointment, before: Timetable? = none) -> Text {
-  proved require not would_fit(timetable.day, timetable.routes, pet)
-  proved require had_no_room(before, timetable.day, pet)
-
-  claim every reason in reasons.why_still_left_off(timetable, pet, before) {
+fn left_off_entry(timetable: Timetable, pet: Appointment) -> Text {
+  proved require timetable.never_had_room(pet)
+  claim every reason in reasons.why_left_off(timetable, pet) {
     result.contains(reason_text(timetable.day, pet, reason))
   }
 
   var entry = pet_heading(pet)
-  found = reasons.why_still_left_off(timetable, pet, before)
+  found = reasons.why_left_off(timetable, pet)
   for done, reason in found {
     invariant every i in 0..done { entry.contains(reason_text(timetable.day, pet, found[i])) }
 
@@ -125,25 +123,14 @@ fn cancelled_section(timetable: Timetable) -> Text {
   headings_section("Cancelled", timetable.day, pets)
 }
 
-spec fn is_newly_booked(timetable: Timetable, before: Timetable?, pet: Int) -> Bool {
-  before is some(earlier)
-    and 0 <= pet < min(earlier.routes.size, timetable.routes.size)
-    and earlier.routes[pet].is_empty()
-    and not earlier.cancelled.has(pet)
-    and not timetable.routes[pet].is_empty()
-}
-
-fn newly_booked_section(timetable: Timetable, before: Timetable?) -> Text {
-  proved require timetable.follows(before)
+fn newly_booked_section(timetable: Timetable) -> Text {
   claim every pet in 0..timetable.routes.size {
-    if is_newly_booked(timetable, before, pet) {
+    if timetable.original_routes[pet].is_empty() and not timetable.routes[pet].is_empty() {
       result.contains(pet_heading(timetable.day.pets[pet]))
     }
   }
 
-  earlier = before else return ""
-  pets = timetable.day.by_arrival()
-    .filter(pet => earlier.is_left_off(pet) and not timetable.routes[pet].is_empty())
+  pets = timetable.day.by_arrival().filter(pet => timetable.is_newly_booked(pet))
   headings_section("Booked after a cancellation", timetable.day, pets)
 }
 
@@ -299,24 +286,22 @@ fn resource_section(resource: Resource, timetable: Timetable) -> Text {
   section(resource.title, entries)
 }
 
-// If pets have been cancelled, `before` is the timetable that they were taken off.
-pub fn text(timetable: Timetable, before: Timetable? = none) -> Text {
-  proved require is_full(timetable.day, timetable.routes, timetable.cancelled)
-  proved require timetable.follows(before)
+pub fn text(timetable: Timetable) -> Text {
+  proved require timetable.books_all_that_fit()
 
   // Rule 5: nobody goes missing.
   claim every pet in 0..timetable.routes.size {
     if timetable.cancelled.has(pet) {
       result.contains(cancelled_section(timetable))
     } else if timetable.routes[pet].is_empty() {
-      result.contains(left_off_entry(timetable, timetable.day.pets[pet], before))
+      result.contains(left_off_entry(timetable, timetable.day.pets[pet]))
     } else {
       result.contains(pet_entry(timetable, pet))
     }
   }
 
   // Rule 11.
-  claim result.contains(newly_booked_section(timetable, before))
+  claim result.contains(newly_booked_section(timetable))
   claim never panics except ["deep recursion"]
 
   day = timetable.day
@@ -326,7 +311,7 @@ pub fn text(timetable: Timetable, before: Timetable? = none) -> Text {
     invariant every i in 0..done {
       if timetable.routes[order[i]].is_empty() {
         timetable.cancelled.has(order[i])
-          or left_off.has(left_off_entry(timetable, day.pets[order[i]], before))
+          or left_off.has(left_off_entry(timetable, day.pets[order[i]]))
       } else {
         booked.has(pet_entry(timetable, order[i]))
       }
@@ -334,7 +319,7 @@ pub fn text(timetable: Timetable, before: Timetable? = none) -> Text {
 
     if timetable.cancelled.has(pet) { continue }
     if timetable.routes[pet].is_empty() {
-      left_off.push(left_off_entry(timetable, day.pets[pet], before))
+      left_off.push(left_off_entry(timetable, day.pets[pet]))
     } else {
       booked.push(pet_entry(timetable, pet))
     }
@@ -343,7 +328,7 @@ pub fn text(timetable: Timetable, before: Timetable? = none) -> Text {
   // The order has every pet in it.
   prove every pet in 0..timetable.routes.size {
     if timetable.routes[pet].is_empty() {
-      timetable.cancelled.has(pet) or left_off.has(left_off_entry(timetable, day.pets[pet], before))
+      timetable.cancelled.has(pet) or left_off.has(left_off_entry(timetable, day.pets[pet]))
     } else {
       booked.has(pet_entry(timetable, pet))
     }
@@ -354,7 +339,7 @@ pub fn text(timetable: Timetable, before: Timetable? = none) -> Text {
     line("Scheduled {booked.size} of {total.with_noun("appointment", "appointments")}."),
     section("Check the appointments", warnings.list(day).map(warning => line(warning))),
     cancelled_section(timetable),
-    newly_booked_section(timetable, before),
+    newly_booked_section(timetable),
     section("Left off", left_off),
     section("By pet", booked),
     resource_section(:station, timetable),

@@ -149,11 +149,10 @@ fn expect_good_lines(seed: u64, has_staff: Bool, cancelled: [Size] = []) {
   var rng = random.new(seed)
   for _ in 0..5 {
     day = model.small_day_with(edit rng, 10, has_staff)
-    before = search.schedule(day, tries: 0)
-    plan = search.cancel(before, cancelled)
+    plan = search.cancel(search.schedule(day, tries: 0), cancelled)
     for index, pet in plan.day.pets {
       if not plan.routes[index].is_empty() or cancelled.has(index) { continue }
-      entry = left_off_entry(plan, pet, before)
+      entry = left_off_entry(plan, pet)
       if not entry.contains("It would fit, except that:") { continue }
 
       lines = printed_obstacles(entry)
@@ -204,7 +203,7 @@ test "a cancellation leaves a pet's lines as they were, if they still hold" (
     for index, pet in plan.day.pets {
       if not plan.is_left_off(index) { continue }
       lines = printed_obstacles(left_off_entry(before, pet))
-      expect printed_obstacles(left_off_entry(plan, pet, before)) == lines
+      expect printed_obstacles(left_off_entry(plan, pet)) == lines
         or not still_hold(before, plan, pet, lines)
     }
   }
@@ -322,8 +321,7 @@ test "cancelled pets are listed by arrival, and aren't counted" {
     "Pip,dog,8:00,8:05,10,,,,",
     "Ace,dog,10:00,10:10,10,,,,",
   ])
-  plan = Timetable.of(day, List.filled(4, timetable.Route()), cancelled: Set.of([3, 0, 1]))
-    else panic("it keeps the rules")
+  plan = search.cancel(search.schedule(day), [3, 0, 1])
   expect text(plan).starts_with("""
     Scheduled 0 of 1 appointment.
 
@@ -361,7 +359,7 @@ test "the newly booked are just those who go from left off to the timetable" (
   turned_away = headings_under(text(before), "Left off")
   var cancelled = List<Size>()
   for _ in 0..5 {
-    printed = text(search.cancel(before, cancelled), before)
+    printed = text(search.cancel(before, cancelled))
     let_in = headings_under(printed, "By pet").filter(heading => turned_away.has(heading))
     expect headings_under(printed, "Booked after a cancellation") == let_in
     expect printed.contains("Booked after") == not let_in.is_empty()

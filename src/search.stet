@@ -399,7 +399,7 @@ fn Draft.booked_count(self) -> Size { @routes.count(route => not route.is_empty(
 
 pub fn schedule(day: Day, tries: Size = default_tries) -> Timetable {
   claim result.day == day and result.cancelled.is_empty()
-  claim is_full(day, result.routes, result.cancelled)
+  claim result.original_routes == result.routes and result.books_all_that_fit()
   claim every pet in 0..result.routes.size { has_best_times(day, result.routes, pet) }
 
   // So the search always passes the check, and there's always a timetable.
@@ -425,8 +425,8 @@ pub fn schedule(day: Day, tries: Size = default_tries) -> Timetable {
 // after each one, so that a later cancellation can't move a pet that an earlier one let in.
 pub fn cancel(plan: Timetable, pets: [Size]) -> Timetable {
   proved require every pet in pets { pet < plan.routes.size }
-  proved require is_full(plan.day, plan.routes, plan.cancelled)
-  claim result.day == plan.day
+  proved require plan.books_all_that_fit()
+  claim result.day == plan.day and result.original_routes == plan.original_routes
   claim every pet: Size {
     result.cancelled.has(pet) == (plan.cancelled.has(pet) or pets.has(pet))
   }
@@ -438,7 +438,7 @@ pub fn cancel(plan: Timetable, pets: [Size]) -> Timetable {
     }
   }
 
-  claim is_full(result.day, result.routes, result.cancelled)
+  claim result.books_all_that_fit()
   claim never panics
   claim terminates
 
@@ -452,6 +452,5 @@ pub fn cancel(plan: Timetable, pets: [Size]) -> Timetable {
     draft.fill(cancelled)
   }
 
-  Timetable.of(plan.day, draft.routes, cancelled)
-    else panic("cancelling broke one of the salon's rules")
+  plan.revised(draft.routes, cancelled) else panic("cancelling broke one of the salon's rules")
 }

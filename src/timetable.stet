@@ -1,4 +1,4 @@
-// The salon's rules. The search only proposes routes, and `Timetable.of` decides whether they may
+// The salon's rules. The search only proposes routes, and `are_allowed` decides whether they may
 // be printed, so nothing here relies on the search's own code.
 import ./appointments { Appointment, are_incompatible, cannot_be_near }
 import ./clock { Span }
@@ -33,8 +33,11 @@ pub type Timetable {
   pub readonly day: Day,
   pub readonly routes: List<Route>,
   pub readonly cancelled: Set<Size>,
+  // What `routes` were before any pet was cancelled.
+  pub readonly original_routes: List<Route>,
 }
   claim @routes.size == @day.pets.size
+  claim keeps_rules(@day, @original_routes)
   claim hold_nothing(@routes, @cancelled)
   claim every pet in 0..@routes.size {
     @routes[pet].is_empty()
@@ -58,20 +61,20 @@ pub fn Timetable.is_left_off(self, pet: Size) -> Bool {
   @routes[pet].is_empty() and not @cancelled.has(pet)
 }
 
-// Whether `before`, if there is one, is for the same day, and had no room for those left off now.
-pub spec fn Timetable.follows(self, before: Timetable?) -> Bool {
-  (before is none or before?.day == @day) and every pet in 0..@routes.size {
-    if @routes[pet].is_empty() and not @cancelled.has(pet) {
-      had_no_room(before, @day, @day.pets[pet])
-    }
-  }
+// Whether a cancellation let the pet in.
+pub fn Timetable.is_newly_booked(self, pet: Size) -> Bool {
+  @original_routes[pet].is_empty() and not @routes[pet].is_empty()
 }
 
-pub spec fn had_no_room(before: Timetable?, day: Day, pet: Appointment) -> Bool {
-  if before is some(earlier) {
-    earlier.day == day and not would_fit(day, earlier.routes, pet)
-  } else {
-    true
+// Whether the pet wouldn't fit now, and wouldn't have before any cancellations either.
+pub spec fn Timetable.never_had_room(self, pet: Appointment) -> Bool {
+  not would_fit(@day, @routes, pet) and not would_fit(@day, @original_routes, pet)
+}
+
+// Rule 6, for the original routes as well.
+pub spec fn Timetable.books_all_that_fit(self) -> Bool {
+  every pet in 0..@routes.size {
+    if @routes[pet].is_empty() and not @cancelled.has(pet) { @never_had_room(@day.pets[pet]) }
   }
 }
 
@@ -385,35 +388,56 @@ fn is_harmless(
   }))
 }
 
-// Returns none if the routes break a rule.
-pub fn Timetable.of(
-  take day: Day,
-  take routes: List<Route>,
-  take cancelled: Set<Size> = Set(),
-) -> Timetable? {
-  claim if result is some(timetable) {
-    timetable.day == old day
-      and timetable.routes == old routes
-      and timetable.cancelled == old cancelled
-  }
-
-  claim (result is not none)
-    == (keeps_rules(old day, old routes) and hold_nothing(old routes, old cancelled))
+fn are_allowed(day: Day, routes: [Route]) -> Bool {
+  claim result == keeps_rules(day, routes)
   claim never panics
 
-  if routes.size != day.pets.size { return none }
-  if cancelled.any(pet => pet >= routes.size or not routes[pet].is_empty()) { return none }
+  if routes.size != day.pets.size { return false }
   for pet, route in routes {
-    if not route.is_empty() and not is_whole_visit(day.salon, day.pets[pet], route) { return none }
+    if not route.is_empty() and not is_whole_visit(day.salon, day.pets[pet], route) { return false }
   }
 
   for a in 0..routes.size {
     for b in 0..routes.size {
       if a != b and not is_harmless(day.salon, day.pets[a], routes[a], day.pets[b], routes[b]) {
-        return none
+        return false
       }
     }
   }
 
-  Timetable { day, routes, cancelled }
+  true
+}
+
+// A timetable on which nobody is cancelled. Returns none if the routes break a rule.
+pub fn Timetable.of(take day: Day, take routes: List<Route>) -> Timetable? {
+  claim if result is some(timetable) {
+    timetable.day == old day
+      and timetable.routes == old routes
+      and timetable.original_routes == old routes
+      and timetable.cancelled.is_empty()
+  }
+
+  claim (result is not none) == keeps_rules(old day, old routes)
+  claim never panics
+
+  if not are_allowed(day, routes) { return none }
+  Timetable { day, routes, cancelled: Set(), original_routes: routes }
+}
+
+// This timetable as it is once these pets are cancelled. Returns none if the routes break a rule.
+pub fn Timetable.revised(self, take routes: List<Route>, take cancelled: Set<Size>) -> Timetable? {
+  claim if result is some(timetable) {
+    timetable.day == @day
+      and timetable.routes == old routes
+      and timetable.original_routes == @original_routes
+      and timetable.cancelled == old cancelled
+  }
+
+  claim (result is not none)
+    == (keeps_rules(@day, old routes) and hold_nothing(old routes, old cancelled))
+  claim never panics
+
+  if cancelled.any(pet => pet >= routes.size or not routes[pet].is_empty()) { return none }
+  if not are_allowed(@day, routes) { return none }
+  Timetable { day: @day, routes, cancelled, original_routes: @original_routes }
 }

@@ -102,7 +102,8 @@ test "a groomer washes up for the whole sanitation time, unless it's the same pe
 
 test "a cancelled pet is one of the day's, and has no stays" {
   day = day_of(["Rex,dog,0:00,0:10,10,,,,"])
-  expect Timetable.of(day, [Route()], cancelled: Set.of([0])) is not none
-  expect Timetable.of(day, [Route()], cancelled: Set.of([1])) is none
-  expect Timetable.of(day, [route_of(day, "0 Tub 10")], cancelled: Set.of([0])) is none
+  plan = Timetable.of(day, [route_of(day, "0 Tub 10")]) else panic("it keeps the rules")
+  expect plan.revised([Route()], cancelled: Set.of([0])) is not none
+  expect plan.revised([Route()], cancelled: Set.of([1])) is none
+  expect plan.revised(plan.routes, cancelled: Set.of([0])) is none
 }
