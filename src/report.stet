@@ -134,6 +134,31 @@ fn newly_booked_section(timetable: Timetable) -> Text {
   headings_section("Booked after a cancellation", timetable.day, pets)
 }
 
+fn left_off_section(timetable: Timetable) -> Text {
+  proved require timetable.books_all_that_fit()
+  claim every pet in 0..timetable.routes.size {
+    if timetable.routes[pet].is_empty() and not timetable.cancelled.has(pet) {
+      result.contains(left_off_entry(timetable, timetable.day.pets[pet]))
+    }
+  }
+
+  claim never panics except ["deep recursion"]
+
+  pets = timetable.day.by_arrival().filter(pet => timetable.is_left_off(pet))
+  section("Left off", pets.map(pet => left_off_entry(timetable, timetable.day.pets[pet])))
+}
+
+fn booked_section(timetable: Timetable) -> Text {
+  claim every pet in 0..timetable.routes.size {
+    if not timetable.routes[pet].is_empty() { result.contains(pet_entry(timetable, pet)) }
+  }
+
+  claim never panics
+
+  pets = timetable.day.by_arrival().filter(pet => not timetable.routes[pet].is_empty())
+  section("By pet", pets.map(pet => pet_entry(timetable, pet)))
+}
+
 // Stations and groomers both take one pet at a time, and are cleaned after a contagious one. Their
 // timetables differ only in this table and its methods.
 table Resource | title: Str   | keeping: Str | cleaning: Str {
@@ -286,6 +311,38 @@ fn resource_section(resource: Resource, timetable: Timetable) -> Text {
   section(resource.title, entries)
 }
 
+fn count_line(timetable: Timetable) -> Text {
+  booked = timetable.routes.count(route => not route.is_empty())
+  expected = timetable.routes.size - timetable.cancelled.size
+  line("Scheduled {booked} of {expected.with_noun("appointment", "appointments")}.")
+}
+
+fn warnings_section(day: Day) -> Text {
+  section("Check the appointments", warnings.list(day).map(warning => line(warning)))
+}
+
+// Puts the report together from its parts, losing nothing that's in one.
+fn joined(parts: [Text]) -> Text {
+  claim every part in parts { result.contains(part) }
+  claim every part in parts {
+    every piece: Text {
+      if part.contains(piece) { result.contains(piece) }
+    }
+  }
+
+  whole = parts.join("")
+  proof join_includes_each(parts, "")
+  prove every part in parts {
+    every piece: Text {
+      if part.contains(piece) { whole.contains(piece) }
+    }
+  } by {
+    included_twice(whole, part, piece)
+  }
+
+  whole
+}
+
 pub fn text(timetable: Timetable) -> Text {
   proved require timetable.books_all_that_fit()
 
@@ -304,56 +361,14 @@ pub fn text(timetable: Timetable) -> Text {
   claim result.contains(newly_booked_section(timetable))
   claim never panics except ["deep recursion"]
 
-  day = timetable.day
-  order = day.by_arrival()
-  var booked = List<Text>(), left_off = List<Text>()
-  for done, pet in order {
-    invariant every i in 0..done {
-      if timetable.routes[order[i]].is_empty() {
-        timetable.cancelled.has(order[i])
-          or left_off.has(left_off_entry(timetable, day.pets[order[i]]))
-      } else {
-        booked.has(pet_entry(timetable, order[i]))
-      }
-    }
-
-    if timetable.cancelled.has(pet) { continue }
-    if timetable.routes[pet].is_empty() {
-      left_off.push(left_off_entry(timetable, day.pets[pet]))
-    } else {
-      booked.push(pet_entry(timetable, pet))
-    }
-  }
-
-  // The order has every pet in it.
-  prove every pet in 0..timetable.routes.size {
-    if timetable.routes[pet].is_empty() {
-      timetable.cancelled.has(pet) or left_off.has(left_off_entry(timetable, day.pets[pet]))
-    } else {
-      booked.has(pet_entry(timetable, pet))
-    }
-  }
-
-  total = booked.size + left_off.size
-  parts: List<Text> = [
-    line("Scheduled {booked.size} of {total.with_noun("appointment", "appointments")}."),
-    section("Check the appointments", warnings.list(day).map(warning => line(warning))),
+  joined([
+    count_line(timetable),
+    warnings_section(timetable.day),
     cancelled_section(timetable),
     newly_booked_section(timetable),
-    section("Left off", left_off),
-    section("By pet", booked),
+    left_off_section(timetable),
+    booked_section(timetable),
     resource_section(:station, timetable),
     resource_section(:groomer, timetable),
-  ]
-  whole = parts.join("")
-  proof join_includes_each(parts, "")
-  prove every entry in left_off { whole.contains(entry) } by {
-    included_twice(whole, parts[4], entry)
-  }
-
-  prove every entry in booked { whole.contains(entry) } by {
-    included_twice(whole, parts[5], entry)
-  }
-
-  whole
+  ])
 }
