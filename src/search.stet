@@ -119,7 +119,7 @@ fn Draft.any_preference(self, edit rng: random.Rng) -> Preference {
     timing = if rng.below(2) == 0 { :earliest } else { :latest }
   }
 
-  // Nothing is drawn unless there's a choice, so a day with no staff file gets the same tries.
+  // A draw shifts all the later ones, and so changes the timetable. None is made without a choice.
   groomer_count = @day.salon.groomers().size
   if groomer_count > 1 { preference.first_groomer = rng.below(groomer_count) }
   preference
@@ -243,8 +243,10 @@ fn Draft.try_to_add(edit self, pet: Size, edit rng: random.Rng) {
   }
 }
 
-// Undoes the search's arbitrary choices, by giving each pet the best route that's open to it.
-fn Draft.tidy(edit self) {
+// Undoes the tries' random choices, by giving each pet the best route that's open to it. Unlike
+// `improve_route`, it moves a pet even on a tie, so that it goes back to the first free stations.
+// That could go on forever, so there's just one round.
+fn Draft.rebook_each_pet(edit self) {
   claim never panics
 
   for pet in @day.by_arrival() {
@@ -272,9 +274,10 @@ fn Draft.try_route(edit self, pet: Size, take route: Route) {
   }
 }
 
-// Gives each stage to the first groomer who's free for it, who may have become so since its pet was
-// tidied. One round is enough, because a groomer's turn only frees those who come later.
-fn Draft.hand_over(edit self) {
+// Gives each stage to the first groomer who's free for it. Moving any pet can free an earlier
+// groomer for another, whose route is no better for that and so wouldn't be changed. One round is
+// enough, because a groomer's turn only frees those who come later.
+fn Draft.hand_to_first_groomers(edit self) {
   claim are_no_worse(@day.salon, old @routes, @routes)
   claim never panics
 
@@ -316,7 +319,7 @@ fn rank(salon: Salon, pet: Appointment, route: Route) -> (Int, Int, Int, Int) {
 
 // Moves a booked pet to the best route that's open to it, and returns true, unless its own is as
 // good. Moving it on a tie could go on forever.
-fn Draft.upgrade(edit self, pet: Size) -> Bool {
+fn Draft.improve_route(edit self, pet: Size) -> Bool {
   proved require pet < @routes.size and @is_booked(pet)
   claim @routes.size == (old @routes).size and @is_booked(pet)
   claim every other in 0..@routes.size { other == pet or @routes[other] == (old @routes)[other] }
@@ -338,7 +341,7 @@ fn Draft.upgrade(edit self, pet: Size) -> Bool {
 }
 
 // Returns whether any pet was moved.
-fn Draft.upgrade_each(edit self) -> Bool {
+fn Draft.improve_each_route(edit self) -> Bool {
   claim if result {
     total_cost(@day.salon, @routes) < total_cost(@day.salon, old @routes)
   } else {
@@ -357,7 +360,7 @@ fn Draft.upgrade_each(edit self) -> Bool {
     }
 
     spec before = @routes
-    if @is_booked(pet) and @upgrade(pet) { has_moved = true }
+    if @is_booked(pet) and @improve_route(pet) { has_moved = true }
     proof total_follows_each(@day.salon, before, @routes)
   }
 
@@ -366,7 +369,7 @@ fn Draft.upgrade_each(edit self) -> Bool {
 
 // One pet's move can free a better route for another, an earlier groomer, or room for a pet that's
 // left off. So this goes on until nobody moves.
-fn Draft.settle(edit self) {
+fn Draft.improve_routes_until_stable(edit self) {
   proved require is_full(@day, @routes, Set())
   claim is_full(@day, @routes, Set())
   claim every pet in 0..@routes.size { has_best_times(@day, @routes, pet) }
@@ -376,15 +379,16 @@ fn Draft.settle(edit self) {
   loop {
     decreases total_cost(@day.salon, @routes)
 
-    if not @upgrade_each() { return }
+    if not @improve_each_route() { return }
     spec moved = @routes
-    @hand_over()
+    @hand_to_first_groomers()
     @fill()
     proof total_follows_each(@day.salon, moved, @routes)
   }
 }
 
-fn Draft.improve(edit self, tries: Size) {
+// Spends the tries on pets that are left off, but would fit if they had the salon to themselves.
+fn Draft.rearrange_to_add_pets(edit self, tries: Size) {
   claim never panics
 
   var rng = random.new(seed)
@@ -409,15 +413,19 @@ pub fn schedule(day: Day, tries: Size = default_tries) -> Timetable {
   var first_come = Draft(day)
   first_come.fill()
 
+  // The tries leave pets on random routes. Rebooking them may free room, so it comes before the
+  // pets are counted.
   var searched = copy first_come
-  searched.improve(tries)
-  searched.tidy()
-  searched.hand_over()
+  searched.rearrange_to_add_pets(tries)
+  searched.rebook_each_pet()
+  searched.hand_to_first_groomers()
   searched.fill()
 
   // First come, first served stands unless the search got more pets in.
   var best = if searched.booked_count() > first_come.booked_count() { searched } else { first_come }
-  best.settle()
+
+  // Rebooking gave each pet the best route at its turn, but those after it have moved since.
+  best.improve_routes_until_stable()
   Timetable.of(day, best.routes) else panic("the search broke one of the salon's rules")
 }
 

@@ -92,7 +92,7 @@ test "first come, first served stands unless more pets get in" (seed_of_day: u64
   expect booked(plan) > booked(first_come) or plan.routes == first_come.routes
 }
 
-test "no try leaves fewer pets booked, and tidying and settling drop nobody" (seed_of_day: u64) {
+test "no try leaves fewer pets booked, nor does rebooking or improving routes" (seed_of_day: u64) {
   var rng = random.new(seed_of_day)
   day = model.small_day_with(edit rng, 10, has_staff: each(false, true))
   if day.salon.stations.is_empty() { return }
@@ -105,12 +105,12 @@ test "no try leaves fewer pets booked, and tidying and settling drop nobody" (se
   }
 
   were_booked = draft.routes.map(route => not route.is_empty())
-  draft.tidy()
+  draft.rebook_each_pet()
   expect draft.routes.map(route => not route.is_empty()) == were_booked
 
   draft.fill()
   filled = copy draft.routes
-  draft.settle()
+  draft.improve_routes_until_stable()
   for pet, route in filled { expect route.is_empty() or draft.is_booked(pet) }
 }
 

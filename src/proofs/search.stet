@@ -29,7 +29,7 @@ proof fn booking_makes_no_room(day: Day, before: [Route], after: [Route]) {
 const radix = 4096
 const cost_of_leaving_off = radix * radix * radix * radix
 
-// A route's rank as one number. Each round of settling lowers the total, and so it has to end.
+// A route's rank as one number. Each round of improving routes lowers the total, so they end.
 spec fn cost(salon: Salon, route: [Stay]) -> Int {
   claim 0 <= result <= cost_of_leaving_off
 
