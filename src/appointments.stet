@@ -4,7 +4,7 @@ import ./clock { Minutes, Span, Time }
 import ./mentions { Identity, Mention }
 import ./salon { Kind }
 import ./sheet { Sheet }
-import ./typed
+import ./typed { says_no }
 
 pub data Stage { kind: Kind, minutes: Minutes }
 
@@ -65,10 +65,7 @@ const columns: List<Text> = [
   "pet", "kind", "arrival", "pickup", "bath", "dry", "table", "avoids", "contagious",
 ]
 
-const ways_to_say_no: List<Text> = ["", "-", "n", "no", "none", "false"]
 const list_separators = ascii_set(",;\n")
-
-pub fn says_no(cell: Str) -> Bool { ways_to_say_no.has(typed.key(cell)) }
 
 fn listed_entries(cell: Str) -> List<Text> {
   cell.split_in(list_separators).filter(entry => not says_no(entry)).map(entry => typed.key(entry))

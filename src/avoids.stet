@@ -1,8 +1,7 @@
 // Reads a cell of `avoids`, such as "all dogs and Smith, Rex", into its entries.
 import unicode
-import ./appointments { says_no }
 import ./mentions { Identity, Mention }
-import ./typed
+import ./typed { says_no }
 
 const separators = ascii_set(",;\n/&+")
 

@@ -13,3 +13,7 @@ pub fn key(text: Str) -> Text {
 }
 
 pub fn looks_blank(text: Str) -> Bool { key(text).is_empty() }
+
+const ways_to_say_no: List<Text> = ["", "-", "n", "no", "none", "false"]
+
+pub fn says_no(cell: Str) -> Bool { ways_to_say_no.has(key(cell)) }
