@@ -2,7 +2,7 @@ import ./appointments { are_incompatible }
 import ./samples { NameGap, heading }
 
 fn entries(cell: Str) -> Text {
-  pets = [Identity("Salt and Pepper", ["dog"]), Identity("Rex Smith", ["dog"])]
+  pets = ["Salt and Pepper", "Rex Smith", "No-No"].map(name => Identity(name, ["dog"]))
   parse(cell, pets).map(entry => entry.text).join("|")
 }
 
@@ -18,6 +18,10 @@ test entries {
   "black and white cats"   => "black|white cats"
   "Salt and Pepper, or Bo" => "salt|pepper|bo|salt and pepper"
   "Rex/Smith"              => "rex|smith|rex smith"
+  "No-No"                  => "no no"
+  "no"                     => ""
+  "pets, all; Bo"          => "bo|all"
+  "J.J.; ?"                => "j.j.|?"
 }
 
 test "each entry of a list counts, whatever is between them" {
