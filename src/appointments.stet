@@ -71,11 +71,6 @@ fn listed_entries(cell: Str) -> List<Text> {
   cell.split_in(list_separators).filter(entry => not says_no(entry)).map(entry => typed.key(entry))
 }
 
-fn read_time(row: Sheet, column: Str) -> Time {
-  clock.parse(row.cell(column))
-    else fail row.mistake("{column} must be a time, such as 9:30, 14:00 or 2:00 pm")
-}
-
 fn read_minutes(row: Sheet, column: Str) -> Minutes {
   text = row.cell(column)
   if text.is_empty() { return 0 }
@@ -104,8 +99,8 @@ fn read_row(row: Sheet) -> Appointment {
     fail row.mistake("{name} needs a kind that has one of these words: {words}")
   }
 
-  arrival = read_time(row, "arrival")
-  pickup = read_time(row, "pickup")
+  arrival = row.time("arrival")
+  pickup = row.time("pickup")
   if pickup <= arrival {
     fail row.mistake(
       "pickup at {clock.format(pickup)} isn't after arrival at {clock.format(arrival)}"

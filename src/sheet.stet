@@ -1,6 +1,7 @@
 // The rows of a CSV file that a person keeps, such as the appointments.
 import csv
 import unicode
+import ./clock { Time }
 import ./typed
 
 pub data Mistake { message: Text }
@@ -36,6 +37,13 @@ pub fn Sheet.next(edit self) -> Bool {
 
 pub fn Sheet.cell(self, column: Str) -> Str {
   unicode.trim(@reader.get(column) else panic("the heading has every column"))
+}
+
+// If the cell isn't a time, the message says `whose` it is, as in "Ann's start".
+pub fn Sheet.time(self, column: Str, whose: Str? = none) -> Time {
+  if clock.parse(@cell(column)) is some(time) { return time }
+  owner = if whose is some(name) { "{name}'s " } else { "" }
+  fail @mistake("{owner}{column} must be a time, such as 9:30, 14:00 or 2:00 pm")
 }
 
 // A mistake in the current row.

@@ -52,14 +52,9 @@ pub data InvalidStaff { message: Text }
 
 const columns: List<Text> = ["groomer", "start", "end", "does"]
 
-fn read_time(row: Sheet, name: Str, column: Str) -> Time {
-  clock.parse(row.cell(column))
-    else fail row.mistake("{name}'s {column} must be a time, such as 9:30, 14:00 or 2:00 pm")
-}
-
 fn read_shift(row: Sheet, name: Str) -> Shift {
-  start = read_time(row, name, "start")
-  end = read_time(row, name, "end")
+  start = row.time("start", whose: name)
+  end = row.time("end", whose: name)
   if end <= start {
     fail row.mistake(
       "{name}'s end at {clock.format(end)} isn't after the start at {clock.format(start)}"
