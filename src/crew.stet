@@ -9,11 +9,9 @@ import ./salon { Kind, Salon }
 import ./timetable { Stay, may_staff }
 
 // Each list has every groomer's openings for that work.
-pub type Crew { is_counted: Bool, baths: List<MinuteSet>, tables: List<MinuteSet> }
+pub type Crew { salon: read Salon, baths: List<MinuteSet>, tables: List<MinuteSet> }
   claim every set in @baths { is_within_day(set) }
   claim every set in @tables { is_within_day(set) }
-
-fn Crew.is_needed(self, kind: Kind) -> Bool { @is_counted and kind is :tub | :grooming }
 
 fn Crew.openings(self, kind: Kind) -> [MinuteSet] {
   if kind is :tub { @baths[..] } else { @tables[..] }
@@ -21,7 +19,7 @@ fn Crew.openings(self, kind: Kind) -> [MinuteSet] {
 
 // Whether a stay from `start` to `end`, in a station of this kind, could have this groomer.
 pub spec fn Crew.allows(self, kind: Kind, groomer: Size?, start: Int, end: Int) -> Bool {
-  if @is_needed(kind) {
+  if @salon.needs_groomer(kind) {
     groomer is some(index)
       and index < @openings(kind).size
       and @openings(kind)[index].contains_all(start, end)
@@ -31,13 +29,13 @@ pub spec fn Crew.allows(self, kind: Kind, groomer: Size?, start: Int, end: Int) 
 }
 
 pub spec fn Crew.can_staff(self, kind: Kind, start: Int, end: Int) -> Bool {
-  not @is_needed(kind) or any open in @openings(kind) { open.contains_all(start, end) }
+  not @salon.needs_groomer(kind) or any open in @openings(kind) { open.contains_all(start, end) }
 }
 
 // Whether it allows just what the rules and the obstacles do.
 pub spec fn Crew.is_for(self, salon: Salon, pet: Appointment, in_the_way: [Obstacle]) -> Bool {
-  @is_counted == (salon.staff is not none) and every kind: Kind {
-    if @is_needed(kind) {
+  @salon == salon and every kind: Kind {
+    if @salon.needs_groomer(kind) {
       @openings(kind).size == salon.groomers().size and every groomer in 0..@openings(kind).size {
         every minute: Int {
           @openings(kind)[groomer].contains(minute)
@@ -54,40 +52,11 @@ pub fn Crew.new(salon: Salon, pet: Appointment, in_the_way: [Obstacle]) -> Crew 
   claim result.is_for(salon, pet, in_the_way)
   claim never panics
 
-  if salon.staff is none { return Crew { is_counted: false, baths: [], tables: [] } }
+  if salon.staff is none { return Crew { salon, baths: [], tables: [] } }
   Crew {
-    is_counted: true,
+    salon,
     baths: obstacles.groomer_openings(salon, pet, :tub, in_the_way),
     tables: obstacles.groomer_openings(salon, pet, :grooming, in_the_way),
-  }
-}
-
-// Adds the times when work of this length could end, with all of it in `open`.
-fn add_end_times(edit ends: MinuteSet, open: MinuteSet, minutes: Minutes) {
-  proved require minutes > 0 and is_within_day(open)
-  claim every end: Int {
-    ends.contains(end) == ((old ends).contains(end) or open.contains_all(end - minutes, end))
-  }
-
-  claim never panics
-
-  for done, run in open.spans {
-    invariant every end: Int {
-      ends.contains(end)
-        == ((old ends).contains(end) or any i in 0..done {
-          open.spans[i].start <= end - minutes and end <= open.spans[i].end
-        })
-    }
-
-    prove open.contains(run.start) and open.contains(run.end - 1)
-    ends.add(Span { start: run.start + minutes, end: run.end + 1 })
-  }
-
-  prove every end: Int {
-    open.contains_all(end - minutes, end)
-      == any run in open.spans { run.start <= end - minutes and end <= run.end }
-  } by {
-    minute_set.is_one_run(open, end - minutes, end)
   }
 }
 
@@ -101,7 +70,8 @@ pub fn Crew.keep_staffed(self, edit ends: MinuteSet, stage: Stage) {
 
   claim never panics
 
-  if not @is_needed(stage.kind) { return }
+  if not @salon.needs_groomer(stage.kind) { return }
+  any_time = MinuteSet.of(Span { start: 0, end: clock.minutes_per_day })
   var staffed = MinuteSet.empty()
   for done, open in @openings(stage.kind) {
     invariant every end: Int {
@@ -110,7 +80,7 @@ pub fn Crew.keep_staffed(self, edit ends: MinuteSet, stage: Stage) {
       }
     }
 
-    add_end_times(edit staffed, open, stage.minutes)
+    staffed.add_end_times(any_time, open, stage.minutes)
   }
 
   ends = ends.intersection(staffed)
@@ -123,7 +93,7 @@ pub fn Crew.pick(self, kind: Kind, span: Span, first: Size) -> Size? {
   claim @allows(kind, result, span.start, span.end)
   claim never panics
 
-  if not @is_needed(kind) { return none }
+  if not @salon.needs_groomer(kind) { return none }
   openings = @openings(kind)
   for groomer in first..openings.size {
     if openings[groomer].covers(span) { return groomer }

@@ -132,60 +132,11 @@ fn Options.end_times(self, next: Stage) -> MinuteSet {
           and any able in 0..index { can_work(@salon, @openings, able, next, end) })
     }
 
-    if station.kind == next.kind {
-      add_end_times(edit ends, ready, @openings[index], next.minutes)
-    }
+    if station.kind == next.kind { ends.add_end_times(ready, @openings[index], next.minutes) }
   }
 
   @crew.keep_staffed(edit ends, next)
   ends
-}
-
-// Adds the times when work in a station could end, if it starts at one of the times in `ready`.
-fn add_end_times(edit ends: MinuteSet, ready: MinuteSet, open: MinuteSet, minutes: Minutes) {
-  proved require minutes > 0 and is_within_day(ready) and is_within_day(open)
-  claim every end: Int {
-    ends.contains(end)
-      == ((old ends).contains(end)
-        or (ready.contains(end - minutes) and open.contains_all(end - minutes, end)))
-  }
-
-  claim never panics
-
-  for done, opening in open.spans {
-    invariant every end: Int {
-      ends.contains(end)
-        == ((old ends).contains(end)
-          or (ready.contains(end - minutes) and any i in 0..done {
-            open.spans[i].start <= end - minutes and end <= open.spans[i].end
-          }))
-    }
-
-    spec before = ends
-    prove open.contains(opening.start) and open.contains(opening.end - 1)
-    for at, starts in ready.spans {
-      invariant every end: Int {
-        ends.contains(end)
-          == (before.contains(end)
-            or (opening.start <= end - minutes
-              and end <= opening.end
-              and any i in 0..at { ready.spans[i].contains(end - minutes) }))
-      }
-
-      prove ready.contains(starts.start) and ready.contains(starts.end - 1)
-      ends.add(Span {
-        start: max(starts.start, opening.start) + minutes,
-        end: min(starts.end + minutes, opening.end + 1),
-      })
-    }
-  }
-
-  prove every end: Int {
-    open.contains_all(end - minutes, end)
-      == any run in open.spans { run.start <= end - minutes and end <= run.end }
-  } by {
-    minute_set.is_one_run(open, end - minutes, end)
-  }
 }
 
 // Of the times in `window` when drying could end, returns the latest that's soonest after a bath.

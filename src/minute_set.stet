@@ -1,5 +1,5 @@
 // A set of minutes, kept as spans so that the search's cost doesn't depend on how long things take.
-import ./clock { Span }
+import ./clock { Minutes, Span }
 
 // The spans are in order, and none is empty or touches another.
 pub type MinuteSet { pub readonly spans: List<Span> = [] }
@@ -151,4 +151,52 @@ pub fn MinuteSet.remove(edit self, span: Span) {
   }
 
   if before.start < before.end { @spans.insert(first, before) }
+}
+
+// Adds the times when work of this length could end, if it starts at one of the times in `ready`
+// and all of it is in `open`.
+pub fn MinuteSet.add_end_times(edit self, ready: MinuteSet, open: MinuteSet, minutes: Minutes) {
+  proved require minutes > 0 and is_within_day(ready) and is_within_day(open)
+  claim every end: Int {
+    @contains(end)
+      == ((old self).contains(end)
+        or (ready.contains(end - minutes) and open.contains_all(end - minutes, end)))
+  }
+
+  claim never panics
+
+  for done, opening in open.spans {
+    invariant every end: Int {
+      @contains(end)
+        == ((old self).contains(end)
+          or (ready.contains(end - minutes) and any i in 0..done {
+            open.spans[i].start <= end - minutes and end <= open.spans[i].end
+          }))
+    }
+
+    spec before = self
+    prove open.contains(opening.start) and open.contains(opening.end - 1)
+    for at, starts in ready.spans {
+      invariant every end: Int {
+        @contains(end)
+          == (before.contains(end)
+            or (opening.start <= end - minutes
+              and end <= opening.end
+              and any i in 0..at { ready.spans[i].contains(end - minutes) }))
+      }
+
+      prove ready.contains(starts.start) and ready.contains(starts.end - 1)
+      @add(Span {
+        start: max(starts.start, opening.start) + minutes,
+        end: min(starts.end + minutes, opening.end + 1),
+      })
+    }
+  }
+
+  prove every end: Int {
+    open.contains_all(end - minutes, end)
+      == any run in open.spans { run.start <= end - minutes and end <= run.end }
+  } by {
+    is_one_run(open, end - minutes, end)
+  }
 }

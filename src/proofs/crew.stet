@@ -5,7 +5,7 @@ pub proof fn someone_is_allowed(crew: Crew, kind: Kind, start: Int, end: Int) {
   claim crew.can_staff(kind, start, end)
     == any groomer: Size? { crew.allows(kind, groomer, start, end) }
 
-  if not crew.is_needed(kind) {
+  if not crew.salon.needs_groomer(kind) {
     allowed_one(crew, kind, none, start, end)
   } else {
     prove every index in 0..crew.openings(kind).size {
