@@ -29,7 +29,8 @@ pub spec fn Preference.has_default_timings(self) -> Bool {
   @timings[0] == :earliest and @timings[1] == :driest and @timings[2] == :latest
 }
 
-type Options {
+// What the pass forward finds for one pet, and the pass backward then picks from.
+type ForwardPass {
   salon: read Salon,
   openings: List<MinuteSet>,  // for each station
   waiting: MinuteSet,         // the minutes when some kennel is open
@@ -47,7 +48,7 @@ type Options {
       == any station in 0..@openings.size { is_open_kennel(@salon, @openings, station, minute) }
   }
 
-fn Options.new(salon: Salon, pet: Appointment, in_the_way: [Obstacle]) -> Options {
+fn ForwardPass.new(salon: Salon, pet: Appointment, in_the_way: [Obstacle]) -> ForwardPass {
   proved require are_in_salon(salon, in_the_way)
   claim result.salon == salon and result.has_openings(pet, in_the_way)
   claim result.has_progress(pet.arrival, pet.stages())
@@ -71,7 +72,7 @@ fn Options.new(salon: Salon, pet: Appointment, in_the_way: [Obstacle]) -> Option
   }
 
   arrival = MinuteSet.of(Span { start: pet.arrival, end: pet.arrival + 1 })
-  var options = Options {
+  var forward = ForwardPass {
     salon,
     openings,
     waiting,
@@ -81,17 +82,17 @@ fn Options.new(salon: Salon, pet: Appointment, in_the_way: [Obstacle]) -> Option
 
   stages = pet.stages()
   for done, stage in stages {
-    invariant options.has_progress(pet.arrival, stages[..done])
+    invariant forward.has_progress(pet.arrival, stages[..done])
 
-    options.progress.push(options.end_times(stage))
+    forward.progress.push(forward.end_times(stage))
   }
 
-  options
+  forward
 }
 
 // The times when the pet could be ready to move on from the stages in `progress`, either straight
 // away or after a wait.
-fn Options.ready_times(self) -> MinuteSet {
+fn ForwardPass.ready_times(self) -> MinuteSet {
   claim every time: Int {
     result.contains(time) == is_ready(@progress[@progress.size - 1], @waiting, time)
   }
@@ -117,7 +118,7 @@ fn Options.ready_times(self) -> MinuteSet {
   ready
 }
 
-fn Options.end_times(self, next: Stage) -> MinuteSet {
+fn ForwardPass.end_times(self, next: Stage) -> MinuteSet {
   proved require next.minutes > 0
   claim follows(@salon, @openings, @waiting, @crew, @progress[@progress.size - 1], next, result)
   claim is_within_day(result)
@@ -197,7 +198,13 @@ fn driest_end(bath_ends: MinuteSet, dry_ends: MinuteSet, minutes: Minutes, windo
 }
 
 // Picks the end of stage number `stage`, so that the pet can wait from then until `needed_at`.
-fn Options.pick_end(self, pet: Appointment, stage: Size, needed_at: Int, timing: Timing) -> Int {
+fn ForwardPass.pick_end(
+  self,
+  pet: Appointment,
+  stage: Size,
+  needed_at: Int,
+  timing: Timing,
+) -> Int {
   proved require @has_progress(pet.arrival, pet.stages())
   proved require stage + 1 < @progress.size and is_ready(@progress[stage + 1], @waiting, needed_at)
   claim @progress[stage + 1].contains(result) and can_wait(@waiting, result, needed_at)
@@ -220,7 +227,7 @@ fn Options.pick_end(self, pet: Appointment, stage: Size, needed_at: Int, timing:
   end else panic("the forward pass reached this time")
 }
 
-fn Options.stations_in_order(self, kind: Kind, preference: Preference) -> List<Size> {
+fn ForwardPass.stations_in_order(self, kind: Kind, preference: Preference) -> List<Size> {
   claim lists_kind(@salon, kind, result)
   claim never panics
 
@@ -242,7 +249,7 @@ fn Options.stations_in_order(self, kind: Kind, preference: Preference) -> List<S
 }
 
 // Returns the stays for the pet's stages, in order.
-fn Options.pick_work(self, pet: Appointment, preference: Preference) -> List<Stay> {
+fn ForwardPass.pick_work(self, pet: Appointment, preference: Preference) -> List<Stay> {
   proved require @has_progress(pet.arrival, pet.stages())
   proved require is_ready(@progress[@progress.size - 1], @waiting, pet.pickup)
   claim @is_plan(pet, pet.stages(), result)
@@ -286,7 +293,7 @@ fn Options.pick_work(self, pet: Appointment, preference: Preference) -> List<Sta
 // Adds kennels to the route for the time of `wait`. It takes the one that lasts longest, so that
 // the pet is moved least. Next it prefers one that the pet has used, and then one that it can use
 // again.
-fn Options.add_wait(self, edit route: Route, wait: Span, kennels: [Size]) {
+fn ForwardPass.add_wait(self, edit route: Route, wait: Span, kennels: [Size]) {
   proved require can_wait(@waiting, wait.start, wait.end) and lists_kind(@salon, :kennel, kennels)
   claim every pet: Appointment {
     every done in 0..4 {
@@ -317,7 +324,7 @@ fn Options.add_wait(self, edit route: Route, wait: Span, kennels: [Size]) {
 }
 
 // Returns `start` itself if the station is closed then.
-fn Options.open_until(self, station: Size, start: Int) -> Int {
+fn ForwardPass.open_until(self, station: Size, start: Int) -> Int {
   proved require station < @openings.size
   claim start <= result and @openings[station].contains_all(start, result)
   claim not @openings[station].contains(result)
@@ -342,15 +349,15 @@ pub fn pickup_times(salon: Salon, pet: Appointment, in_the_way: [Obstacle]) -> M
 
   claim never panics
 
-  options = Options(salon, pet, in_the_way)
+  forward = ForwardPass(salon, pet, in_the_way)
   prove every pickup in pet.arrival + 1..pet.pickup + 1 {
-    is_ready(options.progress[options.progress.size - 1], options.waiting, pickup)
+    is_ready(forward.progress[forward.progress.size - 1], forward.waiting, pickup)
       == has_route(salon, Appointment { ..pet, pickup }, in_the_way)
   } by {
-    forward_pass_is_exact(options, pet, in_the_way, Appointment { ..pet, pickup })
+    forward_pass_is_exact(forward, pet, in_the_way, Appointment { ..pet, pickup })
   }
 
-  options.ready_times()
+  forward.ready_times()
 }
 
 pub fn fits(salon: Salon, pet: Appointment, in_the_way: [Obstacle]) -> Bool {
@@ -383,28 +390,28 @@ pub fn find_route(
 
   claim never panics
 
-  options = Options(salon, pet, in_the_way)
-  proof forward_pass_is_exact(options, pet, in_the_way, pet)
-  if not options.ready_times().has(pet.pickup) { return none }
+  forward = ForwardPass(salon, pet, in_the_way)
+  proof forward_pass_is_exact(forward, pet, in_the_way, pet)
+  if not forward.ready_times().has(pet.pickup) { return none }
 
-  kennels = options.stations_in_order(:kennel, preference)
+  kennels = forward.stations_in_order(:kennel, preference)
   var route = Route(), free_from: Int = pet.arrival
-  work = options.pick_work(pet, preference)
+  work = forward.pick_work(pet, preference)
   for done, stay in work {
     invariant free_from == if done == 0 { pet.arrival } else { work[done - 1].end }
-    invariant options.leads_to(pet.arrival, pet.stages(), route, done, free_from)
+    invariant forward.leads_to(pet.arrival, pet.stages(), route, done, free_from)
     invariant work_of(salon, route) == work[..done]
 
-    options.add_wait(edit route, Span { start: free_from, end: stay.start }, kennels)
+    forward.add_wait(edit route, Span { start: free_from, end: stay.start }, kennels)
     route.push(stay)
     free_from = stay.end
   }
 
-  options.add_wait(edit route, Span { start: free_from, end: pet.pickup }, kennels)
-  proof whole_route(options, pet, in_the_way, pet, route)
+  forward.add_wait(edit route, Span { start: free_from, end: pet.pickup }, kennels)
+  proof whole_route(forward, pet, in_the_way, pet, route)
   prove work_of(salon, route) == work
   proof if preference.has_default_timings() {
-    no_route_is_better(options, pet, in_the_way, preference, work)
+    no_route_is_better(forward, pet, in_the_way, preference, work)
   }
 
   route

@@ -44,7 +44,7 @@ spec fn is_wait_window(waiting: MinuteSet, window: Span, needed_at: Int) -> Bool
 
 // Whether `end` is what the timing asks for, of the ends from which the pet can wait until
 // `needed_at`.
-spec fn Options.is_pick(
+spec fn ForwardPass.is_pick(
   self,
   pet: Appointment,
   stage: Int,
@@ -67,7 +67,12 @@ spec fn Options.is_pick(
     }
 }
 
-spec fn Options.is_picked(self, pet: Appointment, preference: Preference, work: [Stay]) -> Bool {
+spec fn ForwardPass.is_picked(
+  self,
+  pet: Appointment,
+  preference: Preference,
+  work: [Stay],
+) -> Bool {
   work.size <= 3 and every i in 0..work.size {
     @is_pick(
       pet,
@@ -80,7 +85,7 @@ spec fn Options.is_picked(self, pet: Appointment, preference: Preference, work: 
 }
 
 // Whether `work` does the first few stages, and the pet can wait between them and until `now`.
-spec fn Options.is_part_done(self, stages: [Stage], work: [Stay], now: Int) -> Bool {
+spec fn ForwardPass.is_part_done(self, stages: [Stage], work: [Stay], now: Int) -> Bool {
   work.size <= stages.size and work.size < @progress.size and every i in 0..work.size {
     is_stage(@salon, work[i], stages[i])
       and @progress[i + 1].contains(work[i].end)
@@ -90,69 +95,69 @@ spec fn Options.is_part_done(self, stages: [Stage], work: [Stay], now: Int) -> B
 
 // Each stage of any route ends at a time that the forward pass reached.
 proof fn work_is_reached(
-  options: Options,
+  forward: ForwardPass,
   arrival: Time,
   stages: [Stage],
   route: [Stay],
   done: Int,
   now: Int,
 ) {
-  require options.has_progress(arrival, stages), options.leads_to(arrival, stages, route, done, now)
-  claim work_of(options.salon, route).size == done
-  claim options.is_part_done(stages, work_of(options.salon, route), now)
+  require forward.has_progress(arrival, stages), forward.leads_to(arrival, stages, route, done, now)
+  claim work_of(forward.salon, route).size == done
+  claim forward.is_part_done(stages, work_of(forward.salon, route), now)
   decreases route.size
 
   if route.last() is some(last) {
     spec before = route[..route.size - 1]
-    if kind_of(options.salon, last) == :kennel {
-      work_is_reached(options, arrival, stages, before, done, last.start)
-      prove can_wait(options.waiting, last.start, now)
+    if kind_of(forward.salon, last) == :kennel {
+      work_is_reached(forward, arrival, stages, before, done, last.start)
+      prove can_wait(forward.waiting, last.start, now)
     } else {
-      work_is_reached(options, arrival, stages, before, done - 1, last.start)
-      routes_are_reached(options, arrival, stages, before, done - 1, last.start)
-      prove can_work(options.salon, options.openings, last.station, stages[done - 1], now)
-      prove options.progress[done].contains(now)
+      work_is_reached(forward, arrival, stages, before, done - 1, last.start)
+      routes_are_reached(forward, arrival, stages, before, done - 1, last.start)
+      prove can_work(forward.salon, forward.openings, last.station, stages[done - 1], now)
+      prove forward.progress[done].contains(now)
     }
   }
 }
 
 proof fn picked_is_best(
-  options: Options,
+  forward: ForwardPass,
   pet: Appointment,
   preference: Preference,
   work: [Stay],
   other: [Stay],
 ) {
-  require options.is_plan(pet, pet.stages(), work)
-  require preference.has_default_timings(), options.is_picked(pet, preference, work)
-  require other.size == work.size, options.is_part_done(pet.stages(), other, pet.pickup)
-  claim is_timed_as_well(options.salon, work, other)
+  require forward.is_plan(pet, pet.stages(), work)
+  require preference.has_default_timings(), forward.is_picked(pet, preference, work)
+  require other.size == work.size, forward.is_part_done(pet.stages(), other, pet.pickup)
+  claim is_timed_as_well(forward.salon, work, other)
 
   // The drying was picked for the last bath that could come before it, and that's the bath it got.
   if work.size == 3 {
     prove every bath: Int {
-      if options.progress[1].contains(bath) and bath <= work[1].start { bath <= work[0].end }
+      if forward.progress[1].contains(bath) and bath <= work[1].start { bath <= work[0].end }
     }
   }
 }
 
 proof fn no_route_is_better(
-  options: Options,
+  forward: ForwardPass,
   pet: Appointment,
   in_the_way: [Obstacle],
   preference: Preference,
   work: [Stay],
 ) {
-  require options.has_openings(pet, in_the_way), options.has_progress(pet.arrival, pet.stages())
-  require options.is_plan(pet, pet.stages(), work)
-  require preference.has_default_timings(), options.is_picked(pet, preference, work)
+  require forward.has_openings(pet, in_the_way), forward.has_progress(pet.arrival, pet.stages())
+  require forward.is_plan(pet, pet.stages(), work)
+  require preference.has_default_timings(), forward.is_picked(pet, preference, work)
   claim every other: Route {
-    if is_visit(options.salon, pet, other) and is_clear(options.salon, in_the_way, other) {
-      is_timed_as_well(options.salon, work, work_of(options.salon, other))
+    if is_visit(forward.salon, pet, other) and is_clear(forward.salon, in_the_way, other) {
+      is_timed_as_well(forward.salon, work, work_of(forward.salon, other))
     }
   } by {
-    whole_route(options, pet, in_the_way, pet, other)
-    work_is_reached(options, pet.arrival, pet.stages(), other, work.size, pet.pickup)
-    picked_is_best(options, pet, preference, work, work_of(options.salon, other))
+    whole_route(forward, pet, in_the_way, pet, other)
+    work_is_reached(forward, pet.arrival, pet.stages(), other, work.size, pet.pickup)
+    picked_is_best(forward, pet, preference, work, work_of(forward.salon, other))
   }
 }

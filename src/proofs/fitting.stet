@@ -67,7 +67,7 @@ spec fn follows(
   }
 }
 
-spec fn Options.has_openings(self, pet: Appointment, in_the_way: [Obstacle]) -> Bool {
+spec fn ForwardPass.has_openings(self, pet: Appointment, in_the_way: [Obstacle]) -> Bool {
   @crew.is_for(@salon, pet, in_the_way) and every station in 0..@openings.size {
     every minute: Int {
       @openings[station].contains(minute)
@@ -77,7 +77,7 @@ spec fn Options.has_openings(self, pet: Appointment, in_the_way: [Obstacle]) -> 
   }
 }
 
-spec fn Options.has_progress(self, arrival: Int, stages: [Stage]) -> Bool {
+spec fn ForwardPass.has_progress(self, arrival: Int, stages: [Stage]) -> Bool {
   @progress.size == stages.size + 1
     and (every stage in stages { stage.minutes > 0 and stage.kind != :kennel })
     and (every time: Int { @progress[0].contains(time) == (time == arrival) })
@@ -100,14 +100,14 @@ spec fn turn_of(station: Int, first: Int, count: Int) -> Int {
   if station >= first { station - first } else { station + count - first }
 }
 
-spec fn Options.does_stage(self, stay: Stay, stage: Stage) -> Bool {
+spec fn ForwardPass.does_stage(self, stay: Stay, stage: Stage) -> Bool {
   stay.end - stay.start == stage.minutes
     and can_work(@salon, @openings, stay.station, stage, stay.end)
     and @crew.allows(stage.kind, stay.groomer, stay.start, stay.end)
 }
 
 // Whether `work` does the stages in order, with a kennel open for all the rest of the visit.
-spec fn Options.is_plan(self, pet: Appointment, stages: [Stage], work: [Stay]) -> Bool {
+spec fn ForwardPass.is_plan(self, pet: Appointment, stages: [Stage], work: [Stay]) -> Bool {
   work.size == stages.size
     and (every i in 0..work.size { @does_stage(work[i], stages[i]) })
     and (every i in 0..work.size {
@@ -116,12 +116,12 @@ spec fn Options.is_plan(self, pet: Appointment, stages: [Stage], work: [Stay]) -
     and can_wait(@waiting, work.last()?.end else pet.arrival, pet.pickup)
 }
 
-spec fn Options.allows_groomer(self, stay: Stay) -> Bool {
+spec fn ForwardPass.allows_groomer(self, stay: Stay) -> Bool {
   kind_of(@salon, stay) is some(kind) and @crew.allows(kind, stay.groomer, stay.start, stay.end)
 }
 
 // Whether `route` is the start of a visit, which by `now` has `done` of the stages behind it.
-spec fn Options.leads_to(
+spec fn ForwardPass.leads_to(
   self,
   arrival: Int,
   stages: [Stage],
@@ -153,63 +153,69 @@ spec fn is_stage(salon: Salon, stay: Stay, stage: Stage) -> Bool {
 
 // The forward pass misses no route.
 proof fn routes_are_reached(
-  options: Options,
+  forward: ForwardPass,
   arrival: Time,
   stages: [Stage],
   route: [Stay],
   done: Int,
   now: Int,
 ) {
-  require options.has_progress(arrival, stages), options.leads_to(arrival, stages, route, done, now)
-  claim is_ready(options.progress[done], options.waiting, now)
+  require forward.has_progress(arrival, stages), forward.leads_to(arrival, stages, route, done, now)
+  claim is_ready(forward.progress[done], forward.waiting, now)
   decreases route.size
 
-  prove can_wait(options.waiting, now, now)
+  prove can_wait(forward.waiting, now, now)
 
   if route.last() is some(last) {
-    if kind_of(options.salon, last) == :kennel {
-      routes_are_reached(options, arrival, stages, route[..route.size - 1], done, last.start)
+    if kind_of(forward.salon, last) == :kennel {
+      routes_are_reached(forward, arrival, stages, route[..route.size - 1], done, last.start)
     } else {
-      routes_are_reached(options, arrival, stages, route[..route.size - 1], done - 1, last.start)
+      routes_are_reached(forward, arrival, stages, route[..route.size - 1], done - 1, last.start)
     }
   }
 }
 
-spec fn Options.is_reachable(self, arrival: Int, stages: [Stage], done: Int, now: Int) -> Bool {
+spec fn ForwardPass.is_reachable(self, arrival: Int, stages: [Stage], done: Int, now: Int) -> Bool {
   any route: Route { @leads_to(arrival, stages, route, done, now) }
 }
 
 proof fn reachable_by(
-  options: Options,
+  forward: ForwardPass,
   arrival: Time,
   stages: [Stage],
   route: [Stay],
   done: Int,
   now: Time,
 ) {
-  require options.leads_to(arrival, stages, route, done, now)
-  claim options.is_reachable(arrival, stages, done, now)
+  require forward.leads_to(arrival, stages, route, done, now)
+  claim forward.is_reachable(arrival, stages, done, now)
 }
 
 // Some route gets to each time that the forward pass reaches.
-proof fn reached_by_route(options: Options, arrival: Time, stages: [Stage], done: Int, now: Time) {
-  require options.has_progress(arrival, stages), 0 <= done <= stages.size
-  require is_ready(options.progress[done], options.waiting, now)
-  claim options.is_reachable(arrival, stages, done, now)
+proof fn reached_by_route(
+  forward: ForwardPass,
+  arrival: Time,
+  stages: [Stage],
+  done: Int,
+  now: Time,
+) {
+  require forward.has_progress(arrival, stages), 0 <= done <= stages.size
+  require is_ready(forward.progress[done], forward.waiting, now)
+  claim forward.is_reachable(arrival, stages, done, now)
   decreases now
 
-  if not options.progress[done].contains(now) {
-    reached_by_route(options, arrival, stages, done, now - 1)
-    prove every station in 0..options.openings.size {
+  if not forward.progress[done].contains(now) {
+    reached_by_route(forward, arrival, stages, done, now - 1)
+    prove every station in 0..forward.openings.size {
       every route: Route {
-        if is_open_kennel(options.salon, options.openings, station, now - 1)
-            and options.leads_to(arrival, stages, route, done, now - 1) {
-          options.is_reachable(arrival, stages, done, now)
+        if is_open_kennel(forward.salon, forward.openings, station, now - 1)
+            and forward.leads_to(arrival, stages, route, done, now - 1) {
+          forward.is_reachable(arrival, stages, done, now)
         }
       }
     } by {
       reachable_by(
-        options,
+        forward,
         arrival,
         stages,
         route + [Stay { station, start: now - 1, end: now }],
@@ -218,24 +224,24 @@ proof fn reached_by_route(options: Options, arrival: Time, stages: [Stage], done
       )
     }
   } else if done == 0 {
-    reachable_by(options, arrival, stages, [], 0, now)
+    reachable_by(forward, arrival, stages, [], 0, now)
   } else {
     spec start = now - stages[done - 1].minutes
-    reached_by_route(options, arrival, stages, done - 1, start)
-    crew.someone_is_allowed(options.crew, stages[done - 1].kind, start, now)
-    prove every station in 0..options.openings.size {
+    reached_by_route(forward, arrival, stages, done - 1, start)
+    crew.someone_is_allowed(forward.crew, stages[done - 1].kind, start, now)
+    prove every station in 0..forward.openings.size {
       every groomer: Size? {
         every route: Route {
-          if can_work(options.salon, options.openings, station, stages[done - 1], now)
-              and options.crew.allows(stages[done - 1].kind, groomer, start, now)
-              and options.leads_to(arrival, stages, route, done - 1, start) {
-            options.is_reachable(arrival, stages, done, now)
+          if can_work(forward.salon, forward.openings, station, stages[done - 1], now)
+              and forward.crew.allows(stages[done - 1].kind, groomer, start, now)
+              and forward.leads_to(arrival, stages, route, done - 1, start) {
+            forward.is_reachable(arrival, stages, done, now)
           }
         }
       }
     } by {
       reachable_by(
-        options,
+        forward,
         arrival,
         stages,
         route + [Stay { station, start, end: now, groomer }],
@@ -246,7 +252,7 @@ proof fn reached_by_route(options: Options, arrival: Time, stages: [Stage], done
   }
 }
 
-spec fn Options.is_chain(self, arrival: Int, route: [Stay], now: Int) -> Bool {
+spec fn ForwardPass.is_chain(self, arrival: Int, route: [Stay], now: Int) -> Bool {
   (route.first()?.start else now) == arrival
     and (route.last()?.end else arrival) == now
     and (every i in 1..route.size { route[i - 1].end == route[i].start })
@@ -265,21 +271,21 @@ spec fn has_done(salon: Salon, stages: [Stage], route: [Stay], done: Int) -> Boo
 
 // Says what `leads_to` means of the route as a whole.
 proof fn unrolled(
-  options: Options,
+  forward: ForwardPass,
   arrival: Int,
   stages: [Stage],
   route: [Stay],
   done: Int,
   now: Int,
 ) {
-  claim options.leads_to(arrival, stages, route, done, now)
-    == (options.is_chain(arrival, route, now) and has_done(options.salon, stages, route, done))
+  claim forward.leads_to(arrival, stages, route, done, now)
+    == (forward.is_chain(arrival, route, now) and has_done(forward.salon, stages, route, done))
   decreases route.size
 
   if route.last() is some(last) {
     spec before = route[..route.size - 1]
-    spec is_wait = kind_of(options.salon, last) == :kennel
-    unrolled(options, arrival, stages, before, if is_wait { done } else { done - 1 }, last.start)
+    spec is_wait = kind_of(forward.salon, last) == :kennel
+    unrolled(forward, arrival, stages, before, if is_wait { done } else { done - 1 }, last.start)
   }
 }
 
@@ -292,80 +298,80 @@ spec fn is_cut_short(pet: Appointment, sooner: Appointment) -> Bool {
 }
 
 proof fn one_stay(
-  options: Options,
+  forward: ForwardPass,
   pet: Appointment,
   in_the_way: [Obstacle],
   sooner: Appointment,
   stay: Stay,
 ) {
-  require options.has_openings(pet, in_the_way), is_cut_short(pet, sooner)
-  require stay.station < options.openings.size, pet.arrival <= stay.start < stay.end <= pet.pickup
-  claim (options.openings[stay.station].contains_all(stay.start, stay.end)
-      and options.allows_groomer(stay))
-    == (timetable.is_staffed(options.salon, sooner, stay) and every minute in stay.start..stay.end {
-      obstacles.is_open(options.salon, in_the_way, stay, minute)
+  require forward.has_openings(pet, in_the_way), is_cut_short(pet, sooner)
+  require stay.station < forward.openings.size, pet.arrival <= stay.start < stay.end <= pet.pickup
+  claim (forward.openings[stay.station].contains_all(stay.start, stay.end)
+      and forward.allows_groomer(stay))
+    == (timetable.is_staffed(forward.salon, sooner, stay) and every minute in stay.start..stay.end {
+      obstacles.is_open(forward.salon, in_the_way, stay, minute)
     })
 
-  spec kind = options.salon.stations[stay.station].kind
-  crew.allows_what_is_right(options.crew, options.salon, pet, in_the_way, kind, stay)
+  spec kind = forward.salon.stations[stay.station].kind
+  crew.allows_what_is_right(forward.crew, forward.salon, pet, in_the_way, kind, stay)
 }
 
 proof fn whole_route(
-  options: Options,
+  forward: ForwardPass,
   pet: Appointment,
   in_the_way: [Obstacle],
   sooner: Appointment,
   route: [Stay],
 ) {
-  require options.has_openings(pet, in_the_way), is_cut_short(pet, sooner)
-  claim options.leads_to(pet.arrival, pet.stages(), route, pet.stages().size, sooner.pickup)
-    == (is_visit(options.salon, sooner, route) and is_clear(options.salon, in_the_way, route))
+  require forward.has_openings(pet, in_the_way), is_cut_short(pet, sooner)
+  claim forward.leads_to(pet.arrival, pet.stages(), route, pet.stages().size, sooner.pickup)
+    == (is_visit(forward.salon, sooner, route) and is_clear(forward.salon, in_the_way, route))
 
-  unrolled(options, pet.arrival, pet.stages(), route, pet.stages().size, sooner.pickup)
-  if timetable.is_unbroken(options.salon, sooner, route) {
-    timetable.stays_are_in_order(options.salon, sooner, route)
+  unrolled(forward, pet.arrival, pet.stages(), route, pet.stages().size, sooner.pickup)
+  if timetable.is_unbroken(forward.salon, sooner, route) {
+    timetable.stays_are_in_order(forward.salon, sooner, route)
     prove every stay in route {
-      (options.openings[stay.station].contains_all(stay.start, stay.end)
-          and options.allows_groomer(stay))
-        == (timetable.is_staffed(options.salon, sooner, stay)
+      (forward.openings[stay.station].contains_all(stay.start, stay.end)
+          and forward.allows_groomer(stay))
+        == (timetable.is_staffed(forward.salon, sooner, stay)
           and every minute in stay.start..stay.end {
-            obstacles.is_open(options.salon, in_the_way, stay, minute)
+            obstacles.is_open(forward.salon, in_the_way, stay, minute)
           })
     } by {
-      one_stay(options, pet, in_the_way, sooner, stay)
+      one_stay(forward, pet, in_the_way, sooner, stay)
     }
   }
 }
 
 proof fn forward_pass_is_exact(
-  options: Options,
+  forward: ForwardPass,
   pet: Appointment,
   in_the_way: [Obstacle],
   sooner: Appointment,
 ) {
-  require options.has_openings(pet, in_the_way), options.has_progress(pet.arrival, pet.stages())
+  require forward.has_openings(pet, in_the_way), forward.has_progress(pet.arrival, pet.stages())
   require is_cut_short(pet, sooner)
-  claim is_ready(options.progress[options.progress.size - 1], options.waiting, sooner.pickup)
-    == has_route(options.salon, sooner, in_the_way)
+  claim is_ready(forward.progress[forward.progress.size - 1], forward.waiting, sooner.pickup)
+    == has_route(forward.salon, sooner, in_the_way)
 
   spec stages = pet.stages()
   prove every route: Route {
-    options.leads_to(pet.arrival, stages, route, stages.size, sooner.pickup)
-      == (is_visit(options.salon, sooner, route) and is_clear(options.salon, in_the_way, route))
+    forward.leads_to(pet.arrival, stages, route, stages.size, sooner.pickup)
+      == (is_visit(forward.salon, sooner, route) and is_clear(forward.salon, in_the_way, route))
   } by {
-    whole_route(options, pet, in_the_way, sooner, route)
+    whole_route(forward, pet, in_the_way, sooner, route)
   }
 
   prove every route: Route {
-    if options.leads_to(pet.arrival, stages, route, stages.size, sooner.pickup) {
-      is_ready(options.progress[stages.size], options.waiting, sooner.pickup)
+    if forward.leads_to(pet.arrival, stages, route, stages.size, sooner.pickup) {
+      is_ready(forward.progress[stages.size], forward.waiting, sooner.pickup)
     }
   } by {
-    routes_are_reached(options, pet.arrival, stages, route, stages.size, sooner.pickup)
+    routes_are_reached(forward, pet.arrival, stages, route, stages.size, sooner.pickup)
   }
 
-  if is_ready(options.progress[stages.size], options.waiting, sooner.pickup) {
-    reached_by_route(options, pet.arrival, stages, stages.size, sooner.pickup)
+  if is_ready(forward.progress[stages.size], forward.waiting, sooner.pickup) {
+    reached_by_route(forward, pet.arrival, stages, stages.size, sooner.pickup)
   }
 }
 
