@@ -36,6 +36,13 @@ pub fn Appointment.stages(self) -> List<Stage> {
   stages
 }
 
+// This is for the search's inner loop, where making the list would be slow.
+pub fn Appointment.stage_count(self) -> Size {
+  claim result == @stages().size
+
+  min(@bath, 1) + min(@dry, 1) + min(@grooming, 1)
+}
+
 pub spec fn cannot_be_near(pet: Appointment, other: Appointment) -> Bool {
   any mention in pet.avoids { mentions.refers_to(mention, other.identity) }
 }

@@ -12,22 +12,18 @@ import ./obstacles { Obstacle, are_in_salon, is_clear, is_station_open }
 import ./salon { Kind, Salon }
 import ./timetable { Day, Route, Stay, is_timed_as_well, is_visit, kind_of, work_of }
 
-// `driest` is the latest of the times that leave the pet wet for the fewest minutes.
-pub type Timing = earliest | latest | driest
+pub type Timing = earliest | latest
+
+pub type Times =
+  // The pet is finished as early as it can be, then is wet for as little time as it can be, and
+  // then starts as late as it can, so that it waits before its bath.
+  | best
+  // A timing for each of the pet's stages, first to last. Any beyond its last stage aren't used.
+  | by_stage([Timing; 3])
 
 // Chooses among the routes that fit. Stations and groomers are tried in order from `first_station`
-// and `first_groomer`, wrapping around. `timings` starts with the last stage's. By default a pet is
-// finished as early as it can be, then is wet for as little time as it can be, and then starts
-// as late as it can, so that it waits before its bath.
-pub data Preference {
-  first_station: Size = 0,
-  first_groomer: Size = 0,
-  timings: [Timing; 3] = [:earliest, :driest, :latest],
-}
-
-pub spec fn Preference.has_default_timings(self) -> Bool {
-  @timings[0] == :earliest and @timings[1] == :driest and @timings[2] == :latest
-}
+// and `first_groomer`, wrapping around.
+pub data Preference { first_station: Size = 0, first_groomer: Size = 0, times: Times = :best }
 
 // What the pass forward finds for one pet, and the pass backward then picks from.
 type ForwardPass {
@@ -198,17 +194,11 @@ fn driest_end(bath_ends: MinuteSet, dry_ends: MinuteSet, minutes: Minutes, windo
 }
 
 // Picks the end of stage number `stage`, so that the pet can wait from then until `needed_at`.
-fn ForwardPass.pick_end(
-  self,
-  pet: Appointment,
-  stage: Size,
-  needed_at: Int,
-  timing: Timing,
-) -> Int {
+fn ForwardPass.pick_end(self, pet: Appointment, stage: Size, needed_at: Int, times: Times) -> Int {
   proved require @has_progress(pet.arrival, pet.stages())
   proved require stage + 1 < @progress.size and is_ready(@progress[stage + 1], @waiting, needed_at)
   claim @progress[stage + 1].contains(result) and can_wait(@waiting, result, needed_at)
-  claim @is_pick(pet, stage, needed_at, timing, result)
+  claim @is_pick(pet, stage, needed_at, times, result)
   claim never panics
 
   window = Span {
@@ -217,11 +207,14 @@ fn ForwardPass.pick_end(
   }
 
   ends = @progress[stage + 1]
-  is_drying_after_bath = stage == 1 and pet.bath > 0 and pet.dry > 0
-  end = match timing {
-    :earliest => ends.first_in(window)
-    :driest if is_drying_after_bath => driest_end(@progress[stage], ends, pet.dry, window)
-    :driest | :latest => ends.last_in(window)
+  is_last = stage + 2 == @progress.size
+  end = match times {
+    :by_stage(timings) if timings[stage] is :earliest => ends.first_in(window)
+    :by_stage(_) => ends.last_in(window)
+    :best if is_last => ends.first_in(window)
+    :best if stage == 0 => ends.last_in(window)
+    // Only drying can come between two other stages.
+    :best => driest_end(@progress[stage], ends, pet.dry, window)
   }
 
   end else panic("the forward pass reached this time")
@@ -271,12 +264,12 @@ fn ForwardPass.pick_work(self, pet: Appointment, preference: Preference) -> List
         pet,
         stages.size - 1 - i,
         if i == 0 { pet.pickup } else { work[i - 1].start },
-        preference.timings[i],
+        preference.times,
         work[i].end,
       )
     }
 
-    end = @pick_end(pet, index, needed_at, preference.timings[work.size])
+    end = @pick_end(pet, index, needed_at, preference.times)
     prove any able in 0..@openings.size { can_work(@salon, @openings, able, stage, end) }
     start = end - stage.minutes
     station = @stations_in_order(stage.kind, preference)
@@ -380,7 +373,7 @@ pub fn find_route(
     is_visit(salon, pet, route) and is_clear(salon, in_the_way, route)
   }
 
-  claim if result is some(route) and preference.has_default_timings() {
+  claim if result is some(route) and preference.times is :best {
     every other: Route {
       if is_visit(salon, pet, other) and is_clear(salon, in_the_way, other) {
         is_timed_as_well(salon, work_of(salon, route), work_of(salon, other))
@@ -410,7 +403,7 @@ pub fn find_route(
   forward.add_wait(edit route, Span { start: free_from, end: pet.pickup }, kennels)
   proof whole_route(forward, pet, in_the_way, pet, route)
   prove work_of(salon, route) == work
-  proof if preference.has_default_timings() {
+  proof if preference.times is :best {
     no_route_is_better(forward, pet, in_the_way, preference, work)
   }
 

@@ -50,15 +50,22 @@ test "a pet waits until one groomer can do the whole stage" {
   expect route_among(day, [[]], 0) == route_of(day, "0 W1 10 Tub+Cy 30")
 }
 
+test "timings are for the pet's stages in order, whichever those are" {
+  day = day_of(["Rex,dog,0:00,1:00,10,,5,,"])
+  preference = Preference { times: :by_stage([:earliest, :latest, :earliest]) }
+  expect route_among(day, [[]], 0, preference) == route_of(day, "0 Tub 10 W1 55 Table 60")
+}
+
 test "a route is found just when the model has one, and it keeps the rules" (seed: u64) {
   var rng = random.new(seed)
   day = model.small_day_with(edit rng, 8, has_staff: each(false, true))
   var routes = List.filled(day.pets.size, Route())
   for index, pet in day.pets {
+    timings = [Timing.all[rng.below(2)], Timing.all[rng.below(2)], Timing.all[rng.below(2)]]
     preference = Preference {
       first_station: rng.below(10),
       first_groomer: rng.below(4),
-      timings: [Timing.all[rng.below(3)], Timing.all[rng.below(3)], Timing.all[rng.below(3)]],
+      times: if rng.below(3) == 0 { :best } else { :by_stage(timings) },
     }
 
     found = route_among(day, routes, index, preference)

@@ -7,7 +7,7 @@ part search/draft, search/rearranging, search/polishing, search/cancelling, proo
 import random
 import ./appointments { Appointment }
 import ./clock { minutes_per_day }
-import ./fitting { Preference }
+import ./fitting { Preference, Timing }
 import ./obstacles { Neighbor, Obstacle, are_neighbors, are_obstacles }
 import ./salon { Salon }
 import ./timetable {

@@ -1,4 +1,4 @@
-// Why the backward pass, with the default timings, picks the best times of any route.
+// Why the backward pass, when it's asked for the best times, does as well as any route.
 part of fitting
 
 // Whether no bath and drying leave the pet wet for less than these two do, or for as long but
@@ -42,18 +42,25 @@ spec fn is_wait_window(waiting: MinuteSet, window: Span, needed_at: Int) -> Bool
   every time: Int { window.contains(time) == can_wait(waiting, time, needed_at) }
 }
 
-// Whether `end` is what the timing asks for, of the ends from which the pet can wait until
+// Whether `end` is what `times` asks for, of the ends from which the pet can wait until
 // `needed_at`.
 spec fn ForwardPass.is_pick(
   self,
   pet: Appointment,
   stage: Int,
   needed_at: Int,
-  timing: Timing,
+  times: Times,
   end: Int,
 ) -> Bool {
+  is_last = stage + 2 == @progress.size
+  wants_earliest = if times is :by_stage(timings) {
+    timings.get(stage) == :earliest
+  } else {
+    is_last
+  }
+
   0 <= stage < @progress.size - 1
-    and if timing == :driest and stage == 1 and pet.bath > 0 and pet.dry > 0 {
+    and if times is :best and stage == 1 and not is_last {
       any window: Span {
         is_wait_window(@waiting, window, needed_at)
           and is_driest(@progress[1], @progress[2], pet.dry, window, end)
@@ -61,7 +68,7 @@ spec fn ForwardPass.is_pick(
     } else {
       every other: Int {
         if @progress[stage + 1].contains(other) and can_wait(@waiting, other, needed_at) {
-          if timing == :earliest { end <= other } else { other <= end }
+          if wants_earliest { end <= other } else { other <= end }
         }
       }
     }
@@ -78,7 +85,7 @@ spec fn ForwardPass.is_picked(
       pet,
       i,
       if i + 1 == work.size { pet.pickup } else { work[i + 1].start },
-      preference.timings[work.size - 1 - i],
+      preference.times,
       work[i].end,
     )
   }
@@ -128,8 +135,8 @@ proof fn picked_is_best(
   work: [Stay],
   other: [Stay],
 ) {
-  require forward.is_plan(pet, pet.stages(), work)
-  require preference.has_default_timings(), forward.is_picked(pet, preference, work)
+  require forward.is_plan(pet, pet.stages(), work), forward.progress.size == work.size + 1
+  require preference.times is :best, forward.is_picked(pet, preference, work)
   require other.size == work.size, forward.is_part_done(pet.stages(), other, pet.pickup)
   claim is_timed_as_well(forward.salon, work, other)
 
@@ -150,7 +157,7 @@ proof fn no_route_is_better(
 ) {
   require forward.has_openings(pet, in_the_way), forward.has_progress(pet.arrival, pet.stages())
   require forward.is_plan(pet, pet.stages(), work)
-  require preference.has_default_timings(), forward.is_picked(pet, preference, work)
+  require preference.times is :best, forward.is_picked(pet, preference, work)
   claim every other: Route {
     if is_visit(forward.salon, pet, other) and is_clear(forward.salon, in_the_way, other) {
       is_timed_as_well(forward.salon, work, work_of(forward.salon, other))

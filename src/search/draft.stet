@@ -45,7 +45,7 @@ fn Draft.book(edit self, pet: Size, preference: Preference) {
   claim @is_booked(pet)
     == (not (old @routes)[pet].is_empty() or would_fit(@day, old @routes, @day.pets[pet]))
   claim every other in 0..@routes.size { other == pet or @routes[other] == (old @routes)[other] }
-  claim if preference.has_default_timings() {
+  claim if preference.times is :best {
     is_best_around(@day, old @routes, @day.pets[pet], @routes[pet])
   }
 

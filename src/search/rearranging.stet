@@ -11,19 +11,25 @@ const seed = 1
 const max_bystanders = 4
 const max_hopefuls = 2
 
-fn Draft.any_preference(self, edit rng: random.Rng) -> Preference {
-  proved require @day.salon.stations.size > 0
+// Which numbers are drawn, and in what order, decides the timetable. So a change to either would
+// stop a day's files from giving the sheet that they gave before.
+fn Draft.any_preference(self, pet: Size, edit rng: random.Rng) -> Preference {
+  proved require pet < @routes.size and @day.salon.stations.size > 0
   claim never panics
 
-  var preference = Preference { first_station: rng.below(@day.salon.stations.size) }
-  for edit timing in preference.timings {
+  first_station = rng.below(@day.salon.stations.size)
+
+  // Three are drawn for every pet, starting with that of its last stage.
+  var timings = [Timing.earliest; 3]
+  for edit timing in timings {
     timing = if rng.below(2) == 0 { :earliest } else { :latest }
   }
 
-  // A draw shifts all the later ones, and so changes the timetable. None is made without a choice.
+  timings[..@day.pets[pet].stage_count()].reverse()
+
   groomer_count = @day.salon.groomers().size
-  if groomer_count > 1 { preference.first_groomer = rng.below(groomer_count) }
-  preference
+  first_groomer = if groomer_count > 1 { rng.below(groomer_count) } else { 0 }
+  Preference { first_station, first_groomer, times: :by_stage(timings) }
 }
 
 // Books `pet` as if a random share of the others weren't there, and unbooks those that it then
@@ -39,7 +45,8 @@ fn Draft.force_in(edit self, pet: Size, edit rng: random.Rng) -> List<Earlier>? 
   for neighbor in @neighbors[pet] { is_ignored[neighbor.pet] = rng.chance(share) }
   in_the_way = @in_the_way_of(pet)
   respected = in_the_way.filter(obstacle => not is_ignored[obstacle.other])
-  route = try fitting.find_route(@day.salon, @day.pets[pet], respected, @any_preference(edit rng))
+  preference = @any_preference(pet, edit rng)
+  route = try fitting.find_route(@day.salon, @day.pets[pet], respected, preference)
 
   var displaced = List<Earlier>()
   for done, obstacle in in_the_way {
@@ -125,7 +132,7 @@ fn Draft.try_to_add(edit self, pet: Size, edit rng: random.Rng) {
   for earlier in changed {
     invariant can_undo(old @routes, @routes, pet, changed)
 
-    @book(earlier.pet, @any_preference(edit rng))
+    @book(earlier.pet, @any_preference(earlier.pet, edit rng))
   }
 
   changed.push(Earlier { pet, route: [] })
