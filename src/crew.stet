@@ -60,6 +60,8 @@ pub fn Crew.new(salon: Salon, pet: Appointment, in_the_way: [Obstacle]) -> Crew 
   }
 }
 
+const any_time = MinuteSet.of(Span { start: 0, end: clock.minutes_per_day })
+
 // Keeps the times at which the stage could end with one groomer on it throughout.
 pub fn Crew.keep_staffed(self, edit ends: MinuteSet, stage: Stage) {
   proved require stage.minutes > 0
@@ -71,7 +73,6 @@ pub fn Crew.keep_staffed(self, edit ends: MinuteSet, stage: Stage) {
   claim never panics
 
   if not @salon.needs_groomer(stage.kind) { return }
-  any_time = MinuteSet.of(Span { start: 0, end: clock.minutes_per_day })
   var staffed = MinuteSet.empty()
   for done, open in @openings(stage.kind) {
     invariant every end: Int {
