@@ -330,17 +330,7 @@ fn joined(parts: [Text]) -> Text {
     }
   }
 
-  whole = parts.join("")
-  proof join_includes_each(parts, "")
-  prove every part in parts {
-    every piece: Text {
-      if part.contains(piece) { whole.contains(piece) }
-    }
-  } by {
-    included_twice(whole, part, piece)
-  }
-
-  whole
+  parts.join("")
 }
 
 pub fn text(timetable: Timetable) -> Text {

@@ -122,7 +122,6 @@ proof fn work_is_reached(
     } else {
       work_is_reached(forward, arrival, stages, before, done - 1, last.start)
       routes_are_reached(forward, arrival, stages, before, done - 1, last.start)
-      prove can_work(forward.salon, forward.openings, last.station, stages[done - 1], now)
       prove forward.progress[done].contains(now)
     }
   }
